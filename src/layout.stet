@@ -1,0 +1,72 @@
+// A description of a file format. layout_parser.stet builds it from text, and checks it.
+import ./number { Endian, Kind, Number }
+
+pub data Layout {
+  endian: Endian = :little,
+  gaps: Gaps? = none,
+  roots: List<Root> = [],
+  shapes: List<Shape> = [],
+  fields: List<Field> = [],
+}
+
+// A run of bytes between records is padding if it's all `fill`, or no longer than `max_stray`.
+pub data Gaps { fill: u8, max_stray: Size }
+
+// The offset counts backward if `is_from_end`.
+pub data Root { shape: Size, offset: Size, is_from_end: Bool }
+
+pub type Alignment = Size where it >= 1
+
+// One `record` declaration. Its fields are next to each other in `Layout.fields`.
+pub data Shape {
+  name: Text,
+  parameters: List<Text> = [],
+  alignment: Alignment = 1,
+  first_field: Size = 0,
+  field_count: Size = 0,
+}
+
+pub data Field { name: Text, shape: Size, line: Int, form: Form }
+
+pub type Form =
+  | number(Kind)
+  | constant(Kind, Number)
+  | file_size(Kind)
+  | array(item_size: Size, count: Amount)  // bytes or numbers, which are compared as one value
+  | text(limit: Size?)                     // up to and including a zero byte
+  | padding(Padding)
+  | link(Link)
+  | nested(Instance)
+  | list(Listing)
+
+// `after_text` is what the text before it leaves of a field of that size.
+pub type Padding = fixed(Size) | align(Alignment) | after_text(Size)
+
+// A field or a parameter is given by its position in the record that uses it.
+pub type Amount = literal(Number) | field(Size) | parameter(Size)
+
+pub data Instance { shape: Size, arguments: List<Amount> }
+pub data Link { kind: Kind, target: Instance, base: Base = :start, null: Number? = none }
+pub data Listing { entry: Instance, count: Amount }
+
+// What a link counts from: the start of the file, the link itself, or the record that holds it.
+pub type Base = start | field | record
+
+pub fn Layout.fields_of(self, shape: Size) -> [Field] {
+  first = @shapes[shape].first_field
+  @fields[first..first + @shapes[shape].field_count]
+}
+
+// Returns a name such as "symbol.flags".
+pub fn Layout.field_name(self, field: Size) -> Text {
+  "{@shapes[@fields[field].shape].name}.{@fields[field].name}"
+}
+
+// Returns the shape that's stored inside a field, as opposed to one that it links to.
+pub fn Form.inner_shape(self) -> Size? {
+  match self {
+    :nested(instance) => instance.shape
+    :list(listing) => listing.entry.shape
+    else => none
+  }
+}

@@ -1,0 +1,277 @@
+// Parses a layout. README.md describes the language.
+import ./layout { Alignment, Amount, Base, Field, Form, Gaps, Instance, Layout, Link, Listing }
+import ./layout { Root, Shape }
+import ./layout_line { LayoutError, Line }
+import ./number { Endian, Kind, Number }
+
+// Records can be used before they're declared, so roots and fields wait for a second pass.
+pub fn parse(text: Str) -> Layout fails LayoutError {
+  var layout = Layout {}, root_lines = List<Line>(), bodies = List<List<Line>>()
+  var open_record: Int? = none, settings = Set<Text>()
+  for source in layout_line.split(text) {
+    var line = copy source
+    if open_record is not none {
+      if not line.eat("}") {
+        bodies[bodies.size - 1].push(line)
+        continue
+      }
+
+      open_record = none
+    } else if line.eat_word("root") {
+      root_lines.push(line)
+      continue
+    } else if line.eat_word("record") {
+      layout.shapes.push(parse_heading(layout, edit line))
+      bodies.push([])
+      open_record = line.number
+    } else {
+      parse_setting(edit layout, edit line, edit settings)
+    }
+
+    line.finish()
+  }
+
+  if open_record is some(line) { fail LayoutError { line, message: "this record has no `}`" } }
+  for shape, body in bodies { parse_body(edit layout, shape, body) }
+  for edit line in root_lines { layout.roots.push(parse_root(layout, edit line)) }
+  check(layout)
+  layout
+}
+
+fn parse_setting(edit layout: Layout, edit line: Line, edit seen: Set<Text>) {
+  word = line.name()
+  if seen.has(word) { fail line.error("`{word}` is given twice") }
+  seen.add(word)
+  match word[..] {
+    "endian" => {
+      name = line.name()
+      layout.endian = Endian.from_name(name) else fail line.error("expected `little` or `big`")
+    }
+    "gaps" => layout.gaps = parse_gaps(edit line)
+    else => fail line.error("`{word}` isn't a kind of declaration")
+  }
+}
+
+fn parse_gaps(edit line: Line) -> Gaps {
+  line.need_word("fill")
+  fill = u8(parse_value(edit line, :u8))
+  if not line.eat_word("stray") { return Gaps { fill, max_stray: 0 } }
+  Gaps { fill, max_stray: if line.eat_word("any") { 1 << 56 } else { line.size() } }
+}
+
+fn parse_root(layout: Layout, edit line: Line) -> Root {
+  instance = parse_instance(layout, edit line, line.name(), none)
+  line.need_word("at")
+  is_from_end = line.eat_word("end")
+  if is_from_end {
+    if layout.roots.any(root => root.is_from_end) {
+      fail line.error("only one root can be at the end")
+    }
+
+    line.need("-")
+  }
+
+  offset = line.size()
+  line.finish()
+  if layout.roots.any(root => root.offset == offset and root.is_from_end == is_from_end) {
+    fail line.error("another root is already there")
+  }
+
+  Root { shape: instance.shape, offset, is_from_end }
+}
+
+fn parse_heading(layout: Layout, edit line: Line) -> Shape {
+  var shape = Shape { name: line.name() }
+  if shape.name == "bytes" or shape.name == "text" or Kind.from_name(shape.name) is not none {
+    fail line.error("`{shape.name}` is a built-in type")
+  }
+
+  if layout.shapes.any(other => other.name == shape.name) {
+    fail line.error("`{shape.name}` is declared twice")
+  }
+
+  if line.eat("(") {
+    loop {
+      name = line.name()
+      if shape.parameters.has(name) { fail line.error("`{name}` is declared twice") }
+      shape.parameters.push(name)
+      if not line.eat(",") { break }
+    }
+
+    line.need(")")
+  }
+
+  if line.eat_word("align") { shape.alignment = parse_alignment(edit line) }
+  line.need("\{")
+  shape
+}
+
+fn parse_alignment(edit line: Line) -> Alignment {
+  size = line.size()
+  Alignment.of(size) else fail line.error("an alignment is at least 1")
+}
+
+fn parse_value(edit line: Line, kind: Kind) -> Number {
+  value = line.integer()
+  if not kind.holds(value) { fail line.error("{value} doesn't fit in {kind.name}") }
+  value
+}
+
+fn parse_body(edit layout: Layout, shape: Size, body: [Line]) {
+  layout.shapes[shape].first_field = layout.fields.size
+  for source in body {
+    var line = copy source
+    field = parse_field(layout, edit line, shape)
+    line.finish()
+    layout.fields.push(field)
+    if field.form is :text(some(limit)) {
+      layout.fields.push(Field { ..field, form: :padding(:after_text(limit)) })
+    }
+
+    layout.shapes[shape].field_count = layout.fields.size - layout.shapes[shape].first_field
+  }
+}
+
+fn parse_field(layout: Layout, edit line: Line, shape: Size) -> Field {
+  name = line.name()
+  form: Form = if line.eat(":") {
+    is_taken =
+      layout.shapes[shape].parameters.has(name) or find_field(layout, shape, name) is not none
+    if is_taken { fail line.error("`{name}` is declared twice") }
+    parse_form(layout, edit line, shape)
+  } else if name == "pad" {
+    :padding(:fixed(line.size()))
+  } else if name == "align" {
+    :padding(:align(parse_alignment(edit line)))
+  } else {
+    fail line.error("expected `:` after `{name}`")
+  }
+
+  Field { name, shape, line: line.number, form }
+}
+
+fn parse_form(layout: Layout, edit line: Line, shape: Size) -> Form {
+  word = line.name()
+  if Kind.from_name(word) is some(kind) { return parse_number_form(layout, edit line, shape, kind) }
+  if word == "bytes" {
+    line.need("[")
+    return :array(1, parse_count(layout, edit line, shape))
+  }
+
+  if word == "text" {
+    if not line.eat("[") { return :text(none) }
+    limit = line.size()
+    line.need("]")
+    return :text(limit)
+  }
+
+  entry = parse_instance(layout, edit line, word, shape)
+  if not line.eat("[") { return :nested(entry) }
+  :list(Listing { entry, count: parse_count(layout, edit line, shape) })
+}
+
+fn parse_number_form(layout: Layout, edit line: Line, shape: Size, kind: Kind) -> Form {
+  if line.eat("[") {
+    return :array(kind.size, parse_count(layout, edit line, shape))
+  }
+
+  if line.eat("=") { return :constant(kind, parse_value(edit line, kind)) }
+  if line.eat_word("file_size") { return :file_size(kind) }
+  if not line.eat("->") { return :number(kind) }
+
+  var link = Link { kind, target: parse_instance(layout, edit line, line.name(), shape) }
+  if line.eat_word("from") {
+    name = line.name()
+    link.base = Base.from_name(name) else fail line.error("expected `start`, `field` or `record`")
+  }
+
+  if line.eat_word("null") { link.null = parse_value(edit line, kind) }
+  :link(link)
+}
+
+// `user` is the shape that gives the arguments. It's none for a root, which can't have any.
+fn parse_instance(layout: Layout, edit line: Line, name: Str, user: Size?) -> Instance {
+  shape = layout.shapes.find_where(shape => shape.name == name)
+    else fail line.error("there's no record called `{name}`")
+  var arguments = List<Amount>()
+  if user is some(holder) and line.eat("(") {
+    loop {
+      arguments.push(parse_amount(layout, edit line, holder))
+      if not line.eat(",") { break }
+    }
+
+    line.need(")")
+  }
+
+  needed = layout.shapes[shape].parameters.size
+  if arguments.size != needed {
+    fail line.error("`{name}` takes {needed.with_noun("argument")}")
+  }
+
+  Instance { shape, arguments }
+}
+
+fn parse_count(layout: Layout, edit line: Line, shape: Size) -> Amount {
+  count = parse_amount(layout, edit line, shape)
+  line.need("]")
+  count
+}
+
+// Only a plain number will do, since normalizing rewrites the other kinds.
+fn parse_amount(layout: Layout, edit line: Line, shape: Size) -> Amount {
+  if line.is_at_number() { return :literal(line.integer()) }
+  name = line.name()
+  if layout.shapes[shape].parameters.find(name) is some(position) { return :parameter(position) }
+  position = find_field(layout, shape, name)
+    else fail line.error("`{name}` isn't a parameter or an earlier field")
+  if layout.fields_of(shape)[position].form is not :number(_) {
+    fail line.error("`{name}` isn't a plain number")
+  }
+
+  :field(position)
+}
+
+fn find_field(layout: Layout, shape: Size, name: Str) -> Size? {
+  layout.fields_of(shape).find_where(field => field.name == name and field.form is not :padding(_))
+}
+
+fn check(layout: Layout) {
+  if layout.roots.is_empty() { fail LayoutError { line: none, message: "there's no root" } }
+
+  // A standard arrangement has to leave gaps in these cases, and has to fit the layout itself.
+  leaves_gaps = layout.shapes.any(shape => shape.alignment > 1)
+    or layout.roots.any(root => root.offset > 0 and not root.is_from_end)
+  if leaves_gaps and layout.gaps is none {
+    fail LayoutError {
+      line: none,
+      message: "an aligned record or a root past 0 needs a `gaps` line",
+    }
+  }
+
+  check_nesting(layout)
+}
+
+// No record may contain itself, so a file can't choose how deep the reader recurses.
+fn check_nesting(layout: Layout) {
+  var is_finite = List.filled(layout.shapes.size, false), is_growing = true
+  while is_growing {
+    is_growing = false
+    for shape in 0..layout.shapes.size {
+      if not is_finite[shape] and layout.fields_of(shape).all(field => has_end(field, is_finite)) {
+        is_finite[shape] = true
+        is_growing = true
+      }
+    }
+  }
+
+  if layout.fields.first_where(field => not has_end(field, is_finite)) is some(field) {
+    message =
+      "`{field.name}` nests without end: a record can link to its own kind, but can't contain it"
+    fail LayoutError { line: field.line, message }
+  }
+}
+
+fn has_end(field: Field, is_finite: [Bool]) -> Bool {
+  inner = field.form.inner_shape() else return true
+  is_finite[inner]
+}

@@ -1,0 +1,82 @@
+// Returns the mistake in a layout whose lines are separated by semicolons.
+fn mistake(text: Str) -> Text {
+  _ = parse(text.replace(";", "\n")) catch e { return "{e.line else 0}: {e.message}" }
+  "none"
+}
+
+// Returns the mistake in these fields of a root, which start on line 3.
+fn field_mistake(fields: Str) -> Text { mistake("root r at 0;record r \{;{fields};}") }
+
+test "a layout with each kind of field" {
+  layout = parse("""
+    endian big  # a comment
+    gaps fill 0xff stray 3
+    root head at end - 40
+    record head \{
+      magic: u16 = 0xcafe
+      size: u32 file_size
+      count: u8
+      pad 1
+      name: text[8]
+      items: i16 -> table(count, 2) from field null -1
+    }
+    record table(count, width) align 4 \{
+      cells: cell(width)[count]
+      align 4
+    }
+    record cell(width) \{
+      values: u16[width]
+    }
+    """)
+  expect layout.endian == :big and layout.gaps == Gaps { fill: 255, max_stray: 3 }
+  expect layout.roots == [Root { shape: 0, offset: 40, is_from_end: true }]
+  expect layout.shapes.map(shape => (shape.field_count, Int(shape.alignment)))
+    == [(7, 1), (2, 4), (1, 1)]
+
+  target = Instance { shape: 1, arguments: [:field(2), :literal(2)] }
+  expected: List<Form> = [
+    :constant(:u16, 0xcafe),
+    :file_size(:u32),
+    :number(:u8),
+    :padding(:fixed(1)),
+    :text(8),
+    :padding(:after_text(8)),
+    :link(Link { kind: :i16, target, base: :field, null: -1 }),
+    :list(Listing {
+      entry: Instance { shape: 2, arguments: [:parameter(1)] },
+      count: :parameter(0),
+    }),
+    :padding(:align(4)),
+    :array(2, :parameter(0)),
+  ]
+  expect layout.fields.map(field => field.form) == expected
+}
+
+test mistake {
+  ""                                      => "0: there's no root"
+  "root r at 0"                           => "1: there's no record called `r`"
+  "struct r"                              => "1: `struct` isn't a kind of declaration"
+  "endian big;endian big"                 => "2: `endian` is given twice"
+  "gaps fill 256"                         => "1: 256 doesn't fit in u8"
+  "record r \{;a: u8"                     => "1: this record has no `}`"
+  "record u8 \{;}"                        => "1: `u8` is a built-in type"
+  "record r \{;};record r \{;}"           => "3: `r` is declared twice"
+  "record r align 0 \{;}"                 => "1: an alignment is at least 1"
+  "record r(n) \{;};root r at 0"          => "3: `r` takes 1 argument"
+  "record r \{;};root r at 0;root r at 0" => "4: another root is already there"
+  "record r \{;};root r at end - 1;root r at end - 2" => "4: only one root can be at the end"
+  "record r \{;};root r at 4"             => "0: an aligned record or a root past 0 needs a `gaps` line"
+}
+
+test field_mistake {
+  "pad: u8;align: u8;record: u8;pad 1;pad 2" => "none"
+  "a u8"                                     => "3: expected `:` after `a`"
+  "a: u8;a: u8"                              => "4: `a` is declared twice"
+  "a: u8 b"                                  => "3: unexpected `b`"
+  "a: bytes[b];b: u8"                        => "3: `b` isn't a parameter or an earlier field"
+  "a: u8 file_size;b: bytes[a]"              => "4: `a` isn't a plain number"
+  "a: u64 = 0x10000000000000000"             => "3: `0x10000000000000000` isn't a number of up to 64 bits"
+  "pad -1"                                   => "3: -1 isn't a possible size"
+  "a: u8 -> r from there"                    => "3: expected `start`, `field` or `record`"
+  "a: r[2]"                                  => "3: `a` nests without end: a record can link to its own kind, but can't contain it"
+}
