@@ -70,3 +70,24 @@ pub fn Form.inner_shape(self) -> Size? {
     else => none
   }
 }
+
+// Returns whether a run of bytes that's in no record is harmless.
+pub fn Layout.is_padding(self, gap: [u8]) -> Bool {
+  // Unless the layout says otherwise, no byte is dismissed.
+  claim if @gaps is none { result == gap.is_empty() }
+  claim if @gaps is some(gaps) and gap.size > gaps.max_stray {
+    result == every byte in gap { byte == gaps.fill }
+  }
+
+  gaps = @gaps else return gap.is_empty()
+  gap.size <= gaps.max_stray or gap.all(byte => byte == gaps.fill)
+}
+
+// Returns the offset that a link counts from, given where it and its record start.
+pub fn Base.origin(self, link_start: Size, record_start: Size) -> Size {
+  match self {
+    :start => 0
+    :field => link_start
+    :record => record_start
+  }
+}

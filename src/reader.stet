@@ -1,0 +1,289 @@
+// Splits a file into records, by following links from the roots.
+import ./document { Document, Node, Part, Span, hex_offset }
+import ./layout { Amount, Form, Instance, Layout, Link, Listing, Padding }
+import ./number { Kind, Number }
+
+// The file isn't what the layout describes.
+pub data Misfit { message: Text }
+
+type Reader {
+  document: Document,
+  waiting: Deque<Target> = Deque(),
+  by_offset: Map<Size, Known> = Map(),
+  bytes_read: Int = 0,
+}
+
+// A link that hasn't been followed yet.
+data Target { link: Size, offset: Size, shape: Size, arguments: List<Number> }
+
+data Known { node: Size, arguments: List<Number> }
+
+// The record whose fields are being read.
+data Scope { shape: Size, start: Size, first: Size, arguments: [Number] }
+
+pub fn read(layout: Layout, bytes: [u8]) -> Document fails Misfit {
+  var reader = Reader { document: Document { layout, bytes } }
+  reader.read_roots()
+  reader.follow_links()
+
+  var document = take reader.document
+  sort_records(edit document)
+  find_unexplained(edit document)
+  document
+}
+
+pub fn misfit(document: Document, node: Size, problem: Str) -> Misfit {
+  Misfit { message: "{document.path(node)} at {hex_offset(document.nodes[node].start)} {problem}" }
+}
+
+fn Reader.read_roots(edit self) {
+  size = @document.bytes.size
+  for root in @document.layout.roots {
+    if root.offset > size {
+      fail Misfit {
+        message: "the file is too short for {@document.layout.shapes[root.shape].name}",
+      }
+    }
+
+    offset = if root.is_from_end { size - root.offset } else { root.offset }
+    node = @read_record(@document.nodes.size, offset, root.shape, [])
+    if root.is_from_end and @document.nodes[node].end != size {
+      fail misfit(@document, node, "doesn't end the file")
+    }
+
+    @document.roots.push(node)
+  }
+}
+
+fn Reader.follow_links(edit self) {
+  // If more bytes have been read than there are, records overlap, and `sort_records` will say so.
+  // Reading on could take quadratic time.
+  while @bytes_read <= @document.bytes.size {
+    target = @waiting.pop_front() else return
+    node = @find_known(target)
+      else @read_record(target.link, target.offset, target.shape, target.arguments)
+    @document.nodes[target.link].part = :link(node)
+  }
+}
+
+fn Reader.find_known(self, target: Target) -> Size? {
+  known = try @by_offset.get(target.offset)
+  if @document.shape_of(known.node) != target.shape or known.arguments != target.arguments {
+    return none
+  }
+
+  known.node
+}
+
+fn Reader.read_record(
+  edit self,
+  parent: Size,
+  offset: Size,
+  shape: Size,
+  arguments: [Number],
+) -> Size {
+  node = @add_nodes(parent, 1)
+  end = @read_fields(node, offset, shape, arguments)
+  @document.records.push(node)
+
+  // Whether two empty records have the same offset is an accident of placement, so each link to
+  // one gets its own.
+  if end == offset { return node }
+
+  alignment = @document.layout.shapes[shape].alignment
+  if offset % alignment != 0 {
+    fail misfit(@document, node, "isn't aligned to {alignment} bytes")
+  }
+
+  @by_offset[offset] = Known { node, arguments }
+  @bytes_read += end - offset
+  node
+}
+
+// Returns the first of the new nodes.
+fn Reader.add_nodes(edit self, parent: Size, count: Size) -> Size {
+  first = @document.nodes.size
+  @document.nodes.grow_by(count, Node { start: 0, end: 0, parent, part: :value })
+  first
+}
+
+// Returns where the record ends.
+fn Reader.read_fields(edit self, node: Size, start: Size, shape: Size, arguments: [Number]) -> Size
+    fails Misfit {
+  fields = @document.layout.fields_of(shape)
+  first = @add_nodes(node, fields.size)
+  @document.nodes[node].start = start
+  @document.nodes[node].part = :fields(shape, first)
+
+  scope = Scope { shape, start, first, arguments }
+  var at = start
+  for position, field in fields {
+    @document.nodes[first + position].start = at
+    at = @read_field(first + position, at, field.form, scope)
+    @document.nodes[first + position].end = at
+  }
+
+  @document.nodes[node].end = at
+  at
+}
+
+// Returns where the field ends.
+fn Reader.read_field(edit self, node: Size, at: Size, form: Form, scope: Scope) -> Size {
+  match form {
+    :number(kind) => @end_of(node, kind.size)
+    :constant(kind, expected) => @read_exactly(node, kind, expected)
+    :file_size(kind) => {
+      @document.nodes[node].part = :file_size
+      @read_exactly(node, kind, @document.bytes.size)
+    }
+    :array(item_size, count) => @end_of(node, @count(node, count, scope) * item_size)
+    :text(limit) => @read_text(node, at, limit)
+    :padding(padding) => {
+      @document.nodes[node].part = :padding
+      @end_of(node, @padding_size(node, padding, at - scope.start))
+    }
+    :link(link) => @read_link(node, link, scope)
+    :nested(instance) => @read_fields(node, at, instance.shape, @arguments(instance, scope))
+    :list(listing) => @read_list(node, at, listing, scope)
+  }
+}
+
+// Returns where a field of this size ends, if that's inside the file.
+fn Reader.end_of(self, node: Size, size: i128) -> Size {
+  require size >= 0
+  claim if succeeds { result <= @document.bytes.size }
+
+  start = @document.nodes[node].start
+  if size > @document.bytes.size - start {
+    fail misfit(@document, node, "runs past the end of the file")
+  }
+
+  Size(start + size)
+}
+
+fn Reader.read_exactly(self, node: Size, kind: Kind, expected: Number) -> Size {
+  end = @end_of(node, kind.size)
+  found = @document.number_at(node, kind)
+  if found != expected {
+    fail misfit(@document, node, "is {found}, but should be {expected}")
+  }
+
+  end
+}
+
+fn Reader.read_text(self, node: Size, at: Size, limit: Size?) -> Size {
+  end = if limit is some(size) { @end_of(node, size) } else { @document.bytes.size }
+  if @document.bytes[at..end].find(0) is some(length) { return at + length + 1 }
+  if limit is none { fail misfit(@document, node, "has no zero byte to end it") }
+  end
+}
+
+fn Reader.padding_size(self, node: Size, padding: Padding, offset_in_record: Size) -> Int {
+  match padding {
+    :fixed(size) => size
+    :align(alignment) => offset_in_record.round_up(alignment) - offset_in_record
+    :after_text(size) => size - @document.nodes[node - 1].size()
+  }
+}
+
+fn Reader.read_link(edit self, node: Size, link: Link, scope: Scope) -> Size {
+  end = @end_of(node, link.kind.size)
+  stored = @document.number_at(node, link.kind)
+  if link.null == stored { return end }
+
+  offset = link.base.origin(@document.nodes[node].start, scope.start) + stored
+  if not 0 <= offset <= @document.bytes.size {
+    fail misfit(@document, node, "points outside the file")
+  }
+
+  arguments = @arguments(link.target, scope)
+  @waiting.push_back(Target {
+    link: node,
+    offset: Size(offset),
+    shape: link.target.shape,
+    arguments,
+  })
+
+  end
+}
+
+fn Reader.read_list(edit self, node: Size, start: Size, listing: Listing, scope: Scope) -> Size {
+  // Each entry takes at least a byte, so a damaged count is caught before memory is set aside.
+  count = @end_of(node, @count(node, listing.count, scope)) - start
+  first = @add_nodes(node, count)
+  @document.nodes[node].part = :entries(first, count)
+
+  arguments = @arguments(listing.entry, scope)
+  var at = start
+  for entry in first..first + count {
+    end = @read_fields(entry, at, listing.entry.shape, arguments)
+    if end == at {
+      fail misfit(@document, entry, "is a list entry with no bytes")
+    }
+
+    at = end
+  }
+
+  at
+}
+
+fn Reader.amount(self, amount: Amount, scope: Scope) -> Number {
+  match amount {
+    :literal(value) => value
+    :parameter(position) => scope.arguments[position]
+    :field(position) => {
+      :number(kind) = @document.layout.fields_of(scope.shape)[position].form
+        else panic("the parser allows only plain numbers as amounts")
+      @document.number_at(scope.first + position, kind)
+    }
+  }
+}
+
+fn Reader.count(self, node: Size, amount: Amount, scope: Scope) -> Number {
+  count = @amount(amount, scope)
+  if count < 0 { fail misfit(@document, node, "has a count of {count}") }
+  count
+}
+
+fn Reader.arguments(self, instance: Instance, scope: Scope) -> List<Number> {
+  instance.arguments.map(amount => @amount(amount, scope))
+}
+
+// An empty record goes before one that starts at the same offset.
+fn sort_records(edit document: Document) {
+  nodes = document.nodes[..]
+  document.records.sort_by_int(node => 2 * nodes[node].start + Int(nodes[node].size() > 0))
+
+  var previous: Size? = none
+  for node in document.records {
+    if nodes[node].size() == 0 { continue }
+    if previous is some(other) and nodes[other].end > nodes[node].start {
+      fail misfit(
+        document,
+        node,
+        "overlaps {document.path(other)} at {hex_offset(nodes[other].start)}",
+      )
+    }
+
+    previous = node
+  }
+}
+
+fn find_unexplained(edit document: Document) {
+  var unexplained = List<Span>(), at: Size = 0
+  for record in document.records {
+    node = document.nodes[record]
+    if node.size() == 0 { continue }
+    if not document.layout.is_padding(document.bytes[at..node.start]) {
+      unexplained.push(Span { start: at, end: node.start })
+    }
+
+    at = node.end
+  }
+
+  if not document.layout.is_padding(document.bytes[at..]) {
+    unexplained.push(Span { start: at, end: document.bytes.size })
+  }
+
+  document.unexplained = unexplained
+}

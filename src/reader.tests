@@ -1,0 +1,80 @@
+import ./samples { bytes_of, layout_of }
+
+// Lists a file's records and unexplained bytes, or says why it doesn't fit.
+fn outline(layout_text: Str, hex: Str) -> Text {
+  layout = layout_of(layout_text)
+  bytes = bytes_of(hex)
+  document = read(layout, bytes) catch e { return e.message }
+  records = document.records.map(node => {
+    "{document.path(node)} {document.nodes[node].start}..{document.nodes[node].end}"
+  })
+
+  (records + document.unexplained.map(span => "? {span.start}..{span.end}")).join(", ")
+}
+
+const pair = `root r at 0; record r {; a: u8 -> s; b: u8 -> s null 0; }; record s {; t: text; }`
+
+test "links are followed, and a shared record is read once" {
+  expect outline(pair, "0402 6100 6200") == "r 0..2, r.b 2..4, r.a 4..6"
+  expect outline(pair, "0202 6100") == "r 0..2, r.a 2..4"
+  expect outline(pair, "0200 6100") == "r 0..2, r.a 2..4"
+}
+
+test "links can be relative, and can form a cycle" {
+  ring = `root r at 0; record r {; pad 1; next: i8 -> r from BASE; }`
+  expect outline(ring.replace("BASE", "field"), "0001 00fd") == "r 0..2, r.next 2..4"
+  expect outline(ring.replace("BASE", "record"), "0002 00fe") == "r 0..2, r.next 2..4"
+}
+
+test "a root can end the file" {
+  trailer = `root r at end - 2; record r {; n: u8; a: u8 -> s(n); }; record s(n) {; b: u16[n]; }`
+  expect outline(trailer, "aaaa bbbb 0200") == "r.a 0..4, r 4..6"
+  expect outline(trailer, "00") == "the file is too short for r"
+  expect outline(trailer.replace("- 2", "- 3"), "000000") == "r at 0x0 doesn't end the file"
+}
+
+test "inner padding and fixed-size text take the right room" {
+  layout = `root r at 0; record r {; a: text[3]; e: e[2]; }; record e {; t: text; align 2; }`
+  expect outline(layout, "6100ff 616200ff 6100") == "r 0..9"
+  expect outline(layout, "616263 00ff 00ff") == "r 0..7"
+}
+
+test "bytes in no record are padding only as far as the layout says" {
+  expect outline(pair, "0300 00 6100") == "r 0..2, r.a 3..5, ? 2..3"
+  expect outline("gaps fill 0;" + pair, "0300 00 6100 01") == "r 0..2, r.a 3..5, ? 5..6"
+  expect outline("gaps fill 0 stray 1;" + pair, "0300 07 6100 0100") == "r 0..2, r.a 3..5, ? 5..7"
+  expect outline("gaps fill 0 stray any;" + pair, "0300 07 6100 0100") == "r 0..2, r.a 3..5"
+}
+
+test "empty records are never shared, and can be anywhere" {
+  layout = `root r at 0; record r {; a: u8 -> s; b: u8 -> s; c: u8 -> s; }; record s {; }`
+  expect outline(layout, "030103") == "r 0..3, r.b 1..1, r.a 3..3, r.c 3..3"
+}
+
+test "a file that doesn't fit is refused with the place and the reason" {
+  expect outline(pair, "00") == "r.b at 0x1 runs past the end of the file"
+  expect outline(pair, "0900") == "r.a at 0x0 points outside the file"
+  expect outline(pair, "0200 61") == "r.a.t at 0x2 has no zero byte to end it"
+  expect outline(pair, "0203 6100") == "r.b at 0x3 overlaps r.a at 0x2"
+  expect outline("gaps fill 0;" + pair.replace("record s", "record s align 4"), "0200 6100")
+    == "r.a at 0x2 isn't aligned to 4 bytes"
+  expect outline(`root r at 0; record r {; m: u8 = 7; }`, "08")
+    == "r.m at 0x0 is 8, but should be 7"
+  expect outline(`root r at 0; record r {; s: u8 file_size; }`, "08")
+    == "r.s at 0x0 is 8, but should be 1"
+}
+
+test "a damaged count is refused before memory is set aside" {
+  layout = `root r at 0; record r {; n: i64; e: e[n]; }; record e {; }`
+  expect outline(layout, "ffffffffffffff7f") == "r.e at 0x8 runs past the end of the file"
+  expect outline(layout, "ffffffffffffffff") == "r.e at 0x8 has a count of -1"
+  expect outline(layout, "0100000000000000 00") == "r.e[0] at 0x8 is a list entry with no bytes"
+}
+
+test "a long chain of links needs no deep recursion, and its path is cut short" {
+  layout = layout_of(`root r at 0; record r {; next: u8 -> r from field null 0; }`)
+  bytes = List.filled(100_000, u8(1)) + [0]
+  document = read(layout, bytes)
+  expect document.records.size == 100_001
+  expect document.path(document.records[100_000]) == "(…)" + ".next".repeat(16)
+}
