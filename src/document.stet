@@ -1,5 +1,6 @@
 // A file that has been split up as its layout says. reader.stet builds it.
-import ./layout { Field, Layout }
+import codec
+import ./layout { Field, KeyPath, Layout, Listing }
 import ./number { Kind, Number }
 
 pub data Document {
@@ -16,7 +17,12 @@ pub data Document {
 
   // Bytes that are in no record, and that the layout doesn't allow as padding.
   unexplained: List<Span> = [],
+
+  // The entries of each unordered list, sorted by their keys, which are all different.
+  sorted_lists: Map<Size, List<Entry>> = Map(),
 }
+
+pub data Entry { node: Size, key: List<u8> }
 
 pub data Span { start: Size, end: Size }
 
@@ -62,17 +68,65 @@ pub fn Document.field_index(self, node: Size) -> Size {
 
 pub fn Document.field_of(self, node: Size) -> read Field { @layout.fields[@field_index(node)] }
 
+pub fn Document.listing_of(self, node: Size) -> read Listing {
+  :list(listing) = @field_of(node).form else panic("the node is a list")
+  listing
+}
+
+// Returns the field that a key path leads to, and how many records lie beyond the entry on the
+// way. It stops early at a field that leads nowhere, such as a null link.
+pub fn Document.follow(self, entry: Size, path: KeyPath) -> (Size, Size) {
+  var field = @children(entry).start + path.steps[0]
+  for depth, step in path.steps[1..] {
+    record = match @nodes[field].part {
+      :fields(_, _) => field
+      :link(target) => target
+      else => return (field, depth)
+    }
+
+    field = @children(record).start + step
+  }
+
+  (field, path.steps.size - 1)
+}
+
+// Returns a value as it appears in messages.
+pub fn Document.show(self, node: Size) -> Text {
+  bytes = @bytes_of(node)
+  match @field_of(node).form {
+    :number(kind) => "{@number_at(node, kind)}"
+    :link(_) => "null"
+    :text(_) => show_bytes(bytes.cut(0).0)
+    else => show_bytes(bytes)
+  }
+}
+
+const max_shown_bytes = 40
+
+fn show_bytes(bytes: [u8]) -> Text {
+  is_text = bytes.all(byte => byte is ' '..='~')
+  shown = bytes.first_items(if is_text { max_shown_bytes } else { max_shown_bytes / 2 })
+  more = if shown.size < bytes.size { "…" } else { "" }
+  if is_text { "\"{shown.utf8_lossy()}{more}\"" } else { "<{codec.hex(shown)}{more}>" }
+}
+
+// Returns an entry's key, or its index if the list is ordered or hasn't been sorted yet.
+fn Document.entry_label(self, list: Size, entry: Size) -> Text {
+  if not @sorted_lists.has(list) { return "{entry - @children(list).start}" }
+  @listing_of(list).key.map(path => "{path.names[0]}={@show(@follow(entry, path).0)}").join(", ")
+}
+
 // A chain of links can be as long as the file, so a path shows only its last steps.
 const max_path_steps = 16
 
-// Returns how a node is reached from a root, such as "header.table.symbols[2].name".
+// Returns how a node is reached from a root, such as header.symbols[name="main"].lines[2].
 pub fn Document.path(self, node: Size) -> Text {
   var steps = List<Text>(), at = node
   while @nodes[at].parent != at and steps.size < max_path_steps {
     parent = @nodes[at].parent
     match @nodes[parent].part {
       :fields(_, _) => steps.push(".{@field_of(at).name}")
-      :entries(first, _) => steps.push("[{at - first}]")
+      :entries(_, _) => steps.push("[{@entry_label(parent, at)}]")
       else => {}
     }
 

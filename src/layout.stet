@@ -47,7 +47,12 @@ pub type Amount = literal(Number) | field(Size) | parameter(Size)
 
 pub data Instance { shape: Size, arguments: List<Amount> }
 pub data Link { kind: Kind, target: Instance, base: Base = :start, null: Number? = none }
-pub data Listing { entry: Instance, count: Amount }
+
+// A list that has a key is unordered.
+pub data Listing { entry: Instance, count: Amount, key: List<KeyPath> = [] }
+
+// The way from an entry to one part of its key. Each step is a field's position in its record.
+pub data KeyPath { names: List<Text>, steps: List<Size> = [] }
 
 // What a link counts from: the start of the file, the link itself, or the record that holds it.
 pub type Base = start | field | record

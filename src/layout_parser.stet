@@ -1,6 +1,6 @@
 // Parses a layout. README.md describes the language.
 import ./layout { Alignment, Amount, Base, Field, Form, Gaps, Instance, Layout, Link, Listing }
-import ./layout { Root, Shape }
+import ./layout { KeyPath, Root, Shape }
 import ./layout_line { LayoutError, Line }
 import ./number { Endian, Kind, Number }
 
@@ -34,6 +34,7 @@ pub fn parse(text: Str) -> Layout fails LayoutError {
   if open_record is some(line) { fail LayoutError { line, message: "this record has no `}`" } }
   for shape, body in bodies { parse_body(edit layout, shape, body) }
   for edit line in root_lines { layout.roots.push(parse_root(layout, edit line)) }
+  resolve_keys(edit layout)
   check(layout)
   layout
 }
@@ -167,7 +168,20 @@ fn parse_form(layout: Layout, edit line: Line, shape: Size) -> Form {
 
   entry = parse_instance(layout, edit line, word, shape)
   if not line.eat("[") { return :nested(entry) }
-  :list(Listing { entry, count: parse_count(layout, edit line, shape) })
+  var listing = Listing { entry, count: parse_count(layout, edit line, shape) }
+  if line.eat_word("unordered") { listing.key = parse_key(edit line) }
+  :list(listing)
+}
+
+fn parse_key(edit line: Line) -> List<KeyPath> {
+  line.need_word("by")
+  var key = List<KeyPath>()
+  loop {
+    var names: List<Text> = [line.name()]
+    while line.eat(".") { names.push(line.name()) }
+    key.push(KeyPath { names })
+    if not line.eat(",") { return key }
+  }
 }
 
 fn parse_number_form(layout: Layout, edit line: Line, shape: Size, kind: Kind) -> Form {
@@ -233,6 +247,46 @@ fn parse_amount(layout: Layout, edit line: Line, shape: Size) -> Amount {
 
 fn find_field(layout: Layout, shape: Size, name: Str) -> Size? {
   layout.fields_of(shape).find_where(field => field.name == name and field.form is not :padding(_))
+}
+
+fn resolve_keys(edit layout: Layout) {
+  for index in 0..layout.fields.size {
+    :list(listing) = layout.fields[index].form else continue
+    line = layout.fields[index].line
+    key = listing.key.map(path => resolve_path(layout, listing.entry.shape, path.names, line))
+    layout.fields[index].form = :list(Listing { ..listing, key })
+  }
+}
+
+// A key has to end at a meaningful value, or a harmless change could alter the standard order.
+fn resolve_path(layout: Layout, entry: Size, names: [Text], line: Int) -> KeyPath {
+  var steps = List<Size>(), shape = entry
+  for index, name in names {
+    position = find_field(layout, shape, name)
+      else fail LayoutError { line, message: "`{layout.shapes[shape].name}` has no field `{name}`" }
+
+    steps.push(position)
+    form = layout.fields_of(shape)[position].form
+    if index < names.size - 1 {
+      shape = shape_beyond(form)
+        else fail LayoutError { line, message: "`{name}` doesn't lead to one kind of record" }
+    } else if form is not :number(_) | :array(_, _) | :text(_) {
+      fail LayoutError {
+        line,
+        message: "a key has to end at a number, bytes or text, not at `{name}`",
+      }
+    }
+  }
+
+  KeyPath { names, steps }
+}
+
+fn shape_beyond(form: Form) -> Size? {
+  match form {
+    :nested(instance) => instance.shape
+    :link(link) => link.target.shape
+    else => none
+  }
 }
 
 fn check(layout: Layout) {

@@ -80,3 +80,12 @@ test field_mistake {
   "a: u8 -> r from there"                    => "3: expected `start`, `field` or `record`"
   "a: r[2]"                                  => "3: `a` nests without end: a record can link to its own kind, but can't contain it"
 }
+
+test "a key has to lead to a meaningful value" {
+  list = `root r at 0; record r {; e: e[2] unordered by KEY; }; record e {; n: u8; to: u8 -> e; }`
+  expect mistake(list.replace("KEY", "n, to.to.n")) == "none"
+  expect mistake(list.replace("KEY", "to.x")) == "3: `e` has no field `x`"
+  expect mistake(list.replace("KEY", "n.n")) == "3: `n` doesn't lead to one kind of record"
+  expect mistake(list.replace("KEY", "to"))
+    == "3: a key has to end at a number, bytes or text, not at `to`"
+}

@@ -1,5 +1,6 @@
 // Splits a file into records, by following links from the roots.
 import ./document { Document, Node, Part, Span, hex_offset }
+import ./keys
 import ./layout { Amount, Form, Instance, Layout, Link, Listing, Padding }
 import ./number { Kind, Number }
 
@@ -29,6 +30,7 @@ pub fn read(layout: Layout, bytes: [u8]) -> Document fails Misfit {
   var document = take reader.document
   sort_records(edit document)
   find_unexplained(edit document)
+  sort_lists(edit document)
   document
 }
 
@@ -286,4 +288,18 @@ fn find_unexplained(edit document: Document) {
   }
 
   document.unexplained = unexplained
+}
+
+fn sort_lists(edit document: Document) {
+  for list in 0..document.nodes.size {
+    if document.nodes[list].part is not :entries(_, _) { continue }
+    if document.listing_of(list).key.is_empty() { continue }
+
+    entries = keys.sorted_entries(document, list)
+    repeat = keys.find_repeat(entries)
+    document.sorted_lists[list] = entries
+    if repeat is some(entry) {
+      fail misfit(document, entry, "has the same key as another entry")
+    }
+  }
 }

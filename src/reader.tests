@@ -78,3 +78,14 @@ test "a long chain of links needs no deep recursion, and its path is cut short" 
   expect document.records.size == 100_001
   expect document.path(document.records[100_000]) == "(…)" + ".next".repeat(16)
 }
+
+test "entries are named by their keys, which have to differ" {
+  layout = `root r at 0; record r {; e: e[2] unordered by n, to.t; }`
+    + `; record e {; n: i8; to: u8 -> s null 0; }; record s {; t: text; }`
+  expect outline(layout, "ff04 ff06 6100 0a00")
+    == `r 0..4, r.e[n=-1, to="a"].to 4..6, r.e[n=-1, to=<0a>].to 6..8`
+  expect outline(layout, "0104 0106 6100 6100")
+    == `r.e[n=1, to="a"] at 0x2 has the same key as another entry`
+  expect outline(layout, "0100 0100")
+    == "r.e[n=1, to=null] at 0x2 has the same key as another entry"
+}
