@@ -96,3 +96,19 @@ pub fn Base.origin(self, link_start: Size, record_start: Size) -> Size {
     :record => record_start
   }
 }
+
+// Returns the offset that a stored link leads to, or none if it's null.
+pub fn Link.decode(self, origin: Size, stored: Number) -> i128? {
+  if @null == stored { none } else { origin + stored }
+}
+
+// Returns what to store so that the link leads to `offset`, if it can.
+pub fn Link.encode(self, origin: Size, offset: Size) -> Number? {
+  claim if result is some(stored) { @kind.holds(stored) and @decode(origin, stored) == offset }
+  claim if result is none {
+    every stored: Number { not @kind.holds(stored) or @decode(origin, stored) != offset }
+  }
+
+  stored: Number = offset - origin
+  if @kind.holds(stored) and @null != stored { stored } else { none }
+}

@@ -190,10 +190,8 @@ fn Reader.padding_size(self, node: Size, padding: Padding, offset_in_record: Siz
 
 fn Reader.read_link(edit self, node: Size, link: Link, scope: Scope) -> Size {
   end = @end_of(node, link.kind.size)
-  stored = @document.number_at(node, link.kind)
-  if link.null == stored { return end }
-
-  offset = link.base.origin(@document.nodes[node].start, scope.start) + stored
+  origin = link.base.origin(@document.nodes[node].start, scope.start)
+  offset = link.decode(origin, @document.number_at(node, link.kind)) else return end
   if not 0 <= offset <= @document.bytes.size {
     fail misfit(@document, node, "points outside the file")
   }

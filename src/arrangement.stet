@@ -1,0 +1,105 @@
+// Writes a content as a file in the standard arrangement. It never sees the original file, so
+// nothing harmless in that file can affect the result.
+import ./content { Content, Hole }
+import ./layout { Layout }
+import ./number { Kind, Number }
+
+// In the standard arrangement, this field can't hold the value that it would need.
+pub data NoRoom { field: Size, value: i128 }
+
+data Placement { offsets: List<Size>, file_size: Size }
+
+pub fn arrange(layout: Layout, content: Content) -> List<u8> fails NoRoom {
+  placement = place(layout, content)
+  var file = List.filled(placement.file_size, layout.gaps?.fill else 0)
+  for index, record in content.records {
+    offset = placement.offsets[index]
+    file[offset..offset + (record.end - record.start)].copy_from(
+      content.bytes[record.start..record.end]
+    )
+
+    shift = offset - record.start
+    for hole in content.holes[record.first_hole..record.end_hole] {
+      (kind, value) = value_for(layout, placement, hole, shift)
+      kind.store(layout.endian, edit file, hole.at + shift, value)
+    }
+  }
+
+  file
+}
+
+// `shift` turns a position in the content's bytes into one in the file.
+fn value_for(layout: Layout, placement: Placement, hole: Hole, shift: Int) -> (Kind, Number) {
+  field = hole.field
+  match (layout.fields[field].form, hole.filling) {
+    (:link(link), :link(target)) => {
+      origin = link.base.origin(hole.at + shift, hole.holder + shift)
+      offset = placement.offsets[target]
+      (link.kind, link.encode(origin, offset) else fail NoRoom { field, value: offset - origin })
+    }
+    (:file_size(kind), :file_size) => {
+      if not kind.holds(placement.file_size) { fail NoRoom { field, value: placement.file_size } }
+      (kind, placement.file_size)
+    }
+    else => panic("a hole's filling suits its field")
+  }
+}
+
+// Roots stay where the layout puts them, and the other records are packed between them.
+fn place(layout: Layout, content: Content) -> Placement {
+  var offsets = List.filled(content.records.size, Size(0)), at: Size = 0
+  for index, root in layout.roots {
+    if root.is_from_end { continue }
+    offsets[index] = root.offset
+    at = max(at, root.offset + content.records[index].end - content.records[index].start)
+  }
+
+  for index in placing_order(layout, content) {
+    record = content.records[index]
+    if record.end > record.start { at = at.round_up(layout.shapes[record.shape].alignment) }
+    offsets[index] = at
+    at += record.end - record.start
+  }
+
+  Placement { offsets, file_size: at }
+}
+
+// Links lead away from the root, unless they form a cycle. So they point forward in a file that
+// starts with its root, as unsigned relative links must, and backward in one that ends with it,
+// which keeps an archive's directory next to its trailer.
+fn placing_order(layout: Layout, content: Content) -> List<Size> {
+  end_root = layout.roots.find_where(root => root.is_from_end)
+  var order = targets_first(content, layout.roots.size, is_mirrored: end_root is none)
+  if end_root is some(root) { order.push(root) } else { order.reverse() }
+  order
+}
+
+data Visit { record: Size, holes_done: Size }
+
+// Lists the records other than roots, each after those that it links to. With `is_mirrored`, it
+// takes each record's links last to first, so that the reversed list has them first to last.
+fn targets_first(content: Content, root_count: Size, is_mirrored: Bool = false) -> List<Size> {
+  var order = List<Size>(), stack = List<Visit>()
+  var is_seen = List.filled_by(content.records.size, index => index < root_count)
+  for i in 0..root_count {
+    stack.push(Visit { record: if is_mirrored { i } else { root_count - 1 - i }, holes_done: 0 })
+  }
+
+  while stack.pop() is some(visit) {
+    record = content.records[visit.record]
+    holes = content.holes[record.first_hole..record.end_hole]
+    if visit.holes_done == holes.size {
+      if visit.record >= root_count { order.push(visit.record) }
+      continue
+    }
+
+    stack.push(Visit { ..visit, holes_done: visit.holes_done + 1 })
+    hole = holes[if is_mirrored { holes.size - 1 - visit.holes_done } else { visit.holes_done }]
+    if hole.filling is :link(target) and not is_seen[target] {
+      is_seen[target] = true
+      stack.push(Visit { record: target, holes_done: 0 })
+    }
+  }
+
+  order
+}

@@ -1,0 +1,86 @@
+// What a file means, with every harmless choice taken out, so that two files are equivalent exactly
+// when their contents are equal. Like an object file, it has no offsets yet, only holes for them.
+import ./document { Document }
+
+pub data Content {
+  // Every record's bytes, with entries in key order, and zeros for padding and holes.
+  bytes: List<u8> = [],
+
+  // The roots, and then the other records in the order that links first reach them.
+  records: List<Record> = [],
+  holes: List<Hole> = [],
+}
+
+// Its ranges in `Content.bytes` and `Content.holes`.
+pub data Record { shape: Size, start: Size, end: Size, first_hole: Size, end_hole: Size }
+
+// `at` and `holder` are where the field, and the record or entry that it's in, start in
+// `Content.bytes`.
+pub data Hole { field: Size, at: Size, holder: Size, filling: Filling }
+
+pub type Filling = link(record: Size) | file_size
+
+type Collector {
+  document: read Document,
+  content: Content = Content {},
+
+  // The node for each record of the content, and the way back.
+  queue: List<Size> = [],
+  indexes: Map<Size, Size> = Map(),
+}
+
+pub fn of(document: Document) -> Content {
+  var collector = Collector { document }
+  for root in document.roots { _ = collector.index_of(root) }
+  while collector.content.records.size < collector.queue.size {
+    collector.add_record(collector.queue[collector.content.records.size])
+  }
+
+  take collector.content
+}
+
+// Returns a record's index in the content, and queues the record if it's new.
+fn Collector.index_of(edit self, node: Size) -> Size {
+  index = @indexes.get_or_insert(node, @queue.size)
+  if index == @queue.size { @queue.push(node) }
+  index
+}
+
+fn Collector.add_record(edit self, node: Size) {
+  start = @content.bytes.size
+  first_hole = @content.holes.size
+  @add_node(node, start)
+  @content.records.push(Record {
+    shape: @document.shape_of(node),
+    start,
+    end: @content.bytes.size,
+    first_hole,
+    end_hole: @content.holes.size,
+  })
+}
+
+fn Collector.add_node(edit self, node: Size, holder: Size) {
+  document = @document
+  match document.nodes[node].part {
+    :value => @content.bytes.extend(document.bytes_of(node))
+    :padding => @content.bytes.grow_by(document.nodes[node].size(), 0)
+    :file_size => @add_hole(node, holder, :file_size)
+    :link(target) => @add_hole(node, holder, :link(@index_of(target)))
+    :fields(_, _) => {
+      start = @content.bytes.size
+      children = document.children(node)
+      for child in children.start..children.end { @add_node(child, start) }
+    }
+    :entries(first, count) => if document.sorted_lists.get(node) is some(entries) {
+      for entry in entries { @add_node(entry.node, holder) }
+    } else {
+      for entry in first..first + count { @add_node(entry, holder) }
+    }
+  }
+}
+
+fn Collector.add_hole(edit self, node: Size, holder: Size, filling: Filling) {
+  field = @document.field_index(node)
+  @content.holes.push(Hole { field, at: @content.bytes.size, holder, filling })
+  @content.bytes.grow_by(@document.nodes[node].size(), 0)
+}

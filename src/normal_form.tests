@@ -1,0 +1,82 @@
+import ./arrangement { NoRoom }
+import ./samples { bytes_of, layout_of }
+
+// Checks that each file normalizes to `expected`, and that `expected` then stays as it is.
+fn expect_normal(layout_text: Str, files: [Str], expected: Str) {
+  layout = layout_of(layout_text)
+  for file in files {
+    expect normalize(layout, bytes_of(file)) == bytes_of(expected)
+  }
+
+  expect normalize(layout, bytes_of(expected)) == bytes_of(expected)
+}
+
+const pair = `root r at 0; record r {; a: u8 -> s; b: u8 -> s null 0; }; record s {; t: text; }`
+
+test "records are packed in the order of their links" {
+  expect_normal(
+    "gaps fill 0 stray 1;" + pair,
+    ["0402 6200 6100", "0306 ee 6100 ee 6200 0000"],
+    "0204 6100 6200",
+  )
+}
+
+test "a shared record stays shared, copies stay apart, and null stays null" {
+  expect_normal("gaps fill 0;" + pair, ["0303 00 6100"], "0202 6100")
+  expect_normal(pair, ["0402 6100 6100"], "0204 6100 6100")
+  expect_normal(pair, [], "0200 6100")
+}
+
+test "inner padding is zeroed, gaps are filled, and the file's size is kept right" {
+  layout = `gaps fill 0xff; root r at 0; record r {; size: u8 file_size; pad 1; a: u8 -> s; }`
+    + `; record s align 4 {; t: text[3]; }`
+  expect_normal(layout, ["0c 77 08 ffffffffff 610077 ff"], "07 00 04 ff 610000")
+}
+
+test "unordered entries are sorted, with their relative links, and ordered ones aren't" {
+  layout = `root r at 0; record r {; e: e[2] unordered by to.t; }`
+    + `; record e {; n: u8; to: u8 -> s from record; }; record s {; t: text; }`
+  expect_normal(layout, ["0204 0104 6200 6100"], "0104 0204 6100 6200")
+  expect_normal(
+    layout.replace(" unordered by to.t", ""),
+    ["0206 0102 6100 6200"],
+    "0204 0104 6200 6100",
+  )
+}
+
+test "a record that two others share goes after both, so forward links still work" {
+  layout = `root r at 0; record r {; a: u8 -> m from field; b: u8 -> m from field; }`
+    + `; record m {; n: u8; to: u8 -> s from field; }; record s {; n: u8; }`
+  expect_normal(layout, ["0401 bb03 aa01 cc"], "0203 aa03 bb01 cc")
+}
+
+test "a cycle is kept" {
+  ring = `root r at 0; record r {; n: u8; next: u8 -> r; }`
+  expect_normal(ring, ["0104 0300 0202"], "0102 0204 0300")
+}
+
+test "targets come first in a file that ends with its root" {
+  layout = `root r at end - 2; record r {; a: u8 -> m; b: u8 -> s; }`
+    + `; record m {; to: u8 -> s; }; record s {; n: u8; }`
+  expect_normal(layout, ["02 bb aa 0001"], "aa 00 bb 0102")
+}
+
+test "several roots keep their offsets" {
+  layout = `gaps fill 0; root r at 0; root r at 3; record r {; to: u8 -> s; }; record s {; n: u8; }`
+  expect_normal(layout, ["02 bb aa 01"], "04 0000 05 aa bb")
+}
+
+test "unexplained bytes are neither dropped nor moved" {
+  expect normalize(layout_of(pair), bytes_of("0300 07 6100")) fails Unexplained {
+    first: Span { start: 2, end: 3 },
+  }
+}
+
+test "a link that would overflow or become null is refused" {
+  long = bytes_of("0402 6200") + List.filled(300, u8('a')) + [0]
+  expect normalize(layout_of(pair), long) fails NoRoom { field: 1, value: 303 }
+  expect normalize(
+    layout_of(pair.replace("null 0", "null 4")),
+    bytes_of("0402 6200 6100"),
+  ) fails NoRoom { field: 1, value: 4 }
+}
