@@ -254,7 +254,7 @@ fn resolve_keys(edit layout: Layout) {
     :list(listing) = layout.fields[index].form else continue
     line = layout.fields[index].line
     key = listing.key.map(path => resolve_path(layout, listing.entry.shape, path.names, line))
-    layout.fields[index].form = :list(Listing { ..listing, key })
+    if edit layout.fields[index].form is :list(resolved) { resolved.key = key }
   }
 }
 
