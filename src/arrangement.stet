@@ -37,12 +37,15 @@ fn value_for(layout: Layout, placement: Placement, hole: Hole, shift: Int) -> (K
       offset = placement.offsets[target]
       (link.kind, link.encode(origin, offset) else fail NoRoom { field, value: offset - origin })
     }
-    (:file_size(kind), :file_size) => {
-      if not kind.holds(placement.file_size) { fail NoRoom { field, value: placement.file_size } }
-      (kind, placement.file_size)
-    }
+    (:id(kind, _) | :reference(kind, _), :label(label)) => fitted(field, kind, label)
+    (:file_size(kind), :file_size) => fitted(field, kind, placement.file_size)
     else => panic("a hole's filling suits its field")
   }
+}
+
+fn fitted(field: Size, kind: Kind, value: Number) -> (Kind, Number) {
+  if not kind.holds(value) { fail NoRoom { field, value } }
+  (kind, value)
 }
 
 // Roots stay where the layout puts them, and the other records are packed between them.

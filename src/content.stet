@@ -1,6 +1,7 @@
 // What a file means, with every harmless choice taken out, so that two files are equivalent exactly
 // when their contents are equal. Like an object file, it has no offsets yet, only holes for them.
 import ./document { Document }
+import ./number { Number }
 
 pub data Content {
   // Every record's bytes, with entries in key order, and zeros for padding and holes.
@@ -18,7 +19,7 @@ pub data Record { shape: Size, start: Size, end: Size, first_hole: Size, end_hol
 // `Content.bytes`.
 pub data Hole { field: Size, at: Size, holder: Size, filling: Filling }
 
-pub type Filling = link(record: Size) | file_size
+pub type Filling = link(record: Size) | label(Number) | file_size
 
 type Collector {
   document: read Document,
@@ -27,16 +28,30 @@ type Collector {
   // The node for each record of the content, and the way back.
   queue: List<Size> = [],
   indexes: Map<Size, Size> = Map(),
+
+  // Ids and numbered entries get new numbers in the order that they're added.
+  labels_used: List<Size>,
+  labels: Map<Size, Number> = Map(),
+  references: List<Reference> = [],
 }
 
+// A reference can come before its definer, so its hole is filled in at the end.
+data Reference { hole: Size, definer: Size }
+
 pub fn of(document: Document) -> Content {
-  var collector = Collector { document }
+  var collector = Collector { document, labels_used: document.layout.numberings.map(_ => Size(0)) }
   for root in document.roots { _ = collector.index_of(root) }
   while collector.content.records.size < collector.queue.size {
     collector.add_record(collector.queue[collector.content.records.size])
   }
 
-  take collector.content
+  var content = take collector.content
+  for reference in collector.references {
+    label = collector.labels.get(reference.definer) else panic("every definer has been added")
+    content.holes[reference.hole].filling = :label(label)
+  }
+
+  content
 }
 
 // Returns a record's index in the content, and queues the record if it's new.
@@ -66,17 +81,32 @@ fn Collector.add_node(edit self, node: Size, holder: Size) {
     :padding => @content.bytes.grow_by(document.nodes[node].size(), 0)
     :file_size => @add_hole(node, holder, :file_size)
     :link(target) => @add_hole(node, holder, :link(@index_of(target)))
+    :id => {
+      :id(_, numbering) = document.field_of(node).form else panic("an id's field is an id")
+      @add_hole(node, holder, :label(@relabel(node, numbering)))
+    }
+    :reference(definer) => {
+      @references.push(Reference { hole: @content.holes.size, definer })
+      @add_hole(node, holder, :label(0))
+    }
     :fields(_, _) => {
       start = @content.bytes.size
       children = document.children(node)
       for child in children.start..children.end { @add_node(child, start) }
     }
-    :entries(first, count) => if document.sorted_lists.get(node) is some(entries) {
-      for entry in entries { @add_node(entry.node, holder) }
-    } else {
-      for entry in first..first + count { @add_node(entry, holder) }
+    :entries(_, _) => for entry in document.entries_in_order(node) {
+      if document.listing_of(node).numbering is some(numbering) { _ = @relabel(entry, numbering) }
+      @add_node(entry, holder)
     }
   }
+}
+
+// The result is inside the numbering, since the file had as many different numbers there.
+fn Collector.relabel(edit self, definer: Size, numbering: Size) -> Number {
+  label: Number = @document.layout.numberings[numbering].first + @labels_used[numbering]
+  @labels_used[numbering] += 1
+  @labels[definer] = label
+  label
 }
 
 fn Collector.add_hole(edit self, node: Size, holder: Size, filling: Filling) {

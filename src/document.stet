@@ -31,10 +31,12 @@ pub data Node { start: Size, end: Size, parent: Size, part: Part }
 
 // Only `fields` and `entries` have children, which are consecutive nodes that fill their parent.
 pub type Part =
-  | value  // meaningful bytes, which include a null link
+  | value  // meaningful bytes, which include a null link and a number outside its numbering
   | padding
   | file_size
   | link(target: Size)
+  | id
+  | reference(definer: Size)  // to an id, or to an entry that's numbered by position
   | fields(shape: Size, first: Size)
   | entries(first: Size, count: Size)
 
@@ -73,6 +75,18 @@ pub fn Document.listing_of(self, node: Size) -> read Listing {
   listing
 }
 
+// Returns a list's entries in key order, or in file order if it has no key.
+pub fn Document.entries_in_order(self, list: Size) -> List<Size> {
+  if @sorted_lists.get(list) is some(entries) { return entries.map(entry => entry.node) }
+  children = @children(list)
+  List.filled_by(children.end - children.start, index => Size(children.start + index))
+}
+
+// Returns the record or entry that a reference to this node stands for.
+pub fn Document.numbered_by(self, definer: Size) -> Size {
+  if @nodes[definer].part is :id { @nodes[definer].parent } else { definer }
+}
+
 // Returns the field that a key path leads to, and how many records lie beyond the entry on the
 // way. It stops early at a field that leads nowhere, such as a null link.
 pub fn Document.follow(self, entry: Size, path: KeyPath) -> (Size, Size) {
@@ -81,6 +95,7 @@ pub fn Document.follow(self, entry: Size, path: KeyPath) -> (Size, Size) {
     record = match @nodes[field].part {
       :fields(_, _) => field
       :link(target) => target
+      :reference(definer) => @numbered_by(definer)
       else => return (field, depth)
     }
 
@@ -94,7 +109,7 @@ pub fn Document.follow(self, entry: Size, path: KeyPath) -> (Size, Size) {
 pub fn Document.show(self, node: Size) -> Text {
   bytes = @bytes_of(node)
   match @field_of(node).form {
-    :number(kind) => "{@number_at(node, kind)}"
+    :number(kind) | :id(kind, _) | :reference(kind, _) => "{@number_at(node, kind)}"
     :link(_) => "null"
     :text(_) => show_bytes(bytes.cut(0).0)
     else => show_bytes(bytes)

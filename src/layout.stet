@@ -7,7 +7,12 @@ pub data Layout {
   roots: List<Root> = [],
   shapes: List<Shape> = [],
   fields: List<Field> = [],
+  numberings: List<Numbering> = [],
 }
+
+// Numbers from `first` to `last` are arbitrary labels. Others, such as a 0 for "nothing", stand for
+// themselves.
+pub data Numbering { name: Text, first: Number, last: Number } where first <= last
 
 // A run of bytes between records is padding if it's all `fill`, or no longer than `max_stray`.
 pub data Gaps { fill: u8, max_stray: Size }
@@ -36,6 +41,8 @@ pub type Form =
   | text(limit: Size?)                     // up to and including a zero byte
   | padding(Padding)
   | link(Link)
+  | id(Kind, numbering: Size)
+  | reference(Kind, numbering: Size)
   | nested(Instance)
   | list(Listing)
 
@@ -48,8 +55,13 @@ pub type Amount = literal(Number) | field(Size) | parameter(Size)
 pub data Instance { shape: Size, arguments: List<Amount> }
 pub data Link { kind: Kind, target: Instance, base: Base = :start, null: Number? = none }
 
-// A list that has a key is unordered.
-pub data Listing { entry: Instance, count: Amount, key: List<KeyPath> = [] }
+// A list that has a key is unordered. One that has a numbering numbers its entries by position.
+pub data Listing {
+  entry: Instance,
+  count: Amount,
+  key: List<KeyPath> = [],
+  numbering: Size? = none,
+}
 
 // The way from an entry to one part of its key. Each step is a field's position in its record.
 pub data KeyPath { names: List<Text>, steps: List<Size> = [] }
@@ -112,3 +124,5 @@ pub fn Link.encode(self, origin: Size, offset: Size) -> Number? {
   stored: Number = offset - origin
   if @kind.holds(stored) and @null != stored { stored } else { none }
 }
+
+pub fn Numbering.has(self, value: i128) -> Bool { @first <= value <= @last }

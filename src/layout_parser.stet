@@ -1,6 +1,6 @@
 // Parses a layout. README.md describes the language.
 import ./layout { Alignment, Amount, Base, Field, Form, Gaps, Instance, Layout, Link, Listing }
-import ./layout { KeyPath, Root, Shape }
+import ./layout { KeyPath, Numbering, Root, Shape }
 import ./layout_line { LayoutError, Line }
 import ./number { Endian, Kind, Number }
 
@@ -24,6 +24,8 @@ pub fn parse(text: Str) -> Layout fails LayoutError {
       layout.shapes.push(parse_heading(layout, edit line))
       bodies.push([])
       open_record = line.number
+    } else if line.eat_word("numbering") {
+      layout.numberings.push(parse_numbering(layout, edit line))
     } else {
       parse_setting(edit layout, edit line, edit settings)
     }
@@ -58,6 +60,48 @@ fn parse_gaps(edit line: Line) -> Gaps {
   fill = u8(parse_value(edit line, :u8))
   if not line.eat_word("stray") { return Gaps { fill, max_stray: 0 } }
   Gaps { fill, max_stray: if line.eat_word("any") { 1 << 56 } else { line.size() } }
+}
+
+fn parse_numbering(layout: Layout, edit line: Line) -> Numbering {
+  name = line.name()
+  if layout.numberings.any(other => other.name == name) {
+    fail line.error("`{name}` is declared twice")
+  }
+
+  line.need_word("from")
+  first = line.integer()
+  last: Number = if line.eat_word("to") { line.integer() } else { Kind.u64.highest }
+  if last < first { fail line.error("the range is empty") }
+  Numbering { name, first, last }
+}
+
+// A list's positions would clash with any other numbers, so it has its numbering to itself.
+fn parse_defined_numbering(layout: Layout, edit line: Line, is_by_position: Bool) -> Size {
+  numbering = parse_numbering_name(layout, edit line)
+  for field in layout.fields {
+    if numbering_defined_by(field) is some((other, _))
+        and other == numbering
+        and (is_by_position or field.form is :list(_)) {
+      fail line.error("`{field.name}` defines this numbering too, and a list can't share one")
+    }
+  }
+
+  numbering
+}
+
+fn parse_numbering_name(layout: Layout, edit line: Line) -> Size {
+  name = line.name()
+  layout.numberings.find_where(numbering => numbering.name == name)
+    else fail line.error("there's no numbering called `{name}`")
+}
+
+// Returns the numbering that a field defines numbers of, and the shape that they stand for.
+fn numbering_defined_by(field: Field) -> (Size, Size)? {
+  match field.form {
+    :id(_, numbering) => (numbering, field.shape)
+    :list(listing) => (try listing.numbering, listing.entry.shape)
+    else => none
+  }
 }
 
 fn parse_root(layout: Layout, edit line: Line) -> Root {
@@ -170,6 +214,10 @@ fn parse_form(layout: Layout, edit line: Line, shape: Size) -> Form {
   if not line.eat("[") { return :nested(entry) }
   var listing = Listing { entry, count: parse_count(layout, edit line, shape) }
   if line.eat_word("unordered") { listing.key = parse_key(edit line) }
+  if line.eat_word("defines") {
+    listing.numbering = parse_defined_numbering(layout, edit line, true)
+  }
+
   :list(listing)
 }
 
@@ -191,6 +239,14 @@ fn parse_number_form(layout: Layout, edit line: Line, shape: Size, kind: Kind) -
 
   if line.eat("=") { return :constant(kind, parse_value(edit line, kind)) }
   if line.eat_word("file_size") { return :file_size(kind) }
+  if line.eat_word("defines") {
+    return :id(kind, parse_defined_numbering(layout, edit line, false))
+  }
+
+  if line.eat_word("refers") {
+    return :reference(kind, parse_numbering_name(layout, edit line))
+  }
+
   if not line.eat("->") { return :number(kind) }
 
   var link = Link { kind, target: parse_instance(layout, edit line, line.name(), shape) }
@@ -268,7 +324,7 @@ fn resolve_path(layout: Layout, entry: Size, names: [Text], line: Int) -> KeyPat
     steps.push(position)
     form = layout.fields_of(shape)[position].form
     if index < names.size - 1 {
-      shape = shape_beyond(form)
+      shape = shape_beyond(layout, form)
         else fail LayoutError { line, message: "`{name}` doesn't lead to one kind of record" }
     } else if form is not :number(_) | :array(_, _) | :text(_) {
       fail LayoutError {
@@ -281,10 +337,15 @@ fn resolve_path(layout: Layout, entry: Size, names: [Text], line: Int) -> KeyPat
   KeyPath { names, steps }
 }
 
-fn shape_beyond(form: Form) -> Size? {
+fn shape_beyond(layout: Layout, form: Form) -> Size? {
   match form {
     :nested(instance) => instance.shape
     :link(link) => link.target.shape
+    :reference(_, numbering) => {
+      definers = layout.fields.filter_map(numbering_defined_by).filter(pair => pair.0 == numbering)
+      (_, shape) = try definers.first()
+      if definers.all(pair => pair.1 == shape) { shape } else { none }
+    }
     else => none
   }
 }

@@ -89,3 +89,19 @@ test "a key has to lead to a meaningful value" {
   expect mistake(list.replace("KEY", "to"))
     == "3: a key has to end at a number, bytes or text, not at `to`"
 }
+
+test "mistakes in numberings" {
+  expect mistake("numbering n from 2 to 1") == "1: the range is empty"
+  expect mistake("numbering n from 1;numbering n from 1") == "2: `n` is declared twice"
+  expect field_mistake("a: u8 refers n") == "3: there's no numbering called `n`"
+
+  two = `numbering n from 0; root r at 0; record e {; id: u8 defines n; to: u8 refers n; v: u8; }`
+    + `; record r {; FIELDS; }`
+  expect mistake(two.replace("FIELDS", "e: e[2] unordered by to.v")) == "none"
+  expect mistake(two.replace("FIELDS", "e: e[2] unordered by to.v; id: u8 defines n"))
+    == "9: `to` doesn't lead to one kind of record"
+  expect mistake(two.replace("FIELDS", "e: e[2] unordered by id"))
+    == "9: a key has to end at a number, bytes or text, not at `id`"
+  expect mistake(two.replace("FIELDS", "e: e[2] defines n"))
+    == "9: `id` defines this numbering too, and a list can't share one"
+}

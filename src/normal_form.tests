@@ -80,3 +80,24 @@ test "a link that would overflow or become null is refused" {
     bytes_of("0402 6200 6100"),
   ) fails NoRoom { field: 1, value: 4 }
 }
+
+test "ids are renumbered in key order, and numbers outside the range are kept" {
+  layout = `numbering n from 1 to 0xfe; root r at 0; record r {; e: e[3] unordered by name; }`
+    + `; record e {; name: u8; id: u8 defines n; to: u8 refers n; }`
+  expect_normal(layout, ["cc07ff aa0907 bb0800", "bb0100 aa3002 cc02ff"], "aa0103 bb0200 cc03ff")
+}
+
+test "a position in an unordered list follows its entry, and can lead to a key" {
+  layout = `numbering n from 0; root r at 0`
+    + `; record r {; uses: use[2] unordered by to.name; e: e[3] unordered by name defines n; }`
+    + `; record use {; to: u8 refers n; }; record e {; name: u8; }`
+  expect_normal(layout, ["0001 ccaabb", "0102 bbccaa"], "0002 aabbcc")
+}
+
+test "a new number that's too large for a reference is refused" {
+  layout = `numbering n from 0; root r at 0`
+    + `; record r {; to: u8 refers n; e: e[300] unordered by name defines n; }; record e {; name: u16; }`
+  var file: List<u8> = [0]
+  for name in reverse 0..300 { file.put_le16(u16(name)) }
+  expect normalize(layout_of(layout), file) fails NoRoom { field: 0, value: 299 }
+}

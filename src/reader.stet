@@ -12,7 +12,11 @@ type Reader {
   waiting: Deque<Target> = Deque(),
   by_offset: Map<Size, Known> = Map(),
   bytes_read: Int = 0,
+  definers: Map<Label, Size> = Map(),
+  references: List<(Size, Label)> = [],
 }
+
+data Label { numbering: Size, number: Number }
 
 // A link that hasn't been followed yet.
 data Target { link: Size, offset: Size, shape: Size, arguments: List<Number> }
@@ -26,9 +30,10 @@ pub fn read(layout: Layout, bytes: [u8]) -> Document fails Misfit {
   var reader = Reader { document: Document { layout, bytes } }
   reader.read_roots()
   reader.follow_links()
+  sort_records(edit reader.document)
+  reader.resolve_references()
 
   var document = take reader.document
-  sort_records(edit document)
   find_unexplained(edit document)
   sort_lists(edit document)
   document
@@ -145,6 +150,18 @@ fn Reader.read_field(edit self, node: Size, at: Size, form: Form, scope: Scope) 
       @end_of(node, @padding_size(node, padding, at - scope.start))
     }
     :link(link) => @read_link(node, link, scope)
+    :id(kind, numbering) => {
+      if @read_label(node, kind, numbering) is some(label) {
+        @document.nodes[node].part = :id
+        @define(node, label)
+      }
+
+      at + kind.size
+    }
+    :reference(kind, numbering) => {
+      if @read_label(node, kind, numbering) is some(label) { @references.push((node, label)) }
+      at + kind.size
+    }
     :nested(instance) => @read_fields(node, at, instance.shape, @arguments(instance, scope))
     :list(listing) => @read_list(node, at, listing, scope)
   }
@@ -221,10 +238,52 @@ fn Reader.read_list(edit self, node: Size, start: Size, listing: Listing, scope:
       fail misfit(@document, entry, "is a list entry with no bytes")
     }
 
+    if listing.numbering is some(numbering) { @define_position(entry, numbering, entry - first) }
     at = end
   }
 
   at
+}
+
+// Returns none if the number is outside the numbering, and so is an ordinary value.
+fn Reader.read_label(self, node: Size, kind: Kind, numbering: Size) -> Label? {
+  _ = @end_of(node, kind.size)
+  number = @document.number_at(node, kind)
+  if @document.layout.numberings[numbering].has(number) {
+    Label { numbering, number }
+  } else {
+    none
+  }
+}
+
+fn Reader.define_position(edit self, entry: Size, numbering: Size, position: Size) {
+  range = @document.layout.numberings[numbering]
+  number = range.first + position
+  if not range.has(number) {
+    fail misfit(@document, entry, "is past the last {range.name} number")
+  }
+
+  @define(entry, Label { numbering, number })
+}
+
+fn Reader.define(edit self, node: Size, label: Label) {
+  if @definers.has(label) {
+    fail misfit(@document, node, "defines {@label_text(label)} again")
+  }
+
+  @definers[label] = node
+}
+
+fn Reader.resolve_references(edit self) {
+  for (node, label) in @references {
+    definer = @definers.get(label)
+      else fail misfit(@document, node, "refers to {@label_text(label)}, which isn't defined")
+    @document.nodes[node].part = :reference(definer)
+  }
+}
+
+fn Reader.label_text(self, label: Label) -> Text {
+  "{@document.layout.numberings[label.numbering].name} {label.number}"
 }
 
 fn Reader.amount(self, amount: Amount, scope: Scope) -> Number {

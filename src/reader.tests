@@ -89,3 +89,15 @@ test "entries are named by their keys, which have to differ" {
   expect outline(layout, "0100 0100")
     == "r.e[n=1, to=null] at 0x2 has the same key as another entry"
 }
+
+test "each number has to be defined exactly once" {
+  ids = `numbering n from 1; root r at 0; record r {; e: e[2]; }`
+    + `; record e {; id: u8 defines n; to: u8 refers n; }`
+  expect outline(ids, "0509 0900") == "r 0..4"
+  expect outline(ids, "0500 0500") == "r.e[1].id at 0x2 defines n 5 again"
+  expect outline(ids, "0507 0900") == "r.e[0].to at 0x1 refers to n 7, which isn't defined"
+
+  positions =
+    `numbering n from 1 to 2; root r at 0; record r {; e: e[3] defines n; }; record e {; v: u8; }`
+  expect outline(positions, "000000") == "r.e[2] at 0x2 is past the last n number"
+}
