@@ -28,12 +28,15 @@ type Collector {
   // The node for each record of the content, and the way back.
   queue: List<Size> = [],
   indexes: Map<Size, Size> = Map(),
+  pool: Map<PoolKey, Size> = Map(),
 
   // Ids and numbered entries get new numbers in the order that they're added.
   labels_used: List<Size>,
   labels: Map<Size, Number> = Map(),
   references: List<Reference> = [],
 }
+
+data PoolKey { shape: Size, arguments: List<Number>, bytes: List<u8> }
 
 // A reference can come before its definer, so its hole is filled in at the end.
 data Reference { hole: Size, definer: Size }
@@ -56,8 +59,21 @@ pub fn of(document: Document) -> Content {
 
 // Returns a record's index in the content, and queues the record if it's new.
 fn Collector.index_of(edit self, node: Size) -> Size {
-  index = @indexes.get_or_insert(node, @queue.size)
+  if @indexes.get(node) is some(index) { return index }
+
+  var index = @queue.size
+  if @document.is_pooled(node) {
+    key = PoolKey {
+      shape: @document.shape_of(node),
+      arguments: @document.arguments_of(node),
+      bytes: @document.bytes_of(node),
+    }
+
+    index = @pool.get_or_insert(key, index)
+  }
+
   if index == @queue.size { @queue.push(node) }
+  @indexes[node] = index
   index
 }
 

@@ -15,6 +15,9 @@ pub data Document {
   // can be anywhere.
   records: List<Size> = [],
 
+  // What each linked record that has parameters was given.
+  arguments: Map<Size, List<Number>> = Map(),
+
   // Bytes that are in no record, and that the layout doesn't allow as padding.
   unexplained: List<Span> = [],
 
@@ -60,6 +63,14 @@ pub fn Document.children(self, node: Size) -> Span {
 pub fn Document.shape_of(self, node: Size) -> Size {
   :fields(shape, _) = @nodes[node].part else panic("the node is a record or an entry")
   shape
+}
+
+pub fn Document.is_pooled(self, record: Size) -> Bool {
+  @layout.shapes[@shape_of(record)].is_pooled
+}
+
+pub fn Document.arguments_of(self, record: Size) -> [Number] {
+  if @arguments.get(record) is some(arguments) { arguments } else { [] }
 }
 
 // Returns a field's index in the layout.

@@ -27,6 +27,7 @@ pub data Shape {
   name: Text,
   parameters: List<Text> = [],
   alignment: Alignment = 1,
+  is_pooled: Bool = false,  // It's harmless whether equal records are shared or stored twice.
   first_field: Size = 0,
   field_count: Size = 0,
 }

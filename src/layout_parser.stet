@@ -106,6 +106,7 @@ fn numbering_defined_by(field: Field) -> (Size, Size)? {
 
 fn parse_root(layout: Layout, edit line: Line) -> Root {
   instance = parse_instance(layout, edit line, line.name(), none)
+  if layout.shapes[instance.shape].is_pooled { fail line.error("a root can't be pooled") }
   line.need_word("at")
   is_from_end = line.eat_word("end")
   if is_from_end {
@@ -147,6 +148,7 @@ fn parse_heading(layout: Layout, edit line: Line) -> Shape {
   }
 
   if line.eat_word("align") { shape.alignment = parse_alignment(edit line) }
+  shape.is_pooled = line.eat_word("pooled")
   line.need("\{")
   shape
 }
@@ -168,6 +170,10 @@ fn parse_body(edit layout: Layout, shape: Size, body: [Line]) {
     var line = copy source
     field = parse_field(layout, edit line, shape)
     line.finish()
+    if layout.shapes[shape].is_pooled and not is_all_meaningful(field.form) {
+      fail line.error("a pooled record can hold only plain numbers, bytes and unpadded text")
+    }
+
     layout.fields.push(field)
     if field.form is :text(some(limit)) {
       layout.fields.push(Field { ..field, form: :padding(:after_text(limit)) })
@@ -175,6 +181,11 @@ fn parse_body(edit layout: Layout, shape: Size, body: [Line]) {
 
     layout.shapes[shape].field_count = layout.fields.size - layout.shapes[shape].first_field
   }
+}
+
+// Pooled records are compared by their bytes, so they can't hold anything that's harmless.
+fn is_all_meaningful(form: Form) -> Bool {
+  form is :number(_) | :constant(_, _) | :array(_, _) | :text(none)
 }
 
 fn parse_field(layout: Layout, edit line: Line, shape: Size) -> Field {

@@ -105,3 +105,9 @@ test "mistakes in numberings" {
   expect mistake(two.replace("FIELDS", "e: e[2] defines n"))
     == "9: `id` defines this numbering too, and a list can't share one"
 }
+
+test "a pooled record is plain, and isn't a root" {
+  expect mistake(`record s pooled {; t: text; }; root s at 0`) == "4: a root can't be pooled"
+  expect mistake(`record s pooled {; t: text[4]; }`)
+    == "2: a pooled record can hold only plain numbers, bytes and unpadded text"
+}

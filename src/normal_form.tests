@@ -101,3 +101,15 @@ test "a new number that's too large for a reference is refused" {
   for name in reverse 0..300 { file.put_le16(u16(name)) }
   expect normalize(layout_of(layout), file) fails NoRoom { field: 0, value: 299 }
 }
+
+test "equal pooled records are merged" {
+  pooled = pair.replace("record s", "record s pooled")
+  expect_normal(pooled, ["0402 6100 6100"], "0202 6100")
+  expect_normal(pooled, ["0402 6200 6100"], "0204 6100 6200")
+}
+
+test "pooled records with the same bytes but different arguments stay apart" {
+  layout = `root r at 0; record r {; a: u8 -> s(1, 0); b: u8 -> s(0, 1); }`
+    + `; record s(m, n) pooled {; x: bytes[m]; y: bytes[n]; }`
+  expect_normal(layout, ["0302 aa aa"], "0203 aa aa")
+}

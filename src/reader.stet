@@ -10,7 +10,7 @@ pub data Misfit { message: Text }
 type Reader {
   document: Document,
   waiting: Deque<Target> = Deque(),
-  by_offset: Map<Size, Known> = Map(),
+  by_offset: Map<Size, Size> = Map(),
   bytes_read: Int = 0,
   definers: Map<Label, Size> = Map(),
   references: List<(Size, Label)> = [],
@@ -20,8 +20,6 @@ data Label { numbering: Size, number: Number }
 
 // A link that hasn't been followed yet.
 data Target { link: Size, offset: Size, shape: Size, arguments: List<Number> }
-
-data Known { node: Size, arguments: List<Number> }
 
 // The record whose fields are being read.
 data Scope { shape: Size, start: Size, first: Size, arguments: [Number] }
@@ -75,11 +73,9 @@ fn Reader.follow_links(edit self) {
 
 fn Reader.find_known(self, target: Target) -> Size? {
   known = try @by_offset.get(target.offset)
-  if @document.shape_of(known.node) != target.shape or known.arguments != target.arguments {
-    return none
-  }
-
-  known.node
+  is_same =
+    @document.shape_of(known) == target.shape and @document.arguments_of(known) == target.arguments
+  if is_same { known } else { none }
 }
 
 fn Reader.read_record(
@@ -92,6 +88,7 @@ fn Reader.read_record(
   node = @add_nodes(parent, 1)
   end = @read_fields(node, offset, shape, arguments)
   @document.records.push(node)
+  if not arguments.is_empty() { @document.arguments[node] = copy arguments }
 
   // Whether two empty records have the same offset is an accident of placement, so each link to
   // one gets its own.
@@ -102,7 +99,7 @@ fn Reader.read_record(
     fail misfit(@document, node, "isn't aligned to {alignment} bytes")
   }
 
-  @by_offset[offset] = Known { node, arguments }
+  @by_offset[offset] = node
   @bytes_read += end - offset
   node
 }
