@@ -94,6 +94,7 @@ fn Collector.add_node(edit self, node: Size, holder: Size) {
   document = @document
   match document.nodes[node].part {
     :value => @content.bytes.extend(document.bytes_of(node))
+    :absent => {}
     :padding => @content.bytes.grow_by(document.nodes[node].size(), 0)
     :file_size => @add_hole(node, holder, :file_size)
     :link(target) => @add_hole(node, holder, :link(@index_of(target)))

@@ -36,6 +36,7 @@ pub data Node { start: Size, end: Size, parent: Size, part: Part }
 pub type Part =
   | value  // meaningful bytes, which include a null link and a number outside its numbering
   | padding
+  | absent  // a field whose condition doesn't hold
   | file_size
   | link(target: Size)
   | id
@@ -118,6 +119,7 @@ pub fn Document.follow(self, entry: Size, path: KeyPath) -> (Size, Size) {
 
 // Returns a value as it appears in messages.
 pub fn Document.show(self, node: Size) -> Text {
+  if @nodes[node].part is :absent { return "absent" }
   bytes = @bytes_of(node)
   match @field_of(node).form {
     :number(kind) | :id(kind, _) | :reference(kind, _) => "{@number_at(node, kind)}"

@@ -35,6 +35,10 @@ pub fn find_repeat(sorted: [Entry]) -> Size? {
 }
 
 fn add_value(edit key: List<u8>, document: Document, field: Size) {
+  is_present = document.nodes[field].part is not :absent
+  key.push(u8(is_present))
+  if not is_present { return }
+
   if document.field_of(field).form is :number(kind) {
     key.put_be64(u64(document.number_at(field, kind) - kind.lowest))
   } else {

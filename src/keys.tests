@@ -39,3 +39,9 @@ test "a key of two parts sorts as the pair does" (
   expect (encoded(a, b) < encoded(c, d)) == ((a, b) < (c, d))
   expect (encoded(a, b) == encoded(c, d)) == ((a, b) == (c, d))
 }
+
+test "an absent field sorts before any value" {
+  layout =
+    `root r at 0; record r {; e: e[2] unordered by n; }; record e {; k: u8; n: u8 if k = 1; }`
+  expect key_order(layout, "0100 02") == [1, 0]
+}

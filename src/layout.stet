@@ -32,7 +32,10 @@ pub data Shape {
   field_count: Size = 0,
 }
 
-pub data Field { name: Text, shape: Size, line: Int, form: Form }
+pub data Field { name: Text, shape: Size, line: Int, form: Form, condition: Condition? }
+
+// The field is there only if the subject has one of these values.
+pub data Condition { subject: Amount, values: List<Number> }
 
 pub type Form =
   | number(Kind)

@@ -1,5 +1,7 @@
 // Parses a layout. README.md describes the language.
-import ./layout { Alignment, Amount, Base, Field, Form, Gaps, Instance, Layout, Link, Listing }
+import ./layout {
+  Alignment, Amount, Base, Condition, Field, Form, Gaps, Instance, Layout, Link, Listing,
+}
 import ./layout { KeyPath, Numbering, Root, Shape }
 import ./layout_line { LayoutError, Line }
 import ./number { Endian, Kind, Number }
@@ -203,7 +205,22 @@ fn parse_field(layout: Layout, edit line: Line, shape: Size) -> Field {
     fail line.error("expected `:` after `{name}`")
   }
 
-  Field { name, shape, line: line.number, form }
+  Field {
+    name,
+    shape,
+    line: line.number,
+    form,
+    condition: parse_condition(layout, edit line, shape),
+  }
+}
+
+fn parse_condition(layout: Layout, edit line: Line, shape: Size) -> Condition? {
+  if not line.eat_word("if") { return none }
+  subject = parse_amount(layout, edit line, shape)
+  line.need("=")
+  var values: List<Number> = [line.integer()]
+  while line.eat(",") { values.push(line.integer()) }
+  Condition { subject, values }
 }
 
 fn parse_form(layout: Layout, edit line: Line, shape: Size) -> Form {
@@ -305,9 +322,9 @@ fn parse_amount(layout: Layout, edit line: Line, shape: Size) -> Amount {
   if layout.shapes[shape].parameters.find(name) is some(position) { return :parameter(position) }
   position = find_field(layout, shape, name)
     else fail line.error("`{name}` isn't a parameter or an earlier field")
-  if layout.fields_of(shape)[position].form is not :number(_) {
-    fail line.error("`{name}` isn't a plain number")
-  }
+  field = layout.fields_of(shape)[position]
+  if field.form is not :number(_) { fail line.error("`{name}` isn't a plain number") }
+  if field.condition is not none { fail line.error("`{name}` isn't always there") }
 
   :field(position)
 }

@@ -76,6 +76,7 @@ test field_mistake {
   "a: bytes[b];b: u8"                        => "3: `b` isn't a parameter or an earlier field"
   "a: u8 file_size;b: bytes[a]"              => "4: `a` isn't a plain number"
   "a: u64 = 0x10000000000000000"             => "3: `0x10000000000000000` isn't a number of up to 64 bits"
+  "a: u8;b: u8 if a = 1;c: bytes[b]"         => "5: `b` isn't always there"
   "pad -1"                                   => "3: -1 isn't a possible size"
   "a: u8 -> r from there"                    => "3: expected `start`, `field` or `record`"
   "a: r[2]"                                  => "3: `a` nests without end: a record can link to its own kind, but can't contain it"

@@ -113,3 +113,9 @@ test "pooled records with the same bytes but different arguments stay apart" {
     + `; record s(m, n) pooled {; x: bytes[m]; y: bytes[n]; }`
   expect_normal(layout, ["0302 aa aa"], "0203 aa aa")
 }
+
+test "a field is a link or a value as its record's kind says" {
+  layout = `gaps fill 0; root r at 0; record r {; e: e[3]; }; record s {; n: u8; }`
+    + `; record e {; kind: u8; to: u8 -> s if kind = 1, 2; n: u8 if kind = 3; name: text[2] if kind = 4; }`
+  expect_normal(layout, ["0208 0308 0400ee 00 aa"], "0207 0308 040000 aa")
+}

@@ -123,7 +123,13 @@ fn Reader.read_fields(edit self, node: Size, start: Size, shape: Size, arguments
   var at = start
   for position, field in fields {
     @document.nodes[first + position].start = at
-    at = @read_field(first + position, at, field.form, scope)
+    if field.condition is some(condition)
+        and not condition.values.has(@amount(condition.subject, scope)) {
+      @document.nodes[first + position].part = :absent
+    } else {
+      at = @read_field(first + position, at, field.form, scope)
+    }
+
     @document.nodes[first + position].end = at
   }
 
