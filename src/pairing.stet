@@ -1,0 +1,224 @@
+// Pairs the nodes of two files by following links from the roots, and finds what differs in each
+// pair apart from its position.
+import ./cause { Cause, Causes }
+import ./document { Document, Entry, Span }
+
+// Every record has a partner or a cause. A field can have both, as one whose value changed does.
+pub data Fate { partner: Size? = none, cause: Size? = none }
+
+// Each file has a fate for each of its nodes.
+pub data Pairing { causes: Causes, before: List<Fate>, after: List<Fate> }
+
+// If a link was pointed at another record, following it first would pair the wrong two. So links
+// are followed in this order, from the best evidence that their targets are the same record.
+type Evidence =
+  | certain  // the only link to its target, or one to an equal pooled record
+  | keyed    // in an entry that was matched by key
+  | shared
+  | unequal_pooled
+
+// Two fields that have been paired, and the nodes that they lead to.
+data LinkPair { before: Size, after: Size, before_target: Size, after_target: Size }
+
+type Matcher {
+  before: read Document,
+  after: read Document,
+  is_shared_before: List<Bool>,
+  is_shared_after: List<Bool>,
+  pairing: Pairing,
+  links: List<Deque<LinkPair>>,
+  references: List<LinkPair> = [],
+}
+
+pub fn pair(before: Document, after: Document) -> Pairing {
+  var matcher = Matcher {
+    before,
+    after,
+    is_shared_before: find_shared(before),
+    is_shared_after: find_shared(after),
+    pairing: Pairing {
+      causes: Causes.new(),
+      before: List.filled(before.nodes.size, Fate {}),
+      after: List.filled(after.nodes.size, Fate {}),
+    },
+    links: Evidence.all.map(_ => Deque<LinkPair>()),
+  }
+
+  for index, root in before.roots { matcher.pair_nodes(root, after.roots[index], false) }
+  while matcher.next_link() is some(link) { matcher.follow(link) }
+  matcher.compare_references()
+
+  var pairing = take matcher.pairing
+  spread_causes(before, edit pairing.before)
+  spread_causes(after, edit pairing.after)
+  pairing
+}
+
+// Returns whether more than one link leads to each node.
+fn find_shared(document: Document) -> List<Bool> {
+  var is_shared = List.filled(document.nodes.size, false)
+  for index, node in document.nodes {
+    if node.part is :link(target) and document.nodes[target].parent != index {
+      is_shared[target] = true
+    }
+  }
+
+  is_shared
+}
+
+fn Matcher.pair_nodes(edit self, before: Size, after: Size, is_keyed: Bool) {
+  @pairing.before[before].partner = after
+  @pairing.after[after].partner = before
+  match (@before.nodes[before].part, @after.nodes[after].part) {
+    (:value, :value) => if @before.bytes_of(before) != @after.bytes_of(after) {
+      @blame(before, after, :changed(before, after))
+    }
+    (:padding, :padding) => {
+      // Padding only changes size because of a change before it, which will be blamed instead.
+      is_same_size = @before.nodes[before].size() == @after.nodes[after].size()
+      if is_same_size and @before.bytes_of(before) != @after.bytes_of(after) {
+        @blame(before, after, :padding(@after.field_index(after)))
+      }
+    }
+    (:absent, :absent) | (:file_size, :file_size) => {}
+    (:id, :id) => @compare_labels(before, after)
+    (:reference(before_target), :reference(after_target)) => {
+      @references.push(LinkPair { before, after, before_target, after_target })
+    }
+    (:link(before_target), :link(after_target)) => {
+      link = LinkPair { before, after, before_target, after_target }
+      @links[Int(@evidence(link, is_keyed))].push_back(link)
+    }
+    (:fields(_, _), :fields(_, _)) => @pair_in_order(before, after, is_keyed)
+    (:entries(_, _), :entries(_, _)) => {
+      lists = (@before.sorted_lists.get(before), @after.sorted_lists.get(after))
+      if lists is (some(before_entries), some(after_entries)) {
+        @pair_by_key(before_entries, after_entries)
+      } else {
+        @pair_in_order(before, after, is_keyed)
+      }
+    }
+    else => @blame(before, after, :changed(before, after))
+  }
+}
+
+fn Matcher.pair_in_order(edit self, before: Size, after: Size, is_keyed: Bool) {
+  olds = @before.children(before)
+  news = @after.children(after)
+  common = min(olds.end - olds.start, news.end - news.start)
+  for i in 0..common { @pair_nodes(olds.start + i, news.start + i, is_keyed) }
+  for entry in olds.start + common..olds.end { @mark_removed(entry) }
+  for entry in news.start + common..news.end { @mark_added(entry) }
+}
+
+fn Matcher.pair_by_key(edit self, olds: [Entry], news: [Entry]) {
+  var next: Size = 0
+  for entry in news {
+    while next < olds.size and olds[next].key < entry.key {
+      @mark_removed(olds[next].node)
+      next += 1
+    }
+
+    if next < olds.size and olds[next].key == entry.key {
+      @pair_nodes(olds[next].node, entry.node, true)
+      next += 1
+    } else {
+      @mark_added(entry.node)
+    }
+  }
+
+  for entry in olds[next..] { @mark_removed(entry.node) }
+}
+
+fn Matcher.mark_removed(edit self, entry: Size) {
+  @pairing.before[entry].cause = @pairing.causes.add(:removed(entry))
+}
+
+fn Matcher.mark_added(edit self, entry: Size) {
+  @pairing.after[entry].cause = @pairing.causes.add(:added(entry))
+}
+
+fn Matcher.blame(edit self, before: Size, after: Size, cause: Cause) {
+  index = @pairing.causes.add(cause)
+  @pairing.before[before].cause = index
+  @pairing.after[after].cause = index
+}
+
+fn Matcher.evidence(self, link: LinkPair, is_keyed: Bool) -> Evidence {
+  if @after.is_pooled(link.after_target) {
+    if @has_equal_targets(link) { :certain } else { :unequal_pooled }
+  } else if not @is_shared_before[link.before_target] and not @is_shared_after[link.after_target] {
+    :certain
+  } else if is_keyed {
+    :keyed
+  } else {
+    :shared
+  }
+}
+
+fn Matcher.has_equal_targets(self, link: LinkPair) -> Bool {
+  @before.bytes_of(link.before_target) == @after.bytes_of(link.after_target)
+}
+
+fn Matcher.next_link(edit self) -> LinkPair? {
+  for edit queue in @links {
+    if queue.pop_front() is some(link) { return link }
+  }
+
+  none
+}
+
+fn Matcher.follow(edit self, link: LinkPair) {
+  partner = @pairing.before[link.before_target].partner
+  if partner == link.after_target { return }
+
+  if partner is none and @pairing.after[link.after_target].partner is none {
+    @pair_nodes(link.before_target, link.after_target, false)
+  } else if @after.is_pooled(link.after_target) and @has_equal_targets(link) {
+    @blame(link.before, link.after, :copies(@after.shape_of(link.after_target)))
+  } else {
+    @blame(link.before, link.after, :relinked(link.before, link.after))
+  }
+}
+
+fn Matcher.compare_references(edit self) {
+  for pair in replace(edit @references, []) {
+    if @pairing.before[pair.before_target].partner == pair.after_target {
+      @compare_labels(pair.before, pair.after)
+    } else {
+      @blame(pair.before, pair.after, :relinked(pair.before, pair.after))
+    }
+  }
+}
+
+// The two numbers stand for the same thing.
+fn Matcher.compare_labels(edit self, before: Size, after: Size) {
+  if @before.bytes_of(before) == @after.bytes_of(after) { return }
+  (:id(_, numbering) | :reference(_, numbering)) =
+    @after.field_of(after).form else panic("a label's field has a numbering")
+  @blame(before, after, :renumbered(numbering))
+}
+
+// A node with no partner gets the cause of whatever leads to it, so that an added entry and its
+// name and body are one change.
+fn spread_causes(document: Document, edit fates: [Fate]) {
+  var stack = List<Size>()
+  for source in 0..fates.size {
+    cause = fates[source].cause else continue
+    stack.push(source)
+    while stack.pop() is some(node) {
+      next = if document.nodes[node].part is :link(target) {
+        Span { start: target, end: target + 1 }
+      } else {
+        document.children(node)
+      }
+
+      for other in next.start..next.end {
+        if fates[other] == Fate {} {
+          fates[other].cause = cause
+          stack.push(other)
+        }
+      }
+    }
+  }
+}

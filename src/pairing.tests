@@ -1,0 +1,74 @@
+import ./reader
+import ./samples { bytes_of, layout_of }
+
+// Lists the causes that pairing finds.
+fn differences(layout_text: Str, before_hex: Str, after_hex: Str) -> Text {
+  layout = layout_of(layout_text)
+  (before_bytes, after_bytes) = (bytes_of(before_hex), bytes_of(after_hex))
+  before = reader.read(layout, before_bytes)
+  after = reader.read(layout, after_bytes)
+  pairing = pair(before, after)
+  for record in before.records { expect pairing.before[record] != Fate {} }
+  for record in after.records { expect pairing.after[record] != Fate {} }
+
+  names: List<Text> = pairing.causes.list.map(cause => match cause {
+    :changed(_, node) => "changed {after.path(node)}"
+    :relinked(_, node) => "relinked {after.path(node)}"
+    :removed(node) => "removed {before.path(node)}"
+    :added(node) => "added {after.path(node)}"
+    else => "{cause}"
+  })
+
+  names.join(", ")
+}
+
+const words = `root r at 0; record r {; a: u8 -> s; b: u8 -> s null 0; }; record s {; t: text; }`
+
+test "records are paired by their links, wherever they are" {
+  expect differences(words, "0204 6100 6200", "0402 6200 6100") == ""
+  expect differences(words, "0204 6100 6200", "0402 6300 6100") == "changed r.b.t"
+  expect differences(words, "0204 6100 6200", "0200 6100") == "changed r.b"
+}
+
+test "swapping two links is a real change" {
+  expect differences(words, "0204 6100 6200", "0402 6100 6200") == "changed r.a.t, changed r.b.t"
+}
+
+test "sharing matters unless the record is pooled" {
+  pooled = words.replace("record s", "record s pooled")
+  expect differences(words, "0202 6100", "0204 6100 6100") == "relinked r.b"
+  expect differences(pooled, "0202 6100", "0204 6100 6100") == "copies(1)"
+  expect differences(pooled, "0202 6100", "0204 6200 6100") == "relinked r.a"
+}
+
+const symbols = `root r at 0; record r {; n: u8; e: e[n] unordered by key; }`
+  + `; record e {; key: u8; to: u8 -> s; }; record s {; v: u8; }`
+
+test "unordered entries are matched by key, and ordered ones by position" {
+  expect differences(symbols, "02 0105 0206 aabb", "02 0205 0106 bbaa") == ""
+  expect differences(symbols, "02 0105 0206 aabb", "02 0305 0206 aacc")
+    == "removed r.e[key=1], added r.e[key=3], changed r.e[key=2].to.v"
+  expect differences(symbols.replace(" unordered by key", ""), "01 0103 aa", "02 0105 0206 aabb")
+    == "changed r.n, added r.e[1]"
+}
+
+test "a link that's pointed elsewhere doesn't make two unchanged records look changed" {
+  layout = `root r at 0; record r {; main: u8 -> s; table: u8 -> t; }; record s {; v: u8; }`
+    + `; record t {; e: e[2] unordered by key; }; record e {; key: u8; to: u8 -> s; }`
+  expect differences(layout, "0602 0106 0207 aabb", "0702 0106 0207 aabb") == "relinked r.main"
+}
+
+test "a new number is harmless, but a reference to another record isn't" {
+  layout = `numbering n from 1; root r at 0; record r {; e: e[2]; }`
+    + `; record e {; id: u8 defines n; to: u8 refers n; }`
+  expect differences(layout, "0102 0200", "0907 0700") == "renumbered(0)"
+  expect differences(layout, "0102 0200", "0101 0200") == "relinked r.e[0].to"
+  expect differences(layout, "0102 0200", "0202 0100") == "renumbered(0), relinked r.e[0].to"
+  expect differences(layout, "0102 0200", "0100 0200") == "changed r.e[0].to"
+}
+
+test "what follows the end of a fixed-size text is padding" {
+  layout = `root r at 0; record r {; t: text[3]; }`
+  expect differences(layout, "6100ee", "6100ff") == "padding(1)"
+  expect differences(layout, "6100ee", "616200") == "changed r.t"
+}
