@@ -6,12 +6,18 @@ pub type Cause =
   | relinked(before: Size, after: Size)  // a link or a reference leads to another record
   | removed(before: Size)                // a list entry, with all that only it leads to
   | added(after: Size)
+  | unexplained
   | padding(field: Size)
+  | stray_gaps  // the gaps between records hold other bytes
+  | resized_gap(next: Size?, before_size: Size, after_size: Size)  // `next` is none at the end
+  | moved(before: Size, after: Size)
+  | copies(shape: Size)     // pooled records are shared differently
+  | reordered(after: Size)  // an unordered list
   | renumbered(numbering: Size)
-  | copies(shape: Size)  // pooled records are shared differently
 
 pub table Group | title: Str     | is_harmless: Bool {
   real          | "Real changes" | false
+  unexplained   | "Unexplained"  | false
   padding       | "Padding"      | true
   placement     | "Placement"    | true
   numbering     | "Numbering"    | true
@@ -20,8 +26,9 @@ pub table Group | title: Str     | is_harmless: Bool {
 pub fn Cause.group(self) -> Group {
   match self {
     :changed(_, _) | :relinked(_, _) | :removed(_) | :added(_) => :real
-    :padding(_) => :padding
-    :copies(_) => :placement
+    :unexplained => :unexplained
+    :padding(_) | :stray_gaps | :resized_gap(_, _, _) => :padding
+    :moved(_, _) | :copies(_) | :reordered(_) => :placement
     :renumbered(_) => :numbering
   }
 }

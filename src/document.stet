@@ -44,6 +44,8 @@ pub type Part =
   | fields(shape: Size, first: Size)
   | entries(first: Size, count: Size)
 
+pub fn Span.size(self) -> Size { @end - @start }
+
 pub fn Node.size(self) -> Size { @end - @start }
 
 pub fn Document.bytes_of(self, node: Size) -> [u8] { @bytes[@nodes[node].start..@nodes[node].end] }
@@ -91,7 +93,7 @@ pub fn Document.listing_of(self, node: Size) -> read Listing {
 pub fn Document.entries_in_order(self, list: Size) -> List<Size> {
   if @sorted_lists.get(list) is some(entries) { return entries.map(entry => entry.node) }
   children = @children(list)
-  List.filled_by(children.end - children.start, index => Size(children.start + index))
+  List.filled_by(children.size(), index => Size(children.start + index))
 }
 
 // Returns the record or entry that a reference to this node stands for.
@@ -167,3 +169,10 @@ pub fn Document.path(self, node: Size) -> Text {
 }
 
 pub fn hex_offset(offset: Int) -> Text { "0x{offset.hex(1)}" }
+
+// Returns whether a gap is part of a run of bytes that the layout doesn't explain.
+pub fn Document.is_unexplained(self, gap: Span) -> Bool {
+  run = @unexplained.get(@unexplained.partition_point(run => run.end <= gap.start))
+    else return false
+  gap.size() > 0 and run.start < gap.end
+}

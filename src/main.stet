@@ -92,7 +92,7 @@ fn normalize_file(layout: Layout, file: cli.File) -> List<u8> {
       Misfit(misfit) => misfit.message
       Unexplained(bytes_left) => {
         span = bytes_left.first
-        "the layout doesn't explain {(span.end - span.start).with_noun("byte")} at {hex_offset(span.start)}"
+        "the layout doesn't explain {span.size().with_noun("byte")} at {hex_offset(span.start)}"
       }
       NoRoom(need) =>
         "in the standard arrangement, {layout.field_name(need.field)} can't hold {need.value}"

@@ -105,7 +105,7 @@ fn Matcher.pair_nodes(edit self, before: Size, after: Size, is_keyed: Bool) {
 fn Matcher.pair_in_order(edit self, before: Size, after: Size, is_keyed: Bool) {
   olds = @before.children(before)
   news = @after.children(after)
-  common = min(olds.end - olds.start, news.end - news.start)
+  common = min(olds.size(), news.size())
   for i in 0..common { @pair_nodes(olds.start + i, news.start + i, is_keyed) }
   for entry in olds.start + common..olds.end { @mark_removed(entry) }
   for entry in news.start + common..news.end { @mark_added(entry) }

@@ -1,0 +1,317 @@
+// Walks the second file from start to end, and traces each shifted byte and each changed offset
+// back to whatever grew, shrank or moved.
+import ./cause { Cause, Causes }
+import ./document { Document, Span }
+import ./drift { Drift }
+import ./order
+import ./pairing { Fate, Pairing }
+import ./tally { Blame, Role, Stretch }
+
+pub data Trace {
+  causes: Causes,
+  stretches: List<Stretch> = [],            // These cover the longer file.
+  shifts: Map<Size, Size> = Map(),          // the cause for each record that's at another offset
+  changed_offsets: Map<Size, Int> = Map(),  // how many there are for each cause
+}
+
+type Tracer {
+  before: read Document,
+  after: read Document,
+  before_fates: [Fate],
+  after_fates: [Fate],
+  trace: Trace,
+  offsets: List<Offset> = [],
+}
+
+// A link or a file size that changed. It's blamed at the end, when its target has been traced too.
+data Offset { stretch: Size, node: Size, own_shift: Size? }
+
+// A record or a list entry, and the gap before it.
+data Slot { node: Size, gap: Span }
+
+pub fn trace(before: Document, after: Document, pairing: Pairing) -> Trace {
+  var tracer = Tracer {
+    before,
+    after,
+    before_fates: pairing.before,
+    after_fates: pairing.after,
+    trace: Trace { causes: pairing.causes },
+  }
+
+  (olds, old_tail) = record_slots(before)
+  (news, new_tail) = record_slots(after)
+  var drift = Drift.new(none)
+  tracer.trace_slots(olds, news, edit drift, none)
+  tracer.trace_gap(old_tail, new_tail, none, edit drift)
+  tracer.paint(max(before.bytes.size, after.bytes.size), drift.blame(), :shifted)
+  tracer.blame_offsets(drift.blame())
+  take tracer.trace
+}
+
+// Returns a file's records and its last gap. It leaves out an empty record that's inside another.
+fn record_slots(document: Document) -> (List<Slot>, Span) {
+  var slots = List<Slot>(), at: Size = 0
+  for record in document.records {
+    node = document.nodes[record]
+    if node.start < at { continue }
+    slots.push(Slot { node: record, gap: Span { start: at, end: node.start } })
+    at = node.end
+  }
+
+  (slots, Span { start: at, end: document.bytes.size })
+}
+
+fn entry_slots(document: Document, list: Size) -> List<Slot> {
+  entries = document.children(list)
+  List.filled_by(entries.size(), index => {
+    node: Size = entries.start + index
+    Slot { node, gap: Span { start: document.nodes[node].start, end: document.nodes[node].start } }
+  })
+}
+
+// The slots are the entries of `list`, or if it's none, the files' records. Those that kept their
+// order are shifted by what came and went before them, and the others have moved.
+fn Tracer.trace_slots(edit self, olds: [Slot], news: [Slot], edit drift: Drift, list: Size?) {
+  items = @rank(olds, news, list is not none)
+  is_steady = order.find_steady(items, olds.size)
+  var next: Size = 0
+  for index, slot in news {
+    if not is_steady[index] {
+      @arrive(slot, edit drift, list)
+      continue
+    }
+
+    rank = items[index].rank else panic("a steady item has a rank")
+    for gone in olds[next..rank] { @leave(gone, edit drift, list) }
+    next = rank + 1
+
+    before = olds[rank].node
+    @trace_gap(olds[rank].gap, slot.gap, slot.node, edit drift)
+    @trace_slot(before, slot.node, drift.blame(), list)
+    growth = @growth(before, slot.node)
+    if growth != 0 { drift.add(@resize_cause(before, slot.node), growth) }
+  }
+
+  for gone in olds[next..] { @leave(gone, edit drift, list) }
+}
+
+fn Tracer.rank(self, olds: [Slot], news: [Slot], are_entries: Bool) -> List<order.Item> {
+  var ranks = Map<Size, Size>()
+  if not are_entries {
+    for rank, slot in olds { ranks[slot.node] = rank }
+  }
+
+  news.map(slot => {
+    partner = @after_fates[slot.node].partner else return order.Item { rank: none, weight: 0 }
+    rank: Size? = if are_entries { Size(partner - olds[0].node) } else { ranks.get(partner) }
+
+    // An empty record has a little weight, so that it isn't said to move for no reason.
+    order.Item { rank, weight: @after.nodes[slot.node].size() + 1 }
+  })
+}
+
+// A slot of the first file has been removed or moved away.
+fn Tracer.leave(edit self, slot: Slot, edit drift: Drift, list: Size?) {
+  fate = @before_fates[slot.node]
+  cause = if fate.partner is some(after) {
+    @move_cause(slot.node, after, list)
+  } else {
+    own_cause(fate)
+  }
+
+  shrinkage = if fate.partner is some(after) { max(-@growth(slot.node, after), 0) } else { 0 }
+  gap_cause = if @before.is_unexplained(slot.gap) { @add_cause(:unexplained) } else { cause }
+  drift.add(gap_cause, -slot.gap.size())
+  drift.add(cause, shrinkage - @before.nodes[slot.node].size())
+  if shrinkage > 0 and fate.partner is some(after) {
+    drift.add(@resize_cause(slot.node, after), -shrinkage)
+  }
+}
+
+// A slot of the second file has been added or moved here.
+fn Tracer.arrive(edit self, slot: Slot, edit drift: Drift, list: Size?) {
+  fate = @after_fates[slot.node]
+  node = @after.nodes[slot.node]
+  cause = if fate.partner is some(before) {
+    @move_cause(before, slot.node, list)
+  } else {
+    own_cause(fate)
+  }
+
+  gap_cause = if @after.is_unexplained(slot.gap) { @add_cause(:unexplained) } else { cause }
+  drift.add(gap_cause, slot.gap.size())
+  @paint(slot.gap.end, gap_cause, :direct)
+
+  before = fate.partner else {
+    drift.add(cause, node.size())
+    @paint(node.end, cause, :direct)
+    return
+  }
+
+  @trace_slot(before, slot.node, cause, list)
+  growth = max(@growth(before, slot.node), 0)
+  drift.add(cause, node.size() - growth)
+  if growth > 0 { drift.add(@resize_cause(before, slot.node), growth) }
+}
+
+fn own_cause(fate: Fate) -> Size { fate.cause else panic("a node with no partner has a cause") }
+
+fn Tracer.move_cause(edit self, before: Size, after: Size, list: Size?) -> Size {
+  @add_cause(if list is some(node) { :reordered(node) } else { :moved(before, after) })
+}
+
+// Traces the gaps before two steady records, or at the ends of the files if `next` is none.
+fn Tracer.trace_gap(edit self, before: Span, after: Span, next: Size?, edit drift: Drift) {
+  if before.size() == 0 and after.size() == 0 { return }
+
+  growth = after.size() - before.size()
+  if @before.is_unexplained(before) or @after.is_unexplained(after) {
+    cause = @add_cause(:unexplained)
+    drift.add(cause, growth)
+    @paint(after.end, cause, :direct)
+    return
+  }
+
+  // A gap that only aligns the next record changes size because of what shifted it.
+  alignment = if next is some(record) {
+    @after.layout.shapes[@after.shape_of(record)].alignment
+  } else {
+    1
+  }
+
+  shift = drift.blame()
+  if growth != 0 and (shift is none or max(before.size(), after.size()) >= alignment) {
+    cause = @add_cause(:resized_gap(next, before.size(), after.size()))
+    drift.add(cause, growth)
+    @paint(after.end, cause, :direct)
+    return
+  }
+
+  if shift is some(cause) { drift.add(cause, growth) }
+  old_bytes = @before.bytes[before.start..before.end]
+  new_bytes = @after.bytes[after.start..after.end]
+  if old_bytes.ends_with(new_bytes) or new_bytes.ends_with(old_bytes) {
+    @paint(after.end, shift, :shifted)
+  } else {
+    @paint(after.end, @add_cause(:stray_gaps), :direct)
+  }
+}
+
+fn Tracer.trace_slot(edit self, before: Size, after: Size, shift: Size?, list: Size?) {
+  is_elsewhere = @before.nodes[before].start != @after.nodes[after].start
+  if list is none and is_elsewhere {
+    @trace.shifts[after] = shift else panic("a shift has a cause")
+  }
+
+  @trace_pair(before, after, shift)
+}
+
+// `shift` is why the pair don't start at the same offset, if they don't.
+fn Tracer.trace_pair(edit self, before: Size, after: Size, shift: Size?) {
+  node = @after.nodes[after]
+  if @after_fates[after].cause is some(cause) { return @paint(node.end, cause, :direct) }
+
+  match node.part {
+    :fields(_, _) => @trace_fields(before, after, shift)
+    :entries(_, _) => {
+      var drift = Drift.new(shift)
+      @trace_slots(entry_slots(@before, before), entry_slots(@after, after), edit drift, after)
+    }
+    :link(_) | :file_size if @before.bytes_of(before) != @after.bytes_of(after) => {
+      @offsets.push(Offset { stretch: @trace.stretches.size, node: after, own_shift: shift })
+      @trace.stretches.push(Stretch { end: node.end, blame: none })
+    }
+    else => @paint(node.end, shift, :shifted)
+  }
+}
+
+fn Tracer.trace_fields(edit self, before: Size, after: Size, shift: Size?) {
+  (olds, news) = (@before.children(before), @after.children(after))
+  var drift = Drift.new(shift), last_resize: Size? = none
+  for i in 0..news.size() {
+    (old_field, new_field) = (olds.start + i, news.start + i)
+    growth = @growth(old_field, new_field)
+    if growth == 0 {
+      @trace_pair(old_field, new_field, drift.blame())
+      continue
+    }
+
+    is_taking_up_slack = @is_plain_padding(new_field)
+    if not is_taking_up_slack { last_resize = @resize_cause(old_field, new_field) }
+    @trace_pair(old_field, new_field, if is_taking_up_slack { last_resize } else { drift.blame() })
+    drift.add(last_resize else panic("padding changes size only after another field has"), growth)
+  }
+}
+
+fn Tracer.is_plain_padding(self, after: Size) -> Bool {
+  @after.nodes[after].part is :padding and @after_fates[after].cause is none
+}
+
+fn Tracer.growth(self, before: Size, after: Size) -> Int {
+  @after.nodes[after].size() - @before.nodes[before].size()
+}
+
+// Returns the last change inside a pair of different sizes that made something larger or smaller.
+fn Tracer.resize_cause(self, before: Size, after: Size) -> Size {
+  if @after_fates[after].cause is some(cause) { return cause }
+
+  news = @after.children(after)
+  for child in reverse news.start..news.end {
+    partner = @after_fates[child].partner else return own_cause(@after_fates[child])
+    if @growth(partner, child) != 0 and not @is_plain_padding(child) {
+      return @resize_cause(partner, child)
+    }
+  }
+
+  olds = @before.children(before)
+  removed = @before_fates[olds.start..olds.end].last_where(fate => fate.partner is none)
+  own_cause(removed else panic("nothing changes size without a real change"))
+}
+
+fn Tracer.blame_offsets(edit self, end_shift: Size?) {
+  for offset in replace(edit @offsets, []) {
+    shift = if @after.nodes[offset.node].part is :link(target) {
+      @link_shift(offset, target)
+    } else {
+      end_shift
+    }
+
+    cause = shift else panic("an offset changes only if something has shifted")
+    @trace.stretches[offset.stretch].blame = Blame { cause, role: :offset }
+    @trace.changed_offsets.increment(cause)
+  }
+}
+
+// A relative link changes because of something between its two ends, which shifts the later one.
+fn Tracer.link_shift(edit self, offset: Offset, target: Size) -> Size? {
+  :link(link) = @after.field_of(offset.node).form else panic("a link's field is a link")
+  target_shift = @target_shift(target)
+  is_backward = @after.nodes[target].start < @after.nodes[offset.node].start
+  if link.base is not :start and is_backward {
+    offset.own_shift else target_shift
+  } else {
+    target_shift else offset.own_shift
+  }
+}
+
+fn Tracer.target_shift(edit self, target: Size) -> Size? {
+  if @trace.shifts.get(target) is some(cause) { return cause }
+
+  // An empty record that's inside another has no slot, so it hasn't been traced.
+  before = @after_fates[target].partner else panic("a link with no cause has a paired target")
+  if @before.nodes[before].start == @after.nodes[target].start { return none }
+  @add_cause(:moved(before, target))
+}
+
+fn Tracer.add_cause(edit self, cause: Cause) -> Size { @trace.causes.add(cause) }
+
+// Gives a blame to the bytes from the last stretch up to `end`.
+fn Tracer.paint(edit self, end: Size, cause: Size?, role: Role) {
+  blame = cause.map(index => Blame { cause: index, role })
+  is_last_offset = @offsets.last() is some(offset) and offset.stretch == @trace.stretches.size - 1
+  if not is_last_offset and edit @trace.stretches.last() is some(last) and last.blame == blame {
+    last.end = end
+  } else {
+    @trace.stretches.push(Stretch { end, blame })
+  }
+}

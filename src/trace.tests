@@ -1,0 +1,74 @@
+import ./pairing
+import ./reader
+import ./samples { bytes_of, layout_of }
+
+// Returns a letter for the cause of each byte of the longer file: the first of its name, in upper
+// case if the byte is an offset, or a dot if there's none.
+fn letters(layout_text: Str, before_hex: Str, after_hex: Str) -> Text {
+  layout = layout_of(layout_text)
+  (before_bytes, after_bytes) = (bytes_of(before_hex), bytes_of(after_hex))
+  before = reader.read(layout, before_bytes)
+  after = reader.read(layout, after_bytes)
+  traced = trace(before, after, pairing.pair(before, after))
+
+  var text = ""
+  for stretch in traced.stretches {
+    var letter = "."
+    if stretch.blame is some(blame) {
+      cause = traced.causes.list[blame.cause]
+      letter = if cause is :resized_gap(_, _, _) { "g" } else { "{cause}".first_bytes(1) }
+      if blame.role is :offset { letter = letter.upper_ascii() }
+    }
+
+    text.add(letter.repeat(stretch.end - text.size))
+  }
+
+  text
+}
+
+const words = `gaps fill 0 stray 1; root r at 0; record r {; a: u8 -> s; b: u8 -> s; c: u8 -> s; }`
+  + `; record s {; t: text; }`
+
+test "a record that grows is blamed for the offsets and the data after it" {
+  expect letters(words, "030507 6100 6200 6300", "030508 6100 626200 6300") == "..C..ccccc"
+  expect letters(words, "030508 6100 626200 6300", "030507 6100 6200 6300") == "..C..ccccc"
+}
+
+test "the smaller record is the one that moved, and it shifts only what it passed" {
+  expect letters(words, "030508 6100 626200 6300", "060308 626200 6100 6300") == "MM.mmmmm.."
+}
+
+test "a gap that grows is a cause, and stray bytes shift nothing" {
+  expect letters(words, "030507 6100 6200 6300", "030509 6100 6200 0000 6300") == "..G....gggg"
+  expect letters(words, "030608 6100 ee 6200 6300", "030608 6100 dd 6200 6300") == ".....s...."
+}
+
+test "a gap that only aligns a record absorbs growth, or passes it on" {
+  aligned = words.replace("record s", "record s align 4")
+  before = "04080c00 61000000 62000000 6300"
+  expect letters(aligned, before, "04080c00 61610000 62000000 6300") == "....cccc......"
+  expect letters(aligned, before, "040c1000 6161616100000000 62000000 6300") == ".CC.cccccccccccccc"
+}
+
+test "a shift from unexplained bytes isn't blamed on padding" {
+  expect letters(words, "030507 6100 6200 6300", "030509 6100 6200 eeee 6300") == "..U....uuuu"
+}
+
+test "a backward link is changed by what lies between its ends" {
+  layout = `root r at end - 3; record r {; a: i8 -> s from field; b: i8 -> s from field; n: u8 file_size; }`
+    + `; record s {; t: text; }`
+  expect letters(layout, "6100 6200 fcfd07", "616100 6200 fbfd08") == "cccccCcC"
+}
+
+test "entries that trade places are blamed on their list, and a new one on itself" {
+  layout = `root r at 0; record r {; n: u8; e: e[n] unordered by k; z: u8; }; record e {; k: u8; }`
+  expect letters(layout, "03 010203 ff", "03 020103 ff") == ".rr.."
+  expect letters(layout, "02 0103 ff", "03 010203 ff") == "c.aaa"
+}
+
+test "an empty record shifts with its neighbors, or moves if it's inside one" {
+  layout =
+    `root r at 0; record r {; a: u8 -> s; b: u8 -> e; }; record s {; t: text; }; record e {; }`
+  expect letters(layout, "0204 6100", "0205 616100") == ".Cccc"
+  expect letters(layout, "0204 6100", "0203 6100") == ".M.."
+}
