@@ -1,0 +1,50 @@
+import ./reader
+import ./samples { bytes_of, layout_of }
+
+fn compared(layout_text: Str, before_hex: Str, after_hex: Str) -> Comparison {
+  layout = layout_of(layout_text)
+  (before, after) = (bytes_of(before_hex), bytes_of(after_hex))
+  compare(reader.read(layout, before), reader.read(layout, after))
+}
+
+// Returns the verdict, and each finding's group and bytes.
+fn summary(layout_text: Str, before_hex: Str, after_hex: Str) -> Text {
+  comparison = compared(layout_text, before_hex, after_hex)
+  var text: Text = comparison.verdict.name
+  for finding in comparison.findings {
+    text.add(", {finding.cause.group()} {finding.bytes.total()}")
+  }
+
+  text
+}
+
+const words = `gaps fill 0 stray 1; root r at 0; record r {; a: u8 -> s; b: u8 -> s null 0; }`
+  + `; record s {; t: text; }`
+
+test "each verdict" {
+  expect summary(words, "0204 6100 6200", "0204 6100 6200") == "identical"
+  expect summary(words, "0204 6100 6200", "0402 6200 6100") == "equivalent, placement 4"
+  expect summary(words, "0204 6100 6200 ee", "0204 6100 6300 dd") == "different, real 1, padding 1"
+  expect summary(words, "0200 6100 eeee", "0200 6100 eedd") == "undecided, unexplained 1"
+}
+
+test "unexplained bytes leave the verdict open even if they're the same" {
+  expect summary(words, "0204 6100 6200 eeee", "0402 6200 6100 eeee")
+    == "undecided, placement 4, unexplained 0"
+}
+
+test "a removed record's bytes aren't counted as the padding that took their place" {
+  expect summary(words, "0204 6100 6262 00", "0200 6100 0000 00") == "different, real 3"
+}
+
+test "a real change is listed even if no byte that it covers differs" {
+  expect summary(words, "0204 6100 6200", "0402 6100 6200")
+    == "different, placement 2, real 0, real 0"
+}
+
+test "a finding says how its cause reached the bytes" {
+  [finding] =
+    compared(words, "0204 6100 626300", "0205 616100 626300").findings else panic("one finding")
+  expect finding.bytes == Count { direct: 2, offsets: 1, shifted: 3 }
+  expect (finding.shifted_records, finding.changed_offsets) == (1, 1)
+}
