@@ -15,12 +15,12 @@ pub type Cause =
   | reordered(after: Size)  // an unordered list
   | renumbered(numbering: Size)
 
-pub table Group | title: Str     | is_harmless: Bool {
-  real          | "Real changes" | false
-  unexplained   | "Unexplained"  | false
-  padding       | "Padding"      | true
-  placement     | "Placement"    | true
-  numbering     | "Numbering"    | true
+pub table Group | title: Str {
+  real          | "Real changes"
+  unexplained   | "Unexplained"
+  padding       | "Padding"
+  placement     | "Placement"
+  numbering     | "Numbering"
 }
 
 pub fn Cause.group(self) -> Group {

@@ -119,21 +119,31 @@ pub fn Document.follow(self, entry: Size, path: KeyPath) -> (Size, Size) {
   (field, path.steps.size - 1)
 }
 
-// Returns a value as it appears in messages.
-pub fn Document.show(self, node: Size) -> Text {
-  if @nodes[node].part is :absent { return "absent" }
-  bytes = @bytes_of(node)
-  match @field_of(node).form {
-    :number(kind) | :id(kind, _) | :reference(kind, _) => "{@number_at(node, kind)}"
-    :link(_) => "null"
-    :text(_) => show_bytes(bytes.cut(0).0)
-    else => show_bytes(bytes)
+// Returns what an array or a text holds, without the zero that ends a text.
+pub fn Document.string_at(self, field: Size) -> [u8]? {
+  if @nodes[field].part is :absent { return none }
+  match @field_of(field).form {
+    :array(_, _) => @bytes_of(field)
+    :text(_) => @bytes_of(field).cut(0).0
+    else => none
+  }
+}
+
+// Returns a field's value as it appears in messages.
+pub fn Document.show(self, field: Size) -> Text {
+  if @nodes[field].part is :absent { return "absent" }
+  if @string_at(field) is some(bytes) { return show_bytes(bytes) }
+  match @field_of(field).form {
+    :number(kind) | :constant(kind, _) | :id(kind, _) | :reference(kind, _) =>
+      "{@number_at(field, kind)}"
+    :link(_) => if @nodes[field].part is :value { "null" } else { "a link" }
+    else => "present"
   }
 }
 
 const max_shown_bytes = 40
 
-fn show_bytes(bytes: [u8]) -> Text {
+pub fn show_bytes(bytes: [u8]) -> Text {
   is_text = bytes.all(byte => byte is ' '..='~')
   shown = bytes.first_items(if is_text { max_shown_bytes } else { max_shown_bytes / 2 })
   more = if shown.size < bytes.size { "…" } else { "" }

@@ -3,16 +3,22 @@ import cli
 import io
 import system
 import ./arrangement { NoRoom }
-import ./document { hex_offset }
+import ./comparison
+import ./document { Document, hex_offset }
 import ./layout { Layout }
 import ./layout_parser
 import ./normal_form { Unexplained }
 import ./reader { Misfit }
+import ./report
 
 // Explains why two builds of an offset-linked file differ.
 type Command =
-  // rewrite files in a standard arrangement
-  | normalize(layout: cli.File, files: Inputs, Normalize)
+  | compare(layout: cli.File, first: cli.File, second: cli.File, Compare)  // list the causes
+  | normalize(layout: cli.File, files: Inputs, Normalize)  // rewrite in a standard arrangement
+
+data Compare {
+  all: Bool,  // list every cause, and not just the largest of each kind
+}
 
 type Inputs = List<cli.File> where it.size > 0
 
@@ -40,6 +46,7 @@ fn main() -> u8 {
 
 fn run(command: Command) -> u8 {
   match command {
+    :compare(layout, first, second, options) => compare_files(layout, first, second, options.all)
     :normalize(layout, files, options) => {
       normalize_files(layout, files, options.out)
       0
@@ -53,6 +60,25 @@ fn read_layout(file: cli.File) -> Layout {
     place = if e.line is some(line) { ":{line}" } else { "" }
     fail Trouble { message: "{file.text()}{place}: {e.message}" }
   }
+}
+
+fn compare_files(
+  layout_file: cli.File,
+  first: cli.File,
+  second: cli.File,
+  is_complete: Bool,
+) -> u8 {
+  layout = read_layout(layout_file)
+  (before_bytes, after_bytes) = (io.read(first.path()), io.read(second.path()))
+  before = read_document(layout, before_bytes, first)
+  after = read_document(layout, after_bytes, second)
+  outcome = comparison.compare(before, after)
+  io.with_stdout(add => add(report.text(before, after, outcome, is_complete)))
+  outcome.verdict.exit_code
+}
+
+fn read_document(layout: Layout, bytes: [u8], file: cli.File) -> Document {
+  reader.read(layout, bytes) catch e { fail Trouble { message: "{file.text()}: {e.message}" } }
 }
 
 // Nothing is written unless every file can be normalized.

@@ -28,6 +28,33 @@ fn trouble(message: Str) -> CommandResult {
   CommandResult { exit_code: 2, stderr: "unequal: {message}\n" }
 }
 
+test "compare's exit code says what it found" with scenarios {
+  with_tool(() => {
+    expect run_command("compare layout a a")
+      == CommandResult { stdout: "The files are identical.\n" }
+    expect run_command("compare layout a b").exit_code == 0
+    write_file("c", bytes_of("0402 6200 6300"))
+    expect run_command("compare layout a c") == CommandResult {
+      exit_code: 1,
+      stdout: """
+        The files have 6 and 6 bytes, and differ in 1.
+
+        Real changes: 1 byte
+          1  pair.first.letters at 0x4: "a" -> "c"
+
+        The files have real changes.
+
+        """,
+    }
+
+    write_file("c", bytes_of("0402 6200 6100 eeee"))
+    expect run_command("compare layout a c").exit_code == 3
+    write_file("c", bytes_of("0409"))
+    expect run_command("compare layout a c")
+      == trouble("c: pair.first at 0x0 points outside the file")
+  })
+}
+
 test "normalize rewrites both files, and leaves the originals" with scenarios {
   with_tool(() => {
     expect run_command("normalize layout a b -o a2 -o b2") == CommandResult {}

@@ -35,6 +35,12 @@ expect_exit 0 "$PROGRAM" normalize layout a b --out a2 --out b2
 cmp a2 b
 cmp b2 b
 
+expect_exit 0 "$PROGRAM" compare layout a b
+expect_text out 'only in harmless ways'
+printf '\002\004a\000c\000' > c
+expect_exit 1 "$PROGRAM" compare layout a c
+expect_text out '"b" -> "c"'
+
 ln -s a soft
 ln a hard
 for alias in soft hard; do

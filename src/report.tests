@@ -1,0 +1,81 @@
+import ./reader
+import ./samples { bytes_of, layout_of }
+
+fn report_for(
+  layout_text: Str,
+  old_bytes: [u8],
+  new_bytes: [u8],
+  is_complete: Bool = false,
+) -> Text {
+  layout = layout_of(layout_text)
+  before = reader.read(layout, old_bytes)
+  after = reader.read(layout, new_bytes)
+  text(before, after, comparison.compare(before, after), is_complete)
+}
+
+// Returns the descriptions of the causes, without their counts.
+fn causes(layout_text: Str, before_hex: Str, after_hex: Str) -> Text {
+  report = report_for(layout_text, bytes_of(before_hex), bytes_of(after_hex))
+  report.lines().filter_map(line => line.trim().cut_text("  ").1).join("; ")
+}
+
+const words = `gaps fill 0 stray 1; root r at 0; record r {; a: u8 -> s; b: u8 -> s null 0; }`
+  + `; record s {; t: text; }`
+
+test "a whole report" {
+  expect report_for(words, bytes_of("0204 6100 626300 ee"), bytes_of("0205 616100 626300 0000"))
+    == """
+      The files have 8 and 10 bytes, and differ in 8.
+
+      Real changes: 6 bytes
+        6  r.a.t at 0x2: "a" -> "aa", grew by 1 byte
+             2 directly, 1 in 1 changed offset, 3 in shifted data (1 record)
+
+      Padding: 2 bytes
+        2  the gap at the end: 1 -> 2 bytes
+
+      The files have real changes.
+
+      """
+}
+
+test "causes in links and gaps" {
+  pooled = words.replace("record s", "record s pooled")
+  expect causes(words, "0200 6100", "0204 6100 6200") == "r.b at 0x1: null -> a link"
+  expect causes(words, "0204 6100 626200", "0502 626200 6100") == "r.a at 0x5: moved from 0x2"
+  expect causes(words, "0200 6100 ee", "0200 6100 dd") == "stray bytes between records"
+  expect causes(words, "0200 6100", "0300 00 6100") == "the gap before r.a at 0x3: 0 -> 1 byte"
+  expect causes(words, "0200 6100", "0200 6100 eeee")
+    == "bytes in no record: none in the first file, 2 from 0x4 in the second"
+  expect causes(pooled, "0202 6100", "0204 6100 6100") == "equal s records are shared differently"
+  expect causes(pooled, "0202 6100", "0204 6100 6200")
+    == `r.b at 0x1: leads to the s "b" at 0x4, not the s "a" at 0x2`
+}
+
+test "causes in lists" {
+  layout = `numbering n from 1; root r at 0; record r {; e: e[2] unordered by k; }`
+    + `; record e {; k: u8; id: u8 defines n; to: u8 refers n; pad 1; }`
+  before = "0a010100 0b020100"
+  expect causes(layout, before, "0b020100 0a010100") == "r.e at 0x0: entries are in another order"
+  expect causes(layout, before, "0a0707ee 0b020700") == "stray bytes in e.pad; other n numbers"
+  expect causes(layout, before, "0a010200 0b020100")
+    == "r.e[k=10].to at 0x2: leads to r.e[k=11], not r.e[k=10]"
+  expect causes(layout, before, "0a010100 0c020100")
+    == "r.e[k=12] at 0x4: added; r.e[k=11] at 0x4: removed"
+}
+
+test "a long value is shown from near its first difference" {
+  layout = `root r at 0; record r {; t: text; }`
+  long = "/home/builder/work/area/"
+  expect report_for(layout, "{long}one{"x".repeat(50)}\0", "{long}2\0").contains(
+    `"rk/area/one` + "x".repeat(29) + `…" -> "rk/area/2" from byte 16, shrank by 52 bytes`
+  )
+}
+
+test "only the ten largest causes of a kind are listed, unless all are asked for" {
+  layout = `root r at 0; record r {; e: e[12]; }; record e {; v: u8; }`
+  (before, after) = ([u8(0); 12], [u8(1); 12])
+  expect report_for(layout, before, after)
+    .contains("0x9: 0 -> 1\n   2  and 2 more, which --all lists\n")
+  expect report_for(layout, before, after, true).contains("r.e[11].v at 0xb: 0 -> 1\n\n")
+}
