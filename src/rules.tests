@@ -1,0 +1,143 @@
+// Tries the rules in NOTES.md on generated files.
+import random
+import ./comparison { Comparison, Verdict }
+import ./layout { Layout }
+import ./layout_parser
+import ./model { Symbol }
+import ./normal_form { normalize }
+import ./reader
+import ./report
+import ./samples { layout_of }
+
+const package_text: [u8] = embed "../examples/package.layout"
+
+fn package_layout() -> Layout { layout_parser.parse(package_text.utf8_lossy()) }
+
+// Compares two files, and checks that the report can be written and that its counts add up.
+fn compared(layout: Layout, old_file: [u8], new_file: [u8]) -> Comparison {
+  before = reader.read(layout, old_file)
+  after = reader.read(layout, new_file)
+  outcome = comparison.compare(before, after)
+  expect report.text(before, after, outcome, true).ends_with("{outcome.verdict.text}\n")
+
+  var differing = 0
+  for at in 0..max(old_file.size, new_file.size) {
+    if old_file.get(at) != new_file.get(at) { differing += 1 }
+  }
+
+  expect outcome.findings.sum(finding => finding.bytes.total()) == differing
+  outcome
+}
+
+test "files that differ only harmlessly are equivalent, and normalize alike and for good" (
+  seed: u64,
+) {
+  layout = package_layout()
+  var rng = random.new(seed)
+  package = model.random_package(edit rng)
+  (first, second) = (model.write(package, edit rng), model.write(package, edit rng))
+  expect compared(layout, first, second).verdict == :equivalent
+
+  normalized = normalize(layout, first)
+  expect normalize(layout, second) == normalized
+  expect normalize(layout, normalized) == normalized
+  expect model.meaning(normalized) == model.meaning(first)
+}
+
+type Edit = rename | change_call | change_source | grow_code | drop_body | add_symbol
+
+fn edited(take package: List<Symbol>, change: Edit) -> List<Symbol> {
+  var symbols = package
+  edit symbol = symbols[0]
+  match change {
+    :rename => symbol.name.add("2")
+    :change_call => symbol.calls = if symbol.calls == 0 { none } else { 0 }
+    :change_source => if edit symbol.body is some(body) { body.source.add("2") }
+    :grow_code => if edit symbol.body is some(body) { body.code.push(0) }
+    :drop_body => symbol.body = none
+    :add_symbol => symbols.push(Symbol { name: "new", calls: 0, body: none })
+  }
+
+  symbols
+}
+
+test "a real change is found among any harmless ones" (seed: u64, change: Edit) {
+  layout = package_layout()
+  var rng = random.new(seed)
+  package = model.random_package(edit rng)
+  other = edited(package, change)
+  (first, second) = (model.write(package, edit rng), model.write(other, edit rng))
+  expected: Verdict = if other == package { :equivalent } else { :different }
+  expect compared(layout, first, second).verdict == expected
+  expect compared(layout, second, first).verdict == expected
+  expect (normalize(layout, first) == normalize(layout, second)) == (other == package)
+}
+
+test "a changed byte is called a real change exactly when the plain reader sees one" (seed: u64) {
+  layout = package_layout()
+  var rng = random.new(seed)
+  file = model.write(model.random_package(edit rng), edit rng)
+  for _ in 0..20 {
+    var damaged = copy file
+    damaged[rng.below(file.size)] ^= u8(1) << rng.below(8)
+    _ = reader.read(layout, damaged) catch _ { continue }
+    is_different = compared(layout, file, damaged).verdict is :different
+    expect is_different == (model.meaning(damaged) != model.meaning(file))
+  }
+}
+
+// Layouts that many random files fit, with cycles, empty records and other awkward things.
+table Loose | text: Str {
+  graph     | `gaps fill 0 stray any; root r at 0; record r {; a: u8 -> r null 0; b: i8 -> r from field null 1; }`
+  blobs     | `gaps fill 0 stray 2; root r at 0; record r {; e: e[3]; }; record e {; n: u8; to: u8 -> b(n); }; record b(n) {; v: bytes[n]; }`
+  pool      | `gaps fill 1 stray any; root r at end - 3; record r {; a: u8 -> s; b: u8 -> s; c: u8 -> s null 2; }; record s align 2 pooled {; t: text; }`
+  labels    | `gaps fill 0 stray 3; numbering n from 1 to 5; root r at 0; record r {; c: u8; e: e[c] unordered by k; }; record e {; k: u8; id: u8 defines n; to: u8 refers n; }`
+  tagged    | `gaps fill 0 stray any; numbering n from 0 to 1; root r at 0; root s at 9; record r {; c: u8; e: e[c] unordered by k, to.t defines n; }; record e {; k: u8; to: u8 -> s from record if k = 0, 1; of: u8 refers n if k = 2; align 2; }; record s {; t: text[2]; u: text; align 2; }`
+}
+
+fn random_byte(edit rng: random.Rng) -> u8 {
+  u8(rng.below(if rng.chance(0.6) { 3 } else { 16 }))
+}
+
+// Changes random bytes, and keeps each change after which the file still fits, or didn't before.
+fn wander(layout: Layout, start: [u8], steps: Int, edit rng: random.Rng) -> List<u8> {
+  var file = copy start, steps_taken = 0
+  while steps_taken < steps {
+    var next = copy file
+    match rng.below(8) {
+      0 => next.insert(rng.below(next.size), random_byte(edit rng))
+      1 if next.size > 16 => _ = next.remove(rng.below(next.size))
+      else => for _ in 0..=rng.below(2) { next[rng.below(next.size)] = random_byte(edit rng) }
+    }
+
+    if fits(layout, next) {
+      steps_taken += 1
+      file = next
+    } else if not fits(layout, file) {
+      file = List.filled_by(16, _ => random_byte(edit rng))
+    }
+  }
+
+  file
+}
+
+fn fits(layout: Layout, file: [u8]) -> Bool {
+  _ = reader.read(layout, file) catch _ { return false }
+  true
+}
+
+test "the rules hold for whatever fits an awkward layout" (loose: Loose, seed: u64) {
+  layout = layout_of(loose.text)
+  var rng = random.new(seed)
+  first = wander(layout, [u8(0); 16], 20, edit rng)
+  second = wander(layout, first, 1 + rng.below(6), edit rng)
+  verdict = compared(layout, first, second).verdict
+  expect compared(layout, second, first).verdict == verdict
+
+  normalized = normalize(layout, first) catch _ { return }
+  expect normalize(layout, normalized) == normalized
+  expect compared(layout, first, normalized).verdict is :identical | :equivalent
+  expect (compared(layout, normalized, second).verdict is :different) == (verdict is :different)
+  other = normalize(layout, second) catch _ { return }
+  expect (other == normalized) == (verdict is :identical | :equivalent)
+}
