@@ -60,7 +60,9 @@ fn explain(before: Document, after: Document) -> List<Finding> {
   counts = tally.count(before.bytes, after.bytes, layers, causes.size)
 
   var shifted_records = List.filled(causes.size, 0)
-  for _, cause in traced.shifts { shifted_records[cause] += 1 }
+  for shift in traced.shifts {
+    if shift is some(cause) { shifted_records[cause] += 1 }
+  }
 
   var findings = List<Finding>()
   has_unexplained = not (before.unexplained.is_empty() and after.unexplained.is_empty())

@@ -25,9 +25,9 @@ type Collector {
   document: read Document,
   content: Content = Content {},
 
-  // The node for each record of the content, and the way back.
+  // The node for each record of the content, and the way back from its rank.
   queue: List<Size> = [],
-  indexes: Map<Size, Size> = Map(),
+  indexes: List<Size?>,
   pool: Map<PoolKey, Size> = Map(),
 
   // Ids and numbered entries get new numbers in the order that they're added.
@@ -36,13 +36,18 @@ type Collector {
   references: List<Reference> = [],
 }
 
-data PoolKey { shape: Size, arguments: List<Number>, bytes: List<u8> }
+data PoolKey { shape: Size, arguments: [Number], bytes: [u8] }
 
 // A reference can come before its definer, so its hole is filled in at the end.
 data Reference { hole: Size, definer: Size }
 
 pub fn of(document: Document) -> Content {
-  var collector = Collector { document, labels_used: document.layout.numberings.map(_ => Size(0)) }
+  var collector = Collector {
+    document,
+    indexes: List.filled(document.records.size, none),
+    labels_used: document.layout.numberings.map(_ => Size(0)),
+  }
+
   for root in document.roots { _ = collector.index_of(root) }
   while collector.content.records.size < collector.queue.size {
     collector.add_record(collector.queue[collector.content.records.size])
@@ -59,7 +64,8 @@ pub fn of(document: Document) -> Content {
 
 // Returns a record's index in the content, and queues the record if it's new.
 fn Collector.index_of(edit self, node: Size) -> Size {
-  if @indexes.get(node) is some(index) { return index }
+  rank = @document.nodes[node].rank
+  if @indexes[rank] is some(index) { return index }
 
   var index = @queue.size
   if @document.is_pooled(node) {
@@ -73,7 +79,7 @@ fn Collector.index_of(edit self, node: Size) -> Size {
   }
 
   if index == @queue.size { @queue.push(node) }
-  @indexes[node] = index
+  @indexes[rank] = index
   index
 }
 

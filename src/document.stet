@@ -30,7 +30,8 @@ pub data Entry { node: Size, key: List<u8> }
 pub data Span { start: Size, end: Size }
 
 // A linked record's parent is the first link that reached it, and a root is its own parent.
-pub data Node { start: Size, end: Size, parent: Size, part: Part }
+// `rank` is a record's index in `Document.records`, so that a table about records can be a list.
+pub data Node { start: Size, end: Size, parent: Size, part: Part, rank: Size = 0 }
 
 // Only `fields` and `entries` have children, which are consecutive nodes that fill their parent.
 pub type Part =

@@ -329,6 +329,8 @@ fn sort_records(edit document: Document) {
 
     previous = node
   }
+
+  for rank, node in document.records { document.nodes[node].rank = rank }
 }
 
 fn find_unexplained(edit document: Document) {

@@ -9,8 +9,8 @@ import ./tally { Blame, Role, Stretch }
 
 pub data Trace {
   causes: Causes,
-  stretches: List<Stretch> = [],            // These cover the longer file.
-  shifts: Map<Size, Size> = Map(),          // the cause for each record that's at another offset
+  stretches: List<Stretch> = [],  // These cover the longer file.
+  shifts: List<Size?>,  // by rank, the cause for each record that's at another offset
   changed_offsets: Map<Size, Int> = Map(),  // how many there are for each cause
 }
 
@@ -35,7 +35,7 @@ pub fn trace(before: Document, after: Document, pairing: Pairing) -> Trace {
     after,
     before_fates: pairing.before,
     after_fates: pairing.after,
-    trace: Trace { causes: pairing.causes },
+    trace: Trace { causes: pairing.causes, shifts: List.filled(after.records.size, none) },
   }
 
   (olds, old_tail) = record_slots(before)
@@ -96,14 +96,20 @@ fn Tracer.trace_slots(edit self, olds: [Slot], news: [Slot], edit drift: Drift, 
 }
 
 fn Tracer.rank(self, olds: [Slot], news: [Slot], are_entries: Bool) -> List<order.Item> {
-  var ranks = Map<Size, Size>()
+  // A record's rank among the slots can be lower than its rank in the file, as some have no slot.
+  var ranks = List<Size?>()
   if not are_entries {
-    for rank, slot in olds { ranks[slot.node] = rank }
+    ranks.grow_to(@before.records.size, none)
+    for rank, slot in olds { ranks[@before.nodes[slot.node].rank] = rank }
   }
 
   news.map(slot => {
     partner = @after_fates[slot.node].partner else return order.Item { rank: none, weight: 0 }
-    rank: Size? = if are_entries { Size(partner - olds[0].node) } else { ranks.get(partner) }
+    rank: Size? = if are_entries {
+      Size(partner - olds[0].node)
+    } else {
+      ranks[@before.nodes[partner].rank]
+    }
 
     // An empty record has a little weight, so that it isn't said to move for no reason.
     order.Item { rank, weight: @after.nodes[slot.node].size() + 1 }
@@ -200,7 +206,7 @@ fn Tracer.trace_gap(edit self, before: Span, after: Span, next: Size?, edit drif
 fn Tracer.trace_slot(edit self, before: Size, after: Size, shift: Size?, list: Size?) {
   is_elsewhere = @before.nodes[before].start != @after.nodes[after].start
   if list is none and is_elsewhere {
-    @trace.shifts[after] = shift else panic("a shift has a cause")
+    @trace.shifts[@after.nodes[after].rank] = shift else panic("a shift has a cause")
   }
 
   @trace_pair(before, after, shift)
@@ -295,7 +301,7 @@ fn Tracer.link_shift(edit self, offset: Offset, target: Size) -> Size? {
 }
 
 fn Tracer.target_shift(edit self, target: Size) -> Size? {
-  if @trace.shifts.get(target) is some(cause) { return cause }
+  if @trace.shifts[@after.nodes[target].rank] is some(cause) { return cause }
 
   // An empty record that's inside another has no slot, so it hasn't been traced.
   before = @after_fates[target].partner else panic("a link with no cause has a paired target")
