@@ -20,6 +20,14 @@ pub data Comparison { verdict: Verdict, findings: List<Finding> }
 
 // Both files have to have been read with the same layout.
 pub fn compare(before: Document, after: Document) -> Comparison {
+  // Files pass only if they're the same bytes, or mean the same with nothing left unexplained.
+  claim (result.verdict is :identical) == (before.bytes == after.bytes)
+  claim (result.verdict.exit_code == 0)
+    == (before.bytes == after.bytes
+      or (content.of(before) == content.of(after)
+        and before.unexplained.is_empty()
+        and after.unexplained.is_empty()))
+
   findings = explain(before, after)
   verdict = judge(before, after)
 

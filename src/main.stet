@@ -68,6 +68,8 @@ fn compare_files(
   second: cli.File,
   is_complete: Bool,
 ) -> u8 {
+  claim never uses files except [files.read]
+
   layout = read_layout(layout_file)
   (before_bytes, after_bytes) = (io.read(first.path()), io.read(second.path()))
   before = read_document(layout, before_bytes, first)

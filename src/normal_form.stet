@@ -9,6 +9,10 @@ import ./reader
 pub data Unexplained { first: Span }
 
 pub fn normalize(layout: Layout, file: [u8]) -> List<u8> {
+  // The result depends only on what the file means, and it means the same.
+  claim if succeeds { result == arrange(layout, meaning_of(layout, file)) }
+  claim if succeeds { meaning_of(layout, result) == meaning_of(layout, file) }
+
   meaning = meaning_of(layout, file)
   normalized = arrange(layout, meaning)
 
@@ -22,4 +26,19 @@ fn meaning_of(layout: Layout, file: [u8]) -> Content {
   document = reader.read(layout, file)
   if document.unexplained.first() is some(first) { fail Unexplained { first } }
   content.of(document)
+}
+
+// The program doesn't call these two. They state rules about several calls, for the prover.
+pub fn equal_exactly_if_meanings_are(layout: Layout, first: [u8], second: [u8]) -> Bool {
+  claim if succeeds { result }
+
+  is_equal = normalize(layout, first) == normalize(layout, second)
+  is_equal == (meaning_of(layout, first) == meaning_of(layout, second))
+}
+
+pub fn second_time_changes_nothing(layout: Layout, file: [u8]) -> Bool {
+  claim if succeeds { result }
+
+  once = normalize(layout, file)
+  normalize(layout, once) == once
 }
