@@ -125,7 +125,7 @@ pub fn Document.string_at(self, field: Size) -> [u8]? {
   if @nodes[field].part is :absent { return none }
   match @field_of(field).form {
     :array(_, _) => @bytes_of(field)
-    :text(_) => @bytes_of(field).cut(0).0
+    :text(_) => @bytes_of(field).strip_suffix([0]) else @bytes_of(field)
     else => none
   }
 }
@@ -145,7 +145,7 @@ pub fn Document.show(self, field: Size) -> Text {
 const max_shown_bytes = 40
 
 pub fn show_bytes(bytes: [u8]) -> Text {
-  is_text = bytes.all(byte => byte is ' '..='~')
+  is_text = bytes.first_items(max_shown_bytes).all(byte => byte is ' '..='~')
   shown = bytes.first_items(if is_text { max_shown_bytes } else { max_shown_bytes / 2 })
   more = if shown.size < bytes.size { "…" } else { "" }
   if is_text { "\"{shown.utf8_lossy()}{more}\"" } else { "<{codec.hex(shown)}{more}>" }

@@ -25,17 +25,22 @@ type Matcher {
   after: read Document,
   is_shared_before: List<Bool>,
   is_shared_after: List<Bool>,
+  classes_before: List<Size?>,
+  classes_after: List<Size?>,
   pairing: Pairing,
   links: List<Deque<LinkPair>>,
   references: List<LinkPair> = [],
 }
 
 pub fn pair(before: Document, after: Document) -> Pairing {
+  var classes = Map<[u8], Size>()
   var matcher = Matcher {
     before,
     after,
     is_shared_before: find_shared(before),
     is_shared_after: find_shared(after),
+    classes_before: classify_pooled(before, edit classes),
+    classes_after: classify_pooled(after, edit classes),
     pairing: Pairing {
       causes: Causes.new(),
       before: List.filled(before.nodes.size, Fate {}),
@@ -64,6 +69,20 @@ fn find_shared(document: Document) -> List<Bool> {
   }
 
   is_shared
+}
+
+// Returns a number for each pooled record, by rank, which is the same if their bytes are. Comparing
+// the bytes at each link would be quadratic for a large record that many links share.
+fn classify_pooled(document: Document, edit classes: Map<[u8], Size>) -> List<Size?> {
+  from document
+
+  var by_rank = List<Size?>.filled(document.records.size, none)
+  for rank, record in document.records {
+    if not document.is_pooled(record) { continue }
+    by_rank[rank] = classes.get_or_insert(document.bytes_of(record), classes.size)
+  }
+
+  by_rank
 }
 
 fn Matcher.pair_nodes(edit self, before: Size, after: Size, is_keyed: Bool) {
@@ -157,7 +176,8 @@ fn Matcher.evidence(self, link: LinkPair, is_keyed: Bool) -> Evidence {
 }
 
 fn Matcher.has_equal_targets(self, link: LinkPair) -> Bool {
-  @before.bytes_of(link.before_target) == @after.bytes_of(link.after_target)
+  @classes_before[@before.nodes[link.before_target].rank]
+    == @classes_after[@after.nodes[link.after_target].rank]
 }
 
 fn Matcher.next_link(edit self) -> LinkPair? {

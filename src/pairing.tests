@@ -72,3 +72,15 @@ test "what follows the end of a fixed-size text is padding" {
   expect differences(layout, "6100ee", "6100ff") == "padding(1)"
   expect differences(layout, "6100ee", "616200") == "changed r.t"
 }
+
+test "many links to one large pooled record don't each compare it" {
+  layout = layout_of(
+    `root r at 0; record r {; e: e[100000]; }; record e {; to: u32 -> s; }`
+      + `; record s pooled {; v: bytes[20000000]; }`
+  )
+  var file = List<u8>()
+  for _ in 0..100_000 { file.put_le32(400_000) }
+  file.grow_by(20_000_000, 7)
+  other = file + [0]
+  expect pair(reader.read(layout, file), reader.read(layout, other)).causes.list == []
+}

@@ -67,6 +67,8 @@ test "a file that doesn't fit is refused with the place and the reason" {
 test "a damaged count is refused before memory is set aside" {
   layout = `root r at 0; record r {; n: i64; e: e[n]; }; record e {; }`
   expect outline(layout, "ffffffffffffff7f") == "r.e at 0x8 runs past the end of the file"
+  expect outline(layout.replace("e[n]", "u64[n]"), "ffffffffffffff7f")
+    == "r.e at 0x8 runs past the end of the file"
   expect outline(layout, "ffffffffffffffff") == "r.e at 0x8 has a count of -1"
   expect outline(layout, "0100000000000000 00") == "r.e[0] at 0x8 is a list entry with no bytes"
 }
