@@ -50,6 +50,8 @@ test "unordered entries are matched by key, and ordered ones by position" {
     == "removed r.e[key=1], added r.e[key=3], changed r.e[key=2].to.v"
   expect differences(symbols.replace(" unordered by key", ""), "01 0103 aa", "02 0105 0206 aabb")
     == "changed r.n, added r.e[1]"
+  expect differences(symbols.replace(" unordered by key", ""), "02 0105 0206 aabb", "01 0103 aa")
+    == "changed r.n, removed r.e[1]"
 }
 
 test "a link that's pointed elsewhere doesn't make two unchanged records look changed" {

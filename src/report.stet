@@ -12,7 +12,8 @@ pub fn text(before: Document, after: Document, comparison: Comparison, is_comple
   if comparison.verdict is :identical { return "{comparison.verdict.text}\n" }
 
   total = comparison.findings.sum(finding => finding.bytes.total())
-  var out = "The files have {before.bytes.size.with_commas()} and {byte_count(after.bytes.size)}, and differ in {total.with_commas()}.\n"
+  sizes = "{before.bytes.size.with_commas()} and {byte_count(after.bytes.size)}"
+  var out = "The files have {sizes}, and differ in {total.with_commas()}.\n"
   width = total.with_commas().size + 2
   files = Files { before, after }
   for group in Group.all {
@@ -82,7 +83,8 @@ fn Files.describe(self, cause: Cause) -> Text {
     }
     :removed(before) => "{place(@before, before)}: removed"
     :added(after) => "{place(@after, after)}: added"
-    :unexplained => "bytes in no record: {unexplained(@before)} in the first file, {unexplained(@after)} in the second"
+    :unexplained => "bytes in no record: {unexplained(@before)} in the first file, "
+      + "{unexplained(@after)} in the second"
     :padding(field) => "stray bytes in {layout.field_name(field)}"
     :stray_gaps => "stray bytes between records"
     :resized_gap(next, before_size, after_size) => {

@@ -64,6 +64,13 @@ test "causes in lists" {
     == "r.e[k=12] at 0x4: added; r.e[k=11] at 0x4: removed"
 }
 
+test "a field that comes or goes with its record's kind" {
+  layout =
+    `root r at 0; record r {; k: u8; p: p if k = 1; t: text if k = 2; }; record p {; v: u8; }`
+  expect causes(layout, "01 07", "02 6100")
+    == `r.t at 0x1: absent -> "a"; r.k at 0x0: 1 -> 2; r.p at 0x1: present -> absent`
+}
+
 test "a long value is shown from near its first difference" {
   layout = `root r at 0; record r {; t: text; }`
   long = "/home/builder/work/area/"

@@ -87,12 +87,28 @@ test "a changed byte is called a real change exactly when the plain reader sees 
 }
 
 // Layouts that many random files fit, with cycles, empty records and other awkward things.
-table Loose | text: Str {
-  graph     | `gaps fill 0 stray any; root r at 0; record r {; a: u8 -> r null 0; b: i8 -> r from field null 1; }`
-  blobs     | `gaps fill 0 stray 2; root r at 0; record r {; e: e[3]; }; record e {; n: u8; to: u8 -> b(n); }; record b(n) {; v: bytes[n]; }`
-  pool      | `gaps fill 1 stray any; root r at end - 3; record r {; a: u8 -> s; b: u8 -> s; c: u8 -> s null 2; }; record s align 2 pooled {; t: text; }`
-  labels    | `gaps fill 0 stray 3; numbering n from 1 to 5; root r at 0; record r {; c: u8; e: e[c] unordered by k; }; record e {; k: u8; id: u8 defines n; to: u8 refers n; }`
-  tagged    | `gaps fill 0 stray any; numbering n from 0 to 1; root r at 0; root s at 9; record r {; c: u8; e: e[c] unordered by k, to.t defines n; }; record e {; k: u8; to: u8 -> s from record if k = 0, 1; of: u8 refers n if k = 2; align 2; }; record s {; t: text[2]; u: text; align 2; }`
+type Loose = graph | blobs | pool | labels | tagged | nested
+
+fn Loose.text(self) -> Text {
+  match self {
+    :graph => `gaps fill 0 stray any; root r at 0`
+      + `; record r {; a: u8 -> r null 0; b: i8 -> r from field null 1; }`
+    :blobs => `gaps fill 0 stray 2; root r at 0; record r {; e: e[3]; }`
+      + `; record e {; n: u8; to: u8 -> b(n); }; record b(n) {; v: bytes[n]; }`
+    :pool => `gaps fill 1 stray any; root r at end - 3; record s align 2 pooled {; t: text; }`
+      + `; record r {; a: u8 -> s; b: u8 -> s; c: u8 -> s null 2; }`
+    :labels => `gaps fill 0 stray 3; numbering n from 1 to 5; root r at 0`
+      + `; record r {; c: u8; e: e[c] unordered by k; }`
+      + `; record e {; k: u8; id: u8 defines n; to: u8 refers n; }`
+    :tagged => `gaps fill 0 stray any; numbering n from 0 to 1; root r at 0; root s at 9`
+      + `; record r {; c: u8; e: e[c] unordered by k, to.t defines n; }`
+      + `; record e {; k: u8; to: u8 -> s from record if k = 0, 1; of: u8 refers n if k = 2`
+      + `; align 2; }; record s {; t: text[2]; u: text; align 2; }`
+    :nested => `endian big; gaps fill 0 stray any; root r at 0`
+      + `; record r {; c: u8; e: e[c] unordered by inner.t; last: i if c = 1; }`
+      + `; record e {; n: u8; inner: i; more: i[n] if n = 1, 2; pad 1 if n = 0; }`
+      + `; record i {; t: text; to: i16 -> r from record null 0; }`
+  }
 }
 
 fn random_byte(edit rng: random.Rng) -> u8 {
@@ -127,7 +143,7 @@ fn fits(layout: Layout, file: [u8]) -> Bool {
 }
 
 test "the rules hold for whatever fits an awkward layout" (loose: Loose, seed: u64) {
-  layout = layout_of(loose.text)
+  layout = layout_of(loose.text())
   var rng = random.new(seed)
   first = wander(layout, [u8(0); 16], 20, edit rng)
   second = wander(layout, first, 1 + rng.below(6), edit rng)
