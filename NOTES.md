@@ -17,3 +17,24 @@
 5. Every differing byte is counted under exactly one cause.
 6. A damaged file is refused with a reason. It never crashes or hangs the command.
 7. My input files are never overwritten.
+
+## Other rules
+- Bytes are compared by position, as `cmp` does. Those past the end of the shorter file all differ.
+- A byte that lies in a real change in either file is counted under that change. A real change is
+  listed even if it gets no bytes, and a harmless cause only if it gets some.
+- A byte that several causes shifted is counted under the nearest one before it that still has an
+  effect. A gap that only aligns a record counts under whatever shifted that record.
+- When the order changes, the records said to have moved are those with the fewest bytes in all.
+- Two links that swap their targets can be reported as two changed values, plus a move.
+- An entry whose key changed is reported as one removed and one added.
+- Offsets in the report are in the second file, except for what was removed, where a record moved
+  from, and where a link used to lead.
+- The report lists the ten largest causes of each kind unless `--all` is given. Long paths and
+  values are cut short.
+- In the standard arrangement, entries are sorted by key, labels count up from the start of their
+  range, equal pooled records are merged, inner padding is zero, and gaps hold the fill byte. Records
+  follow those that link to them, or precede them if a root ends the file.
+- `normalize` refuses a file if a link, a label or the file's size wouldn't fit its field in that
+  arrangement. It writes nothing unless all the files can be normalized, and saves each one whole.
+- A file is refused if records overlap or aren't aligned, a label is undefined or defined twice, or a
+  list entry has no bytes. An empty record needn't be aligned, and is never shared.
