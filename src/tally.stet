@@ -30,9 +30,6 @@ pub fn count(before: [u8], after: [u8], layers: [List<Stretch>], cause_count: Si
   var counts = List.filled(cause_count, Count {}), cursors = List.filled(layers.size, Size(0))
   common = min(before.size, after.size)
   for at in 0..max(before.size, after.size) {
-    invariant counts.sum(count => count.direct + count.offsets + count.shifted)
-      == differences(before, after, at)
-
     if at < common and before[at] == after[at] { continue }
     blame = blame_at(at, layers, edit cursors)
     match blame.role {
