@@ -77,14 +77,14 @@ The command trusts the layout. An offset or a checksum that's declared as a plai
 as one, and `normalize` won't update it. Records can't overlap, so string tables that share suffixes
 aren't supported.
 
-Everything is held in memory. Two 27 MB files of 1.2 million small records each took about 4 s to
+Everything is held in memory. Two 27 MB files of 1.2 million small records each took about 5 s to
 compare, or 11 s if every record had moved. Such files need about 45 bytes of memory for each byte
 of one file.
 
 ## What's proved
 
 - The byte counts of all causes add up to the number of positions at which the files differ. Which
-  cause gets a byte, and the printing of the counts, are only tested.
+  cause gets a byte, and the listing of the counts, are only tested.
 - A number reads back as it was written. A rewritten link leads to the offset that was asked for,
   and is refused only if no value could lead there.
 - A gap that's longer than the `stray` limit counts as padding only if it's all fill bytes. With no
@@ -98,7 +98,7 @@ of one file.
 
 - `normalize` reads its result back before saving it, and stops if the content has changed. Given
   that check, it's proved that two results are identical exactly when the contents are equal, and
-  that normalizing a result again gives the same bytes.
+  that normalizing a result again can't give other bytes.
 - `compare` stops if its list of real changes disagrees with the verdict, which separate code works
   out, or if a differing byte has no cause.
 
