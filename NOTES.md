@@ -15,7 +15,8 @@
 3. Normalizing a file a second time changes nothing.
 4. Normalizing never changes what a file means: each link still leads to the same record.
 5. Every differing byte is counted under exactly one cause.
-6. A damaged file is refused with a reason. It never crashes or hangs the command.
+6. A damaged file is refused with a reason. It never crashes or hangs the command. Under any one
+   layout, the memory that a file needs is in proportion to its size.
 7. My input files are never overwritten.
 
 ## Other rules

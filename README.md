@@ -78,7 +78,7 @@ as one, and `normalize` won't update it. Records can't overlap, so string tables
 aren't supported.
 
 Everything is held in memory. Two 27 MB files of 1.2 million small records each took about 5 s to
-compare, or 11 s if every record had moved. Such files need about 45 bytes of memory for each byte
+compare, or 11 s if every record had moved. Such files need about 50 bytes of memory for each byte
 of one file.
 
 ## What's proved

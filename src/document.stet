@@ -23,14 +23,24 @@ pub data Document {
 
   // The entries of each unordered list, sorted by their keys, which are all different.
   sorted_lists: Map<Size, List<Entry>> = Map(),
+
+  // A field for each different string that a key leads to, in the order of their bytes.
+  key_strings: List<Size> = [],
 }
 
-pub data Entry { node: Size, key: List<u8> }
+pub data Entry { node: Size, key: List<KeyPart> }
+
+// Where one path of a key ends. Paths that stop at the same depth stop at the same field, so their
+// values are comparable. A string's value is its rank, and a number counts from its kind's lowest.
+pub data KeyPart { depth: Size, is_present: Bool = true, is_string: Bool = false, value: u64 }
+
+pub KeyPart is Ordered
 
 pub data Span { start: Size, end: Size }
 
 // A linked record's parent is the first link that reached it, and a root is its own parent.
 // `rank` is a record's index in `Document.records`, so that a table about records can be a list.
+// For a string that a key leads to, it's the index of the same bytes in `Document.key_strings`.
 pub data Node { start: Size, end: Size, parent: Size, part: Part, rank: Size = 0 }
 
 // Only `fields` and `entries` have children, which are consecutive nodes that fill their parent.

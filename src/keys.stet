@@ -1,19 +1,48 @@
-// Turns the key of an unordered entry into bytes that sort as its values do.
-import ./document { Document, Entry }
+// Sorts unordered entries by their keys. Any number of keys can lead to one long string, so a key
+// holds a string's rank. Copying or comparing the string for each entry would be quadratic.
+import ./document { Document, Entry, KeyPart }
 
+// Fills in `Document.key_strings`, and the rank of each string that these lists' keys lead to.
+pub fn rank_strings(edit document: Document, lists: [Size]) {
+  var strings = List<Size>()
+  for field in sorted_strings(document, lists) {
+    is_repeat = strings.last() is some(last) and document.bytes_of(last) == document.bytes_of(field)
+    if not is_repeat { strings.push(field) }
+    document.nodes[field].rank = strings.size - 1
+  }
+
+  document.key_strings = strings
+}
+
+// Each field is listed once, however many keys lead to it.
+fn sorted_strings(document: Document, lists: [Size]) -> List<Size> {
+  var strings = List<([u8], Size)>(), is_listed = List.filled(document.nodes.size, false)
+  for list in lists {
+    entries = document.children(list)
+    for path in document.listing_of(list).key {
+      for entry in entries.start..entries.end {
+        (field, _) = document.follow(entry, path)
+        if is_listed[field] or document.field_of(field).form is :number(_) { continue }
+        is_listed[field] = true
+        strings.push((document.bytes_of(field), field))
+      }
+    }
+  }
+
+  strings.sort_by(((bytes, _)) => bytes)
+  strings.map(((_, field)) => field)
+}
+
+// The strings have to have been ranked.
 pub fn sorted_entries(document: Document, list: Size) -> List<Entry> {
   paths = document.listing_of(list).key[..]
   children = document.children(list)
-  var entries = List<Entry>(), key = List<u8>()
+  var entries = List<Entry>(), key = List<KeyPart>()
   for node in children.start..children.end {
     key.clear()
     for path in paths {
       (field, depth) = document.follow(node, path)
-
-      // Paths that stop at the same depth stop at the same field, so their values are comparable.
-      key.grow_by(depth, 1)
-      key.push(0)
-      add_value(edit key, document, field)
+      key.push(key_part(document, field, depth))
     }
 
     entries.push(Entry { node, key })
@@ -21,6 +50,15 @@ pub fn sorted_entries(document: Document, list: Size) -> List<Entry> {
 
   entries.sort_by(entry => entry.key[..])
   entries
+}
+
+fn key_part(document: Document, field: Size, depth: Size) -> KeyPart {
+  if document.nodes[field].part is :absent { return KeyPart { depth, is_present: false, value: 0 } }
+  if document.field_of(field).form is :number(kind) {
+    KeyPart { depth, value: u64(document.number_at(field, kind) - kind.lowest) }
+  } else {
+    KeyPart { depth, is_string: true, value: u64(document.nodes[field].rank) }
+  }
 }
 
 // Returns an entry that has the same key as the one before it.
@@ -34,24 +72,41 @@ pub fn find_repeat(sorted: [Entry]) -> Size? {
   none
 }
 
-fn add_value(edit key: List<u8>, document: Document, field: Size) {
-  is_present = document.nodes[field].part is not :absent
-  key.push(u8(is_present))
-  if not is_present { return }
+// Compares keys from two files, which rank their strings differently. For each string of the second
+// file, it has twice the rank of the same string in the first, or an odd number if it lies between.
+pub type Scale { positions: List<Int> }
 
-  if document.field_of(field).form is :number(kind) {
-    key.put_be64(u64(document.number_at(field, kind) - kind.lowest))
-  } else {
-    add_bytes(edit key, document.bytes_of(field))
-  }
-}
-
-// Zeros are escaped so that 0, 0 can mark the end, and one part of a key can't run into the next.
-fn add_bytes(edit key: List<u8>, bytes: [u8]) {
-  for byte in bytes {
-    key.push(byte)
-    if byte == 0 { key.push(1) }
+pub fn Scale.new(before: Document, after: Document) -> Scale {
+  olds = before.key_strings[..]
+  var positions = List<Int>(), rank: Size = 0
+  for field in after.key_strings {
+    string = after.bytes_of(field)
+    while rank < olds.size and before.bytes_of(olds[rank]) < string { rank += 1 }
+    is_in_both = rank < olds.size and before.bytes_of(olds[rank]) == string
+    positions.push(if is_in_both { 2 * rank } else { 2 * rank - 1 })
   }
 
-  key.extend([0, 0])
+  Scale { positions }
 }
+
+// Says how a key of the first file compares with one from the same list in the second.
+pub fn Scale.compare(self, before: [KeyPart], after: [KeyPart]) -> Order {
+  for index, first in before {
+    second = after[index]
+    (first_value, second_value) = if first.is_string and second.is_string {
+      (2 * i128(first.value), i128(@positions[Int(second.value)]))
+    } else {
+      (i128(first.value), i128(second.value))
+    }
+
+    left = (first.depth, first.is_present, first_value)
+    right = (second.depth, second.is_present, second_value)
+    if left != right {
+      return if left < right { :less } else { :greater }
+    }
+  }
+
+  :equal
+}
+
+pub type Order = less | equal | greater

@@ -23,21 +23,47 @@ test "a null link sorts first" {
 
 type Digit = u8 where it <= 2
 
-fn encoded(first: [Digit], second: [Digit]) -> List<u8> {
-  var key = List<u8>()
-  add_bytes(edit key, first.map(digit => u8(digit)))
-  add_bytes(edit key, second.map(digit => u8(digit)))
-  key
+type Key = (List<Digit>, List<Digit>)
+
+const two_parts = `root r at 0; record r {; n: u16; e: e[n] unordered by a, b; }`
+  + `; record e {; m: u16; a: bytes[m]; n: u16; b: bytes[n]; }`
+
+fn file_with(keys: [Key]) -> List<u8> {
+  var file = List<u8>()
+  file.put_le16(u16(keys.size))
+  for (first, second) in keys {
+    for part in [first, second] {
+      file.put_le16(u16(part.size))
+      for digit in part { file.push(digit) }
+    }
+  }
+
+  file
 }
 
-test "a key of two parts sorts as the pair does" (
-  a: List<Digit>,
-  b: List<Digit>,
-  c: List<Digit>,
-  d: List<Digit>,
+fn only_list(document: Document) -> List<Entry> { document.sorted_lists.values()[0] }
+
+test "a key of two parts sorts as the pair does, in one file and across two" (
+  first: List<Key>,
+  second: List<Key>,
+  common: List<Key>,
 ) {
-  expect (encoded(a, b) < encoded(c, d)) == ((a, b) < (c, d))
-  expect (encoded(a, b) == encoded(c, d)) == ((a, b) == (c, d))
+  layout = layout_of(two_parts)
+  (old_keys, new_keys) = (Set.of(first + common).keys(), Set.of(common + second).keys())
+  (old_file, new_file) = (file_with(old_keys), file_with(new_keys))
+  (before, after) = (reader.read(layout, old_file), reader.read(layout, new_file))
+  (olds, news) = (only_list(before), only_list(after))
+  (old_sorted, new_sorted) = (old_keys.sorted(), new_keys.sorted())
+  expect olds.flat_map(entry => copy before.bytes_of(entry.node)) == file_with(old_sorted)[2..]
+
+  scale = Scale.new(before, after)
+  for i, old_key in old_sorted {
+    for j, new_key in new_sorted {
+      order = scale.compare(olds[i].key, news[j].key)
+      expect (order is :less) == (old_key < new_key)
+      expect (order is :equal) == (old_key == new_key)
+    }
+  }
 }
 
 test "an absent field sorts before any value" {

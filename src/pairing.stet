@@ -2,6 +2,7 @@
 // pair apart from its position.
 import ./cause { Cause, Causes }
 import ./document { Document, Entry, Span }
+import ./keys { Scale }
 
 // Every record has a partner or a cause. A field can have both, as one whose value changed does.
 pub data Fate { partner: Size? = none, cause: Size? = none }
@@ -27,6 +28,7 @@ type Matcher {
   is_shared_after: List<Bool>,
   classes_before: List<Size?>,
   classes_after: List<Size?>,
+  scale: Scale,
   pairing: Pairing,
   links: List<Deque<LinkPair>>,
   references: List<LinkPair> = [],
@@ -41,6 +43,7 @@ pub fn pair(before: Document, after: Document) -> Pairing {
     is_shared_after: find_shared(after),
     classes_before: classify_pooled(before, edit classes),
     classes_after: classify_pooled(after, edit classes),
+    scale: Scale.new(before, after),
     pairing: Pairing {
       causes: Causes.new(),
       before: List.filled(before.nodes.size, Fate {}),
@@ -133,12 +136,12 @@ fn Matcher.pair_in_order(edit self, before: Size, after: Size, is_keyed: Bool) {
 fn Matcher.pair_by_key(edit self, olds: [Entry], news: [Entry]) {
   var next: Size = 0
   for entry in news {
-    while next < olds.size and olds[next].key < entry.key {
+    while next < olds.size and @scale.compare(olds[next].key, entry.key) is :less {
       @mark_removed(olds[next].node)
       next += 1
     }
 
-    if next < olds.size and olds[next].key == entry.key {
+    if next < olds.size and @scale.compare(olds[next].key, entry.key) is :equal {
       @pair_nodes(olds[next].node, entry.node, true)
       next += 1
     } else {

@@ -353,10 +353,15 @@ fn find_unexplained(edit document: Document) {
 }
 
 fn sort_lists(edit document: Document) {
-  for list in 0..document.nodes.size {
-    if document.nodes[list].part is not :entries(_, _) { continue }
-    if document.listing_of(list).key.is_empty() { continue }
+  var lists = List<Size>()
+  for index, node in document.nodes {
+    if node.part is :entries(_, _) and not document.listing_of(index).key.is_empty() {
+      lists.push(index)
+    }
+  }
 
+  keys.rank_strings(edit document, lists)
+  for list in lists {
     entries = keys.sorted_entries(document, list)
     repeat = keys.find_repeat(entries)
     document.sorted_lists[list] = entries

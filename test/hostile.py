@@ -1,0 +1,100 @@
+#!/usr/bin/env python3
+"""Gives the built program files that are made to cost far more than their size.
+
+Each run's peak memory has to stay in proportion to the file. Its processor time has a limit that
+leaves plenty of room for a slow machine, but not for work that's quadratic in the larger files.
+"""
+import os
+import pathlib
+import resource
+import struct
+import subprocess
+
+BASE_MEMORY = 64 << 20
+MEMORY_PER_BYTE = 150
+CPU_SECONDS = 30
+
+
+def words(*numbers):
+    return struct.pack(f"<{len(numbers)}I", *numbers)
+
+
+def rows(count, row):
+    out = bytearray()
+    for index in range(count):
+        out += words(*row(index))
+    return out
+
+
+def long_text(count, last=b"a"):
+    return b"a" * (10 * count - 2) + last + b"\0"
+
+
+def one_shared_key(count):
+    layout = """root r at 0; record r {; n: u32; e: e[n] unordered by s.t, k; }
+        record e {; s: u32 -> s; k: u32; }; record s pooled {; t: text; }"""
+    return layout, words(count) + rows(count, lambda k: (4 + 8 * count, k)) + long_text(count), 0
+
+
+def many_lists_keyed_by_two_texts(count):
+    layout = """root r at 0; record r {; n: u32; l: l[n]; }; record l {; e: e[2] unordered by s.t; }
+        record e {; s: u32 -> s; }; record s {; t: text; }"""
+    lists = words(4 + 18 * count, 4 + 8 * count) * count
+    return layout, words(count) + lists + long_text(count) + long_text(count, b"b"), 0
+
+
+def key_through_a_reference(count):
+    layout = """numbering id from 1; root r at 0; record e {; to: u32 refers id; k: u32; }
+        record r {; id: u32 defines id; n: u32; e: e[n] unordered by to.t, k; t: text; }"""
+    return layout, words(1, count) + rows(count, lambda k: (1, k)) + long_text(count), 0
+
+
+def overlapping_texts(count):
+    layout = """root r at 0; record r {; n: u32; e: e[n]; }
+        record e {; s: u32 -> s; }; record s {; t: text; }"""
+    return layout, words(count) + rows(count, lambda k: [4 + 4 * count + k]) + long_text(count), 2
+
+
+def one_list_read_with_many_counts(count):
+    layout = """root r at 0; record r {; n: u32; e: e[n]; }; record e {; n: u32; to: u32 -> t(n); }
+        record t(n) {; v: v[n]; }; record v {; n: u64; }"""
+    return layout, words(count) + rows(count, lambda k: (count - k, 4)), 2
+
+
+def counts_that_claim_the_whole_file(count):
+    layout = "root r at 0; record r {; n: u32; e: e[n]; }; record e {; n: u32; v: v[n]; }"
+    return layout + "; record v {; n: u64; }", words(4 * count) * (count + 2), 2
+
+
+def run(*arguments):
+    """Returns the exit code and the peak memory in bytes."""
+    child = subprocess.Popen(
+        [os.environ["PROGRAM"], *arguments],
+        stdout=subprocess.DEVNULL,
+        stderr=subprocess.DEVNULL,
+        preexec_fn=lambda: resource.setrlimit(resource.RLIMIT_CPU, (CPU_SECONDS, CPU_SECONDS)),
+    )
+    _, status, usage = os.wait4(child.pid, 0)
+    return os.waitstatus_to_exitcode(status), usage.ru_maxrss * 1024
+
+
+CASES = [
+    one_shared_key,
+    many_lists_keyed_by_two_texts,
+    key_through_a_reference,
+    overlapping_texts,
+    one_list_read_with_many_counts,
+    counts_that_claim_the_whole_file,
+]
+
+# The small files go first, so that quadratic memory fails the test before it can fill the machine.
+for count in 10_000, 400_000:
+    for case in CASES:
+        layout, file, expected_code = case(count)
+        pathlib.Path("layout").write_text(layout.replace(";", "\n"))
+        pathlib.Path("file").write_bytes(file)
+        for command in "compare layout file file", "normalize layout file --out new":
+            code, memory = run(*command.split())
+            what = f"{case.__name__}({count}), {command}: exit {code}, {memory:,} bytes of memory"
+            assert code == expected_code, what
+            assert memory <= BASE_MEMORY + MEMORY_PER_BYTE * len(file), what
