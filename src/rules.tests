@@ -5,6 +5,7 @@ import ./layout { Layout }
 import ./layout_parser
 import ./model { Symbol }
 import ./normal_form { normalize }
+import ./plain_reader
 import ./reader
 import ./report
 import ./samples { layout_of }
@@ -142,15 +143,25 @@ fn fits(layout: Layout, file: [u8]) -> Bool {
   true
 }
 
+fn plain_verdict(layout_text: Str, old_file: [u8], new_file: [u8]) -> Verdict {
+  before = plain_reader.read(layout_text, old_file) else panic("the first file fits")
+  after = plain_reader.read(layout_text, new_file) else panic("the second file fits")
+  if old_file == new_file { return :identical }
+  if before.meaning != after.meaning { return :different }
+  if before.is_explained and after.is_explained { :equivalent } else { :undecided }
+}
+
 test "the rules hold for whatever fits an awkward layout" (loose: Loose, seed: u64) {
   layout = layout_of(loose.text())
   var rng = random.new(seed)
   first = wander(layout, [u8(0); 16], 20, edit rng)
   second = wander(layout, first, 1 + rng.below(6), edit rng)
   verdict = compared(layout, first, second).verdict
+  expect verdict == plain_verdict(loose.text(), first, second)
   expect compared(layout, second, first).verdict == verdict
 
   normalized = normalize(layout, first) catch _ { return }
+  expect plain_verdict(loose.text(), first, normalized) is :identical | :equivalent
   expect normalize(layout, normalized) == normalized
   expect compared(layout, first, normalized).verdict is :identical | :equivalent
   expect (compared(layout, normalized, second).verdict is :different) == (verdict is :different)
