@@ -208,7 +208,9 @@ fn Reader.read_value(
       if count is not none and @items[inner].end == at { fail Unfit {} }
       if word_after(form, "defines") is some(numbering) {
         first = number_after(@setting("numbering {numbering} "), "from") else 0
-        @define(@label(numbering, first + items.size) else fail Unfit {}, inner)
+        label = @label(numbering, first + items.size) else fail Unfit {}
+        @define(label, inner)
+        @items[inner].fields["(position)"] = :id(label)
       }
 
       at = @items[inner].end
@@ -340,4 +342,11 @@ test "a reading, worked by hand" {
     is_sorted: false,
     has_copies: false,
   }
+}
+
+test "a reference by position means the entry that's there" {
+  layout = `numbering n from 0; root r at 0; record e {; k: u8; }`
+    + `; record r {; to: u8 refers n; e: e[2] unordered by k defines n; }`
+  expect read(layout, [0, 5, 6])?.meaning == read(layout, [1, 6, 5])?.meaning
+  expect read(layout, [0, 5, 6])?.meaning != read(layout, [1, 5, 6])?.meaning
 }

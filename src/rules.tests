@@ -1,6 +1,8 @@
 // Tries the rules in NOTES.md on generated files.
+import codec
 import random
 import ./comparison { Comparison, Verdict }
+import ./drawn_layouts
 import ./layout { Layout }
 import ./layout_parser
 import ./model { Symbol }
@@ -151,20 +153,76 @@ fn plain_verdict(layout_text: Str, old_file: [u8], new_file: [u8]) -> Verdict {
   if before.is_explained and after.is_explained { :equivalent } else { :undecided }
 }
 
-test "the rules hold for whatever fits an awkward layout" (loose: Loose, seed: u64) {
-  layout = layout_of(loose.text())
-  var rng = random.new(seed)
-  first = wander(layout, [u8(0); 16], 20, edit rng)
-  second = wander(layout, first, 1 + rng.below(6), edit rng)
+// Both files have to fit the layout.
+fn expect_rules(layout_text: Str, first: [u8], second: [u8]) {
+  Log.line("{codec.hex(first)} and {codec.hex(second)} under {layout_text}")
+  layout = layout_of(layout_text)
   verdict = compared(layout, first, second).verdict
-  expect verdict == plain_verdict(loose.text(), first, second)
+  expect verdict == plain_verdict(layout_text, first, second)
   expect compared(layout, second, first).verdict == verdict
 
   normalized = normalize(layout, first) catch _ { return }
-  expect plain_verdict(loose.text(), first, normalized) is :identical | :equivalent
+  expect plain_verdict(layout_text, first, normalized) is :identical | :equivalent
   expect normalize(layout, normalized) == normalized
   expect compared(layout, first, normalized).verdict is :identical | :equivalent
   expect (compared(layout, normalized, second).verdict is :different) == (verdict is :different)
   other = normalize(layout, second) catch _ { return }
   expect (other == normalized) == (verdict is :identical | :equivalent)
+}
+
+test "the rules hold for whatever fits an awkward layout" (loose: Loose, seed: u64) {
+  layout = layout_of(loose.text())
+  var rng = random.new(seed)
+  first = wander(layout, [u8(0); 16], 20, edit rng)
+  expect_rules(loose.text(), first, wander(layout, first, 1 + rng.below(6), edit rng))
+}
+
+// Returns a byte that could be a count, an offset, a backward distance or the file's size.
+fn likely_byte(file_size: Int, edit rng: random.Rng) -> u8 {
+  match rng.below(10) {
+    0..=4 => u8(rng.below(3))
+    5 => u8.wrap(-rng.below(file_size))
+    else => u8(rng.below(file_size + 1))
+  }
+}
+
+// Returns -1 if the file doesn't fit.
+fn node_count(layout: Layout, file: [u8]) -> Int {
+  document = reader.read(layout, file) catch _ { return -1 }
+  document.nodes.size
+}
+
+// Climbs toward a file with many parts. The result may not fit, since some layouts have no file.
+fn rich_file(layout: Layout, edit rng: random.Rng) -> List<u8> {
+  size = rng.between(4, 32)
+  var file = List.filled(size, u8(0)), best = -1
+  for _ in 0..300 {
+    var next = copy file
+    for _ in 0..if best < 0 { size } else { 3 } {
+      next[rng.below(size)] = likely_byte(size, edit rng)
+    }
+
+    count = node_count(layout, next)
+    if count >= best {
+      file = next
+      best = count
+    }
+  }
+
+  file
+}
+
+test "the rules hold under drawn layouts, and a file is read exactly if it fits" (seed: u64) {
+  var rng = random.new(seed)
+  layout_text = drawn_layouts.draw(edit rng)
+  layout = layout_of(layout_text)
+  first = rich_file(layout, edit rng)
+  for _ in 0..8 {
+    var second = copy first
+    (i, j) = (rng.below(first.size), rng.below(first.size))
+    if rng.chance(0.3) { second.swap(i, j) } else { second[i] = likely_byte(first.size, edit rng) }
+
+    expect fits(layout, second) == (plain_reader.read(layout_text, second) is not none)
+    if fits(layout, first) and fits(layout, second) { expect_rules(layout_text, first, second) }
+  }
 }

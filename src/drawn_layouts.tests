@@ -1,0 +1,73 @@
+// Draws layouts that mix all of the language's features, in ways that nobody chose.
+import random
+import ./samples { layout_of }
+
+// The text has semicolons between its lines.
+pub fn draw(edit rng: random.Rng) -> Text {
+  loop {
+    // A key may name a field that wasn't drawn, for example.
+    text = attempt(edit rng)
+    _ = layout_of(text) catch _ { continue }
+    return text
+  }
+}
+
+// The choices are separated by bars.
+fn pick(choices: Str, edit rng: random.Rng) -> Text {
+  list = choices.split('|').list()
+  list[rng.below(list.size)]
+}
+
+fn attempt(edit rng: random.Rng) -> Text {
+  var text = ""
+  for choices in [
+    `|endian big; `,
+    `|gaps fill 0; |gaps fill 1 stray 2; |gaps fill 0 stray any; |gaps fill 2 stray any; `,
+    `numbering n from 1; |numbering n from 2 to 9; `,
+    `numbering row from 0 to 2; |numbering row from 1; `,
+    `root r at 0|root r at 0|root r at 3|root r at 0; root e at 12|root z at end - 1`
+      + `|root e at 0; root z at end - 1`,
+    `; record z {; to: u8 -> r; }|; record z {; to: u8 -> r null 0; }`
+      + `|; record z {; to: i8 -> r from field; }`,
+    `; record s |; record s pooled |; record s align 2 pooled `,
+    `{; t: text; }|{; k: i8; t: text if k = 1; }`,
+    `; record v(k) |; record v(k) pooled `,
+    `{; t: bytes[k]; }|{; t: u8 if k = 1, 2; }`,
+  ] {
+    text.add(pick(choices, edit rng))
+  }
+
+  text + record("r", "m|e", edit rng) + record("m", "e", edit rng) + record("e", "s", edit rng)
+}
+
+// `inner` has the records that this one may contain.
+fn record(name: Str, inner: Str, edit rng: random.Rng) -> Text {
+  var text = "; record {name}{pick("||| align 2", edit rng)} \{; k: u8"
+  for field in rng.sample(fields(inner, edit rng), Size(rng.between(1, 4))) {
+    text.add("; {field}{pick("||| if k = 1| if k = 0, 2", edit rng)}")
+  }
+
+  text + "; }"
+}
+
+fn fields(inner: Str, edit rng: random.Rng) -> List<Text> {
+  key = pick("k|t|t, k|to.k|to.t|to.t, k|to.to.k, k|of.k, k|part.t", edit rng)
+  order = pick("| unordered by {key}| unordered by {key}", edit rng)
+  list = "{pick(inner, edit rng)}[{pick("k|2", edit rng)}]{order}"
+  [
+    "t: {pick("text|text[2]|bytes[k]|u16[1]|i8|i16", edit rng)}",
+    "to: {link(edit rng)}",
+    "next: {link(edit rng)}",
+    "id: u8 defines n",
+    "of: u8 refers {pick("n|row", edit rng)}",
+    "part: {pick("{inner}|v(k)", edit rng)}",
+    "list: {list}{pick("|| defines row", edit rng)}",
+    pick("pad 1|pad 1|align 2|align 4|magic: u8 = 1|size: u8 file_size", edit rng),
+  ]
+}
+
+fn link(edit rng: random.Rng) -> Text {
+  "{pick("u8|u8|i8|i16", edit rng)} -> {pick("r|m|e|s|s|v(k)|v(0)", edit rng)}"
+    + pick("| from field| from record", edit rng)
+    + pick("| null 0| null 0| null 2", edit rng)
+}
