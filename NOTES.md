@@ -35,7 +35,11 @@
 - In the standard arrangement, entries are sorted by key, labels count up from the start of their
   range, equal pooled records are merged, inner padding is zero, and gaps hold the fill byte. Records
   follow those that link to them, or precede them if a root ends the file.
-- `normalize` refuses a file if a link, a label or the file's size wouldn't fit its field in that
-  arrangement. It writes nothing unless all the files can be normalized, and saves each one whole.
+- If a link or the file's size wouldn't fit its field that way, `normalize` searches for another
+  order of the records, with gaps if the layout allows them. A link to an empty record always fits.
+- `normalize` refuses a file if a new label doesn't fit its field, or if that search finds nothing.
+  The search never unsorts entries or copies a pooled record. Beyond about seven records it tries
+  only orders near the usual one, so it can miss a way to fit narrow links.
+- `normalize` writes nothing unless all the files can be normalized, and saves each one whole.
 - A file is refused if records overlap or aren't aligned, a label is undefined or defined twice, or a
   list entry has no bytes. An empty record needn't be aligned, and is never shared.

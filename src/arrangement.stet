@@ -3,14 +3,19 @@
 import ./content { Content, Hole }
 import ./layout { Layout }
 import ./number { Kind, Number }
+import ./placement { Placement, search }
 
 // In the standard arrangement, this field can't hold the value that it would need.
 pub data NoRoom { field: Size, value: i128 }
 
-data Placement { offsets: List<Size>, file_size: Size }
-
 pub fn arrange(layout: Layout, content: Content) -> List<u8> fails NoRoom {
-  placement = place(layout, content)
+  write(layout, content, place(layout, content)) catch no_room {
+    other = search(layout, content, placing_order(layout, content)) else fail no_room
+    write(layout, content, other)
+  }
+}
+
+fn write(layout: Layout, content: Content, placement: Placement) -> List<u8> fails NoRoom {
   var file = List.filled(placement.file_size, layout.gaps?.fill else 0)
   for index, record in content.records {
     offset = placement.offsets[index]
@@ -20,7 +25,7 @@ pub fn arrange(layout: Layout, content: Content) -> List<u8> fails NoRoom {
 
     shift = offset - record.start
     for hole in content.holes[record.first_hole..record.end_hole] {
-      (kind, value) = value_for(layout, placement, hole, shift)
+      (kind, value) = value_for(layout, content, placement, hole, shift)
       kind.store(layout.endian, edit file, hole.at + shift, value)
     }
   }
@@ -29,13 +34,23 @@ pub fn arrange(layout: Layout, content: Content) -> List<u8> fails NoRoom {
 }
 
 // `shift` turns a position in the content's bytes into one in the file.
-fn value_for(layout: Layout, placement: Placement, hole: Hole, shift: Int) -> (Kind, Number) {
+fn value_for(
+  layout: Layout,
+  content: Content,
+  placement: Placement,
+  hole: Hole,
+  shift: Int,
+) -> (Kind, Number) {
   field = hole.field
   match (layout.fields[field].form, hole.filling) {
     (:link(link), :link(target)) => {
       origin = link.base.origin(hole.at + shift, hole.holder + shift)
       offset = placement.offsets[target]
-      (link.kind, link.encode(origin, offset) else fail NoRoom { field, value: offset - origin })
+      if link.encode(origin, offset) is some(stored) { return (link.kind, stored) }
+      if content.records[target].size() > 0 { fail NoRoom { field, value: offset - origin } }
+
+      // An empty record can be anywhere, so the link leads to its own origin, or the byte after.
+      (link.kind, if link.null == 0 { 1 } else { 0 })
     }
     (:id(kind, _) | :reference(kind, _), :label(label)) => fitted(field, kind, label)
     (:file_size(kind), :file_size) => fitted(field, kind, placement.file_size)

@@ -15,6 +15,8 @@ pub data Content {
 // Its ranges in `Content.bytes` and `Content.holes`.
 pub data Record { shape: Size, start: Size, end: Size, first_hole: Size, end_hole: Size }
 
+pub fn Record.size(self) -> Size { @end - @start }
+
 // `at` and `holder` are where the field, and the record or entry that it's in, start in
 // `Content.bytes`.
 pub data Hole { field: Size, at: Size, holder: Size, filling: Filling }

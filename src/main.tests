@@ -87,9 +87,14 @@ test "nothing is written if one file can't be normalized" with scenarios {
     expect run_command(command) == trouble("c: pair.second at 0x1 points outside the file")
     write_file("c", bytes_of("0202 6100 eeee"))
     expect run_command(command) == trouble("c: the layout doesn't explain 2 bytes at 0x4")
-    write_file("c", bytes_of("0402 6200") + List.filled(300, u8('a')) + [0])
+
+    // Once c's two words are merged, the only place for them is the offset that means null.
+    strict =
+      pair_layout.replace("gaps fill 0 stray 1", "").replace("record word", "record word pooled")
+    write_file("layout", strict.replace("first: u8 -> word", "first: u8 -> word null 2"))
+    write_file("c", bytes_of("0402 6100 6100"))
     expect run_command(command)
-      == trouble("c: in the standard arrangement, pair.second can't hold 303")
+      == trouble("c: in the standard arrangement, pair.first can't hold 2")
     expect read_file_bytes("a2") is none
   })
 }

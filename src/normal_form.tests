@@ -72,13 +72,64 @@ test "unexplained bytes are neither dropped nor moved" {
   }
 }
 
-test "a link that would overflow or become null is refused" {
-  long = bytes_of("0402 6200") + List.filled(300, u8('a')) + [0]
-  expect normalize(layout_of(pair), long) fails NoRoom { field: 1, value: 303 }
+test "records change places if a link would overflow or become null" {
+  long = "61".repeat(300) + "00"
+  expect_normal("gaps fill 0;" + pair, ["0603 00 6200 00 {long}"], "0402 6200 {long}")
+  expect_normal(pair.replace("null 0", "null 4"), [], "0402 6200 6100")
+}
+
+test "a link is refused if it would overflow or become null wherever the records go" {
+  // Each link needs its own copy of the pooled record.
+  pooled = `root r at 0; record r {; a: u8 -> s null 2; b: u8 -> s; }; record s pooled {; n: u8; }`
+  expect normalize(layout_of(pooled), bytes_of("0302 aa aa")) fails NoRoom { field: 0, value: 2 }
+
+  chain = `root r at 0; record r {; v: bytes[300]; a: u8 -> s from field; next: u16 -> r null 0; }`
+    + `; record s pooled {; n: u8; }`
+  filler = "00".repeat(300)
   expect normalize(
-    layout_of(pair.replace("null 0", "null 4")),
-    bytes_of("0402 6200 6100"),
-  ) fails NoRoom { field: 1, value: 4 }
+    layout_of(chain),
+    bytes_of("{filler} 03 3001 aa {filler} 03 0000 aa"),
+  ) fails NoRoom { field: 1, value: 306 }
+}
+
+test "a gap keeps a record off the offset that means null" {
+  layout =
+    `gaps fill 0; root a at end - 1; record a {; s: u8 -> s null 0; }; record s {; t: text; }`
+  expect_normal(layout, ["0000 616200 00 02"], "00 616200 01")
+}
+
+test "a link that can only point forward does, even in a file that ends with its root" {
+  layout = `root a at end - 1; record a {; s: u8 -> b; }; record b {; v: u8 -> s from field; }`
+    + `; record s {; t: text; }`
+  expect_normal(layout, [], "01 616200 00")
+  expect_normal("gaps fill 0;" + layout, ["00 02 00 616200 01"], "01 616200 00")
+}
+
+test "the room before a root is used if a link or the file's size needs it" {
+  forward =
+    `gaps fill 0; root r at 2; record r {; to: u8 -> s; }; record s {; up: u8 -> r from field; }`
+  expect_normal(forward, ["00 01 01"], "02 00 00")
+
+  sized = `gaps fill 0; root r at 200; record r {; size: u8 file_size; to: u8 -> s; }`
+    + `; record s {; v: bytes[199]; }`
+  body = "aa".repeat(199)
+  expect_normal(sized, ["00 {body} ca01"], "{body} 00 ca00")
+}
+
+test "a link to an empty record always fits" {
+  layout = `root r at 0; record r {; to: u8 -> s null 0; v: bytes[300]; }; record s {; }`
+  body = "aa".repeat(300)
+  expect_normal(layout, ["07 {body}"], "01 {body}")
+  expect_normal(layout.replace(" null 0", ""), ["07 {body}"], "00 {body}")
+}
+
+test "a long chain of forward links is turned around, and kept off the null offset" {
+  layout = layout_of(
+    `gaps fill 0; root a at end - 1; record a {; first: u8 -> b null 0; }`
+      + `; record b {; next: u8 -> b from field null 0; }`
+  )
+  chain = List.filled(20_000, u8(1)) + [0]
+  expect normalize(layout, [u8(0), 0] + chain + [2]) == [u8(0)] + chain + [1]
 }
 
 test "ids are renumbered in key order, and numbers outside the range are kept" {

@@ -33,37 +33,47 @@ def long_text(count, last=b"a"):
 def one_shared_key(count):
     layout = """root r at 0; record r {; n: u32; e: e[n] unordered by s.t, k; }
         record e {; s: u32 -> s; k: u32; }; record s pooled {; t: text; }"""
-    return layout, words(count) + rows(count, lambda k: (4 + 8 * count, k)) + long_text(count), 0
+    return layout, words(count) + rows(count, lambda k: (4 + 8 * count, k)) + long_text(count), (0, 0)
 
 
 def many_lists_keyed_by_two_texts(count):
     layout = """root r at 0; record r {; n: u32; l: l[n]; }; record l {; e: e[2] unordered by s.t; }
         record e {; s: u32 -> s; }; record s {; t: text; }"""
     lists = words(4 + 18 * count, 4 + 8 * count) * count
-    return layout, words(count) + lists + long_text(count) + long_text(count, b"b"), 0
+    return layout, words(count) + lists + long_text(count) + long_text(count, b"b"), (0, 0)
 
 
 def key_through_a_reference(count):
     layout = """numbering id from 1; root r at 0; record e {; to: u32 refers id; k: u32; }
         record r {; id: u32 defines id; n: u32; e: e[n] unordered by to.t, k; t: text; }"""
-    return layout, words(1, count) + rows(count, lambda k: (1, k)) + long_text(count), 0
+    return layout, words(1, count) + rows(count, lambda k: (1, k)) + long_text(count), (0, 0)
 
 
 def overlapping_texts(count):
     layout = """root r at 0; record r {; n: u32; e: e[n]; }
         record e {; s: u32 -> s; }; record s {; t: text; }"""
-    return layout, words(count) + rows(count, lambda k: [4 + 4 * count + k]) + long_text(count), 2
+    return layout, words(count) + rows(count, lambda k: [4 + 4 * count + k]) + long_text(count), (2, 2)
 
 
 def one_list_read_with_many_counts(count):
     layout = """root r at 0; record r {; n: u32; e: e[n]; }; record e {; n: u32; to: u32 -> t(n); }
         record t(n) {; v: v[n]; }; record v {; n: u64; }"""
-    return layout, words(count) + rows(count, lambda k: (count - k, 4)), 2
+    return layout, words(count) + rows(count, lambda k: (count - k, 4)), (2, 2)
 
 
 def counts_that_claim_the_whole_file(count):
     layout = "root r at 0; record r {; n: u32; e: e[n]; }; record e {; n: u32; v: v[n]; }"
-    return layout + "; record v {; n: u64; }", words(4 * count) * (count + 2), 2
+    return layout + "; record v {; n: u64; }", words(4 * count) * (count + 2), (2, 2)
+
+
+def links_that_no_order_fits(count):
+    """Each link of a chain needs its own copy of the pooled value, so the search has to give up."""
+    layout = """root r at 0; record r {; next: u32 -> r null 0; s: i8 -> s from field; }
+        record s pooled {; n: u64; }"""
+    file = bytearray()
+    for k in range(1, count + 1):
+        file += words(13 * (k % count)) + b"\1" + words(7, 7)
+    return layout, file, (0, 2)
 
 
 def run(*arguments):
@@ -78,6 +88,9 @@ def run(*arguments):
     return os.waitstatus_to_exitcode(status), usage.ru_maxrss * 1024
 
 
+COMMANDS = ["compare layout file file", "normalize layout file --out new"]
+
+# Each returns a layout, a file and the commands' exit codes.
 CASES = [
     one_shared_key,
     many_lists_keyed_by_two_texts,
@@ -85,15 +98,16 @@ CASES = [
     overlapping_texts,
     one_list_read_with_many_counts,
     counts_that_claim_the_whole_file,
+    links_that_no_order_fits,
 ]
 
 # The small files go first, so that quadratic memory fails the test before it can fill the machine.
 for count in 10_000, 400_000:
     for case in CASES:
-        layout, file, expected_code = case(count)
+        layout, file, expected_codes = case(count)
         pathlib.Path("layout").write_text(layout.replace(";", "\n"))
         pathlib.Path("file").write_bytes(file)
-        for command in "compare layout file file", "normalize layout file --out new":
+        for command, expected_code in zip(COMMANDS, expected_codes):
             code, memory = run(*command.split())
             what = f"{case.__name__}({count}), {command}: exit {code}, {memory:,} bytes of memory"
             assert code == expected_code, what
