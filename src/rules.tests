@@ -1,13 +1,14 @@
 // Tries the rules in NOTES.md on generated files.
 import codec
 import random
+import ./arrangement { NoRoom }
 import ./comparison { Comparison, Verdict }
 import ./drawn_layouts
 import ./layout { Layout }
 import ./layout_parser
 import ./model { Symbol }
-import ./normal_form { normalize }
-import ./plain_reader
+import ./normal_form { Unexplained, normalize }
+import ./plain_reader { Reading }
 import ./reader
 import ./report
 import ./samples { layout_of }
@@ -153,20 +154,50 @@ fn plain_verdict(layout_text: Str, old_file: [u8], new_file: [u8]) -> Verdict {
   if before.is_explained and after.is_explained { :equivalent } else { :undecided }
 }
 
-// Both files have to fit the layout.
-fn expect_rules(layout_text: Str, first: [u8], second: [u8]) {
+// Normalizes a small file that fits, and checks that any refusal has a reason. If its entries are
+// sorted and it has no pooled copies, its own placement shows that there's room for every link.
+fn checked_normalize(
+  layout: Layout,
+  layout_text: Str,
+  file: [u8],
+  may_lack_room: Bool,
+) -> List<u8>? {
+  reading = plain_reader.read(layout_text, file) else panic("the file fits")
+  if not reading.is_explained {
+    expect normalize(layout, file) fails Unexplained { .. }
+    return none
+  }
+
+  normalized = normalize(layout, file) catch NoRoom(need) {
+    expect may_lack_room and (reading.has_copies or not reading.is_sorted)
+    expect layout.fields[need.field].form is :link(link)
+      and (link.null == need.value or (link.kind.lowest == 0 and need.value < 0))
+    return none
+  }
+
+  expect plain_reader.read(layout_text, normalized)
+    == Reading { ..reading, is_sorted: true, has_copies: false }
+  normalized
+}
+
+// Both files have to fit the layout. Under some layouts, sorting or merging can leave a link no
+// value but null or a negative one, and `may_lack_room` allows for that.
+fn expect_rules(layout_text: Str, first: [u8], second: [u8], may_lack_room: Bool = false) {
   Log.line("{codec.hex(first)} and {codec.hex(second)} under {layout_text}")
   layout = layout_of(layout_text)
   verdict = compared(layout, first, second).verdict
   expect verdict == plain_verdict(layout_text, first, second)
   expect compared(layout, second, first).verdict == verdict
 
-  normalized = normalize(layout, first) catch _ { return }
-  expect plain_verdict(layout_text, first, normalized) is :identical | :equivalent
+  other = checked_normalize(layout, layout_text, second, may_lack_room)
+  normalized = checked_normalize(layout, layout_text, first, may_lack_room) else {
+    expect if verdict is :identical | :equivalent { other is none }
+    return
+  }
+
   expect normalize(layout, normalized) == normalized
   expect compared(layout, first, normalized).verdict is :identical | :equivalent
   expect (compared(layout, normalized, second).verdict is :different) == (verdict is :different)
-  other = normalize(layout, second) catch _ { return }
   expect (other == normalized) == (verdict is :identical | :equivalent)
 }
 
@@ -223,6 +254,35 @@ test "the rules hold under drawn layouts, and a file is read exactly if it fits"
     if rng.chance(0.3) { second.swap(i, j) } else { second[i] = likely_byte(first.size, edit rng) }
 
     expect fits(layout, second) == (plain_reader.read(layout_text, second) is not none)
-    if fits(layout, first) and fits(layout, second) { expect_rules(layout_text, first, second) }
+    if fits(layout, first) and fits(layout, second) {
+      expect_rules(layout_text, first, second, may_lack_room: true)
+    }
   }
+}
+
+// Every file of this size whose bytes are less than its size, so that any of them can be a link.
+fn tiny_files(size: Size) -> List<List<u8>> {
+  List.filled_by(Int(size).pow(size), code => {
+    List.filled_by(size, at => u8(code / Int(size).pow(at) % size))
+  })
+}
+
+test "every tiny file is normalized, to bytes that only those with its meaning get" {
+  layout_text = each("", "gaps fill 0; ")
+    + "root r at {each("0", "end - 1")}"
+    + "; record r \{; to: u8 -> m{each("", " null 0", " null 1")}; }; record m \{"
+    + "; next: u8 -> m {each("null 0", "from field null 0")}"
+    + "; to: u8 -> s {each("null 0", "from field null 1", "from record")}; }; record s \{; n: u8; }"
+  layout = layout_of(layout_text)
+  var results = Map<Text, List<u8>>()
+  for size in 1..=6 {
+    for file in tiny_files(size) {
+      if not fits(layout, file) { continue }
+      normalized = checked_normalize(layout, layout_text, file, false) else continue
+      meaning = (try plain_reader.read(layout_text, file)).meaning
+      expect results.get_or_insert(meaning, normalized) == normalized
+    }
+  }
+
+  expect Set.of(results.values()).size == results.size
 }
