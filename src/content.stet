@@ -1,5 +1,6 @@
 // What a file means, with every harmless choice taken out, so that two files are equivalent exactly
 // when their contents are equal. Like an object file, it has no offsets yet, only holes for them.
+import ./coverage { essence, is_forest, leaves, leaves_below, stripped }
 import ./document { Document }
 import ./number { Number }
 
@@ -43,17 +44,52 @@ data PoolKey { shape: Size, arguments: [Number], bytes: [u8] }
 // A reference can come before its definer, so its hole is filled in at the end.
 data Reference { hole: Size, definer: Size }
 
+// Returns whether a record of a content has all that's meaningful in this record of a file.
+spec fn stands_for(kept: Record, bytes: [u8], document: Document, record: Int) -> Bool {
+  essence(document, record) is some((shape, wanted))
+    and kept.shape == shape
+    and kept.start <= kept.end <= bytes.size
+    and bytes[kept.start..kept.end] == wanted
+}
+
+pub spec fn Content.has_all_of(self, document: Document) -> Bool {
+  every record in document.records {
+    any kept in @records { stands_for(kept, @bytes, document, record) }
+  }
+}
+
 pub fn of(document: Document) -> Content {
+  // No record is left out, and each has its values byte for byte, with zeros for all the rest.
+  claim if is_forest(document) { result.has_all_of(document) }
+
   var collector = Collector {
     document,
     indexes: List.filled(document.records.size, none),
     labels_used: document.layout.numberings.map(_ => Size(0)),
   }
 
-  for root in document.roots { _ = collector.index_of(root) }
+  for root in document.roots {
+    invariant identical(collector.document, document) and collector.is_indexed()
+    invariant collector.content.records.is_empty()
+      and collector.indexes.size == document.records.size
+
+    _ = collector.index_of(root)
+  }
+
   while collector.content.records.size < collector.queue.size {
+    invariant identical(collector.document, document) and collector.is_indexed()
+    invariant collector.indexes.size == document.records.size
+    invariant collector.content.records.size <= collector.queue.size
+    invariant if is_forest(document) {
+      every index, kept in collector.content.records {
+        stands_for(kept, collector.content.bytes, document, collector.queue[index])
+      }
+    }
+
     collector.add_record(collector.queue[collector.content.records.size])
   }
+
+  if collector.indexes.has(none) { panic("the roots lead to every record") }
 
   var content = take collector.content
   for reference in collector.references {
@@ -64,10 +100,36 @@ pub fn of(document: Document) -> Content {
   content
 }
 
+// Records share an index only if the content would have the same for each.
+spec fn Collector.is_indexed(self) -> Bool {
+  (every rank, record in @document.records {
+    if @indexes.get(rank) is some(some(index)) {
+      index < @queue.size and essence(@document, @queue[index]) == essence(@document, record)
+    }
+  })
+    and every key, index in @pool {
+      index < @queue.size
+        and essence(@document, @queue[index]) is some((shape, bytes))
+        and shape == key.shape
+        and bytes == key.bytes
+    }
+}
+
+// Nothing that was queued has changed.
+spec fn Collector.follows(self, earlier: Collector) -> Bool {
+  identical(@document, earlier.document)
+    and earlier.queue.is_prefix_of(@queue)
+    and @indexes.size == earlier.indexes.size
+    and (@is_indexed() or not earlier.is_indexed())
+}
+
 // Returns a record's index in the content, and queues the record if it's new.
 fn Collector.index_of(edit self, node: Size) -> Size {
+  claim @follows(old self)
+
   rank = @document.nodes[node].rank
   if @indexes[rank] is some(index) { return index }
+  if @document.records[rank] != node { panic("a record's rank is its index") }
 
   var index = @queue.size
   if @document.is_pooled(node) {
@@ -86,9 +148,20 @@ fn Collector.index_of(edit self, node: Size) -> Size {
 }
 
 fn Collector.add_record(edit self, node: Size) {
+  claim @follows(old self)
+  claim (old @content.bytes).is_prefix_of(@content.bytes)
+  claim @content.records.last() is some(kept)
+    and @content.records == old @content.records + [kept]
+    and (stands_for(kept, @content.bytes, @document, node) or not is_forest(@document))
+
   start = @content.bytes.size
   first_hole = @content.holes.size
-  @add_node(node, start)
+  if @document.is_pooled(node) {
+    @content.bytes.extend(@document.bytes_of(node))
+  } else {
+    @add_node(node, start)
+  }
+
   @content.records.push(Record {
     shape: @document.shape_of(node),
     start,
@@ -99,6 +172,11 @@ fn Collector.add_record(edit self, node: Size) {
 }
 
 fn Collector.add_node(edit self, node: Size, holder: Size) {
+  claim @follows(old self) and @content.records == old @content.records
+  claim if is_forest(@document) {
+    @content.bytes == old @content.bytes + stripped(@document.bytes, leaves(@document, node))
+  }
+
   document = @document
   match document.nodes[node].part {
     :value => @content.bytes.extend(document.bytes_of(node))
@@ -117,9 +195,22 @@ fn Collector.add_node(edit self, node: Size, holder: Size) {
     :fields(_, _) => {
       start = @content.bytes.size
       children = document.children(node)
-      for child in children.start..children.end { @add_node(child, start) }
+      for child in children.start..children.end {
+        invariant if is_forest(document) {
+          @content.bytes
+            == old @content.bytes
+              + stripped(document.bytes, leaves_below(document, node, child - children.start))
+        }
+
+        @add_node(child, start)
+      }
     }
-    :entries(_, _) => for entry in document.entries_in_order(node) {
+    :entries(_, _) => for done, entry in document.entries_in_order(node) {
+      invariant if is_forest(document) {
+        @content.bytes
+          == old @content.bytes + stripped(document.bytes, leaves_below(document, node, done))
+      }
+
       if document.listing_of(node).numbering is some(numbering) { _ = @relabel(entry, numbering) }
       @add_node(entry, holder)
     }

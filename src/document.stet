@@ -1,5 +1,6 @@
 // A file that has been split up as its layout says. reader.stet builds it.
 import codec
+import ./coverage
 import ./layout { Field, KeyPath, Layout, Listing }
 import ./number { Kind, Number }
 
@@ -102,6 +103,10 @@ pub fn Document.listing_of(self, node: Size) -> read Listing {
 
 // Returns a list's entries in key order, or in file order if it has no key.
 pub fn Document.entries_in_order(self, list: Size) -> List<Size> {
+  claim if @nodes.get(list)?.part is some(:entries(_, _)) {
+    result.map(entry => Int(entry)) == coverage.ordered_children(self, list)
+  }
+
   if @sorted_lists.get(list) is some(entries) { return entries.map(entry => entry.node) }
   children = @children(list)
   List.filled_by(children.size(), index => Size(children.start + index))
