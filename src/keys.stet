@@ -1,9 +1,12 @@
 // Sorts unordered entries by their keys. Any number of keys can lead to one long string, so a key
 // holds a string's rank. Copying or comparing the string for each entry would be quadratic.
+import ./coverage { are_alike, are_entries_of }
 import ./document { Document, Entry, KeyPart }
 
 // Fills in `Document.key_strings`, and the rank of each string that these lists' keys lead to.
 pub fn rank_strings(edit document: Document, lists: [Size]) {
+  claim are_alike(old document.nodes, document.nodes)
+
   var strings = List<Size>()
   for field in sorted_strings(document, lists) {
     is_repeat = strings.last() is some(last) and document.bytes_of(last) == document.bytes_of(field)
@@ -35,10 +38,14 @@ fn sorted_strings(document: Document, lists: [Size]) -> List<Size> {
 
 // The strings have to have been ranked.
 pub fn sorted_entries(document: Document, list: Size) -> List<Entry> {
+  claim are_entries_of(document.layout, document.nodes[list], result)
+
   paths = document.listing_of(list).key[..]
   children = document.children(list)
   var entries = List<Entry>(), key = List<KeyPart>()
   for node in children.start..children.end {
+    invariant entries.map(entry => Int(entry.node)) == range_list(children.start, node)
+
     key.clear()
     for path in paths {
       (field, depth) = document.follow(node, path)
@@ -48,7 +55,10 @@ pub fn sorted_entries(document: Document, list: Size) -> List<Entry> {
     entries.push(Entry { node, key })
   }
 
+  spec unsorted = entries
   entries.sort_by(entry => entry.key[..])
+  prove is_permutation(entries, unsorted)
+  proof permutation_map(entries, unsorted, entry => Int(entry.node))
   entries
 }
 

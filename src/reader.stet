@@ -1,7 +1,11 @@
 // Splits a file into records, by following links from the roots.
+part reader_invariants
+
+import ./coverage { are_alike, are_split, child_range, fill, has_only_declared_gaps }
+import ./coverage { is_declared, is_split, is_whole, suits }
 import ./document { Document, Node, Part, Span, hex_offset }
 import ./keys
-import ./layout { Amount, Form, Instance, Layout, Link, Listing, Padding }
+import ./layout { Amount, Field, Instance, Layout, Link, Listing, Padding }
 import ./number { Kind, Number }
 
 // The file isn't what the layout describes.
@@ -25,6 +29,12 @@ data Target { link: Size, offset: Size, shape: Size, arguments: List<Number> }
 data Scope { shape: Size, start: Size, first: Size, arguments: [Number] }
 
 pub fn read(layout: Layout, bytes: [u8]) -> Document fails Misfit {
+  claim if succeeds { result.bytes == bytes and identical(result.layout, layout) }
+
+  // Each byte is in a field that's been taken for what it's declared as, or else in a gap.
+  claim if succeeds { is_whole(result) }
+  claim if succeeds and result.unexplained.is_empty() { has_only_declared_gaps(result, bytes.size) }
+
   var reader = Reader { document: Document { layout, bytes } }
   reader.read_roots()
   reader.follow_links()
@@ -42,6 +52,8 @@ pub fn misfit(document: Document, node: Size, problem: Str) -> Misfit {
 }
 
 fn Reader.read_roots(edit self) {
+  claim if succeeds { @stays_split(old self) }
+
   size = @document.bytes.size
   for root in @document.layout.roots {
     if root.offset > size {
@@ -61,13 +73,17 @@ fn Reader.read_roots(edit self) {
 }
 
 fn Reader.follow_links(edit self) {
+  claim if succeeds { @stays_split(old self) }
+
   // If more bytes have been read than there are, records overlap, and `sort_records` will say so.
   // Reading on could take quadratic time.
   while @bytes_read <= @document.bytes.size {
     target = @waiting.pop_front() else return
     node = @find_known(target)
       else @read_record(target.link, target.offset, target.shape, target.arguments)
-    @document.nodes[target.link].part = :link(node)
+    edit part = @document.nodes[target.link].part
+    if part is not :link(_) { panic("only a link has a target") }
+    part = :link(node)
   }
 }
 
@@ -85,6 +101,8 @@ fn Reader.read_record(
   shape: Size,
   arguments: [Number],
 ) -> Size {
+  claim if succeeds { @stays_split(old self) }
+
   node = @add_nodes(parent, 1)
   end = @read_fields(node, offset, shape, arguments)
   @document.records.push(node)
@@ -114,6 +132,12 @@ fn Reader.add_nodes(edit self, parent: Size, count: Size) -> Size {
 // Returns where the record ends.
 fn Reader.read_fields(edit self, node: Size, start: Size, shape: Size, arguments: [Number]) -> Size
     fails Misfit {
+  proved require node < @document.nodes.size
+  claim if succeeds { @has_read(old self, node, start, result) }
+  claim if succeeds {
+    @document.nodes[node].part is :fields(found, _) and found == shape
+  }
+
   fields = @document.layout.fields_of(shape)
   first = @add_nodes(node, fields.size)
   @document.nodes[node].start = start
@@ -122,15 +146,18 @@ fn Reader.read_fields(edit self, node: Size, start: Size, shape: Size, arguments
   scope = Scope { shape, start, first, arguments }
   var at = start
   for position, field in fields {
+    invariant @is_reading(old self, node, fields.size, position, at)
+    invariant @document.nodes[node].start == start
+      and @document.nodes[node].part == :fields(shape, first)
+
     @document.nodes[first + position].start = at
     if field.condition is some(condition)
         and not condition.values.has(@amount(condition.subject, scope)) {
       @document.nodes[first + position].part = :absent
+      @document.nodes[first + position].end = at
     } else {
-      at = @read_field(first + position, at, field.form, scope)
+      at = @read_field(first + position, at, field, scope)
     }
-
-    @document.nodes[first + position].end = at
   }
 
   @document.nodes[node].end = at
@@ -138,8 +165,15 @@ fn Reader.read_fields(edit self, node: Size, start: Size, shape: Size, arguments
 }
 
 // Returns where the field ends.
-fn Reader.read_field(edit self, node: Size, at: Size, form: Form, scope: Scope) -> Size {
-  match form {
+fn Reader.read_field(edit self, node: Size, at: Size, field: Field, scope: Scope) -> Size {
+  proved require @document.nodes.get(node) is some(blank)
+    and blank.start == at
+    and blank.part is :value
+  claim if succeeds {
+    @has_read(old self, node, at, result) and suits(field, @document.nodes[node])
+  }
+
+  end: Size = match field.form {
     :number(kind) => @end_of(node, kind.size)
     :constant(kind, expected) => @read_exactly(node, kind, expected)
     :file_size(kind) => {
@@ -162,12 +196,19 @@ fn Reader.read_field(edit self, node: Size, at: Size, form: Form, scope: Scope) 
       at + kind.size
     }
     :reference(kind, numbering) => {
-      if @read_label(node, kind, numbering) is some(label) { @references.push((node, label)) }
+      if @read_label(node, kind, numbering) is some(label) {
+        @document.nodes[node].part = :reference(node)  // until its definer is known
+        @references.push((node, label))
+      }
+
       at + kind.size
     }
     :nested(instance) => @read_fields(node, at, instance.shape, @arguments(instance, scope))
     :list(listing) => @read_list(node, at, listing, scope)
   }
+
+  @document.nodes[node].end = end
+  end
 }
 
 // Returns where a field of this size ends, if that's inside the file.
@@ -194,6 +235,12 @@ fn Reader.read_exactly(self, node: Size, kind: Kind, expected: Number) -> Size {
 }
 
 fn Reader.read_text(self, node: Size, at: Size, limit: Size?) -> Size {
+  // A text isn't cut short, so what follows it in a field of a fixed size really is padding.
+  claim if succeeds {
+    (result > at and @document.bytes[result - 1] == 0)
+      or limit is some(size) and result == @document.nodes[node].start + size
+  }
+
   end = if limit is some(size) { @end_of(node, size) } else { @document.bytes.size }
   if @document.bytes[at..end].find(0) is some(length) { return at + length + 1 }
   if limit is none { fail misfit(@document, node, "has no zero byte to end it") }
@@ -216,6 +263,7 @@ fn Reader.read_link(edit self, node: Size, link: Link, scope: Scope) -> Size {
     fail misfit(@document, node, "points outside the file")
   }
 
+  @document.nodes[node].part = :link(node)  // until it's followed
   arguments = @arguments(link.target, scope)
   @waiting.push_back(Target {
     link: node,
@@ -228,6 +276,10 @@ fn Reader.read_link(edit self, node: Size, link: Link, scope: Scope) -> Size {
 }
 
 fn Reader.read_list(edit self, node: Size, start: Size, listing: Listing, scope: Scope) -> Size {
+  proved require node < @document.nodes.size and @document.nodes[node].start == start
+  claim if succeeds { @has_read(old self, node, start, result) }
+  claim if succeeds { @document.nodes[node].part is :entries(_, _) }
+
   // Each entry takes at least a byte, so a damaged count is caught before memory is set aside.
   count = @end_of(node, @count(node, listing.count, scope)) - start
   first = @add_nodes(node, count)
@@ -236,6 +288,10 @@ fn Reader.read_list(edit self, node: Size, start: Size, listing: Listing, scope:
   arguments = @arguments(listing.entry, scope)
   var at = start
   for entry in first..first + count {
+    invariant @is_reading(old self, node, count, entry - first, at)
+    invariant @document.nodes[node].start == start
+      and @document.nodes[node].part == :entries(first, count)
+
     end = @read_fields(entry, at, listing.entry.shape, arguments)
     if end == at {
       fail misfit(@document, entry, "is a list entry with no bytes")
@@ -245,6 +301,7 @@ fn Reader.read_list(edit self, node: Size, start: Size, listing: Listing, scope:
     at = end
   }
 
+  @document.nodes[node].end = at
   at
 }
 
@@ -278,10 +335,14 @@ fn Reader.define(edit self, node: Size, label: Label) {
 }
 
 fn Reader.resolve_references(edit self) {
+  claim if succeeds { @stays_split(old self) }
+
   for (node, label) in @references {
     definer = @definers.get(label)
       else fail misfit(@document, node, "refers to {@label_text(label)}, which isn't defined")
-    @document.nodes[node].part = :reference(definer)
+    edit part = @document.nodes[node].part
+    if part is not :reference(_) { panic("only a reference has a definer") }
+    part = :reference(definer)
   }
 }
 
@@ -313,6 +374,8 @@ fn Reader.arguments(self, instance: Instance, scope: Scope) -> List<Number> {
 
 // An empty record goes before one that starts at the same offset.
 fn sort_records(edit document: Document) {
+  claim are_alike(old document.nodes, document.nodes)
+
   nodes = document.nodes[..]
   document.records.sort_by_int(node => 2 * nodes[node].start + Int(nodes[node].size() > 0))
 
@@ -334,8 +397,12 @@ fn sort_records(edit document: Document) {
 }
 
 fn find_unexplained(edit document: Document) {
+  claim if document.unexplained.is_empty() { has_only_declared_gaps(document, document.bytes.size) }
+
   var unexplained = List<Span>(), at: Size = 0
   for record in document.records {
+    invariant if unexplained.is_empty() { has_only_declared_gaps(document, at) }
+
     node = document.nodes[record]
     if node.size() == 0 { continue }
     if not document.layout.is_padding(document.bytes[at..node.start]) {
@@ -353,6 +420,9 @@ fn find_unexplained(edit document: Document) {
 }
 
 fn sort_lists(edit document: Document) {
+  claim are_alike(old document.nodes, document.nodes)
+  claim if succeeds and is_whole(old document) { is_whole(document) }
+
   var lists = List<Size>()
   for index, node in document.nodes {
     if node.part is :entries(_, _) and not document.listing_of(index).key.is_empty() {
