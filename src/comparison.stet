@@ -1,6 +1,7 @@
 // Compares two files: decides whether they're equivalent, and counts the bytes for each cause.
 import ./cause { Cause, Causes }
 import ./content
+import ./coverage { has_twins_in, is_whole }
 import ./document { Document, Span }
 import ./pairing { Fate }
 import ./tally { Blame, Count, Stretch }
@@ -20,6 +21,8 @@ pub data Comparison { verdict: Verdict, findings: List<Finding> }
 
 // Both files have to have been read with the same layout.
 pub fn compare(before: Document, after: Document) -> Comparison {
+  proved require is_whole(before) and is_whole(after)
+
   // Files pass only if they're the same bytes, or mean the same with nothing left unexplained.
   claim (result.verdict is :identical) == (before.bytes == after.bytes)
   claim (result.verdict.exit_code == 0)
@@ -28,6 +31,13 @@ pub fn compare(before: Document, after: Document) -> Comparison {
         and before.unexplained.is_empty()
         and after.unexplained.is_empty()))
 
+  // So a changed value is never dismissed, even if some bytes are unexplained.
+  claim if result.verdict is :equivalent | :undecided {
+    has_twins_in(before, after) and has_twins_in(after, before)
+  }
+
+  proof coverage.whole_is_forest(before)
+  proof coverage.whole_is_forest(after)
   findings = explain(before, after)
   verdict = judge(before, after)
 

@@ -52,15 +52,20 @@ spec fn stands_for(kept: Record, bytes: [u8], document: Document, record: Int) -
     and bytes[kept.start..kept.end] == wanted
 }
 
-pub spec fn Content.has_all_of(self, document: Document) -> Bool {
-  every record in document.records {
+pub spec fn Content.is_of(self, document: Document) -> Bool {
+  has_all = every record in document.records {
     any kept in @records { stands_for(kept, @bytes, document, record) }
+  }
+
+  has_all and every kept in @records {
+    any record in document.records { stands_for(kept, @bytes, document, record) }
   }
 }
 
 pub fn of(document: Document) -> Content {
-  // No record is left out, and each has its values byte for byte, with zeros for all the rest.
-  claim if is_forest(document) { result.has_all_of(document) }
+  // No record is left out or made up, and each has its values byte for byte, with zeros for the
+  // rest.
+  claim if is_forest(document) { result.is_of(document) }
 
   var collector = Collector {
     document,
@@ -102,17 +107,20 @@ pub fn of(document: Document) -> Content {
 
 // Records share an index only if the content would have the same for each.
 spec fn Collector.is_indexed(self) -> Bool {
-  (every rank, record in @document.records {
+  are_indexes_right = every rank, record in @document.records {
     if @indexes.get(rank) is some(some(index)) {
       index < @queue.size and essence(@document, @queue[index]) == essence(@document, record)
     }
-  })
-    and every key, index in @pool {
-      index < @queue.size
-        and essence(@document, @queue[index]) is some((shape, bytes))
-        and shape == key.shape
-        and bytes == key.bytes
-    }
+  }
+
+  is_pool_right = every key, index in @pool {
+    index < @queue.size
+      and essence(@document, @queue[index]) is some((shape, bytes))
+      and shape == key.shape
+      and bytes == key.bytes
+  }
+
+  are_indexes_right and is_pool_right and every node in @queue { @document.records.has(node) }
 }
 
 // Nothing that was queued has changed.

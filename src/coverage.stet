@@ -65,6 +65,14 @@ pub spec fn essence(document: Document, record: Int) -> (Int, [u8])? {
   }
 }
 
+// For each record of one file, the other has one of the same kind with the same values.
+pub spec fn has_twins_in(document: Document, other: Document) -> Bool {
+  every record in document.records {
+    essence(document, record) is not none
+      and any twin in other.records { essence(other, twin) == essence(document, record) }
+  }
+}
+
 // Children come after their parents, so that the nodes form trees.
 pub spec fn is_forest(document: Document) -> Bool {
   every node in 0..document.nodes.size {

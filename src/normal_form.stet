@@ -1,6 +1,7 @@
 // Rewrites a file in the standard arrangement.
 import ./arrangement { arrange }
 import ./content { Content }
+import ./coverage { has_only_declared_gaps, has_twins_in }
 import ./document { Span }
 import ./layout { Layout }
 import ./reader
@@ -13,6 +14,14 @@ pub fn normalize(layout: Layout, file: [u8]) -> List<u8> {
   claim if succeeds { result == arrange(layout, meaning_of(layout, file)) }
   claim if succeeds { meaning_of(layout, result) == meaning_of(layout, file) }
 
+  // No value is lost or made up, and no bytes are dropped but declared padding.
+  claim if succeeds {
+    (before, after) = (reader.read(layout, file), reader.read(layout, result))
+    has_twins_in(before, after)
+      and has_twins_in(after, before)
+      and has_only_declared_gaps(before, file.size)
+  }
+
   meaning = meaning_of(layout, file)
   normalized = arrange(layout, meaning)
 
@@ -23,8 +32,11 @@ pub fn normalize(layout: Layout, file: [u8]) -> List<u8> {
 }
 
 fn meaning_of(layout: Layout, file: [u8]) -> Content {
+  claim if succeeds { result.is_of(reader.read(layout, file)) }
+
   document = reader.read(layout, file)
   if document.unexplained.first() is some(first) { fail Unexplained { first } }
+  proof coverage.whole_is_forest(document)
   content.of(document)
 }
 
