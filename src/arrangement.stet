@@ -8,7 +8,51 @@ import ./placement { Placement, search }
 // In the standard arrangement, this field can't hold the value that it would need.
 pub data NoRoom { field: Size, value: i128 }
 
+// Returns whether a hole's field can hold what it would need to, if its record were shifted so.
+spec fn fits(
+  layout: Layout,
+  content: Content,
+  placement: Placement,
+  hole: Hole,
+  shift: Int,
+) -> Bool {
+  field = layout.fields.get(hole.field) else return false
+  match (field.form, hole.filling) {
+    (:link(link), :link(target)) => {
+      origin = match link.base {
+        :start => 0
+        :field => hole.at + shift
+        :record => hole.holder + shift
+      }
+
+      offset = placement.offsets.get(target) else return false
+      distance = offset - origin
+      is_null = link.null is some(null) and null == distance
+      (link.kind.lowest <= distance <= link.kind.highest and not is_null)
+        or (content.records.get(target) is some(record) and record.start == record.end)
+    }
+    (:id(kind, _) | :reference(kind, _), :label(label)) => kind.lowest <= label <= kind.highest
+    (:file_size(kind), :file_size) => placement.file_size <= kind.highest
+    else => false
+  }
+}
+
+spec fn has_room(layout: Layout, content: Content, placement: Placement) -> Bool {
+  every index, record in content.records {
+    every at in record.first_hole..record.end_hole {
+      (content.holes.get(at), placement.offsets.get(index)) is (some(hole), some(offset))
+        and fits(layout, content, placement, hole, offset - record.start)
+    }
+  }
+}
+
 pub fn arrange(layout: Layout, content: Content) -> List<u8> fails NoRoom {
+  // It refuses only if something doesn't fit in the usual placement, nor in any that's found.
+  claim if fails { not has_room(layout, content, place(layout, content)) }
+  claim if fails and search(layout, content, placing_order(layout, content)) is some(other) {
+    not has_room(layout, content, other)
+  }
+
   write(layout, content, place(layout, content)) catch no_room {
     other = search(layout, content, placing_order(layout, content)) else fail no_room
     write(layout, content, other)
@@ -16,6 +60,8 @@ pub fn arrange(layout: Layout, content: Content) -> List<u8> fails NoRoom {
 }
 
 fn write(layout: Layout, content: Content, placement: Placement) -> List<u8> fails NoRoom {
+  claim succeeds == has_room(layout, content, placement)
+
   var file = List.filled(placement.file_size, layout.gaps?.fill else 0)
   for index, record in content.records {
     offset = placement.offsets[index]

@@ -22,6 +22,11 @@ pub fn normalize(layout: Layout, file: [u8]) -> List<u8> {
       and has_only_declared_gaps(before, file.size)
   }
 
+  // A file that fits its layout is refused only for unexplained bytes, or for lack of room.
+  claim if reader.read(layout, file) returns document and document.unexplained.is_empty() {
+    if arrange(layout, content.of(document)) returns _ { succeeds }
+  }
+
   meaning = meaning_of(layout, file)
   normalized = arrange(layout, meaning)
 
@@ -40,7 +45,7 @@ fn meaning_of(layout: Layout, file: [u8]) -> Content {
   content.of(document)
 }
 
-// The program doesn't call these two. They state rules about several calls, for the prover.
+// The program doesn't call these. They state rules about several calls, for the prover.
 pub fn equal_exactly_if_meanings_are(layout: Layout, first: [u8], second: [u8]) -> Bool {
   claim if succeeds { result }
 
@@ -52,5 +57,15 @@ pub fn second_time_changes_nothing(layout: Layout, file: [u8]) -> Bool {
   claim if succeeds { result }
 
   once = normalize(layout, file)
-  normalize(layout, once) == once
+  twice = normalize(layout, once) catch _ { return false }
+  twice == once
+}
+
+pub fn accepted_together(layout: Layout, first: [u8], second: [u8]) -> Bool {
+  claim if succeeds { result }
+
+  _ = normalize(layout, first)
+  if meaning_of(layout, first) != meaning_of(layout, second) { return true }
+  _ = normalize(layout, second) catch _ { return false }
+  true
 }
