@@ -32,6 +32,9 @@ Normalize is cli.Cli { out as "-o --out FILE" }
 // The command couldn't do its job.
 data Trouble { message: Text }
 
+// Nothing else writes, so the claims on `normalize_files` cover every save.
+claim never uses files except [files.read, normalize_files]
+
 fn main() -> u8 {
   command = cli.read<Command>("unequal") catch e { return cli.report(e) }
   run(command) catch e {
@@ -85,21 +88,39 @@ fn read_document(layout: Layout, bytes: [u8], file: cli.File) -> Document {
 
 // Nothing is written unless every file can be normalized.
 fn normalize_files(layout_file: cli.File, files: [cli.File], outputs: [cli.File]) {
+  // It saves only to a path that the system has said is neither the layout nor any of the files.
+  claim never uses files except [files.read, io.save]
+  claim before io.save(saved) {
+    io.is_same_file(saved, layout_file.path()) returned false
+      and every file in files { io.is_same_file(saved, file.path()) returned false }
+  }
+
   if outputs.size != files.size { fail Trouble { message: "give one --out for each file" } }
   for index, output in outputs {
-    if is_among(output, files) or io.is_same_file(output.path(), layout_file.path()) {
-      fail Trouble { message: "{output.text()} is an input, so it won't be overwritten" }
-    }
-
+    check_is_not_input(output, layout_file, files)
     check_is_new_output(output, outputs[..index])
   }
 
   layout = read_layout(layout_file)
   results = files.map(file => normalize_file(layout, file))
   for index, output in outputs {
+    // Normalizing can take a while, and a name may have been pointed at an input since.
+    check_is_not_input(output, layout_file, files)
+
     // Two names for a file that didn't exist can only be told apart now that it does.
     check_is_new_output(output, outputs[..index])
     io.save(output.path(), results[index])
+  }
+}
+
+fn check_is_not_input(output: cli.File, layout_file: cli.File, files: [cli.File]) {
+  claim if succeeds {
+    io.is_same_file(output.path(), layout_file.path()) returned false
+      and every file in files { io.is_same_file(output.path(), file.path()) returned false }
+  }
+
+  if is_among(output, files) or io.is_same_file(output.path(), layout_file.path()) {
+    fail Trouble { message: "{output.text()} is an input, so it won't be overwritten" }
   }
 }
 
