@@ -86,3 +86,10 @@ test "many links to one large pooled record don't each compare it" {
   other = file + [0]
   expect pair(reader.read(layout, file), reader.read(layout, other)).causes.list == []
 }
+
+test "a key that stops early, or at an absent field, doesn't match one whose value is 0" {
+  layout = `root r at 0; record r {; e: e[1] unordered by inner.n; }`
+    + `; record e {; k: u8; inner: i if k = 1; }; record i {; k: u8; n: u8 if k = 1; }`
+  expect differences(layout, "00", "0100") == "removed r.e[inner=absent], added r.e[inner=absent]"
+  expect differences(layout, "0100", "010100") == "removed r.e[inner=absent], added r.e[inner=0]"
+}

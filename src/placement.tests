@@ -1,0 +1,73 @@
+import random
+import ./normal_form { normalize }
+import ./plain_reader
+import ./samples { bytes_of, layout_of }
+
+// A record has two links, of 3 bytes each, whose first byte says what kind it is.
+const records = `; record r {; n: u8; links: link[2]; v: bytes[n]; }; record link {; k: u8`
+  + `; wide: u16 -> r if k = 0; low: u8 -> r null 0 if k = 1; ahead: u8 -> r from record if k = 2`
+  + `; near: i8 -> r from record null -8 if k = 3; pad 1 if k = 1, 2, 3; }`
+
+// Adds the tightest sort of link that chance offers.
+fn add_link(edit file: List<u8>, target: Int, edit rng: random.Rng) {
+  distance = target - file.size
+  for _ in 0..4 {
+    match rng.below(3) {
+      0 if 0 < target <= 255 => return file.extend([1, u8(target), 0])
+      1 if 0 <= distance <= 255 => return file.extend([2, u8(distance), 0])
+      2 if -128 <= distance <= 127 and distance != -8 =>
+        return file.extend([3, u8.wrap(distance), 0])
+      else => {}
+    }
+  }
+
+  file.push(0)
+  file.put_le16(u16(target))
+}
+
+test "a few records that are packed with their links in range are never refused" (seed: u64) {
+  var rng = random.new(seed)
+  count = rng.between(2, 6)
+  lengths = List.filled_by(count, _ => if rng.chance(0.4) { 0 } else { rng.below(200) })
+  offsets = List.filled_by(count, index => lengths[..index].sum() + 7 * index)
+
+  // The first links form a ring, so that any record can be a root.
+  var ring = List.filled_by(count, index => index), file = List<u8>()
+  rng.shuffle(edit ring)
+  for index, length in lengths {
+    file.push(u8(length))
+    add_link(edit file, offsets[ring[((try ring.find(index)) + 1) % count]], edit rng)
+    add_link(edit file, offsets[rng.below(count)], edit rng)
+    file.grow_by(length, u8(index))
+  }
+
+  (fixed, last) = (offsets[rng.below(count - 1)], "root r at end - {7 + lengths[count - 1]}")
+  roots: List<Text> = ["root r at {fixed}", last, "root r at {fixed}; {last}"]
+  gaps = if fixed > 0 or rng.chance(0.2) { "gaps fill 0; " } else { "" }
+  layout = gaps + roots[rng.below(3)] + records
+  expect plain_reader.read(layout, normalize(layout_of(layout), file))
+    == plain_reader.read(layout, file)
+}
+
+test "a root still ends the file if an empty one is near the end" {
+  layout = `gaps fill 0; root e at 200; root r at end - 2; record e {; }`
+    + `; record r {; size: u8 file_size; to: u8 -> s; }; record s {; v: bytes[100]; }`
+  (body, gap) = ("aa".repeat(100), "00".repeat(98))
+  expect normalize(layout_of(layout), bytes_of("{gap} {body} c862"))
+    == bytes_of("{body} {gap} c800")
+}
+
+test "the room before a root is still tried after a search behind it has run out of steps" {
+  layout = `gaps fill 0; root r at 200; record r {; e: e[12]; }; record e {; to: u8 -> s; }`
+    + `; record s {; next: i8 -> s from field null 0; v: bytes[3]; }`
+  chain = bytes_of("04aaaaaa".repeat(11) + "00aaaaaa")
+  file = chain + List.filled(152, u8(0)) + List.filled_by(12, i => u8(4 * i))
+  expect normalize(layout_of(layout), file) == file
+}
+
+test "with no gaps, a table that can't be at 0 is put off, along with all that must follow it" {
+  layout = `root r at end - 2; record r {; table: u8 -> t null 0; other: u8 -> s; }`
+    + `; record t {; e: e[100]; }; record e {; to: u8 -> s from field; }; record s {; n: u8; }`
+  file = bytes_of("bb" + "64".repeat(100) + "aa".repeat(100) + "0100")
+  expect normalize(layout_of(layout), file) == file
+}
