@@ -7,10 +7,10 @@ import ./document { Document, Entry, KeyPart }
 pub fn rank_strings(edit document: Document, lists: [Size]) {
   claim are_alike(old document.nodes, document.nodes)
 
+  sorted = sorted_strings(document, lists)
   var strings = List<Size>()
-  for field in sorted_strings(document, lists) {
-    is_repeat = strings.last() is some(last) and document.bytes_of(last) == document.bytes_of(field)
-    if not is_repeat { strings.push(field) }
+  for index, (bytes, field) in sorted {
+    if index == 0 or sorted[index - 1].0 != bytes { strings.push(field) }
     document.nodes[field].rank = strings.size - 1
   }
 
@@ -18,7 +18,7 @@ pub fn rank_strings(edit document: Document, lists: [Size]) {
 }
 
 // Each field is listed once, however many keys lead to it.
-fn sorted_strings(document: Document, lists: [Size]) -> List<Size> {
+fn sorted_strings(document: Document, lists: [Size]) -> List<([u8], Size)> {
   var strings = List<([u8], Size)>(), is_listed = List.filled(document.nodes.size, false)
   for list in lists {
     entries = document.children(list)
@@ -33,7 +33,7 @@ fn sorted_strings(document: Document, lists: [Size]) -> List<Size> {
   }
 
   strings.sort_by(((bytes, _)) => bytes)
-  strings.map(((_, field)) => field)
+  strings
 }
 
 // The strings have to have been ranked.
