@@ -75,16 +75,12 @@ pub fn of(document: Document) -> Content {
 
   for root in document.roots {
     invariant identical(collector.document, document) and collector.is_indexed()
-    invariant collector.content.records.is_empty()
-      and collector.indexes.size == document.records.size
 
     _ = collector.index_of(root)
   }
 
   while collector.content.records.size < collector.queue.size {
     invariant identical(collector.document, document) and collector.is_indexed()
-    invariant collector.indexes.size == document.records.size
-    invariant collector.content.records.size <= collector.queue.size
     invariant if is_forest(document) {
       every index, kept in collector.content.records {
         stands_for(kept, collector.content.bytes, document, collector.queue[index])

@@ -195,8 +195,6 @@ pub proof fn each_byte_is_in_a_leaf(document: Document, node: Int, at: Int) {
     children = ordered_children(document, node)
     prove every child in first..end { children.has(child) } by {
       prove range_list(first, end)[child - first] == child
-      prove range_list(first, end).has(child)
-      prove is_permutation(children, range_list(first, end))
     }
 
     if children.find_where(

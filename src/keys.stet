@@ -55,10 +55,7 @@ pub fn sorted_entries(document: Document, list: Size) -> List<Entry> {
     entries.push(Entry { node, key })
   }
 
-  spec unsorted = entries
   entries.sort_by(entry => entry.key[..])
-  prove is_permutation(entries, unsorted)
-  proof permutation_map(entries, unsorted, entry => Int(entry.node))
   entries
 }
 

@@ -401,6 +401,7 @@ fn find_unexplained(edit document: Document) {
 
   var unexplained = List<Span>(), at: Size = 0
   for record in document.records {
+    // A run that starts before `at` lies inside a gap that has been tested.
     invariant if unexplained.is_empty() { has_only_declared_gaps(document, at) }
 
     node = document.nodes[record]
