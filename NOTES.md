@@ -8,6 +8,9 @@
   order, so the file is refused, and the layout needs a longer key.
 - **Is it harmless if one file shares a record and the other has two copies?** Only if the layout
   says that the record is `pooled`. Otherwise it's a real change.
+- **Must every file that fits its layout have a normal form?** Not all can: sorting entries or merging
+  pooled records can leave a narrow link or label with no value that fits. `normalize` refuses such a
+  file, and all that mean the same. `compare` still works on them.
 
 ## Rules that must always hold
 1. A changed meaningful value is never dismissed as padding or placement.
@@ -38,8 +41,8 @@
 - If a link or the file's size wouldn't fit its field that way, `normalize` searches for another
   order of the records, with gaps if the layout allows them. A link to an empty record always fits.
 - `normalize` refuses a file if a new label doesn't fit its field, or if that search finds nothing.
-  The search never unsorts entries or copies a pooled record. Beyond about seven records it tries
-  only orders near the usual one, so it can miss a way to fit narrow links.
+  The search puts each record as early as it can, and beyond about seven records it tries only orders
+  near the usual one, so it can miss a way to fit narrow links.
 - `normalize` writes nothing unless all the files can be normalized, and saves each one whole.
 - A file is refused if records overlap or aren't aligned, a label is undefined or defined twice, or a
   list entry has no bytes. An empty record needn't be aligned, and is never shared.

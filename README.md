@@ -79,31 +79,56 @@ aren't supported.
 
 Everything is held in memory. Two 27 MB files of 1.2 million small records each took about 5 s to
 compare, or 11 s if every record had moved. Such files need about 50 bytes of memory for each byte
-of one file.
+of one file. It goes by the number of fields and records, so a file of 3-byte records needs about 170.
 
 ## What's proved
 
+The proofs are about runs that finish. They take the parsed layout as given.
+
+- Reading loses no byte. Each byte of a record is in one of its fields, and a field is taken for
+  padding, an offset or a label only if it's declared as one. A number takes its declared size, a
+  text isn't cut short, and sorting a list keeps every entry. If no byte is called unexplained, every
+  run of bytes outside the records is one that the `gaps` line allows. Where records start, how long
+  arrays, lists and other fields of varying size are, and which conditions hold, are only tested.
+- The *content* that's extracted from a file has every record that was read, with each value byte for
+  byte, and zeros in place of padding, offsets and labels.
+- Two files pass as harmless exactly if they're identical, or their contents are equal and no byte is
+  unexplained. If no real change is reported, each record of either file has a twin in the other, of
+  the same kind and with the same bytes once those zeros are put in. That links and references lead
+  to the right twins, or are null in both files, is only tested.
+- `normalize` drops no bytes between records but declared padding. It refuses a file that it could
+  read only if bytes are unexplained, or if a link, a label or the size doesn't fit its field in the
+  usual placement and the search finds none in which they all do. How often the search finds one is
+  only tested. If a file is accepted, so is any fully explained one with the same content.
 - The byte counts of all causes add up to the number of positions at which the files differ. Which
   cause gets a byte, and the listing of the counts, are only tested.
-- A number reads back as it was written. A rewritten link leads to the offset that was asked for,
-  and is refused only if no value could lead there.
-- A gap that's longer than the `stray` limit counts as padding only if it's all fill bytes. With no
-  `gaps` line, none does.
-- Two files pass as harmless only if they're identical, or their extracted contents are equal and no
-  byte is unexplained. Extracting the content, which is every meaningful value and where each link
-  leads, is only tested.
-- `compare` can't write to a file.
+- A number reads back as it was written, and a link that's encoded for an offset leads there.
+- `compare` can't write to a file. `normalize` saves only to a path that the system has said is
+  neither the layout nor an input. Another program could still rename files just after that.
 
 ## What's checked on every run
 
+- Extracting a content stops if some record wasn't reached from a root, or has the wrong index. The
+  proof that the content has every record rests on that check.
 - `normalize` reads its result back before saving it, and stops if the content has changed. Given
-  that check, it's proved that two results are identical exactly when the contents are equal, and
-  that normalizing a result again can't give other bytes.
+  that check, it's proved that the records of the file and of the result are twins, that two results
+  are identical exactly when the contents are equal, and that normalizing a result again is never
+  refused and gives the same bytes.
 - `compare` stops if its list of real changes disagrees with the verdict, which separate code works
   out, or if a differing byte has no cause.
 
 ## What's only tested
 
-Parsing layouts, reading files, pairing, tracing shifts, the report, and not overwriting inputs. The
-tests use a separate writer and reader that make random harmless and real changes, random files under
-awkward layouts, ZIP archives that Python writes and reads back, and files of 600,000 records.
+Parsing layouts, following links and labels, the order of keys, the search for a placement, pairing,
+tracing shifts and the report. So is the rule that no file crashes or hangs the command, or demands
+memory out of proportion to its size. The tests use:
+
+- A separate reader for any layout, which shares no code with the program. It judges which files fit,
+  each verdict, each normalized file and each refusal, on random files under awkward and randomly
+  drawn layouts, and on all files of up to 6 small bytes under 72 layouts.
+- A separate writer that makes random harmless and real changes, and one that packs up to 6 records
+  with narrow links, which `normalize` must accept.
+- ZIP archives that Python writes and reads back, and files of 600,000 records.
+- Files that are made to cost quadratic time or memory, on which the built program is measured.
+
+Nothing limits what a hostile *layout* can cost, as with a huge alignment or very deep nesting.
