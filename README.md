@@ -125,7 +125,7 @@ memory out of proportion to its size. The tests use:
 
 - A separate reader for any layout, which shares no code with the program. It judges which files fit,
   each verdict, each normalized file and each refusal, on random files under awkward and randomly
-  drawn layouts, and on all files of up to 6 small bytes under 72 layouts.
+  drawn layouts. It also judges the normalizing of all files of up to 6 small bytes under 72 layouts.
 - A separate writer that makes random harmless and real changes, and one that packs up to 6 records
   with narrow links, which `normalize` must accept.
 - ZIP archives that Python writes and reads back, and files of 600,000 records.
