@@ -72,3 +72,7 @@ test "an empty record shifts with its neighbors, or moves if it's inside one" {
   expect letters(layout, "0204 6100", "0205 616100") == ".Cccc"
   expect letters(layout, "0204 6100", "0203 6100") == ".M.."
 }
+
+test "growth is blamed for what follows a move, even if the two were the same size" {
+  expect letters(words, "030508 6100 626200 6300", "08030a 6262626200 6100 6300") == "MMCcccccmmcc"
+}
