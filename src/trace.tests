@@ -1,3 +1,6 @@
+import codec
+import random
+import ./drawn_builds
 import ./pairing
 import ./reader
 import ./samples { bytes_of, layout_of }
@@ -75,4 +78,47 @@ test "an empty record shifts with its neighbors, or moves if it's inside one" {
 
 test "growth is blamed for what follows a move, even if the two were the same size" {
   expect letters(words, "030508 6100 626200 6300", "08030a 6262626200 6100 6300") == "MMCcccccmmcc"
+}
+
+data Traced { before: read Document, after: read Document, fates: [Fate], trace: read Trace }
+
+fn for_drawn_builds<E>(seed: u64, check: fn(Traced) fails E) {
+  var rng = random.new(seed)
+  layout = layout_of(drawn_builds.layout)
+  for _ in 0..20 {
+    (old_file, new_file) = drawn_builds.draw(edit rng)
+    Log.line("{codec.hex(old_file)} and {codec.hex(new_file)}")
+    (before, after) = (reader.read(layout, old_file), reader.read(layout, new_file))
+    pairs = pairing.pair(before, after)
+    traced = trace(before, after, pairs)
+    check(Traced { before, after, fates: pairs.after, trace: traced })
+  }
+}
+
+// Returns where a node of the second file starts in each file.
+fn Traced.starts(self, node: Size) -> (Size, Size) {
+  partner = @fates[node].partner else panic("drawn builds have the same records")
+  (@before.nodes[partner].start, @after.nodes[node].start)
+}
+
+// Returns whether `node` starts before `other`, in each file.
+fn Traced.precedes(self, node: Size, other: Size) -> (Bool, Bool) {
+  (@starts(node).0 < @starts(other).0, @starts(node).1 < @starts(other).1)
+}
+
+// Returns each record that's at another offset, and its cause.
+fn Traced.shifted_records(self) -> List<(Size, Cause)> {
+  @after.records.filter_map(record => {
+    (record, @trace.causes.list[try @trace.shifts[@after.nodes[record].rank]])
+  })
+}
+
+test "a move is blamed only for the record that moved, and those that it passed" (seed: u64) {
+  for_drawn_builds(seed, traced => {
+    for (record, cause) in traced.shifted_records() {
+      :moved(_, mover) = cause else continue
+      (was_ahead, is_ahead) = traced.precedes(mover, record)
+      expect mover == record or was_ahead != is_ahead
+    }
+  })
 }
