@@ -13,11 +13,6 @@ pub fn Drift.new(inherited: Size?) -> Drift { Drift { inherited } }
 pub fn Drift.add(edit self, cause: Size, amount: Int) {
   if amount == 0 { return }
   @total += amount
-  if @total == 0 {
-    self = Drift.new(@inherited)
-    return
-  }
-
   @amounts.get_or_insert(cause, 0) += amount
   @recent.push(cause)
   while @recent.last() is some(last) and @amounts.get(last) == 0 { _ = @recent.pop() }
@@ -25,4 +20,6 @@ pub fn Drift.add(edit self, cause: Size, amount: Int) {
 
 // Returns the nearest cause whose effect hasn't been undone, as a move's is once the record has
 // both left and arrived. It's none only if nothing is shifted here.
-pub fn Drift.blame(self) -> Size? { @recent.last() else @inherited }
+pub fn Drift.blame(self) -> Size? {
+  if @total == 0 { @inherited } else { @recent.last() }
+}
