@@ -80,6 +80,30 @@ test "growth is blamed for what follows a move, even if the two were the same si
   expect letters(words, "030508 6100 626200 6300", "08030a 6262626200 6100 6300") == "MMCcccccmmcc"
 }
 
+// Returns the changed field that's blamed for shifting the last record.
+fn shifter(layout_text: Str, before_hex: Str, after_hex: Str) -> Text? {
+  layout = layout_of(layout_text)
+  (before_bytes, after_bytes) = (bytes_of(before_hex), bytes_of(after_hex))
+  before = reader.read(layout, before_bytes)
+  after = reader.read(layout, after_bytes)
+  traced = trace(before, after, pairing.pair(before, after))
+  :changed(_, field) =
+    traced.causes.list[try traced.shifts[after.records.size - 1]] else return none
+  after.path(field)
+}
+
+test "a text in a field of a fixed size isn't blamed for what another field shifted" {
+  layout =
+    `root r at 0; record r {; to: u8 -> s; path: text; user: text[3]; }; record s {; t: text; }`
+  expect shifter(layout, "06 6100 620000 6300", "07 616100 626200 6300") == "r.path"
+}
+
+test "nor is it blamed for the alignment that follows both" {
+  layout = `root r at 0; record r {; to: u8 -> s; path: text; user: text[3]; align 2; }`
+    + `; record s {; t: text; }`
+  expect shifter(layout, "06 6100 620000 6300", "08 616100 626200 00 6300") == "r.path"
+}
+
 data Traced { before: read Document, after: read Document, fates: [Fate], trace: read Trace }
 
 fn for_drawn_builds<E>(seed: u64, check: fn(Traced) fails E) {
