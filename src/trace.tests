@@ -146,3 +146,21 @@ test "a move is blamed only for the record that moved, and those that it passed"
     }
   })
 }
+
+// Returns whether a field takes another amount of room, counting any padding that's part of it.
+fn Traced.is_resized(self, before: Size, after: Size) -> Bool {
+  @after.field_of(after).form is :text(none)
+    and @before.nodes[before].size() != @after.nodes[after].size()
+}
+
+test "a field is blamed for a shift only if it's resized, and comes first in both files" (
+  seed: u64,
+) {
+  for_drawn_builds(seed, traced => {
+    for (record, cause) in traced.shifted_records() {
+      :changed(before, after) = cause else continue
+      expect traced.is_resized(before, after)
+      expect traced.precedes(after, record) == (true, true)
+    }
+  })
+}
