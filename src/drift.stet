@@ -18,8 +18,11 @@ pub fn Drift.add(edit self, cause: Size, amount: Int) {
   while @recent.last() is some(last) and @amounts.get(last) == 0 { _ = @recent.pop() }
 }
 
-// Returns the nearest cause whose effect hasn't been undone, as a move's is once the record has
-// both left and arrived. It's none only if nothing is shifted here.
+// Returns the nearest cause in this run whose effect hasn't been undone, as a move's is once the
+// record has both left and arrived.
+pub fn Drift.latest(self) -> Size? { @recent.last() }
+
+// Returns what has shifted the data here. It's none only if nothing has.
 pub fn Drift.blame(self) -> Size? {
-  if @total == 0 { @inherited } else { @recent.last() }
+  if @total == 0 { @inherited } else { @latest() }
 }

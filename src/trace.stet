@@ -85,11 +85,8 @@ fn Tracer.trace_slots(edit self, olds: [Slot], news: [Slot], edit drift: Drift, 
     for gone in olds[next..rank] { @leave(gone, edit drift, list) }
     next = rank + 1
 
-    before = olds[rank].node
     @trace_gap(olds[rank].gap, slot.gap, slot.node, edit drift)
-    @trace_slot(before, slot.node, drift.blame(), list)
-    growth = @growth(before, slot.node)
-    if growth != 0 { drift.add(@resize_cause(before, slot.node), growth) }
+    @trace_slot(olds[rank].node, slot.node, drift.blame(), edit drift, list)
   }
 
   for gone in olds[next..] { @leave(gone, edit drift, list) }
@@ -125,13 +122,9 @@ fn Tracer.leave(edit self, slot: Slot, edit drift: Drift, list: Size?) {
     own_cause(fate)
   }
 
-  shrinkage = if fate.partner is some(after) { max(-@growth(slot.node, after), 0) } else { 0 }
   gap_cause = if @before.is_unexplained(slot.gap) { @add_cause(:unexplained) } else { cause }
   drift.add(gap_cause, -slot.gap.size())
-  drift.add(cause, shrinkage - @before.nodes[slot.node].size())
-  if shrinkage > 0 and fate.partner is some(after) {
-    drift.add(@resize_cause(slot.node, after), -shrinkage)
-  }
+  drift.add(cause, -@before.nodes[slot.node].size())
 }
 
 // A slot of the second file has been added or moved here.
@@ -154,10 +147,9 @@ fn Tracer.arrive(edit self, slot: Slot, edit drift: Drift, list: Size?) {
     return
   }
 
-  @trace_slot(before, slot.node, cause, list)
-  growth = max(@growth(before, slot.node), 0)
-  drift.add(cause, node.size() - growth)
-  if growth > 0 { drift.add(@resize_cause(before, slot.node), growth) }
+  // The move comes last, so that it's blamed for what the slot passed, even if that was resized.
+  @trace_slot(before, slot.node, cause, edit drift, list)
+  drift.add(cause, @before.nodes[before].size())
 }
 
 fn own_cause(fate: Fate) -> Size { fate.cause else panic("a node with no partner has a cause") }
@@ -203,25 +195,38 @@ fn Tracer.trace_gap(edit self, before: Span, after: Span, next: Size?, edit drif
   }
 }
 
-fn Tracer.trace_slot(edit self, before: Size, after: Size, shift: Size?, list: Size?) {
+fn Tracer.trace_slot(
+  edit self,
+  before: Size,
+  after: Size,
+  shift: Size?,
+  edit drift: Drift,
+  list: Size?,
+) {
   is_elsewhere = @before.nodes[before].start != @after.nodes[after].start
   if list is none and is_elsewhere {
     @trace.shifts[@after.nodes[after].rank] = shift else panic("a shift has a cause")
   }
 
-  @trace_pair(before, after, shift)
+  end_shift = @trace_pair(before, after, shift)
+  @add_growth(before, after, end_shift, edit drift)
 }
 
-// `shift` is why the pair don't start at the same offset, if they don't.
-fn Tracer.trace_pair(edit self, before: Size, after: Size, shift: Size?) {
+// `shift` is why the pair don't start at the same offset, if they don't. Returns the same for their
+// ends.
+fn Tracer.trace_pair(edit self, before: Size, after: Size, shift: Size?) -> Size? {
   node = @after.nodes[after]
-  if @after_fates[after].cause is some(cause) { return @paint(node.end, cause, :direct) }
+  if @after_fates[after].cause is some(cause) {
+    @paint(node.end, cause, :direct)
+    return if @growth(before, after) == 0 { shift } else { cause }
+  }
 
   match node.part {
-    :fields(_, _) => @trace_fields(before, after, shift)
+    :fields(_, _) => return @trace_fields(before, after, shift)
     :entries(_, _) => {
       var drift = Drift.new(shift)
       @trace_slots(entry_slots(@before, before), entry_slots(@after, after), edit drift, after)
+      return drift.blame()
     }
     :link(_) | :file_size if @before.bytes_of(before) != @after.bytes_of(after) => {
       @offsets.push(Offset { stretch: @trace.stretches.size, node: after, own_shift: shift })
@@ -229,23 +234,30 @@ fn Tracer.trace_pair(edit self, before: Size, after: Size, shift: Size?) {
     }
     else => @paint(node.end, shift, :shifted)
   }
+
+  shift
 }
 
-fn Tracer.trace_fields(edit self, before: Size, after: Size, shift: Size?) {
+fn Tracer.trace_fields(edit self, before: Size, after: Size, shift: Size?) -> Size? {
   (olds, news) = (@before.children(before), @after.children(after))
-  var drift = Drift.new(shift), last_resize: Size? = none
+  var drift = Drift.new(shift)
   for i in 0..news.size() {
     (old_field, new_field) = (olds.start + i, news.start + i)
-    growth = @growth(old_field, new_field)
-    if growth == 0 {
-      @trace_pair(old_field, new_field, drift.blame())
-      continue
-    }
 
-    is_taking_up_slack = @is_plain_padding(new_field)
-    if not is_taking_up_slack { last_resize = @resize_cause(old_field, new_field) }
-    @trace_pair(old_field, new_field, if is_taking_up_slack { last_resize } else { drift.blame() })
-    drift.add(last_resize else panic("padding changes size only after another field has"), growth)
+    // Padding changes size only because of a field before it.
+    is_taking_up_slack = @is_plain_padding(new_field) and @growth(old_field, new_field) != 0
+    cause = if is_taking_up_slack { drift.latest() } else { drift.blame() }
+    end_shift = @trace_pair(old_field, new_field, cause)
+    @add_growth(old_field, new_field, end_shift, edit drift)
+  }
+
+  drift.blame()
+}
+
+fn Tracer.add_growth(self, before: Size, after: Size, cause: Size?, edit drift: Drift) {
+  growth = @growth(before, after)
+  if growth != 0 {
+    drift.add(cause else panic("nothing changes size without a cause"), growth)
   }
 }
 
@@ -255,23 +267,6 @@ fn Tracer.is_plain_padding(self, after: Size) -> Bool {
 
 fn Tracer.growth(self, before: Size, after: Size) -> Int {
   @after.nodes[after].size() - @before.nodes[before].size()
-}
-
-// Returns the last change inside a pair of different sizes that made something larger or smaller.
-fn Tracer.resize_cause(self, before: Size, after: Size) -> Size {
-  if @after_fates[after].cause is some(cause) { return cause }
-
-  news = @after.children(after)
-  for child in reverse news.start..news.end {
-    partner = @after_fates[child].partner else return own_cause(@after_fates[child])
-    if @growth(partner, child) != 0 and not @is_plain_padding(child) {
-      return @resize_cause(partner, child)
-    }
-  }
-
-  olds = @before.children(before)
-  removed = @before_fates[olds.start..olds.end].last_where(fate => fate.partner is none)
-  own_cause(removed else panic("nothing changes size without a real change"))
 }
 
 fn Tracer.blame_offsets(edit self, end_shift: Size?) {
