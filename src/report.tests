@@ -52,6 +52,19 @@ test "causes in links and gaps" {
     == `r.b at 0x1: leads to the s "b" at 0x4, not the s "a" at 0x2`
 }
 
+test "a record that others swapped around isn't said to have moved" {
+  layout = words.replace("b: u8", "middle: u8 -> s; b: u8")
+  expect causes(layout, "030507 6100 6200 6300", "070503 6300 6200 6100")
+    == "r.b at 0x3: moved from 0x7; r.a at 0x7: moved from 0x3"
+}
+
+test "three records of one byte are said to have moved, and not one of four" {
+  layout = `root r at 0; record r {; e: e[4]; }; record e {; to: u8 -> s; }; record s {; t: text; }`
+  expect causes(layout, "04050607 000000 61626300", "08090a04 61626300 000000")
+    == "r.e[2].to at 0xa: moved from 0x6; r.e[0].to at 0x8: moved from 0x4"
+      + "; r.e[1].to at 0x9: moved from 0x5"
+}
+
 test "causes in lists" {
   layout = `numbering n from 1; root r at 0; record r {; e: e[2] unordered by k; }`
     + `; record e {; k: u8; id: u8 defines n; to: u8 refers n; pad 1; }`
