@@ -164,3 +164,27 @@ test "a field is blamed for a shift only if it's resized, and comes first in bot
     }
   })
 }
+
+// Returns how many bytes moved if just these records did, or none if that can't be so.
+fn Traced.bytes_moved(self, movers: [Size]) -> Int? {
+  if movers.any(record => @starts(record).0 == @starts(record).1) { return none }
+  others = @after.records.filter(record => not movers.has(record))
+  if not others.map(record => @starts(record).0).is_sorted() { return none }
+  movers.sum(record => Int(@after.nodes[record].size()))
+}
+
+test "the records that moved are at other offsets, and no smaller choice would do" (seed: u64) {
+  for_drawn_builds(seed, traced => {
+    records = traced.after.records
+    movers = records.filter(record => {
+      traced.trace.causes.list.any(cause => cause is :moved(_, mover) and mover == record)
+    })
+
+    choices = List.filled_by(1 << records.size, subset => {
+      records.filter(record => (subset >> traced.after.nodes[record].rank) & 1 == 1)
+    })
+
+    expect traced.bytes_moved(movers)
+      == choices.filter_map(choice => traced.bytes_moved(choice)).min()
+  })
+}
