@@ -1,10 +1,25 @@
 // Decides which items kept their order and which moved, so that as few bytes as possible moved.
 
-// `rank` is the item's position in the old order, if it was there.
-pub data Item { rank: Size?, weight: Size }
+// `rank` is the item's position in the old order, if it was there. It's in place if it has the same
+// offset in both files.
+pub data Item { rank: Size?, size: Size = 0, is_in_place: Bool = false }
+
+// Each field only breaks ties in the one before. The last keeps an empty item from moving for no
+// reason.
+data Weight { in_place: Int = 0, bytes: Int = 0, items: Int = 0 }
+
+Weight is Ordered
+
+fn Weight.plus(self, item: Item) -> Weight {
+  Weight {
+    in_place: @in_place + Int(item.is_in_place),
+    bytes: @bytes + item.size,
+    items: @items + 1,
+  }
+}
 
 // The heaviest increasing run found so far, and its last item.
-data Run { weight: Int = 0, last: Size? = none }
+data Run { weight: Weight = Weight {}, last: Size? = none }
 
 // Marks the heaviest subsequence whose ranks increase. It takes O(n log n) time.
 pub fn find_steady(items: [Item], rank_count: Size) -> List<Bool> {
@@ -17,7 +32,7 @@ pub fn find_steady(items: [Item], rank_count: Size) -> List<Bool> {
     rank = item.rank else continue
     best = best_below(tree, rank)
     previous[index] = best.last
-    run = Run { weight: best.weight + item.weight, last: index }
+    run = Run { weight: best.weight.plus(item), last: index }
     var at: Int = rank + 1
     while at < tree.size {
       if run.weight > tree[at].weight { tree[at] = run }

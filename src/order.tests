@@ -1,6 +1,11 @@
 test "one heavy item stays, and two light ones move past it" {
-  items = [Item { rank: 1, weight: 2 }, Item { rank: 2, weight: 2 }, Item { rank: 0, weight: 9 }]
+  items = [Item { rank: 1, size: 2 }, Item { rank: 2, size: 2 }, Item { rank: 0, size: 9 }]
   expect find_steady(items, 3) == [false, false, true]
+}
+
+test "an empty item stays if it can" {
+  items = [Item { rank: 2, size: 1 }, Item { rank: 0, size: 9 }, Item { rank: 1 }]
+  expect find_steady(items, 3) == [false, true, true]
 }
 
 type Rank = u8 where it < 12
@@ -14,14 +19,14 @@ fn weight_of(items: [Item], is_chosen: fn(Int) -> Bool) -> Int? {
     rank = try item.rank
     if rank <= last { return none }
     last = rank
-    total += item.weight
+    total += item.size
   }
 
   total
 }
 
 test "no other choice of items in order is heavier" (pairs: Pairs) {
-  items = pairs.map(((rank, weight)) => Item { rank: rank.map(r => Size(r)), weight: weight })
+  items = pairs.map(((rank, size)) => Item { rank: rank.map(r => Size(r)), size })
   var best = 0
   for subset in 0..1 << items.size {
     if weight_of(items, index => (subset >> index) & 1 == 1) is some(weight) {

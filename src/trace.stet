@@ -101,15 +101,15 @@ fn Tracer.rank(self, olds: [Slot], news: [Slot], are_entries: Bool) -> List<orde
   }
 
   news.map(slot => {
-    partner = @after_fates[slot.node].partner else return order.Item { rank: none, weight: 0 }
+    partner = @after_fates[slot.node].partner else return order.Item { rank: none }
     rank: Size? = if are_entries {
       Size(partner - olds[0].node)
     } else {
       ranks[@before.nodes[partner].rank]
     }
 
-    // An empty record has a little weight, so that it isn't said to move for no reason.
-    order.Item { rank, weight: @after.nodes[slot.node].size() + 1 }
+    node = @after.nodes[slot.node]
+    order.Item { rank, size: node.size(), is_in_place: @before.nodes[partner].start == node.start }
   })
 }
 
