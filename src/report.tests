@@ -65,6 +65,13 @@ test "three records of one byte are said to have moved, and not one of four" {
       + "; r.e[1].to at 0x9: moved from 0x5"
 }
 
+test "a gap isn't resized when the links to two empty records after it change places" {
+  layout = `gaps fill 0 stray 2; root r at 0; record r {; e: e[2] unordered by k; }`
+    + `; record e {; k: u8; to: u8 -> s; }; record s {; }`
+  expect causes(layout, "0106 0206 eeee", "0206 0106 dddd")
+    == "stray bytes between records; r.e at 0x0: entries are in another order"
+}
+
 test "causes in lists" {
   layout = `numbering n from 1; root r at 0; record r {; e: e[2] unordered by k; }`
     + `; record e {; k: u8; id: u8 defines n; to: u8 refers n; pad 1; }`
