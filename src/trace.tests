@@ -188,3 +188,24 @@ test "the records that moved are at other offsets, and no smaller choice would d
       == choices.filter_map(choice => traced.bytes_moved(choice)).min()
   })
 }
+
+test "if only the order of entries changes, that's the only cause" (seed: u64) {
+  layout = layout_of(
+    `gaps fill 0; root r at 0; record r {; e: e[6] unordered by k; }`
+      + `; record e {; k: u8; n: u8; to: u8 -> s(n); }; record s(n) {; v: bytes[n]; }`
+  )
+  var rng = random.new(seed), entries = List<List<u8>>(), rest = List<u8>()
+  for key in 0..6 {
+    rest.grow_by(rng.below(2), 0)
+    size = rng.below(2)
+    entries.push([u8(key), u8(size), u8(18 + rest.size)])
+    rest.grow_by(size, 0xaa)
+  }
+
+  old_file = entries.flat_map(entry => entry) + rest
+  rng.shuffle(edit entries)
+  new_file = entries.flat_map(entry => entry) + rest
+  (before, after) = (reader.read(layout, old_file), reader.read(layout, new_file))
+  causes = trace(before, after, pairing.pair(before, after)).causes
+  expect causes.list.all(cause => cause is :reordered(_))
+}
