@@ -38,8 +38,8 @@ pub fn trace(before: Document, after: Document, pairing: Pairing) -> Trace {
     trace: Trace { causes: pairing.causes, shifts: List.filled(after.records.size, none) },
   }
 
-  (olds, old_tail) = record_slots(before)
-  (news, new_tail) = record_slots(after)
+  (olds, old_tail) = record_slots(before, before.records)
+  (news, new_tail) = record_slots(after, with_ties_as_before(before, after, pairing.after))
   var drift = Drift.new(none)
   tracer.trace_slots(olds, news, edit drift, none)
   tracer.trace_gap(old_tail, new_tail, none, edit drift)
@@ -48,10 +48,24 @@ pub fn trace(before: Document, after: Document, pairing: Pairing) -> Trace {
   take tracer.trace
 }
 
+// Returns the second file's records in file order. Empty ones at one offset have no order of their
+// own, so they take that of their partners.
+fn with_ties_as_before(before: Document, after: Document, fates: [Fate]) -> List<Size> {
+  after.records.sorted_by(record => {
+    old_rank = if fates[record].partner is some(partner) {
+      before.nodes[partner].rank
+    } else {
+      before.records.size
+    }
+
+    (after.nodes[record].start, after.nodes[record].end, old_rank)
+  })
+}
+
 // Returns a file's records and its last gap. It leaves out an empty record that's inside another.
-fn record_slots(document: Document) -> (List<Slot>, Span) {
+fn record_slots(document: Document, records: [Size]) -> (List<Slot>, Span) {
   var slots = List<Slot>(), at: Size = 0
-  for record in document.records {
+  for record in records {
     node = document.nodes[record]
     if node.start < at { continue }
     slots.push(Slot { node: record, gap: Span { start: at, end: node.start } })
