@@ -91,6 +91,12 @@ test "a field that comes or goes with its record's kind" {
     == `r.t at 0x1: absent -> "a"; r.k at 0x0: 1 -> 2; r.p at 0x1: present -> absent`
 }
 
+test "a text of a fixed size that comes or goes is one change, with its padding" {
+  layout = `root r at 0; record r {; k: u8; t: text[4] if k = 1; }`
+  expect causes(layout, "00", "01 6100eeee") == `r.t at 0x1: absent -> "a"; r.k at 0x0: 0 -> 1`
+  expect causes(layout, "01 61626364", "00") == `r.t at 0x1: "abcd" -> absent; r.k at 0x0: 1 -> 0`
+}
+
 test "a long value is shown from near its first difference" {
   layout = `root r at 0; record r {; t: text; }`
   long = "/home/builder/work/area/"
