@@ -17,7 +17,8 @@ const package_text: [u8] = embed "../examples/package.layout"
 
 fn package_layout() -> Layout { layout_parser.parse(package_text.utf8_lossy()) }
 
-// Compares two files, and checks that the report can be written and that its counts add up.
+// Compares two files, and checks that the report can be written, that its counts add up, and that
+// it lists no field twice.
 fn compared(layout: Layout, old_file: [u8], new_file: [u8]) -> Comparison {
   before = reader.read(layout, old_file)
   after = reader.read(layout, new_file)
@@ -30,6 +31,14 @@ fn compared(layout: Layout, old_file: [u8], new_file: [u8]) -> Comparison {
   }
 
   expect outcome.findings.sum(finding => finding.bytes.total()) == differing
+
+  // A field is one line of the layout, in one record.
+  changed = outcome.findings.filter_map(finding => {
+    :changed(_, field) = finding.cause else return none
+    (after.nodes[field].parent, after.field_of(field).line)
+  })
+
+  expect Set.of(changed).size == changed.size
   outcome
 }
 
