@@ -102,6 +102,11 @@ fn Matcher.pair_nodes(edit self, before: Size, after: Size, is_keyed: Bool) {
         @blame(before, after, :padding(@after.field_index(after)))
       }
     }
+    (:absent, :padding) | (:padding, :absent)
+        if @after.field_of(after).form is :padding(:after_text(_)) => {
+      // It comes or goes as part of its text, which is the node before.
+      @blame(before, after, :changed(before - 1, after - 1))
+    }
     (:absent, :absent) | (:file_size, :file_size) => {}
     (:id, :id) => @compare_labels(before, after)
     (:reference(before_target), :reference(after_target)) => {
