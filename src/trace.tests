@@ -63,6 +63,12 @@ test "a backward link is changed by what lies between its ends" {
   expect letters(layout, "6100 6200 fcfd07", "616100 6200 fbfd08") == "cccccCcC"
 }
 
+test "a relative link isn't changed by growth that shifts both of its ends" {
+  layout = `root r at 0; record r {; t: text; e: e[2] unordered by k; }`
+    + `; record e {; k: u8; to: u8 -> s from field; }; record s {; v: u8; }`
+  expect letters(layout, "6100 0103 0202 aabb", "616100 0204 0101 aabb") == "cccrRrRcc"
+}
+
 test "entries that trade places are blamed on their list, and a new one on itself" {
   layout = `root r at 0; record r {; n: u8; e: e[n] unordered by k; z: u8; }; record e {; k: u8; }`
   expect letters(layout, "03 010203 ff", "03 020103 ff") == ".rr.."
