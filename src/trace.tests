@@ -215,3 +215,46 @@ test "if only the order of entries changes, that's the only cause" (seed: u64) {
   causes = trace(before, after, pairing.pair(before, after)).causes
   expect causes.list.all(cause => cause is :reordered(_))
 }
+
+// Returns each link that changed, and its cause.
+fn Traced.changed_links(self) -> List<(Size, Cause)> {
+  @trace.stretches.filter_map(stretch => {
+    blame = try stretch.blame
+    if blame.role is not :offset { return none }
+    link = @after.nodes.find_where(node => node.part is :link(_) and node.end == stretch.end)
+    (link else panic("an offset is a link"), @trace.causes.list[blame.cause])
+  })
+}
+
+// Returns whether a node lies between the ends of a link, in each file.
+fn Traced.is_spanned(self, node: Size, origin: Size, target: Size) -> (Bool, Bool) {
+  (first, second) = (@precedes(node, origin), @precedes(node, target))
+  (first.0 != second.0, first.1 != second.1)
+}
+
+test "a changed link is blamed on what moved an end, or changed what lies between them" (
+  seed: u64,
+) {
+  for_drawn_builds(seed, traced => {
+    for (node, cause) in traced.changed_links() {
+      (:link(link), :link(target)) =
+        (traced.after.field_of(node).form, traced.after.nodes[node].part) else panic("it's a link")
+      holder = traced.after.nodes[node].parent
+      origin = match link.base {
+        :start => traced.after.roots[0]
+        :field => node
+        :record => holder
+      }
+
+      match cause {
+        :changed(before, after) =>
+          expect traced.is_resized(before, after) and traced.is_spanned(after, origin, target).1
+        :moved(_, mover) => {
+          (was_between, is_between) = traced.is_spanned(mover, origin, target)
+          expect mover == holder or mover == target or was_between != is_between
+        }
+        else => expect cause == :reordered(traced.after.nodes[holder].parent)
+      }
+    }
+  })
+}
