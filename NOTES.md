@@ -28,6 +28,8 @@
   listed even if it gets no bytes, and a harmless cause only if it gets some.
 - A byte that several causes shifted is counted under the nearest one before it that still has an
   effect. A gap that only aligns a record counts under whatever shifted that record.
+- A relative link that changed counts under something that moved one of its ends, or changed what
+  lies between them.
 - When the order changes, records that kept their offsets are taken to have stayed. Of the others,
   those said to have moved are the ones with the fewest bytes in all.
 - Two links that swap their targets can be reported as two changed values, plus a move.

@@ -92,6 +92,10 @@ pub fn Form.inner_shape(self) -> Size? {
   }
 }
 
+pub fn Form.link_base(self) -> Base? {
+  if self is :link(link) { link.base } else { none }
+}
+
 // Returns whether a run of bytes that's in no record is harmless.
 pub fn Layout.is_padding(self, gap: [u8]) -> Bool {
   // Unless the layout says otherwise, no byte is dismissed.

@@ -1,7 +1,7 @@
 // Decides which items kept their order and which moved, so that as few bytes as possible moved.
 
 // `rank` is the item's position in the old order, if it was there. It's in place if it has the same
-// offset in both files.
+// offset in both files, or in both lists.
 pub data Item { rank: Size?, size: Size = 0, is_in_place: Bool = false }
 
 // Each field only breaks ties in the one before. The last keeps an empty item from moving for no

@@ -3,6 +3,7 @@
 import ./cause { Cause, Causes }
 import ./document { Document, Span }
 import ./drift { Drift }
+import ./ledger { Ledger }
 import ./order
 import ./pairing { Fate, Pairing }
 import ./tally { Blame, Role, Stretch }
@@ -21,10 +22,19 @@ type Tracer {
   after_fates: [Fate],
   trace: Trace,
   offsets: List<Offset> = [],
+
+  // A Drift sees one run, in which a resized record is one step. The ledger sees every step.
+  ledger: Ledger = Ledger.new(),
+  move: Size? = none,    // the innermost move that the walk is in
+  starts: List<Place?>,  // of each record that has a slot, by rank
 }
 
 // A link or a file size that changed. It's blamed at the end, when its target has been traced too.
-data Offset { stretch: Size, node: Size, own_shift: Size? }
+// `origin` is what a relative link counts from.
+data Offset { stretch: Size, node: Size, own_shift: Size?, origin: Place? }
+
+// Where the walk was: a mark in the ledger, and the move that it was in.
+data Place { mark: Size, move: Size? }
 
 // A record or a list entry, and the gap before it.
 data Slot { node: Size, gap: Span }
@@ -35,6 +45,7 @@ pub fn trace(before: Document, after: Document, pairing: Pairing) -> Trace {
     after,
     before_fates: pairing.before,
     after_fates: pairing.after,
+    starts: List.filled(after.records.size, none),
     trace: Trace { causes: pairing.causes, shifts: List.filled(after.records.size, none) },
   }
 
@@ -123,7 +134,9 @@ fn Tracer.rank(self, olds: [Slot], news: [Slot], are_entries: Bool) -> List<orde
     }
 
     node = @after.nodes[slot.node]
-    order.Item { rank, size: node.size(), is_in_place: @before.nodes[partner].start == node.start }
+    list_shift = if are_entries { news[0].gap.start - olds[0].gap.start } else { 0 }
+    is_in_place = @before.nodes[partner].start + list_shift == node.start
+    order.Item { rank, size: node.size(), is_in_place }
   })
 }
 
@@ -137,8 +150,8 @@ fn Tracer.leave(edit self, slot: Slot, edit drift: Drift, list: Size?) {
   }
 
   gap_cause = if @before.is_unexplained(slot.gap) { @add_cause(:unexplained) } else { cause }
-  drift.add(gap_cause, -slot.gap.size())
-  drift.add(cause, -@before.nodes[slot.node].size())
+  @add_step(edit drift, gap_cause, -slot.gap.size())
+  @add_step(edit drift, cause, -@before.nodes[slot.node].size())
 }
 
 // A slot of the second file has been added or moved here.
@@ -152,18 +165,21 @@ fn Tracer.arrive(edit self, slot: Slot, edit drift: Drift, list: Size?) {
   }
 
   gap_cause = if @after.is_unexplained(slot.gap) { @add_cause(:unexplained) } else { cause }
-  drift.add(gap_cause, slot.gap.size())
+  @add_step(edit drift, gap_cause, slot.gap.size())
   @paint(slot.gap.end, gap_cause, :direct)
 
   before = fate.partner else {
-    drift.add(cause, node.size())
+    @add_step(edit drift, cause, node.size())
     @paint(node.end, cause, :direct)
     return
   }
 
-  // The move comes last, so that it's blamed for what the slot passed, even if that was resized.
+  outer_move = replace(edit @move, cause)
   @trace_slot(before, slot.node, cause, edit drift, list)
-  drift.add(cause, @before.nodes[before].size())
+  @move = outer_move
+
+  // The move comes last, so that it's blamed for what the slot passed, even if it was resized.
+  @add_step(edit drift, cause, @before.nodes[before].size())
 }
 
 fn own_cause(fate: Fate) -> Size { fate.cause else panic("a node with no partner has a cause") }
@@ -179,7 +195,7 @@ fn Tracer.trace_gap(edit self, before: Span, after: Span, next: Size?, edit drif
   growth = after.size() - before.size()
   if @before.is_unexplained(before) or @after.is_unexplained(after) {
     cause = @add_cause(:unexplained)
-    drift.add(cause, growth)
+    @add_step(edit drift, cause, growth)
     @paint(after.end, cause, :direct)
     return
   }
@@ -194,12 +210,12 @@ fn Tracer.trace_gap(edit self, before: Span, after: Span, next: Size?, edit drif
   shift = drift.blame()
   if growth != 0 and (shift is none or max(before.size(), after.size()) >= alignment) {
     cause = @add_cause(:resized_gap(next, before.size(), after.size()))
-    drift.add(cause, growth)
+    @add_step(edit drift, cause, growth)
     @paint(after.end, cause, :direct)
     return
   }
 
-  if shift is some(cause) { drift.add(cause, growth) }
+  if shift is some(cause) { @add_step(edit drift, cause, growth) }
   old_bytes = @before.bytes[before.start..before.end]
   new_bytes = @after.bytes[after.start..after.end]
   if old_bytes.ends_with(new_bytes) or new_bytes.ends_with(old_bytes) {
@@ -217,18 +233,21 @@ fn Tracer.trace_slot(
   edit drift: Drift,
   list: Size?,
 ) {
-  is_elsewhere = @before.nodes[before].start != @after.nodes[after].start
-  if list is none and is_elsewhere {
-    @trace.shifts[@after.nodes[after].rank] = shift else panic("a shift has a cause")
+  if list is none {
+    record = @after.nodes[after]
+    @starts[record.rank] = @here()
+    if @before.nodes[before].start != record.start {
+      @trace.shifts[record.rank] = shift else panic("a shift has a cause")
+    }
   }
 
-  end_shift = @trace_pair(before, after, shift)
+  end_shift = @trace_fields(before, after, shift)
   @add_growth(before, after, end_shift, edit drift)
 }
 
 // `shift` is why the pair don't start at the same offset, if they don't. Returns the same for their
-// ends.
-fn Tracer.trace_pair(edit self, before: Size, after: Size, shift: Size?) -> Size? {
+// ends. `holder` is the start of their record, if a link counts from there.
+fn Tracer.trace_field(edit self, before: Size, after: Size, shift: Size?, holder: Place?) -> Size? {
   node = @after.nodes[after]
   if @after_fates[after].cause is some(cause) {
     @paint(node.end, cause, :direct)
@@ -243,7 +262,19 @@ fn Tracer.trace_pair(edit self, before: Size, after: Size, shift: Size?) -> Size
       return drift.blame()
     }
     :link(_) | :file_size if @before.bytes_of(before) != @after.bytes_of(after) => {
-      @offsets.push(Offset { stretch: @trace.stretches.size, node: after, own_shift: shift })
+      origin: Place? = match @after.field_of(after).form.link_base() {
+        some(:field) => @here()
+        some(:record) => holder
+        else => none
+      }
+
+      @offsets.push(Offset {
+        stretch: @trace.stretches.size,
+        node: after,
+        own_shift: shift,
+        origin,
+      })
+
       @trace.stretches.push(Stretch { end: node.end, blame: none })
     }
     else => @paint(node.end, shift, :shifted)
@@ -254,6 +285,9 @@ fn Tracer.trace_pair(edit self, before: Size, after: Size, shift: Size?) -> Size
 
 fn Tracer.trace_fields(edit self, before: Size, after: Size, shift: Size?) -> Size? {
   (olds, news) = (@before.children(before), @after.children(after))
+  fields = @after.layout.fields_of(@after.shape_of(after))
+  is_origin = fields.any(field => field.form.link_base() is some(:record))
+  holder: Place? = if is_origin { @here() } else { none }
   var drift = Drift.new(shift)
   for i in 0..news.size() {
     (old_field, new_field) = (olds.start + i, news.start + i)
@@ -261,18 +295,30 @@ fn Tracer.trace_fields(edit self, before: Size, after: Size, shift: Size?) -> Si
     // Padding changes size only because of a field before it.
     is_taking_up_slack = @is_plain_padding(new_field) and @growth(old_field, new_field) != 0
     cause = if is_taking_up_slack { drift.latest() } else { drift.blame() }
-    end_shift = @trace_pair(old_field, new_field, cause)
+    end_shift = @trace_field(old_field, new_field, cause, holder)
     @add_growth(old_field, new_field, end_shift, edit drift)
   }
 
   drift.blame()
 }
 
-fn Tracer.add_growth(self, before: Size, after: Size, cause: Size?, edit drift: Drift) {
+fn Tracer.add_growth(edit self, before: Size, after: Size, end_shift: Size?, edit drift: Drift) {
   growth = @growth(before, after)
-  if growth != 0 {
-    drift.add(cause else panic("nothing changes size without a cause"), growth)
+  if growth == 0 { return }
+  cause = end_shift else panic("nothing changes size without a cause")
+  drift.add(cause, growth)
+
+  // Otherwise the pair's children were traced, and the ledger has had their steps.
+  if @after_fates[after].cause is not none or @is_plain_padding(after) {
+    @ledger.add(cause, growth)
   }
+}
+
+fn Tracer.here(edit self) -> Place { Place { mark: @ledger.mark(), move: @move } }
+
+fn Tracer.add_step(edit self, edit drift: Drift, cause: Size, amount: Int) {
+  drift.add(cause, amount)
+  @ledger.add(cause, amount)
 }
 
 fn Tracer.is_plain_padding(self, after: Size) -> Bool {
@@ -297,16 +343,12 @@ fn Tracer.blame_offsets(edit self, end_shift: Size?) {
   }
 }
 
-// A relative link changes because of something between its two ends, which shifts the later one.
+// A relative link changes if one end moves without the other, or what lies between them changes.
 fn Tracer.link_shift(edit self, offset: Offset, target: Size) -> Size? {
-  :link(link) = @after.field_of(offset.node).form else panic("a link's field is a link")
-  target_shift = @target_shift(target)
-  is_backward = @after.nodes[target].start < @after.nodes[offset.node].start
-  if link.base is not :start and is_backward {
-    offset.own_shift else target_shift
-  } else {
-    target_shift else offset.own_shift
-  }
+  (some(origin), some(end)) = (offset.origin, @starts[@after.nodes[target].rank])
+    else return @target_shift(target) else offset.own_shift
+  if origin.move != end.move { return origin.move else end.move }
+  @ledger.blame_between(origin.mark, end.mark)
 }
 
 fn Tracer.target_shift(edit self, target: Size) -> Size? {

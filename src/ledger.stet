@@ -1,0 +1,54 @@
+// Says why the distance between two places in a file has changed. Whatever shifted both of them
+// isn't the reason, and neither is a move that starts and ends between them.
+
+pub type Ledger {
+  effects: List<Effect> = [],  // by cause
+  recent: List<Size> = [],     // causes, of which the last still has an effect
+  waiting: List<Size> = [],    // the marks that have no `undoing` yet
+  marks: List<Mark> = [],
+}
+
+// `next_mark` is the first mark after the cause last put in or took out bytes.
+data Effect { amount: Int = 0, next_mark: Size = 0 }
+
+data Mark {
+  // The nearest cause that has an effect here, and its `next_mark`.
+  latest: (Size, Size)?,
+
+  // Of all the causes that have an effect here, the one whose effect changes next.
+  undoing: Size? = none,
+}
+
+pub fn Ledger.new() -> Ledger { Ledger {} }
+
+// Records that a cause put in this many bytes, or took them out if it's negative.
+pub fn Ledger.add(edit self, cause: Size, amount: Int) {
+  if amount == 0 { return }
+
+  @effects.grow_to(cause + 1, Effect {})
+  effect = @effects[cause]
+  while effect.amount != 0 and @waiting.last() is some(mark) and mark >= effect.next_mark {
+    @marks[mark].undoing = cause
+    _ = @waiting.pop()
+  }
+
+  @effects[cause] = Effect { amount: effect.amount + amount, next_mark: @marks.size }
+  if @recent.last() != cause { @recent.push(cause) }
+  while @recent.last() is some(last) and @effects[last].amount == 0 { _ = @recent.pop() }
+}
+
+// Returns a mark for the current place.
+pub fn Ledger.mark(edit self) -> Size {
+  @waiting.push(@marks.size)
+  @marks.push(Mark { latest: @recent.last().map(cause => (cause, @effects[cause].next_mark)) })
+  @marks.size - 1
+}
+
+// Returns a cause that acted between two marks. The distance between them has to have changed.
+pub fn Ledger.blame_between(self, one: Size, other: Size) -> Size? {
+  (earlier, later) = (min(one, other), max(one, other))
+  if @marks[later].latest is some((cause, next_mark)) and next_mark > earlier { return cause }
+
+  // Every cause that acted between them has been undone, so one had an effect at the earlier mark.
+  @marks[earlier].undoing
+}
