@@ -145,6 +145,13 @@ test "a position in an unordered list follows its entry, and can lead to a key" 
   expect_normal(layout, ["0001 ccaabb", "0102 bbccaa"], "0002 aabbcc")
 }
 
+test "an id that a narrow field holds gets a number that fits it" {
+  layout = `numbering n from 254; root r at 0; record r {; to: u8 refers n; e: e[3]; }`
+    + `; record e {; id: u16 defines n; }`
+  expect_normal(layout, ["ff 0707 fe00 ff00"], "fe ff00 0001 fe00")
+  expect_normal(`numbering n from -1; root r at 0; record r {; id: u8 defines n; }`, ["05"], "00")
+}
+
 test "a new number that's too large for a reference is refused" {
   layout = `numbering n from 0; root r at 0`
     + `; record r {; to: u8 refers n; e: e[300] unordered by name defines n; }; record e {; name: u16; }`
