@@ -8,6 +8,7 @@ import ./layout { Layout }
 import ./layout_parser
 import ./model { Symbol }
 import ./normal_form { Unexplained, normalize }
+import ./number { Kind }
 import ./plain_reader { Reading }
 import ./reader
 import ./report
@@ -294,4 +295,28 @@ test "every tiny file is normalized, to bytes that only those with its meaning g
   }
 
   expect Set.of(results.values()).size == results.size
+}
+
+fn add_number(edit file: List<u8>, kind: Kind, value: Int) {
+  file.extend(u16.wrap(value).le_bytes()[..kind.size])
+}
+
+test "ids are never refused, whatever sizes their fields and references have" (seed: u64) {
+  var rng = random.new(seed)
+  first = [-131, -3, 124, 252][rng.below(4)]
+  var fields = "", file = List<u8>(), numbers = List.filled_by(8, index => first + index)
+  for index, number in rng.sample(numbers, Size(rng.between(1, 8))) {
+    kinds = [Kind.u8, Kind.i8, Kind.u16, Kind.i16].filter(kind => kind.holds(number))
+    for role in ["defines", "refers"] {
+      kind = kinds[rng.below(kinds.size)]
+      fields.add("; {role}{index}: {kind.name} {role} n")
+      add_number(edit file, kind, number)
+    }
+  }
+
+  expect_rules(
+    "numbering n from {first} to {first + 7}; root r at 0; record r \{{fields}; }",
+    file,
+    file,
+  )
 }
