@@ -9,8 +9,8 @@
 - **Is it harmless if one file shares a record and the other has two copies?** Only if the layout
   says that the record is `pooled`. Otherwise it's a real change.
 - **Must every file that fits its layout have a normal form?** Not all can: sorting entries or merging
-  pooled records can leave a narrow link or label with no value that fits. `normalize` refuses such a
-  file, and all that mean the same. `compare` still works on them.
+  pooled records can leave a narrow link, or a reference by position, with no value that fits.
+  `normalize` refuses such a file, and all that mean the same. `compare` still works on them.
 
 ## Rules that must always hold
 1. A changed meaningful value is never dismissed as padding or placement.
@@ -43,7 +43,10 @@
   follow those that link to them, or precede them if a root ends the file.
 - If a link or the file's size wouldn't fit its field that way, `normalize` searches for another
   order of the records, with gaps if the layout allows them. A link to an empty record always fits.
-- `normalize` refuses a file if a new label doesn't fit its field, or if that search finds nothing.
+- If an id's new number wouldn't fit a field that holds it, the ids in the narrowest fields are
+  numbered first, each with the lowest free number that fits. So ids always fit.
+- `normalize` refuses a file if an entry's new position doesn't fit a reference to it, or if the
+  search finds nothing.
   The search puts each record as early as it can, and beyond about seven records it tries only orders
   near the usual one, so it can miss a way to fit narrow links.
 - `normalize` writes nothing unless all the files can be normalized, and saves each one whole.

@@ -2,6 +2,7 @@
 // when their contents are equal. Like an object file, it has no offsets yet, only holes for them.
 import ./coverage { essence, is_forest, leaves, leaves_below, stripped }
 import ./document { Document }
+import ./labels
 import ./number { Number }
 
 pub data Content {
@@ -96,6 +97,10 @@ pub fn of(document: Document) -> Content {
   for reference in collector.references {
     label = collector.labels.get(reference.definer) else panic("every definer has been added")
     content.holes[reference.hole].filling = :label(label)
+  }
+
+  for numbering in 0..document.layout.numberings.size {
+    labels.make_fit(document.layout, numbering, edit content.holes)
   }
 
   content
