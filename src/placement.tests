@@ -71,3 +71,13 @@ test "with no gaps, a table that can't be at 0 is put off, along with all that m
   file = bytes_of("bb" + "64".repeat(100) + "aa".repeat(100) + "0100")
   expect normalize(layout_of(layout), file) == file
 }
+
+test "a large record that's linked first goes after the many that narrow links lead to" {
+  layout = `root r at 0; record r {; blob: u32 -> b; e: e[40]; }; record e {; to: u16 -> s; }`
+    + `; record s {; v: bytes[1000]; }; record b {; v: bytes[50000]; }`
+  var file = List<u8>()
+  file.put_le32(40_084)
+  for index in 0..40 { file.put_le16(u16(84 + 1000 * index)) }
+  file.grow_by(90_000, 0xaa)
+  expect normalize(layout_of(layout), file) == file
+}
