@@ -81,3 +81,30 @@ test "a large record that's linked first goes after the many that narrow links l
   file.grow_by(90_000, 0xaa)
   expect normalize(layout_of(layout), file) == file
 }
+
+test "many records that only a root links to are never refused" (seed: u64) {
+  var rng = random.new(seed)
+  (is_at_end, base) =
+    [(false, "start"), (false, "field"), (true, "start"), (true, "field")][rng.below(4)]
+  count = rng.between(8, 30)
+  sizes = List.filled_by(count, _ => 1 + rng.below(if rng.chance(0.2) { 200 } else { 12 }))
+  body = sizes.flat_map(size => List.filled(size, u8(size - 1)))
+  (root_start, body_start) = if is_at_end { (body.size, 0) } else { (0, 2 * count) }
+
+  // Each link takes two bytes, of which it uses one if it can.
+  var fields = "", root = List<u8>(), targets = List.filled_by(count, index => index)
+  rng.shuffle(edit targets)
+  for target in targets {
+    origin = if base == "field" { root_start + root.size } else { 0 }
+    value = body_start + sizes[..target].sum() - origin
+    kind = if 0 <= value <= 255 { "u8" } else if -128 <= value < 0 { "i8" } else { "i16" }
+    fields.add("; to{target}: {kind} -> s from {base}{if kind == "i16" { "" } else { "; pad 1" }}")
+    root.put_le16(u16.wrap(value))
+  }
+
+  layout = "root r at {if is_at_end { "end - {root.size}" } else { "0" }}; record r \{{fields}; }"
+    + `; record s {; n: u8; v: bytes[n]; }`
+  file = if is_at_end { body + root } else { root + body }
+  expect plain_reader.read(layout, normalize(layout_of(layout), file))
+    == plain_reader.read(layout, file)
+}
