@@ -46,9 +46,9 @@
 - If an id's new number wouldn't fit a field that holds it, the ids in the narrowest fields are
   numbered first, each with the lowest free number that fits. So ids always fit.
 - `normalize` refuses a file if an entry's new position doesn't fit a reference to it, or if the
-  search finds nothing.
-  The search puts each record as early as it can, and beyond about seven records it tries only orders
-  near the usual one, so it can miss a way to fit narrow links.
+  search finds nothing. The search puts each record as early as it can. Beyond about seven records it
+  tries only orders near the usual one, and then near one that has narrow links' targets closest, so
+  it can miss a way to fit narrow links.
 - `normalize` writes nothing unless all the files can be normalized, and saves each one whole.
 - A file is refused if records overlap or aren't aligned, a label is undefined or defined twice, or a
   list entry has no bytes. An empty record needn't be aligned, and is never shared.

@@ -34,14 +34,13 @@ type Search {
   steps_left: Int = 0,
 }
 
-// Stays as close as it can to `usual_order`, which has every record but the fixed roots. Empty
-// records are left at 0, since any offset will do for them.
+// Starts from `usual_order`, which has every record but the fixed roots, and then from the order
+// that the links' ranges suggest. Empty records are left at 0, since any offset will do for them.
 pub fn search(layout: Layout, content: Content, usual_order: [Size]) -> Placement? {
   var state = Search.new(layout, content)
   order = state.holders_first(usual_order.filter(record => content.records[record].size() > 0))
-
-  // The room before and between the roots is a last resort.
-  end = state.place_all(order, state.min_file_size) else try state.place_all(order, 0)
+  end = state.place_near(order)
+    else try state.place_near(state.holders_first(state.by_urgency(order)))
   Placement {
     offsets: state.offsets.map(offset => offset else 0),
     file_size: max(end, state.min_file_size),
@@ -121,6 +120,32 @@ fn Search.holders_first(self, order: [Size]) -> List<Size> {
 
   if sorted.size != order.size { panic("forward links form no cycle") }
   sorted
+}
+
+// Sorts records by how late their links let them end. Those that only the root at the end links to
+// come after those, by how early they can start, and then that root.
+fn Search.by_urgency(self, order: [Size]) -> List<Size> {
+  urgencies = List.filled_by(@ties.size, record => {
+    var latest_end = i128.max_value(), earliest_start = i128.min_value()
+    for tie in @ties[record] {
+      if tie.target != record { continue }
+      distance = tie.origin?.distance else 0
+      if tie.origin is some(origin) and origin.record == @end_root {
+        earliest_start = max(earliest_start, distance + tie.kind.lowest)
+      } else {
+        latest_end = min(latest_end, distance + tie.kind.highest + @content.records[record].size())
+      }
+    }
+
+    (record == @end_root, latest_end, earliest_start)
+  })
+
+  order.sorted_by(record => urgencies[record])
+}
+
+// The room before and between the roots is a last resort.
+fn Search.place_near(edit self, order: [Size]) -> Size? {
+  @place_all(order, @min_file_size) else @place_all(order, 0)
 }
 
 // Places the records one after another, and returns where they end. It takes the first waiting one
