@@ -105,6 +105,7 @@ The proofs are about runs that finish. They take the parsed layout as given.
 - A number reads back as it was written, and a link that's encoded for an offset leads there.
 - `compare` can't write to a file. `normalize` saves only to a path that the system has said is
   neither the layout nor an input. Another program could still rename files just after that.
+- What `normalize` saves to an output is the result for that output's own file.
 
 ## What's checked on every run
 

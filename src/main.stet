@@ -95,6 +95,15 @@ fn normalize_files(layout_file: cli.File, files: [cli.File], outputs: [cli.File]
       and every file in files { io.is_same_file(saved, file.path()) returned false }
   }
 
+  // Each output gets what its own file normalized to.
+  claim before io.save(saved, bytes) {
+    any index, output in outputs {
+      identical(saved, output.path())
+        and files.get(index) is some(input)
+        and normalize_file(file: input) returned bytes
+    }
+  }
+
   if outputs.size != files.size { fail Trouble { message: "give one --out for each file" } }
   for index, output in outputs {
     check_is_not_input(output, layout_file, files)
@@ -102,7 +111,16 @@ fn normalize_files(layout_file: cli.File, files: [cli.File], outputs: [cli.File]
   }
 
   layout = read_layout(layout_file)
-  results = files.map(file => normalize_file(layout, file))
+  var results = List<List<u8>>()
+  for done, file in files {
+    invariant results.size == done
+    invariant every index, bytes in results {
+      files.get(index) is some(input) and normalize_file(file: input) returned bytes
+    }
+
+    results.push(normalize_file(layout, file))
+  }
+
   for index, output in outputs {
     // Normalizing can take a while, and a name may have been pointed at an input since.
     check_is_not_input(output, layout_file, files)

@@ -55,12 +55,31 @@ test "compare's exit code says what it found" with scenarios {
   })
 }
 
+test "compare lists an eleventh cause only with --all" with scenarios {
+  with_tool(() => {
+    write_file("layout", "root r at 0\nrecord r \{\ne: e[11]\n}\nrecord e \{\nv: u8\n}")
+    write_file("a", [u8(0); 11])
+    write_file("b", [u8(1); 11])
+    expect not run_command("compare layout a b").stdout.contains("r.e[10].v")
+    expect run_command("compare layout a b --all").stdout.contains("r.e[10].v")
+  })
+}
+
 test "normalize rewrites both files, and leaves the originals" with scenarios {
   with_tool(() => {
     expect run_command("normalize layout a b -o a2 -o b2") == CommandResult {}
     expect read_file_bytes("a2") == bytes_of("0204 6100 6200")
     expect read_file_bytes("b2") == bytes_of("0204 6100 6200")
     expect read_file_bytes("a") == bytes_of("0402 6200 6100")
+  })
+}
+
+test "each output is the normal form of its own file" with scenarios {
+  with_tool(() => {
+    write_file("c", bytes_of("0402 6200 6300"))
+    expect run_command("normalize layout a c -o a2 -o c2") == CommandResult {}
+    expect read_file_bytes("a2") == bytes_of("0204 6100 6200")
+    expect read_file_bytes("c2") == bytes_of("0204 6300 6200")
   })
 }
 
