@@ -10,7 +10,15 @@
   says that the record is `pooled`. Otherwise it's a real change.
 - **Must every file that fits its layout have a normal form?** Not all can: sorting entries or merging
   pooled records can leave a narrow link, or a reference by position, with no value that fits.
-  `normalize` refuses such a file, and all that mean the same. `compare` still works on them.
+  `normalize` refuses such a file, and all that mean the same. `compare` still works on them. It also
+  refuses some that could fit, if many records are tied together by narrow links: about 9 in 10 drawn
+  files of 20 records with tangled 8-bit links. A complete search could take exponential time.
+- **Which of several causes gets a shifted byte?** The nearest before it, however small its share of
+  the shift. So a move that only changed an alignment gap can take the count from an earlier real
+  change, which is still listed. The alternatives are the largest share, or real changes first.
+- **Can a layout come from someone you don't trust?** It's taken to be your own, and has no limits.
+  An alignment of 2^40 or more can make `normalize` run out of memory or crash on a 2-byte file, and
+  records that each nest two others cost exponential memory. Refusing those needs limits from you.
 
 ## Rules that must always hold
 1. A changed meaningful value is never dismissed as padding or placement.

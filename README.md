@@ -78,12 +78,13 @@ as one, and `normalize` won't update it. Records can't overlap, so string tables
 aren't supported.
 
 Everything is held in memory. Two 27 MB files of 1.2 million small records each took about 5 s to
-compare, or 11 s if every record had moved. Such files need about 50 bytes of memory for each byte
+compare, or 11 s if every record had moved. Such files need about 55 bytes of memory for each byte
 of one file. It goes by the number of fields and records, so a file of 3-byte records needs about 170.
 
 ## What's proved
 
-The proofs are about runs that finish. They take the parsed layout as given.
+The proofs are about runs that finish. They take the parsed layout as given, and don't say which
+files are accepted as fitting it.
 
 - Reading loses no byte. Each byte of a record is in one of its fields, and a field is taken for
   padding, an offset or a label only if it's declared as one. A number takes its declared size, a
@@ -127,8 +128,11 @@ memory out of proportion to its size. The tests use:
 - A separate reader for any layout, which shares no code with the program. It judges which files fit,
   each verdict, each normalized file and each refusal, on random files under awkward and randomly
   drawn layouts. It also judges the normalizing of all files of up to 6 small bytes under 72 layouts.
-- A separate writer that makes random harmless and real changes, and one that packs up to 6 records
-  with narrow links, which `normalize` must accept.
+- A separate writer that makes random harmless and real changes, and others whose files `normalize`
+  must accept: up to 6 records with narrow links, up to 30 that only a root links to, and ids in
+  fields of mixed sizes.
+- Drawn pairs of builds with no gaps, in which a cause may be blamed only for the records and links
+  that it can have affected.
 - ZIP archives that Python writes and reads back, and files of 600,000 records.
 - Files that are made to cost quadratic time or memory, on which the built program is measured.
 
