@@ -74,11 +74,7 @@ pub fn of(document: Document) -> Content {
     labels_used: document.layout.numberings.map(_ => Size(0)),
   }
 
-  for root in document.roots {
-    invariant identical(collector.document, document) and collector.is_indexed()
-
-    _ = collector.index_of(root)
-  }
+  for root in document.roots { _ = collector.index_of(root) }
 
   while collector.content.records.size < collector.queue.size {
     invariant identical(collector.document, document) and collector.is_indexed()
