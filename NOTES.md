@@ -1,43 +1,40 @@
 # Notes
 
 ## Open questions
-- **Are bytes that no link reaches padding?** The spec doesn't say. They could be data that the
-  layout forgot, so they're padding only as far as the layout's `gaps` line allows. Others are
-  *unexplained*: the files aren't called equivalent, and they aren't normalized.
-- **What if two unordered entries have the same key?** They can't be matched or put in a standard
-  order, so the file is refused, and the layout needs a longer key.
-- **Is it harmless if one file shares a record and the other has two copies?** Only if the layout
-  says that the record is `pooled`. Otherwise it's a real change.
-- **Must every file that fits its layout have a normal form?** Not all can: sorting entries or merging
-  pooled records can leave a narrow link, or a reference by position, with no value that fits.
-  `normalize` refuses such a file, and all that mean the same. `compare` still works on them. It also
-  refuses some that could fit, if many records are tied together by narrow links: about 9 in 10 drawn
-  files of 20 records with tangled 8-bit links. A complete search could take exponential time.
-- **Which of several causes gets a shifted byte?** The nearest before it, however small its share of
-  the shift. So a move that only changed an alignment gap can take the count from an earlier real
-  change, which is still listed. The alternatives are the largest share, or real changes first.
-- **Can a layout come from someone you don't trust?** It's taken to be your own, and has no limits.
-  An alignment of 2^40 or more can make `normalize` run out of memory or crash on a 2-byte file, and
-  records that each nest two others cost exponential memory. Refusing those needs limits from you.
+None.
 
 ## Rules that must always hold
 1. A changed meaningful value is never dismissed as padding or placement.
-2. Files that differ only in the declared harmless ways normalize to identical bytes.
+2. Files that differ only in the declared harmless ways normalize to identical bytes. `normalize` may
+   refuse a file for which it finds no arrangement that fits, but then it refuses all that mean the
+   same.
 3. Normalizing a file a second time changes nothing.
 4. Normalizing never changes what a file means: each link still leads to the same record.
 5. Every differing byte is counted under exactly one cause.
 6. A damaged file is refused with a reason. It never crashes or hangs the command. Under any one
    layout, the memory that a file needs is in proportion to its size.
 7. My input files are never overwritten.
+8. An unchanged value that real changes have shifted, and that didn't itself move, is never counted
+   under padding or placement, unless those changes add up to nothing.
+9. No alignment that a layout can declare crashes the command.
 
 ## Other rules
+- Bytes that no link reaches are unexplained, unless the `gaps` line allows them. Files that have any
+  aren't called equivalent, and aren't normalized.
+- A file is refused if two entries of an unordered list have equal keys.
+- Sharing is harmless only for pooled records. For any other, it's a real change if one file shares a
+  record and the other has two copies.
+- An alignment is at most 16,777,216. Apart from that, a layout is trusted, and has no limits.
 - Bytes are compared by position, as `cmp` does. Those past the end of the shorter file all differ.
-- A byte that lies in a real change in either file is counted under that change. A real change is
-  listed even if it gets no bytes, and a harmless cause only if it gets some.
-- A byte that several causes shifted is counted under the nearest one before it that still has an
-  effect. A gap that only aligns a record counts under whatever shifted that record.
-- A relative link that changed counts under something that moved one of its ends, or changed what
-  lies between them.
+- A byte that lies in a real change in either file is counted under that change. A real change, or a
+  resized gap that's a cause of its own, is listed even if it gets no bytes. Any other harmless cause
+  is listed only if it gets some.
+- A shifted byte counts under the nearest real change before it that still has an effect, unless the
+  real changes before it, with their alignment gaps, add up to nothing. Then it counts under the
+  nearest cause of any kind. So do changed offsets, and a gap that only aligns a record.
+- A record or entry that itself moved counts under its move, as do the links to it and the relative
+  links in it. Real changes inside it still get the bytes that they shift.
+- For any other relative link, only what changed between its ends is weighed.
 - When the order changes, records that kept their offsets are taken to have stayed. Of the others,
   those said to have moved are the ones with the fewest bytes in all.
 - Two links that swap their targets can be reported as two changed values, plus a move.

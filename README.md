@@ -7,9 +7,12 @@ placement order and unstable numbering, and counts each differing byte under its
     unequal compare LAYOUT FIRST SECOND [--all]
     unequal normalize LAYOUT FIRST SECOND --out NEW_FIRST --out NEW_SECOND
 
-`normalize` rewrites one or more files in a standard arrangement. The exit code is 0 for success or
-only harmless differences, 1 for real changes, 2 for an error, and 3 if no real change was found but
-the layout leaves some bytes unexplained.
+`normalize` rewrites one or more files in a standard arrangement. It may refuse a file for which it
+finds no arrangement that fits, as when many records are tied together by narrow links. It then
+refuses all files that mean the same, and `compare` still works on them.
+
+The exit code is 0 for success or only harmless differences, 1 for real changes, 2 for an error, and
+3 if no real change was found but the layout leaves some bytes unexplained.
 
 ## Try it
 
