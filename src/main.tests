@@ -126,6 +126,30 @@ test "a mistake in the layout is reported with its line" with scenarios {
   })
 }
 
+// The file "a\0" fits this with any alignment, since its aligned record is at 0.
+fn wide_layout(alignment: Str) -> Text {
+  `gaps fill 0;root r at 1;record r {;a: u8 -> s;};record s align N {;v: u8;}`
+    .replace("N", alignment)
+    .replace(";", "\n")
+}
+
+test "both commands refuse a huge alignment, and accept the largest" with scenarios {
+  with_tool(() => {
+    write_file("a", "a\0")
+    write_file("layout", wide_layout("0x100000000000000"))
+    for command in ["normalize layout a --out new", "compare layout a a"] {
+      expect run_command(command) == trouble("layout:6: an alignment is at most 16,777,216")
+    }
+
+    expect read_file_bytes("new") is none
+
+    write_file("layout", wide_layout("16777216"))
+    expect run_command("compare layout a a").exit_code == 0
+    expect run_command("normalize layout a --out new") == CommandResult {}
+    expect read_file_bytes("new") == bytes_of("6100")
+  })
+}
+
 test "whatever fails, an output is whole or missing" with scenarios {
   with_tool(() => check_all_or_nothing("normalize layout a -o a2"))
 }
