@@ -5,6 +5,7 @@ import ./arrangement { NoRoom }
 import ./comparison { Comparison, Verdict }
 import ./drawn_layouts
 import ./layout { Layout }
+import ./layout_line { LayoutError }
 import ./layout_parser
 import ./model { Symbol }
 import ./normal_form { Unexplained, normalize }
@@ -319,4 +320,29 @@ test "ids are never refused, whatever sizes their fields and references have" (s
     file,
     file,
   )
+}
+
+test "an alignment of any size either works in both commands, or is refused with the limit" {
+  alignment = (i128(1) << each(1..=66)) + each(-1, 0, 1)
+  is_field = each(false, true)
+  text = if is_field {
+    "gaps fill 0; root r at 0; record r \{; v: u8; align {alignment}; }"
+  } else {
+    "gaps fill 0; root r at 1; record r \{; a: u32 -> s; }; record s align {alignment} \{; v: u8; }"
+  }
+
+  if alignment > 16_777_216 {
+    expect layout_of(text) fails LayoutError { message: "an alignment is at most 16,777,216", .. }
+    return
+  }
+
+  layout = layout_of(text)
+  var file = List.filled(if is_field { Size(alignment) } else { 5 }, u8(0))
+  file[0] = 7
+  normalized = normalize(layout, file)
+  expect normalized.size == if is_field { file.size } else { 5.round_up(Size(alignment)) + 1 }
+  expect comparison.compare(
+    reader.read(layout, file),
+    reader.read(layout, normalized),
+  ).verdict is :identical | :equivalent
 }
