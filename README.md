@@ -53,9 +53,9 @@ meaningful.
 | `numbering NAME from 1 to 999` | Numbers in this range are arbitrary labels, and others are ordinary values. `to` is optional. |
 | `record NAME {` … `}` | A kind of record. After the name can come parameters, as in `(count, width)`, then `align 4`, then `pooled`. |
 
-`align` applies where a record is a root or a link's target. `pooled` says that it doesn't matter
-whether equal records are shared or stored twice, as in a string pool. A pooled record holds only
-numbers, arrays and unpadded text.
+`align` applies where a record is a root or a link's target. An alignment, on a record or as a field,
+is at most 16,777,216. `pooled` says that it doesn't matter whether equal records are shared or
+stored twice, as in a string pool. A pooled record holds only numbers, arrays and unpadded text.
 
 | Field | Meaning |
 |-|-|
@@ -136,7 +136,9 @@ memory out of proportion to its size. The tests use:
   fields of mixed sizes.
 - Drawn pairs of builds with no gaps, in which a cause may be blamed only for the records and links
   that it can have affected.
+- Alignments at and next to each power of two up to 2^66.
 - ZIP archives that Python writes and reads back, and files of 600,000 records.
 - Files that are made to cost quadratic time or memory, on which the built program is measured.
 
-Nothing limits what a hostile *layout* can cost, as with a huge alignment or very deep nesting.
+Apart from the limit on alignments, nothing bounds what a hostile *layout* can cost, as with very
+deep nesting.

@@ -20,7 +20,9 @@ pub data Gaps { fill: u8, max_stray: Size }
 // The offset counts backward if `is_from_end`.
 pub data Root { shape: Size, offset: Size, is_from_end: Bool }
 
-pub type Alignment = Size where it >= 1
+pub const max_alignment = 16_777_216
+
+pub type Alignment = Size where 1 <= it <= max_alignment
 
 // One `record` declaration. Its fields are next to each other in `Layout.fields`.
 pub data Shape {

@@ -51,17 +51,26 @@ pub fn Line.name(edit self) -> Text {
   word
 }
 
-// Reads a decimal number, or a hexadecimal one after 0x.
+// This holds even for a number that's too long for `integer` to read.
+pub fn Line.is_at_number_above(self, limit: u64) -> Bool {
+  var ahead = copy @scanner
+  (digits, radix) = digits_and_radix(ahead.eat_word(word_bytes))
+  if digits.is_empty() or digits.any(digit => digit.to_digit(radix) is none) { return false }
+  value = digits.parse_digits_u64(radix) else return true
+  value > limit
+}
+
+// A number is decimal, or hexadecimal after 0x.
+fn digits_and_radix(word: Str) -> ([u8], Int) {
+  if word.strip_prefix("0x") is some(digits) { (digits.bytes, 16) } else { (word.bytes, 10) }
+}
+
 pub fn Line.integer(edit self) -> Number {
   if not @is_at_number() { fail @error("expected a number") }
   is_negative = @eat("-")
   word: Text = @scanner.eat_word(word_bytes)
-  parsed = if word.strip_prefix("0x") is some(digits) {
-    digits.bytes.parse_digits_u64(16)
-  } else {
-    word.bytes.parse_digits_u64(10)
-  }
-
+  (digits, radix) = digits_and_radix(word)
+  parsed = digits.parse_digits_u64(radix)
   magnitude = i128(parsed else fail @error("`{word}` isn't a number of up to 64 bits"))
   value = if is_negative { -magnitude } else { magnitude }
   Number.of(value) else fail @error("{value} doesn't fit in 64 bits")

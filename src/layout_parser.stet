@@ -2,7 +2,7 @@
 import ./layout {
   Alignment, Amount, Base, Condition, Field, Form, Gaps, Instance, Layout, Link, Listing,
 }
-import ./layout { KeyPath, Numbering, Root, Shape }
+import ./layout { KeyPath, Numbering, Root, Shape, max_alignment }
 import ./layout_line { LayoutError, Line }
 import ./number { Endian, Kind, Number }
 
@@ -156,6 +156,10 @@ fn parse_heading(layout: Layout, edit line: Line) -> Shape {
 }
 
 fn parse_alignment(edit line: Line) -> Alignment {
+  if line.is_at_number_above(max_alignment) {
+    fail line.error("an alignment is at most {max_alignment.with_commas()}")
+  }
+
   size = line.size()
   Alignment.of(size) else fail line.error("an alignment is at least 1")
 }

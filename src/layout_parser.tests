@@ -62,6 +62,7 @@ test mistake {
   "record u8 \{;}"                        => "1: `u8` is a built-in type"
   "record r \{;};record r \{;}"           => "3: `r` is declared twice"
   "record r align 0 \{;}"                 => "1: an alignment is at least 1"
+  "record r align 0x1000001 \{;}"         => "1: an alignment is at most 16,777,216"
   "record r(n) \{;};root r at 0"          => "3: `r` takes 1 argument"
   "record r \{;};root r at 0;root r at 0" => "4: another root is already there"
   "record r \{;};root r at end - 1;root r at end - 2" => "4: only one root can be at the end"
@@ -78,6 +79,11 @@ test field_mistake {
   "a: u64 = 0x10000000000000000"             => "3: `0x10000000000000000` isn't a number of up to 64 bits"
   "a: u8;b: u8 if a = 1;c: bytes[b]"         => "5: `b` isn't always there"
   "pad -1"                                   => "3: -1 isn't a possible size"
+  "align 0x0001000000"                       => "none"
+  "align 0x10000000000000000"                => "3: an alignment is at most 16,777,216"
+  "align -16777217"                          => "3: -16777217 isn't a possible size"
+  "align 99999999x"                          => "3: `99999999x` isn't a number of up to 64 bits"
+  "align"                                    => "3: expected a number"
   "a: u8 -> r from there"                    => "3: expected `start`, `field` or `record`"
   "a: r[2]"                                  => "3: `a` nests without end: a record can link to its own kind, but can't contain it"
 }
