@@ -88,7 +88,7 @@ fn explain(before: Document, after: Document) -> List<Finding> {
     is_worth_listing = match cause.group() {
       :real => true
       :unexplained => has_unexplained
-      else => counts[index].total() > 0
+      else => cause is :resized_gap(_, _, _) or counts[index].total() > 0
     }
 
     if not is_worth_listing { continue }

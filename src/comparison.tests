@@ -34,12 +34,18 @@ test "unexplained bytes leave the verdict open even if they're the same" {
 }
 
 test "a removed record's bytes aren't counted as the padding that took their place" {
-  expect summary(words, "0204 6100 6262 00", "0200 6100 0000 00") == "different, real 3"
+  expect summary(words, "0204 6100 6262 00", "0200 6100 0000 00") == "different, real 3, padding 0"
 }
 
 test "a real change is listed even if no byte that it covers differs" {
   expect summary(words, "0204 6100 6200", "0402 6100 6200")
     == "different, placement 2, real 0, real 0"
+}
+
+test "so is a resized gap, unless it only aligns a record that something else shifted" {
+  expect summary(words, "0204 6100 6200 00", "0204 6100 626200") == "different, real 1, padding 0"
+  aligned = words.replace("record s", "record s align 2")
+  expect summary(aligned, "0206 61610000 6200", "0206 61616100 6200") == "different, real 1"
 }
 
 test "a finding says how its cause reached the bytes" {
