@@ -112,3 +112,139 @@ test "only the ten largest causes of a kind are listed, unless all are asked for
     .contains("0x9: 0 -> 1\n   2  and 2 more, which --all lists\n")
   expect report_for(layout, before, after, true).contains("r.e[11].v at 0xb: 0 -> 1\n\n")
 }
+
+// Returns the report for two files of words. The root's fields are separated by semicolons.
+fn word_report(fields: Str, before_hex: Str, after_hex: Str, alignment: Int = 1) -> Text {
+  layout = "gaps fill 0; root r at 0; record r \{; {fields}; }"
+    + "; record s align {alignment} \{; t: text; }"
+  report_for(layout, bytes_of(before_hex), bytes_of(after_hex))
+}
+
+const three = "a: u8 -> s; b: u8 -> s; c: u8 -> s"
+
+test "a real change gets the bytes that it shifted, even if a gap is nearer" {
+  report = word_report(
+    three + "; size: u8 file_size",
+    "04060a0f 6100 62636400 6566676800",
+    "04090d12 61787900 00 62636400 6566676800",
+  )
+  expect report == """
+    The files have 15 and 18 bytes, and differ in 16.
+
+    Real changes: 15 bytes
+      15  r.a.t at 0x4: "a" -> "axy", grew by 2 bytes
+            3 directly, 3 in 3 changed offsets, 9 in shifted data (2 records)
+
+    Padding: 1 byte
+       1  the gap before r.b at 0x9: 0 -> 1 byte
+
+    The files have real changes.
+
+    """
+}
+
+test "a gap that's left with no bytes is still listed" {
+  report = word_report(
+    three,
+    "03060a 6100 00 62636400 6566676800",
+    "03080c 6177787900 62636400 6566676800",
+  )
+  expect report == """
+    The files have 15 and 17 bytes, and differ in 15.
+
+    Real changes: 15 bytes
+      15  r.a.t at 0x3: "a" -> "awxy", grew by 3 bytes
+            4 directly, 2 in 2 changed offsets, 9 in shifted data (2 records)
+
+    Padding: 0 bytes
+       0  the gap before r.b at 0x8: 1 -> 0 bytes
+
+    The files have real changes.
+
+    """
+}
+
+test "the nearest cause gets a byte if the real changes cancel out" {
+  report =
+    word_report(three, "030509 6100 62636400 6566676800", "03060a 617800 626300 00 6566676800")
+  expect report == """
+    The files have 14 and 15 bytes, and differ in 12.
+
+    Real changes: 5 bytes
+       3  r.a.t at 0x3: "a" -> "ax", grew by 1 byte
+            2 directly, 1 in 1 changed offset
+       2  r.b.t at 0x6: "bcd" -> "bc", shrank by 1 byte
+
+    Padding: 7 bytes
+       7  the gap before r.c at 0xa: 0 -> 1 byte
+            1 directly, 1 in 1 changed offset, 5 in shifted data (1 record)
+
+    The files have real changes.
+
+    """
+}
+
+test "a record that moved stays under its move, and one that it passed goes to a real change" {
+  report = word_report(three, "030507 6100 6200 6566676800", "030b06 617800 6566676800 6200")
+  expect report == """
+    The files have 12 and 13 bytes, and differ in 11.
+
+    Real changes: 8 bytes
+       8  r.a.t at 0x3: "a" -> "ax", grew by 1 byte
+            2 directly, 1 in 1 changed offset, 5 in shifted data (1 record)
+
+    Placement: 3 bytes
+       3  r.b at 0xb: moved from 0x5
+            1 in 1 changed offset, 2 in shifted data (1 record)
+
+    The files have real changes.
+
+    """
+}
+
+test "only what changed between a relative link's ends is weighed" {
+  fields = "t: text; a: u8 -> s from field; b: u8 -> s from field; k: bytes[2]"
+  report = word_report(
+    fields,
+    "6100 0407 6b6b 62636400 6566676800",
+    "617800 050b 6b6b 00 626364797a00 00 6566676800",
+  )
+  expect report == """
+    The files have 15 and 20 bytes, and differ in 17.
+
+    Real changes: 16 bytes
+      14  r.a.t at 0x8: "bcd" -> "bcdyz", grew by 2 bytes
+            8 directly, 1 in 1 changed offset, 5 in shifted data (1 record)
+       2  r.t at 0x0: "a" -> "ax", grew by 1 byte
+
+    Padding: 1 byte
+       1  the gap before r.a at 0x8: 0 -> 1 byte
+            1 in 1 changed offset
+       0  the gap before r.b at 0xf: 0 -> 1 byte
+
+    The files have real changes.
+
+    """
+}
+
+test "the nearest cause gets a byte if alignment took up the real changes" {
+  report = word_report(
+    three,
+    "04080c00 61000000 62636400 6566676800",
+    "04081000 61780000 62636400 00000000 6566676800",
+    alignment: 4,
+  )
+  expect report == """
+    The files have 17 and 21 bytes, and differ in 11.
+
+    Real changes: 1 byte
+       1  r.a.t at 0x4: "a" -> "ax", grew by 1 byte
+
+    Padding: 10 bytes
+      10  the gap before r.c at 0x10: 0 -> 4 bytes
+            4 directly, 1 in 1 changed offset, 5 in shifted data (1 record)
+
+    The files have real changes.
+
+    """
+}
