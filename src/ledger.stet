@@ -1,7 +1,11 @@
 // Says why the distance between two places in a file has changed. Whatever shifted both of them
 // isn't the reason, and neither is a move that starts and ends between them.
 
-pub type Ledger {
+// The two books have the same marks.
+pub type Ledger { all: Book = Book {}, real: Book = Book {} }
+
+data Book {
+  total: Int = 0,
   effects: List<Effect> = [],  // by cause
   recent: List<Size> = [],     // causes, of which the last still has an effect
   waiting: List<Size> = [],    // the marks that have no `undoing` yet
@@ -12,6 +16,8 @@ pub type Ledger {
 data Effect { amount: Int = 0, next_mark: Size = 0 }
 
 data Mark {
+  total: Int,
+
   // The nearest cause that has an effect here, and its `next_mark`.
   latest: (Size, Size)?,
 
@@ -22,9 +28,29 @@ data Mark {
 pub fn Ledger.new() -> Ledger { Ledger {} }
 
 // Records that a cause put in this many bytes, or took them out if it's negative.
-pub fn Ledger.add(edit self, cause: Size, amount: Int) {
+pub fn Ledger.add(edit self, cause: Size, amount: Int, is_real: Bool) {
+  @all.add(cause, amount)
+  if is_real { @real.add(cause, amount) }
+}
+
+// Returns a mark for the current place.
+pub fn Ledger.mark(edit self) -> Size {
+  @all.mark()
+  @real.mark()
+  @all.marks.size - 1
+}
+
+// Returns a cause that acted between two marks: a real change, unless those add up to nothing
+// there. The distance between the marks has to have changed.
+pub fn Ledger.blame_between(self, one: Size, other: Size) -> Size? {
+  book = if @real.marks[one].total != @real.marks[other].total { @real } else { @all }
+  book.blame_between(min(one, other), max(one, other))
+}
+
+fn Book.add(edit self, cause: Size, amount: Int) {
   if amount == 0 { return }
 
+  @total += amount
   @effects.grow_to(cause + 1, Effect {})
   effect = @effects[cause]
   while effect.amount != 0 and @waiting.last() is some(mark) and mark >= effect.next_mark {
@@ -37,16 +63,13 @@ pub fn Ledger.add(edit self, cause: Size, amount: Int) {
   while @recent.last() is some(last) and @effects[last].amount == 0 { _ = @recent.pop() }
 }
 
-// Returns a mark for the current place.
-pub fn Ledger.mark(edit self) -> Size {
+fn Book.mark(edit self) {
   @waiting.push(@marks.size)
-  @marks.push(Mark { latest: @recent.last().map(cause => (cause, @effects[cause].next_mark)) })
-  @marks.size - 1
+  latest = @recent.last().map(cause => (cause, @effects[cause].next_mark))
+  @marks.push(Mark { total: @total, latest })
 }
 
-// Returns a cause that acted between two marks. The distance between them has to have changed.
-pub fn Ledger.blame_between(self, one: Size, other: Size) -> Size? {
-  (earlier, later) = (min(one, other), max(one, other))
+fn Book.blame_between(self, earlier: Size, later: Size) -> Size? {
   if @marks[later].latest is some((cause, next_mark)) and next_mark > earlier { return cause }
 
   // Every cause that acted between them has been undone, so one had an effect at the earlier mark.

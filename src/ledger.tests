@@ -3,11 +3,12 @@ type Steps = List<(Small, Small)> where it.size <= 20
 
 test "a changed distance is blamed on a cause that acted inside it, and has an effect at an end" (
   steps: Steps,
+  real_count: Small,
 ) {
   var ledger = Ledger.new()
   var marks: List<Size> = [ledger.mark()]
   for (cause, amount) in steps {
-    ledger.add(cause, amount - 2)
+    ledger.add(cause, amount - 2, is_real: cause < real_count)
     marks.push(ledger.mark())
   }
 
@@ -19,6 +20,10 @@ test "a changed distance is blamed on a cause that acted inside it, and has an e
       expect [start, end].any(
         at => steps[..at].filter(step => step.0 == cause).sum(step => step.1 - 2) != 0
       )
+
+      // Real changes come first, unless they add up to nothing there.
+      real_steps = steps[start..end].filter(step => step.0 < real_count)
+      expect real_steps.sum(step => step.1 - 2) == 0 or cause < real_count
     }
   }
 }

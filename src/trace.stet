@@ -2,7 +2,7 @@
 // back to whatever grew, shrank or moved.
 import ./cause { Cause, Causes }
 import ./document { Document, Span }
-import ./drift { Drift }
+import ./drift { Drift, Shift }
 import ./ledger { Ledger }
 import ./order
 import ./pairing { Fate, Pairing }
@@ -51,7 +51,7 @@ pub fn trace(before: Document, after: Document, pairing: Pairing) -> Trace {
 
   (olds, old_tail) = record_slots(before, before.records)
   (news, new_tail) = record_slots(after, with_ties_as_before(before, after, pairing.after))
-  var drift = Drift.new(none)
+  var drift = Drift.new(Shift {})
   tracer.trace_slots(olds, news, edit drift, none)
   tracer.trace_gap(old_tail, new_tail, none, edit drift)
   tracer.paint(max(before.bytes.size, after.bytes.size), drift.blame(), :shifted)
@@ -111,7 +111,7 @@ fn Tracer.trace_slots(edit self, olds: [Slot], news: [Slot], edit drift: Drift, 
     next = rank + 1
 
     @trace_gap(olds[rank].gap, slot.gap, slot.node, edit drift)
-    @trace_slot(olds[rank].node, slot.node, drift.blame(), edit drift, list)
+    @trace_slot(olds[rank].node, slot.node, drift.shift(), edit drift, list)
   }
 
   for gone in olds[next..] { @leave(gone, edit drift, list) }
@@ -174,11 +174,12 @@ fn Tracer.arrive(edit self, slot: Slot, edit drift: Drift, list: Size?) {
     return
   }
 
+  // The slot's shift is its move's, whatever real changes come before it.
   outer_move = replace(edit @move, cause)
-  @trace_slot(before, slot.node, cause, edit drift, list)
+  @trace_slot(before, slot.node, Shift { nearest: cause }, edit drift, list)
   @move = outer_move
 
-  // The move comes last, so that it's blamed for what the slot passed, even if it was resized.
+  // The move comes last, so that it's the nearest cause for what the slot passed.
   @add_step(edit drift, cause, @before.nodes[before].size())
 }
 
@@ -229,7 +230,7 @@ fn Tracer.trace_slot(
   edit self,
   before: Size,
   after: Size,
-  shift: Size?,
+  shift: Shift,
   edit drift: Drift,
   list: Size?,
 ) {
@@ -237,7 +238,7 @@ fn Tracer.trace_slot(
     record = @after.nodes[after]
     @starts[record.rank] = @here()
     if @before.nodes[before].start != record.start {
-      @trace.shifts[record.rank] = shift else panic("a shift has a cause")
+      @trace.shifts[record.rank] = shift.blame() else panic("a shift has a cause")
     }
   }
 
@@ -245,13 +246,13 @@ fn Tracer.trace_slot(
   @add_growth(before, after, end_shift, edit drift)
 }
 
-// `shift` is why the pair don't start at the same offset, if they don't. Returns the same for their
-// ends. `holder` is the start of their record, if a link counts from there.
-fn Tracer.trace_field(edit self, before: Size, after: Size, shift: Size?, holder: Place?) -> Size? {
+// `shift` is why the pair don't start at the same offset, if they don't. Returns the cause for
+// their ends. `holder` is the start of their record, if a link counts from there.
+fn Tracer.trace_field(edit self, before: Size, after: Size, shift: Shift, holder: Place?) -> Size? {
   node = @after.nodes[after]
   if @after_fates[after].cause is some(cause) {
     @paint(node.end, cause, :direct)
-    return if @growth(before, after) == 0 { shift } else { cause }
+    return if @growth(before, after) == 0 { shift.blame() } else { cause }
   }
 
   match node.part {
@@ -271,19 +272,19 @@ fn Tracer.trace_field(edit self, before: Size, after: Size, shift: Size?, holder
       @offsets.push(Offset {
         stretch: @trace.stretches.size,
         node: after,
-        own_shift: shift,
+        own_shift: shift.blame(),
         origin,
       })
 
       @trace.stretches.push(Stretch { end: node.end, blame: none })
     }
-    else => @paint(node.end, shift, :shifted)
+    else => @paint(node.end, shift.blame(), :shifted)
   }
 
-  shift
+  shift.blame()
 }
 
-fn Tracer.trace_fields(edit self, before: Size, after: Size, shift: Size?) -> Size? {
+fn Tracer.trace_fields(edit self, before: Size, after: Size, shift: Shift) -> Size? {
   (olds, news) = (@before.children(before), @after.children(after))
   fields = @after.layout.fields_of(@after.shape_of(after))
   is_origin = fields.any(field => field.form.link_base() is some(:record))
@@ -294,8 +295,8 @@ fn Tracer.trace_fields(edit self, before: Size, after: Size, shift: Size?) -> Si
 
     // Padding changes size only because of a field before it.
     is_taking_up_slack = @is_plain_padding(new_field) and @growth(old_field, new_field) != 0
-    cause = if is_taking_up_slack { drift.latest() } else { drift.blame() }
-    end_shift = @trace_field(old_field, new_field, cause, holder)
+    start_shift = if is_taking_up_slack { Shift { nearest: drift.latest() } } else { drift.shift() }
+    end_shift = @trace_field(old_field, new_field, start_shift, holder)
     @add_growth(old_field, new_field, end_shift, edit drift)
   }
 
@@ -306,20 +307,22 @@ fn Tracer.add_growth(edit self, before: Size, after: Size, end_shift: Size?, edi
   growth = @growth(before, after)
   if growth == 0 { return }
   cause = end_shift else panic("nothing changes size without a cause")
-  drift.add(cause, growth)
+  drift.add(cause, growth, @is_real(cause))
 
   // Otherwise the pair's children were traced, and the ledger has had their steps.
   if @after_fates[after].cause is not none or @is_plain_padding(after) {
-    @ledger.add(cause, growth)
+    @ledger.add(cause, growth, @is_real(cause))
   }
 }
 
 fn Tracer.here(edit self) -> Place { Place { mark: @ledger.mark(), move: @move } }
 
 fn Tracer.add_step(edit self, edit drift: Drift, cause: Size, amount: Int) {
-  drift.add(cause, amount)
-  @ledger.add(cause, amount)
+  drift.add(cause, amount, @is_real(cause))
+  @ledger.add(cause, amount, @is_real(cause))
 }
+
+fn Tracer.is_real(self, cause: Size) -> Bool { @trace.causes.list[cause].group() is :real }
 
 fn Tracer.is_plain_padding(self, after: Size) -> Bool {
   @after.nodes[after].part is :padding and @after_fates[after].cause is none

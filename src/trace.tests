@@ -66,7 +66,7 @@ test "a backward link is changed by what lies between its ends" {
 test "a relative link isn't changed by growth that shifts both of its ends" {
   layout = `root r at 0; record r {; t: text; e: e[2] unordered by k; }`
     + `; record e {; k: u8; to: u8 -> s from field; }; record s {; v: u8; }`
-  expect letters(layout, "6100 0103 0202 aabb", "616100 0204 0101 aabb") == "cccrRrRcc"
+  expect letters(layout, "6100 0103 0202 aabb", "616100 0204 0101 aabb") == "ccccRrRcc"
 }
 
 test "entries that trade places are blamed on their list, and a new one on itself" {
@@ -84,6 +84,40 @@ test "an empty record shifts with its neighbors, or moves if it's inside one" {
 
 test "growth is blamed for what follows a move, even if the two were the same size" {
   expect letters(words, "030508 6100 626200 6300", "08030a 6262626200 6100 6300") == "MMCcccccmmcc"
+}
+
+test "a real change comes before a nearer gap or unexplained bytes, which keep their own" {
+  before = "030507 6100 6200 6300"
+  expect letters(words, before, "030609 616100 6200 00 6300") == ".CCcccccgcc"
+  expect letters(words, before, "03060a 616100 6200 eeee 6300") == ".CCcccccuucc"
+  expect letters(words, "03060a 616100 6200 0000 6300", before) == ".CCccccccccc"
+}
+
+test "so does an entry that was added or removed" {
+  layout = `gaps fill 0; root r at 0; record r {; to: u8 -> s; n: u8; e: e[n]; }`
+    + `; record e {; k: u8; }; record s {; t: text; }`
+  expect letters(layout, "03 01 0a 6100", "06 02 0a0b 0000 6100") == "Ac.aggaa"
+  expect letters(layout, "06 02 0a0b 0000 6100", "03 01 0a 6100") == "Rc.rrrrr"
+}
+
+test "an alignment gap after a harmless cause counts under the real change before both" {
+  layout = words.replace("c: u8 -> s", "c: u8 -> w") + `; record w align 4 {; t: text; }`
+  before = "030508 6100 6200 00 6300"
+  expect letters(layout, before, "03070c 616100 00 6200 000000 6300") == ".CCcccgccccccc"
+
+  // The gap takes the change up, which leaves the rest of the shift to the harmless cause.
+  expect letters(layout, before, "030a0c 616100 00000000 6200 6300") == ".CGcccggggccgg"
+}
+
+test "an entry that moved stays under its list, and those that it passed go to a real change" {
+  layout = `root r at 0; record r {; t: text; e: e[3] unordered by k; }; record e {; k: u8; }`
+  expect letters(layout, "6100 010203", "61616100 030102") == "ccccrcc"
+}
+
+test "a real change in a record that moved gets what it shifts, and an earlier one doesn't" {
+  layout = words.replace("t: text", "k: u8; t: text; z: u8")
+  expect letters(layout, "03060b 0100aa 02626200bb 0300cc", "030b07 016100aa 036300cc 02626200bb")
+    == ".CM.cccmcccccccc"
 }
 
 // Returns the changed field that's blamed for shifting the last record.
@@ -159,14 +193,19 @@ fn Traced.is_resized(self, before: Size, after: Size) -> Bool {
     and @before.nodes[before].size() != @after.nodes[after].size()
 }
 
-test "a field is blamed for a shift only if it's resized, and comes first in both files" (
+fn Traced.has_moved(self, record: Size) -> Bool {
+  @trace.causes.list.any(cause => cause is :moved(_, mover) and mover == record)
+}
+
+test "a field is blamed for a shift only if it's resized, and is ahead or has moved ahead" (
   seed: u64,
 ) {
   for_drawn_builds(seed, traced => {
     for (record, cause) in traced.shifted_records() {
       :changed(before, after) = cause else continue
       expect traced.is_resized(before, after)
-      expect traced.precedes(after, record) == (true, true)
+      (was_ahead, is_ahead) = traced.precedes(after, record)
+      expect is_ahead and (was_ahead or traced.has_moved(traced.after.nodes[after].parent))
     }
   })
 }
@@ -182,10 +221,7 @@ fn Traced.bytes_moved(self, movers: [Size]) -> Int? {
 test "the records that moved are at other offsets, and no smaller choice would do" (seed: u64) {
   for_drawn_builds(seed, traced => {
     records = traced.after.records
-    movers = records.filter(record => {
-      traced.trace.causes.list.any(cause => cause is :moved(_, mover) and mover == record)
-    })
-
+    movers = records.filter(record => traced.has_moved(record))
     choices = List.filled_by(1 << records.size, subset => {
       records.filter(record => (subset >> traced.after.nodes[record].rank) & 1 == 1)
     })
