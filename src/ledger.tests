@@ -6,7 +6,7 @@ test "a changed distance is blamed on a cause that acted inside it, and has an e
   real_count: Small,
 ) {
   var ledger = Ledger.new()
-  var marks: List<Size> = [ledger.mark()]
+  var marks: List<Bookmark> = [ledger.mark()]
   for (cause, amount) in steps {
     ledger.add(cause, amount - 2, is_real: cause < real_count)
     marks.push(ledger.mark())

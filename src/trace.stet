@@ -3,7 +3,7 @@
 import ./cause { Cause, Causes }
 import ./document { Document, Span }
 import ./drift { Drift, Shift }
-import ./ledger { Ledger }
+import ./ledger { Bookmark, Ledger }
 import ./order
 import ./pairing { Fate, Pairing }
 import ./tally { Blame, Role, Stretch }
@@ -34,7 +34,7 @@ type Tracer {
 data Offset { stretch: Size, node: Size, own_shift: Size?, origin: Place? }
 
 // Where the walk was: a mark in the ledger, and the move that it was in.
-data Place { mark: Size, move: Size? }
+data Place { mark: Bookmark, move: Size? }
 
 // A record or a list entry, and the gap before it.
 data Slot { node: Size, gap: Span }
