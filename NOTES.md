@@ -26,15 +26,15 @@ None.
   record and the other has two copies.
 - An alignment is at most 16,777,216. Apart from that, a layout is trusted, and has no limits.
 - Bytes are compared by position, as `cmp` does. Those past the end of the shorter file all differ.
-- A byte that lies in a real change in either file is counted under that change. A real change, or a
-  resized gap that's a cause of its own, is listed even if it gets no bytes. Any other harmless cause
-  is listed only if it gets some.
-- A shifted byte counts under the nearest real change before it that still has an effect, unless the
-  real changes before it, with their alignment gaps, add up to nothing. Then it counts under the
-  nearest cause of any kind. So do changed offsets, and a gap that only aligns a record.
-- A record or entry that itself moved counts under its move, as do the links to it and the relative
-  links in it. Real changes inside it still get the bytes that they shift.
-- For any other relative link, only what changed between its ends is weighed.
+- A byte that lies in a real change in either file is counted under that change. Shifted bytes go to
+  real changes first, as README.md says. A harmless cause other than a resized gap is listed only if
+  it gets some bytes.
+- A real change inside a record or entry that moved gets the bytes that it shifts there. If the record
+  moved ahead of others, the change comes before them too, and so gets their bytes.
+- Data after a record sees the changes inside it as one, under the last that still has an effect. If
+  they cancel out, it sees none.
+- An alignment gap between a relative link's ends is weighed under its cause, wherever that is.
+- An empty record that's inside another is taken to have moved whenever its offset changes.
 - When the order changes, records that kept their offsets are taken to have stayed. Of the others,
   those said to have moved are the ones with the fewest bytes in all.
 - Two links that swap their targets can be reported as two changed values, plus a move.

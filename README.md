@@ -38,6 +38,23 @@ shuffled.pkg differs from first.pkg in even more bytes, but only harmlessly:
     ./main normalize ../examples/package.layout first.pkg shuffled.pkg --out a.pkg --out b.pkg
     cmp a.pkg b.pkg
 
+## Which cause gets a byte
+
+Where two causes both shift a byte, any choice is a convention. This one puts real changes first, so
+in gapped.pkg, which adds a small gap to longer.pkg, the path still gets all that it shifted.
+
+- Add up how far the real changes before a byte have shifted it, with the alignment gaps that count
+  under them. If that isn't zero, the byte counts under the nearest of those changes that still has
+  an effect, even if a harmless or unexplained cause is nearer. "Before" is in the second file.
+- If it's zero, because they cancel out or alignment took them up, the nearest cause gets the byte.
+- The same goes for a changed link, a file size, bytes past the end of the shorter file, a gap that
+  only aligns a record, and the numbers of shifted records and changed offsets. For a relative link,
+  only what changed between its ends is weighed.
+- A harmless or unexplained cause keeps its own bytes. A record or entry that itself moved stays
+  under its move, as do the links that changed because it moved. Those that it merely passed follow
+  the rules above.
+- A real change, or a resized gap that's a cause of its own, is listed even if it gets no bytes.
+
 ## Layouts
 
 See [package.layout](examples/package.layout) and [zip.layout](examples/zip.layout). Each
@@ -136,6 +153,8 @@ memory out of proportion to its size. The tests use:
   fields of mixed sizes.
 - Drawn pairs of builds with no gaps, in which a cause may be blamed only for the records and links
   that it can have affected.
+- Drawn pairs with gaps, moves and alignment, in which a plain model of the convention above says
+  which cause gets shifted data and changed offsets.
 - Alignments at and next to each power of two up to 2^66.
 - ZIP archives that Python writes and reads back, and files of 600,000 records.
 - Files that are made to cost quadratic time or memory, on which the built program is measured.

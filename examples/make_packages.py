@@ -1,16 +1,17 @@
-"""Writes three builds that fit package.layout into the current folder.
+"""Writes four builds that fit package.layout into the current folder.
 
     python3 make_packages.py [SYMBOL_COUNT]
 
-first.pkg is the reference. In longer.pkg, one source path is longer. shuffled.pkg means the same as
-first.pkg, but has other placement, entry order, symbol numbers and padding.
+first.pkg is the reference. In longer.pkg, one source path is longer. gapped.pkg has that path too,
+and a 4-byte gap three symbols later. shuffled.pkg means the same as first.pkg, but has other
+placement, entry order, symbol numbers and padding.
 """
 import random
 import struct
 import sys
 
 
-def build(count, longer=None, shuffle=False):
+def build(count, longer=None, gapped=None, shuffle=False):
     order, rows, ids = list(range(count)), list(range(count)), list(range(1, count + 1))
     noise = random.Random(1)
     if shuffle:
@@ -21,6 +22,7 @@ def build(count, longer=None, shuffle=False):
     out = bytearray(16 + 16 * count)
     names, bodies = {}, {}
     for n in order:
+        out += bytes(4 if n == gapped else 0)
         names[n] = len(out)
         out += b"f%d\0" % n
         source = len(out)
@@ -40,6 +42,11 @@ def build(count, longer=None, shuffle=False):
 
 
 count = int(sys.argv[1]) if len(sys.argv) > 1 else 200
-for name, options in ("first", {}), ("longer", {"longer": 3}), ("shuffled", {"shuffle": True}):
+for name, options in [
+    ("first", {}),
+    ("longer", {"longer": 3}),
+    ("gapped", {"longer": 3, "gapped": 6}),
+    ("shuffled", {"shuffle": True}),
+]:
     with open(f"{name}.pkg", "wb") as file:
         file.write(build(count, **options))
