@@ -1,7 +1,11 @@
 # Notes
 
 ## Open questions
-None.
+- Is a name whose offset changed harmlessly, and that a real change has also shifted, an "unchanged
+  value" under rule 8? It's taken not to be, as a renumbered id isn't, so its bytes count under
+  "equal names are shared differently".
+- An ELF object with 65,280 sections or more keeps their count in its first section's header, which
+  no layout can describe. Its bytes are called unexplained. Does it count as ordinary?
 
 ## Rules that must always hold
 1. A changed meaningful value is never dismissed as padding or placement.
@@ -17,6 +21,10 @@ None.
 8. An unchanged value that real changes have shifted, and that didn't itself move, is never counted
    under padding or placement, unless those changes add up to nothing.
 9. No alignment that a layout can declare crashes the command.
+10. A name whose text changed is never dismissed, and normalizing never changes a name's text.
+11. Files that differ only in which copy of a name they use normalize to identical bytes.
+12. However many names overlap in one long text, neither command hangs or needs memory out of
+    proportion to the file.
 
 ## Other rules
 - Bytes that no link reaches are unexplained, unless the `gaps` line allows them. Files that have any
@@ -57,3 +65,13 @@ None.
 - `normalize` writes nothing unless all the files can be normalized, and saves each one whole.
 - A file is refused if records overlap or aren't aligned, a label is undefined or defined twice, or a
   list entry has no bytes. An empty record needn't be aligned, and is never shared.
+- A later field that's a link's argument, or a position in a name's path, has to be always there, as
+  an earlier one has. Counts, conditions and a nested record's arguments can't use later fields.
+- An entry that crosses the end of a list sized in bytes is refused with "ends inside an entry", even
+  if it would run past the end of the file too. If the list itself does, that's the reason given.
+- A name's path starts with the name of a root's record. A layout is refused if two roots have that
+  name, if the path goes through a reference, or if it ends at `u8[N]` and not `bytes[N]`.
+- Names sort as texts do, by their bytes.
+- `shown by` takes the same keys as `unordered by`. If a file is refused before its links and names
+  have all been followed, the message shows only positions.
+- An empty value is shown as `""`.
