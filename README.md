@@ -91,7 +91,8 @@ stored twice, as in a string pool. A pooled record holds only numbers, arrays an
 | `a: u32 refers NUMBERING` | The label of some record. |
 
 `N` is a number, a parameter or an earlier plain number field. A field that ends with
-`if kind = 1, 2` is there only if the earlier field or parameter `kind` has one of those values.
+`if kind = 1, 2` is there only if the earlier field or parameter `kind` has one of those values. With
+`if kind != 0, 8`, it's there only if `kind` has none of them.
 
 The command trusts the layout. An offset or a checksum that's declared as a plain number is compared
 as one, and `normalize` won't update it. Records can't overlap, so string tables that share suffixes

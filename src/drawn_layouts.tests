@@ -44,7 +44,7 @@ fn attempt(edit rng: random.Rng) -> Text {
 fn record(name: Str, inner: Str, edit rng: random.Rng) -> Text {
   var text = "; record {name}{pick("||| align 2", edit rng)} \{; k: u8"
   for field in rng.sample(fields(inner, edit rng), Size(rng.between(1, 4))) {
-    text.add("; {field}{pick("||| if k = 1| if k = 0, 2", edit rng)}")
+    text.add("; {field}{pick("|||| if k = 1| if k = 0, 2| if k != 0, 2", edit rng)}")
   }
 
   text + "; }"

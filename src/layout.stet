@@ -36,8 +36,8 @@ pub data Shape {
 
 pub data Field { name: Text, shape: Size, line: Int, form: Form, condition: Condition? }
 
-// The field is there only if the subject has one of these values.
-pub data Condition { subject: Amount, values: List<Number> }
+// The field is there only if the subject has one of these values, or none if `is_negated`.
+pub data Condition { subject: Amount, values: List<Number>, is_negated: Bool }
 
 pub type Form =
   | number(Kind)
@@ -93,6 +93,8 @@ pub fn Form.inner_shape(self) -> Size? {
     else => none
   }
 }
+
+pub fn Condition.holds_for(self, value: Number) -> Bool { @values.has(value) != @is_negated }
 
 pub fn Form.link_base(self) -> Base? {
   if self is :link(link) { link.base } else { none }

@@ -221,10 +221,11 @@ fn parse_field(layout: Layout, edit line: Line, shape: Size) -> Field {
 fn parse_condition(layout: Layout, edit line: Line, shape: Size) -> Condition? {
   if not line.eat_word("if") { return none }
   subject = parse_amount(layout, edit line, shape)
-  line.need("=")
+  is_negated = line.eat("!=")
+  if not is_negated { line.need("=") }
   var values: List<Number> = [line.integer()]
   while line.eat(",") { values.push(line.integer()) }
-  Condition { subject, values }
+  Condition { subject, values, is_negated }
 }
 
 fn parse_form(layout: Layout, edit line: Line, shape: Size) -> Form {

@@ -80,6 +80,12 @@ fn amount(word: Str, known: Map<Text, i128>) -> i128 {
   known.get(word) else i128(word.to_int() else panic("an amount is a name or a number"))
 }
 
+fn holds(condition: Str, known: Map<Text, i128>) -> Bool {
+  subject = amount(condition.cut(' ').0, known)
+  values = enclosed(condition, "= ", ";").map(word => amount(word, known))
+  if condition.contains(" != ") { not values.has(subject) } else { values.has(subject) }
+}
+
 fn Reader.setting(self, start: Str) -> Text {
   @settings.first_where(line => line.starts_with(start)) else ""
 }
@@ -173,8 +179,7 @@ fn Reader.read_item(edit self, place: Place) -> Size fails Unfit {
   for line in declaration.lines {
     (field, condition) = line.cut_text(" if ")
     (name, form) = field.cut_text(": ")
-    if condition?.cut_text(" = ") is some((subject, some(values)))
-        and comma_list(values).all(value => amount(value, known) != amount(subject, known)) {
+    if condition is some(text) and not holds(text, known) {
       if form is not none { @items[item].fields[name] = :absent }
     } else if form is some(text) {
       value = @read_value(item, text, known, edit at)

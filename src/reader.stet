@@ -152,7 +152,7 @@ fn Reader.read_fields(edit self, node: Size, start: Size, shape: Size, arguments
 
     @document.nodes[first + position].start = at
     if field.condition is some(condition)
-        and not condition.values.has(@amount(condition.subject, scope)) {
+        and not condition.holds_for(@amount(condition.subject, scope)) {
       @document.nodes[first + position].part = :absent
       @document.nodes[first + position].end = at
     } else {

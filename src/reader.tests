@@ -103,3 +103,9 @@ test "each number has to be defined exactly once" {
     `numbering n from 1 to 2; root r at 0; record r {; e: e[3] defines n; }; record e {; v: u8; }`
   expect outline(positions, "000000") == "r.e[2] at 0x2 is past the last n number"
 }
+
+test "a field with != is there only if the subject has none of the values" {
+  layout = `root r at 0; record r {; k: u8; v: u8 if k != 0, 8; }`
+  expect outline(layout, "{each("00", "08")} ee") == "r 0..1, ? 1..2"
+  expect outline(layout, "{each("01", "09")} ee") == "r 0..2"
+}
