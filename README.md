@@ -90,9 +90,10 @@ stored twice, as in a string pool. A pooled record holds only numbers, arrays an
 | `a: u32 defines NUMBERING` | This record's label. After a list, `defines` labels its entries by their positions. |
 | `a: u32 refers NUMBERING` | The label of some record. |
 
-`N` is a number, a parameter or an earlier plain number field. A field that ends with
-`if kind = 1, 2` is there only if the earlier field or parameter `kind` has one of those values. With
-`if kind != 0, 8`, it's there only if `kind` has none of them.
+`N` is a number, a parameter or an earlier plain number field. A link's arguments may also be plain
+number fields that come later in its record. A field that ends with `if kind = 1, 2` is there only if
+the earlier field or parameter `kind` has one of those values. With `if kind != 0, 8`, it's there
+only if `kind` has none of them.
 
 The command trusts the layout. An offset or a checksum that's declared as a plain number is compared
 as one, and `normalize` won't update it. Records can't overlap, so string tables that share suffixes

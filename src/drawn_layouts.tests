@@ -47,7 +47,7 @@ fn record(name: Str, inner: Str, edit rng: random.Rng) -> Text {
     text.add("; {field}{pick("|||| if k = 1| if k = 0, 2| if k != 0, 2", edit rng)}")
   }
 
-  text + "; }"
+  text + if text.contains("late") { "; late: u8; }" } else { "; }" }
 }
 
 fn fields(inner: Str, edit rng: random.Rng) -> List<Text> {
@@ -67,7 +67,7 @@ fn fields(inner: Str, edit rng: random.Rng) -> List<Text> {
 }
 
 fn link(edit rng: random.Rng) -> Text {
-  "{pick("u8|u8|i8|i16", edit rng)} -> {pick("r|m|e|s|s|v(k)|v(0)", edit rng)}"
+  "{pick("u8|u8|i8|i16", edit rng)} -> {pick("r|m|e|s|s|v(k)|v(0)|v(late)", edit rng)}"
     + pick("| from field| from record", edit rng)
     + pick("| null 0| null 0| null 2", edit rng)
 }

@@ -56,7 +56,8 @@ pub type Form =
 pub type Padding = fixed(Size) | align(Alignment) | after_text(Size)
 
 // A field or a parameter is given by its position in the record that uses it.
-pub type Amount = literal(Number) | field(Size) | parameter(Size)
+// `later` is a field that the parser hasn't come to yet, and a finished layout has none.
+pub type Amount = literal(Number) | field(Size) | parameter(Size) | later(name: Text)
 
 pub data Instance { shape: Size, arguments: List<Amount> }
 pub data Link { kind: Kind, target: Instance, base: Base = :start, null: Number? = none }

@@ -187,6 +187,27 @@ fn parse_body(edit layout: Layout, shape: Size, body: [Line]) {
 
     layout.shapes[shape].field_count = layout.fields.size - layout.shapes[shape].first_field
   }
+
+  for index in layout.shapes[shape].first_field..layout.fields.size {
+    layout.fields[index].form = with_later_fields(layout, layout.fields[index])
+  }
+}
+
+// A link isn't followed until its record has been read, so only it can use a later field.
+fn with_later_fields(layout: Layout, field: Field) -> Form {
+  var form = copy field.form
+  if edit form is :link(link) {
+    for edit argument in link.target.arguments { resolve_later(layout, field, edit argument) }
+  }
+
+  form
+}
+
+fn resolve_later(layout: Layout, user: Field, edit amount: Amount) {
+  :later(name) = amount else return
+  position = find_field(layout, user.shape, name)
+    else fail LayoutError { line: user.line, message: "`{name}` isn't a parameter or a field" }
+  amount = field_amount(layout, user.shape, position, user.line)
 }
 
 // Pooled records are compared by their bytes, so they can't hold anything that's harmless.
@@ -244,6 +265,7 @@ fn parse_form(layout: Layout, edit line: Line, shape: Size) -> Form {
   }
 
   entry = parse_instance(layout, edit line, word, shape)
+  for argument in entry.arguments { check_is_known(line, argument) }
   if not line.eat("[") { return :nested(entry) }
   var listing = Listing { entry, count: parse_count(layout, edit line, shape) }
   if line.eat_word("unordered") { listing.key = parse_key(edit line) }
@@ -299,7 +321,7 @@ fn parse_instance(layout: Layout, edit line: Line, name: Str, user: Size?) -> In
   var arguments = List<Amount>()
   if user is some(holder) and line.eat("(") {
     loop {
-      arguments.push(parse_amount(layout, edit line, holder))
+      arguments.push(parse_argument(layout, edit line, holder))
       if not line.eat(",") { break }
     }
 
@@ -320,16 +342,36 @@ fn parse_count(layout: Layout, edit line: Line, shape: Size) -> Amount {
   count
 }
 
-// Only a plain number will do, since normalizing rewrites the other kinds.
 fn parse_amount(layout: Layout, edit line: Line, shape: Size) -> Amount {
+  amount = parse_argument(layout, edit line, shape)
+  check_is_known(line, amount)
+  amount
+}
+
+fn check_is_known(line: Line, amount: Amount) {
+  if amount is :later(name) {
+    fail line.error("`{name}` isn't a parameter or an earlier field")
+  }
+}
+
+fn parse_argument(layout: Layout, edit line: Line, shape: Size) -> Amount {
   if line.is_at_number() { return :literal(line.integer()) }
   name = line.name()
   if layout.shapes[shape].parameters.find(name) is some(position) { return :parameter(position) }
-  position = find_field(layout, shape, name)
-    else fail line.error("`{name}` isn't a parameter or an earlier field")
+  position = find_field(layout, shape, name) else return :later(name)
+  field_amount(layout, shape, position, line.number)
+}
+
+// Only a plain number will do, since normalizing rewrites the other kinds.
+fn field_amount(layout: Layout, shape: Size, position: Size, line: Int) -> Amount {
   field = layout.fields_of(shape)[position]
-  if field.form is not :number(_) { fail line.error("`{name}` isn't a plain number") }
-  if field.condition is not none { fail line.error("`{name}` isn't always there") }
+  if field.form is not :number(_) {
+    fail LayoutError { line, message: "`{field.name}` isn't a plain number" }
+  }
+
+  if field.condition is not none {
+    fail LayoutError { line, message: "`{field.name}` isn't always there" }
+  }
 
   :field(position)
 }

@@ -118,3 +118,19 @@ test "a pooled record is plain, and isn't a root" {
   expect mistake(`record s pooled {; t: text[4]; }`)
     == "2: a pooled record can hold only plain numbers, bytes and unpadded text"
 }
+
+test "only a link can use a later field, which has to be a plain number that's always there" {
+  layout = `root r at 0; record s(n) {; }; record r {; k: u8; FIELDS; }`
+  for (fields, expected) in [
+    ("a: u8 -> s(b); b: u8", "none"),
+    ("a: u8 -> s(c); b: u8", "6: `c` isn't a parameter or a field"),
+    ("a: u8 -> s(a)", "6: `a` isn't a plain number"),
+    ("a: u8 -> s(b); b: u8 file_size", "6: `b` isn't a plain number"),
+    ("a: u8 -> s(b); b: u8 if k != 1", "6: `b` isn't always there"),
+    ("a: s(b); b: u8", "6: `b` isn't a parameter or an earlier field"),
+    ("a: s(b)[2]; b: u8", "6: `b` isn't a parameter or an earlier field"),
+    ("a: u8 -> s(k) if b = 1; b: u8", "6: `b` isn't a parameter or an earlier field"),
+  ] {
+    expect mistake(layout.replace("FIELDS", fields)) == expected
+  }
+}

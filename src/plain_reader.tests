@@ -102,7 +102,7 @@ fn Reader.read_file(edit self) -> Reading {
   roots = @settings.filter(line => line.starts_with("root "))
   for root in roots {
     at = number_after(root, "at") else (@file.size - (number_after(root, "-") else 0))
-    _ = @add_link(word_after(root, "root") else "", at, [])
+    _ = @add_link(word_after(root, "root") else "", at)
   }
 
   // Each byte can be in only one record.
@@ -154,9 +154,10 @@ fn Reader.explains(self, is_used: [Bool]) -> Bool {
   true
 }
 
-fn Reader.add_link(edit self, name: Str, at: i128, arguments: [i128]) -> Value {
+// The link gets its arguments at the end of its record.
+fn Reader.add_link(edit self, name: Str, at: i128) -> Value {
   if at < 0 or at > @file.size { fail Unfit {} }
-  @links.push(Place { name, at: Int(at), arguments })
+  @links.push(Place { name, at: Int(at), arguments: [] })
   :link(@links.size - 1)
 }
 
@@ -192,6 +193,12 @@ fn Reader.read_item(edit self, place: Place) -> Size fails Unfit {
     }
   }
 
+  for line in declaration.lines {
+    if @items[item].fields.get(line.cut(':').0) is some(:link(index)) {
+      @links[index].arguments = enclosed(line, "(", ")").map(word => amount(word, known))
+    }
+  }
+
   @items[item].end = at
   item
 }
@@ -205,8 +212,8 @@ fn Reader.read_value(
 ) -> Value {
   kind = word_after(": {form}", ":") else panic("a field has a type")
   count = enclosed(form, "[", "]").first().map(word => amount(word, known))
-  arguments = enclosed(form, "(", ")").map(word => amount(word, known))
   if @declarations.has(kind) {
+    arguments = enclosed(form, "(", ")").map(word => amount(word, known))
     var items = List<Size>()
     while items.size < (count else 1) {
       inner = @read_item(Place { name: kind, at, arguments })
@@ -244,7 +251,7 @@ fn Reader.read_value(
     if number_after(form, "null") == number { return :bytes(bytes) }
     if form.contains("from field") { number += at - width }
     if form.contains("from record") { number += @items[item].start }
-    @add_link(name, number, arguments)
+    @add_link(name, number)
   } else if word_after(form, "defines") is some(numbering) {
     label = @label(numbering, number) else return :bytes(bytes)
     @define(label, item)

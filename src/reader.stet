@@ -13,7 +13,7 @@ pub data Misfit { message: Text }
 
 type Reader {
   document: Document,
-  waiting: Deque<Target> = Deque(),
+  waiting: Deque<WaitingLink> = Deque(),
   by_offset: Map<Size, Size> = Map(),
   bytes_read: Int = 0,
   definers: Map<Label, Size> = Map(),
@@ -22,8 +22,11 @@ type Reader {
 
 data Label { numbering: Size, number: Number }
 
-// A link that hasn't been followed yet.
-data Target { link: Size, offset: Size, shape: Size, arguments: List<Number> }
+// A link that hasn't been followed yet, and the arguments of the record that it's in. Its own may
+// be later fields, so they wait too.
+data WaitingLink { node: Size, offset: Size, holder_arguments: List<Number> }
+
+data Target { offset: Size, shape: Size, arguments: List<Number> }
 
 // The record whose fields are being read.
 data Scope { shape: Size, start: Size, first: Size, arguments: [Number] }
@@ -78,13 +81,29 @@ fn Reader.follow_links(edit self) {
   // If more bytes have been read than there are, records overlap, and `sort_records` will say so.
   // Reading on could take quadratic time.
   while @bytes_read <= @document.bytes.size {
-    target = @waiting.pop_front() else return
+    link = @waiting.pop_front() else return
+    target = @target_of(link)
     node = @find_known(target)
-      else @read_record(target.link, target.offset, target.shape, target.arguments)
-    edit part = @document.nodes[target.link].part
+      else @read_record(link.node, target.offset, target.shape, target.arguments)
+    edit part = @document.nodes[link.node].part
     if part is not :link(_) { panic("only a link has a target") }
     part = :link(node)
   }
+}
+
+fn Reader.target_of(self, link: WaitingLink) -> Target {
+  :link(form) = @document.field_of(link.node).form else panic("a link's field is a link")
+  arguments = @arguments(form.target, scope_around(@document, link.node, link.holder_arguments))
+  Target { offset: link.offset, shape: form.target.shape, arguments }
+}
+
+// Returns the scope that a field was read in.
+fn scope_around(document: Document, field: Size, arguments: [Number]) -> Scope {
+  from arguments
+
+  holder = document.nodes[document.nodes[field].parent]
+  :fields(shape, first) = holder.part else panic("the node is a field")
+  Scope { shape, start: holder.start, first, arguments }
 }
 
 fn Reader.find_known(self, target: Target) -> Size? {
@@ -264,14 +283,7 @@ fn Reader.read_link(edit self, node: Size, link: Link, scope: Scope) -> Size {
   }
 
   @document.nodes[node].part = :link(node)  // until it's followed
-  arguments = @arguments(link.target, scope)
-  @waiting.push_back(Target {
-    link: node,
-    offset: Size(offset),
-    shape: link.target.shape,
-    arguments,
-  })
-
+  @waiting.push_back(WaitingLink { node, offset: Size(offset), holder_arguments: scope.arguments })
   end
 }
 
@@ -359,6 +371,7 @@ fn Reader.amount(self, amount: Amount, scope: Scope) -> Number {
         else panic("the parser allows only plain numbers as amounts")
       @document.number_at(scope.first + position, kind)
     }
+    :later(_) => panic("the parser has found every later field")
   }
 }
 

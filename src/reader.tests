@@ -109,3 +109,10 @@ test "a field with != is there only if the subject has none of the values" {
   expect outline(layout, "{each("00", "08")} ee") == "r 0..1, ? 1..2"
   expect outline(layout, "{each("01", "09")} ee") == "r 0..2"
 }
+
+test "a link's arguments can be later fields, in a record or an entry" {
+  layout = `root r at 0; record r {; a: u8 -> s(n); t: text[2]; e: e(1)[1]; n: u8; }`
+    + `; record e(p) {; b: u8 -> s(n); c: u8 -> s(p); n: u8; }; record s(n) {; v: bytes[n]; }`
+  expect outline(layout, "07 6100 090c03 02 aaaa bbbbbb cc")
+    == "r 0..7, r.a 7..9, r.e[0].b 9..12, r.e[0].c 12..13"
+}

@@ -248,3 +248,20 @@ test "the nearest cause gets a byte if alignment took up the real changes" {
 
     """
 }
+
+test "a size that comes after its link" {
+  layout = `root r at 0; record r {; kind: u8; a: u8 -> s(a_size) if kind != 0, 8; a_size: u8`
+    + `; b: u8 -> s(b_size); b_size: u8; spare: u8 if kind != 1, 2; }; record s(n) {; d: bytes[n]; }`
+  expect report_for(layout, bytes_of("0105020703") + "abcde", bytes_of("0105030803") + "abxcde")
+    == """
+      The files have 10 and 11 bytes, and differ in 6.
+
+      Real changes: 6 bytes
+        5  r.a.d at 0x5: "ab" -> "abx", grew by 1 byte
+             1 directly, 1 in 1 changed offset, 3 in shifted data (1 record)
+        1  r.a_size at 0x2: 2 -> 3
+
+      The files have real changes.
+
+      """
+}
