@@ -86,6 +86,7 @@ stored twice, as in a string pool. A pooled record holds only numbers, arrays an
 | `a: u32 -> NAME(N)` | A link to a record, with its arguments if it has parameters. Add `from field` or `from record` if it's relative to itself or to the record or entry that it's in, and then `null 0` if a value means "none". |
 | `a: NAME` | A record inside this one. |
 | `a: NAME[N]` | A list of records, matched by position. |
+| `a: NAME[N bytes]` | A list with as many entries as fill exactly N bytes. It's otherwise like any list. |
 | `a: NAME[N] unordered by KEY, KEY` | A list that's matched by key. A key is a field, or a path through nested records, links and references, such as `name.letters`. |
 | `a: u32 defines NUMBERING` | This record's label. After a list, `defines` labels its entries by their positions. |
 | `a: u32 refers NUMBERING` | The label of some record. |

@@ -66,6 +66,7 @@ pub data Link { kind: Kind, target: Instance, base: Base = :start, null: Number?
 pub data Listing {
   entry: Instance,
   count: Amount,
+  is_sized_in_bytes: Bool = false,  // The count is of bytes, and not of entries.
   key: List<KeyPath> = [],
   numbering: Size? = none,
 }

@@ -267,7 +267,9 @@ fn parse_form(layout: Layout, edit line: Line, shape: Size) -> Form {
   entry = parse_instance(layout, edit line, word, shape)
   for argument in entry.arguments { check_is_known(line, argument) }
   if not line.eat("[") { return :nested(entry) }
-  var listing = Listing { entry, count: parse_count(layout, edit line, shape) }
+  var listing = Listing { entry, count: parse_amount(layout, edit line, shape) }
+  listing.is_sized_in_bytes = line.eat_word("bytes")
+  line.need("]")
   if line.eat_word("unordered") { listing.key = parse_key(edit line) }
   if line.eat_word("defines") {
     listing.numbering = parse_defined_numbering(layout, edit line, true)

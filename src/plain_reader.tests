@@ -211,11 +211,12 @@ fn Reader.read_value(
   edit at: Int,
 ) -> Value {
   kind = word_after(": {form}", ":") else panic("a field has a type")
-  count = enclosed(form, "[", "]").first().map(word => amount(word, known))
+  count = enclosed(form, "[", "]").first().map(words => amount(words.cut(' ').0, known))
   if @declarations.has(kind) {
+    (start, is_sized) = (at, form.contains(" bytes]"))
     arguments = enclosed(form, "(", ")").map(word => amount(word, known))
     var items = List<Size>()
-    while items.size < (count else 1) {
+    while (if is_sized { at - start } else { items.size }) < (count else 1) {
       inner = @read_item(Place { name: kind, at, arguments })
       if count is not none and @items[inner].end == at { fail Unfit {} }
       if word_after(form, "defines") is some(numbering) {
@@ -230,7 +231,7 @@ fn Reader.read_value(
     }
 
     if count is none { return :nested(items[0]) }
-    if count != items.size { fail Unfit {} }
+    if count != (if is_sized { at - start } else { items.size }) { fail Unfit {} }
     return :list(items, enclosed(form, " by ", " defines "))
   }
 

@@ -18,7 +18,11 @@ type Reader {
   bytes_read: Int = 0,
   definers: Map<Label, Size> = Map(),
   references: List<(Size, Label)> = [],
+  bound: Bound? = none,
 }
+
+// The innermost list sized in bytes that's being read. No field may cross its end.
+data Bound { list: Size, end: Size }
 
 data Label { numbering: Size, number: Number }
 
@@ -230,17 +234,24 @@ fn Reader.read_field(edit self, node: Size, at: Size, field: Field, scope: Scope
   end
 }
 
-// Returns where a field of this size ends, if that's inside the file.
+// Returns where a field of this size ends, if that's inside the file and the bound.
 fn Reader.end_of(self, node: Size, size: i128) -> Size {
   require size >= 0
   claim if succeeds { result <= @document.bytes.size }
 
   start = @document.nodes[node].start
+  @check_bound(start + size)
   if size > @document.bytes.size - start {
     fail misfit(@document, node, "runs past the end of the file")
   }
 
   Size(start + size)
+}
+
+fn Reader.check_bound(self, end: i128) {
+  if @bound is some(bound) and end > bound.end {
+    fail misfit(@document, bound.list, "ends inside an entry")
+  }
 }
 
 fn Reader.read_exactly(self, node: Size, kind: Kind, expected: Number) -> Size {
@@ -260,10 +271,16 @@ fn Reader.read_text(self, node: Size, at: Size, limit: Size?) -> Size {
       or limit is some(size) and result == @document.nodes[node].start + size
   }
 
-  end = if limit is some(size) { @end_of(node, size) } else { @document.bytes.size }
+  end = if limit is some(size) {
+    @end_of(node, size)
+  } else {
+    @bound?.end else @document.bytes.size
+  }
+
   if @document.bytes[at..end].find(0) is some(length) { return at + length + 1 }
-  if limit is none { fail misfit(@document, node, "has no zero byte to end it") }
-  end
+  if limit is not none { return end }
+  @check_bound(end + 1)
+  fail misfit(@document, node, "has no zero byte to end it")
 }
 
 fn Reader.padding_size(self, node: Size, padding: Padding, offset_in_record: Size) -> Int {
@@ -293,11 +310,18 @@ fn Reader.read_list(edit self, node: Size, start: Size, listing: Listing, scope:
   claim if succeeds { @document.nodes[node].part is :entries(_, _) }
 
   // Each entry takes at least a byte, so a damaged count is caught before memory is set aside.
-  count = @end_of(node, @count(node, listing.count, scope)) - start
+  least_end = @end_of(node, @count(node, listing.count, scope))
+  arguments = @arguments(listing.entry, scope)
+  outer_bound = @bound
+  var count: Size = least_end - start
+  if listing.is_sized_in_bytes {
+    count = count_entries(@document, start, least_end, listing.entry.shape, arguments)
+    @bound = Bound { list: node, end: least_end }
+  }
+
   first = @add_nodes(node, count)
   @document.nodes[node].part = :entries(first, count)
 
-  arguments = @arguments(listing.entry, scope)
   var at = start
   for entry in first..first + count {
     invariant @is_reading(old self, node, count, entry - first, at)
@@ -313,8 +337,33 @@ fn Reader.read_list(edit self, node: Size, start: Size, listing: Listing, scope:
     at = end
   }
 
+  if listing.is_sized_in_bytes and at != least_end { panic("the entries fill the list") }
+  @bound = outer_bound
   @document.nodes[node].end = at
   at
+}
+
+// A list's entries are consecutive nodes, so they're counted in a trial reading first. That stops
+// after an entry that doesn't fit, and leaves it to the real reading to say why.
+fn count_entries(
+  document: Document,
+  start: Size,
+  end: Size,
+  shape: Size,
+  arguments: [Number],
+) -> Size {
+  var count: Size = 0, at = start
+  while at < end {
+    var trial = Reader { document: Document { layout: document.layout, bytes: document.bytes } }
+    entry = trial.add_nodes(0, 1)
+    trial.bound = Bound { list: entry, end }
+    count += 1
+    next = trial.read_fields(entry, at, shape, arguments) catch _ { break }
+    if next == at { break }
+    at = next
+  }
+
+  count
 }
 
 // Returns none if the number is outside the numbering, and so is an ordinary value.

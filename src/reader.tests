@@ -116,3 +116,30 @@ test "a link's arguments can be later fields, in a record or an entry" {
   expect outline(layout, "07 6100 090c03 02 aaaa bbbbbb cc")
     == "r 0..7, r.a 7..9, r.e[0].b 9..12, r.e[0].c 12..13"
 }
+
+const sized = `root r at 0; record r {; n: i8; e: e[n bytes]; last: u8; }; record e {; FIELDS; }`
+
+test "a list sized in bytes has as many entries as fill it" {
+  layout = sized.replace("FIELDS", "t: text; to: u8 -> s") + `; record s {; }`
+  expect outline(layout, "00 ee") == "r 0..2"
+  expect outline(layout, "05 610007 0007 ee") == "r 0..7, r.e[0].to 7..7, r.e[1].to 7..7"
+  expect outline(layout, "ff") == "r.e at 0x1 has a count of -1"
+  expect outline(layout, "03 0000") == "r.e at 0x1 runs past the end of the file"
+  expect outline(layout, "04 0000 0009 ee") == "r.e[1].to at 0x4 points outside the file"
+  expect outline(sized.replace("FIELDS", ""), "01 0000")
+    == "r.e[0] at 0x1 is a list entry with no bytes"
+}
+
+test "an entry that crosses the end of such a list is refused for that, whatever follows" {
+  fields = each("t: text", "v: u16", "v: u8; m: u8 = 7", "n: u8; v: bytes[n]", "v: u8; align 2")
+  expect outline(sized.replace("FIELDS", fields), "01 01 {each("", "00", "0000")}")
+    == "r.e at 0x1 ends inside an entry"
+}
+
+test "such lists can nest" {
+  layout = sized.replace("FIELDS", "n: u8; v: v[n bytes]; k: u8") + `; record v {; v: u16; }`
+  expect outline(layout, "08 04aaaabbbb01 0002 ee") == "r 0..10"
+  expect outline(layout, "08 03aaaabbbb01 0002 ee") == "r.e[0].v at 0x2 ends inside an entry"
+  expect outline(layout, "05 04aaaabbbb01 0002 ee") == "r.e at 0x1 ends inside an entry"
+  expect outline(layout, "04 04aaaabbbb01 0002 ee") == "r.e at 0x1 ends inside an entry"
+}

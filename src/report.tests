@@ -265,3 +265,22 @@ test "a size that comes after its link" {
 
       """
 }
+
+test "a list sized in bytes can be unordered" {
+  layout =
+    `root r at 0; record r {; n: u8; all: e[n bytes] unordered by t; }; record e {; t: text; }`
+  file = bytes_of("06") + "a\0bcd\0"
+  expect report_for(layout, file, bytes_of("06") + "bcd\0a\0") == """
+    The files have 7 and 7 bytes, and differ in 5.
+
+    Placement: 5 bytes
+      5  r.all at 0x1: entries are in another order
+           5 in shifted data
+
+    The files differ only in harmless ways.
+
+    """
+  expect report_for(layout, file, bytes_of("05") + "a\0bcd\0") fails reader.Misfit {
+    message: "r.all at 0x1 ends inside an entry",
+  }
+}
