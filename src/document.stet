@@ -160,10 +160,18 @@ pub fn Document.show(self, field: Size) -> Text {
 const max_shown_bytes = 40
 
 pub fn show_bytes(bytes: [u8]) -> Text {
-  is_text = bytes.first_items(max_shown_bytes).all(byte => byte is ' '..='~')
+  is_text = looks_like_text(bytes.first_items(max_shown_bytes))
   shown = bytes.first_items(if is_text { max_shown_bytes } else { max_shown_bytes / 2 })
   more = if shown.size < bytes.size { "…" } else { "" }
-  if is_text { "\"{shown.utf8_lossy()}{more}\"" } else { "<{codec.hex(shown)}{more}>" }
+  if not is_text { return "<{codec.hex(shown)}{more}>" }
+  "\"{shown.utf8_lossy().replace("\0", `\0`)}{more}\""
+}
+
+// A string table has zeros between its texts, but an array of small numbers is mostly zeros.
+fn looks_like_text(bytes: [u8]) -> Bool {
+  zeros = bytes.count(byte => byte == 0)
+  characters = bytes.count(byte => byte is ' '..='~')
+  bytes.is_empty() or (zeros + characters == bytes.size and zeros < characters)
 }
 
 // Returns an entry's key, or its index if the list is ordered or hasn't been sorted yet.
