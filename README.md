@@ -88,6 +88,7 @@ stored twice, as in a string pool. A pooled record holds only numbers, arrays an
 | `a: NAME[N]` | A list of records, matched by position. |
 | `a: NAME[N bytes]` | A list with as many entries as fill exactly N bytes. It's otherwise like any list. |
 | `a: NAME[N] unordered by KEY, KEY` | A list that's matched by key. A key is a field, or a path through nested records, links and references, such as `name.letters`. |
+| `a: NAME[N] shown by KEY, KEY` | A list that's still matched by position, and whose paths show keys too, as in `all[14 name=".text"]`. The keys may repeat. |
 | `a: u32 defines NUMBERING` | This record's label. After a list, `defines` labels its entries by their positions. |
 | `a: u32 refers NUMBERING` | The label of some record. |
 

@@ -27,6 +27,9 @@ pub data Document {
 
   // A field for each different string that a key leads to, in the order of their bytes.
   key_strings: List<Size> = [],
+
+  // Keys can't be followed until every link and reference has been.
+  is_resolved: Bool = false,
 }
 
 pub data Entry { node: Size, key: List<KeyPart> }
@@ -174,10 +177,18 @@ fn looks_like_text(bytes: [u8]) -> Bool {
   bytes.is_empty() or (zeros + characters == bytes.size and zeros < characters)
 }
 
-// Returns an entry's key, or its index if the list is ordered or hasn't been sorted yet.
+// Returns an unordered entry's key once the list has been sorted. Otherwise it returns the entry's
+// index, with any key that it's shown by.
 fn Document.entry_label(self, list: Size, entry: Size) -> Text {
-  if not @sorted_lists.has(list) { return "{entry - @children(list).start}" }
-  @listing_of(list).key.map(path => "{path.names[0]}={@show(@follow(entry, path).0)}").join(", ")
+  listing = @listing_of(list)
+  if @sorted_lists.has(list) { return @show_key(entry, listing.key) }
+  index = entry - @children(list).start
+  if listing.shown_by.is_empty() or not @is_resolved { return "{index}" }
+  "{index} {@show_key(entry, listing.shown_by)}"
+}
+
+fn Document.show_key(self, entry: Size, key: [KeyPath]) -> Text {
+  key.map(path => "{path.names[0]}={@show(@follow(entry, path).0)}").join(", ")
 }
 
 // A chain of links can be as long as the file, so a path shows only its last steps.

@@ -52,7 +52,7 @@ fn record(name: Str, inner: Str, edit rng: random.Rng) -> Text {
 
 fn fields(inner: Str, edit rng: random.Rng) -> List<Text> {
   key = pick("k|t|t, k|to.k|to.t|to.t, k|to.to.k, k|of.k, k|part.t", edit rng)
-  order = pick("| unordered by {key}| unordered by {key}", edit rng)
+  order = pick("| shown by {key}| unordered by {key}| unordered by {key}", edit rng)
   list = "{pick(inner, edit rng)}[{pick("k|2|k bytes|4 bytes", edit rng)}]{order}"
   [
     "t: {pick("text|text[2]|bytes[k]|u16[1]|i8|i16", edit rng)}",

@@ -68,6 +68,7 @@ pub data Listing {
   count: Amount,
   is_sized_in_bytes: Bool = false,  // The count is of bytes, and not of entries.
   key: List<KeyPath> = [],
+  shown_by: List<KeyPath> = [],  // Paths show these beside an ordered entry's position.
   numbering: Size? = none,
 }
 

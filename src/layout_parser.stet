@@ -270,7 +270,12 @@ fn parse_form(layout: Layout, edit line: Line, shape: Size) -> Form {
   var listing = Listing { entry, count: parse_amount(layout, edit line, shape) }
   listing.is_sized_in_bytes = line.eat_word("bytes")
   line.need("]")
-  if line.eat_word("unordered") { listing.key = parse_key(edit line) }
+  if line.eat_word("unordered") {
+    listing.key = parse_key(edit line)
+  } else if line.eat_word("shown") {
+    listing.shown_by = parse_key(edit line)
+  }
+
   if line.eat_word("defines") {
     listing.numbering = parse_defined_numbering(layout, edit line, true)
   }
@@ -385,9 +390,13 @@ fn find_field(layout: Layout, shape: Size, name: Str) -> Size? {
 fn resolve_keys(edit layout: Layout) {
   for index in 0..layout.fields.size {
     :list(listing) = layout.fields[index].form else continue
-    line = layout.fields[index].line
-    key = listing.key.map(path => resolve_path(layout, listing.entry.shape, path.names, line))
-    if edit layout.fields[index].form is :list(resolved) { resolved.key = key }
+    (entry, line) = (listing.entry.shape, layout.fields[index].line)
+    key = listing.key.map(path => resolve_path(layout, entry, path.names, line))
+    shown_by = listing.shown_by.map(path => resolve_path(layout, entry, path.names, line))
+    if edit layout.fields[index].form is :list(resolved) {
+      resolved.key = key
+      resolved.shown_by = shown_by
+    }
   }
 }
 

@@ -95,6 +95,8 @@ test "a key has to lead to a meaningful value" {
   expect mistake(list.replace("KEY", "n.n")) == "3: `n` doesn't lead to one kind of record"
   expect mistake(list.replace("KEY", "to"))
     == "3: a key has to end at a number, bytes or text, not at `to`"
+  expect mistake(list.replace("unordered by KEY", "shown by to.x")) == "3: `e` has no field `x`"
+  expect mistake(list.replace("KEY", "n shown by n")) == "3: unexpected `shown by n`"
 }
 
 test "mistakes in numberings" {

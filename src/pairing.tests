@@ -93,3 +93,11 @@ test "a key that stops early, or at an absent field, doesn't match one whose val
   expect differences(layout, "00", "0100") == "removed r.e[inner=absent], added r.e[inner=absent]"
   expect differences(layout, "0100", "010100") == "removed r.e[inner=absent], added r.e[inner=0]"
 }
+
+test "a list that's shown by a key is still matched by position" {
+  expect differences(
+    symbols.replace("unordered", "shown"),
+    "02 0105 0206 aaaa",
+    "02 0205 0106 aaaa",
+  ) == "changed r.e[0 key=2].key, changed r.e[1 key=1].key"
+}

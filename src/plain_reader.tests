@@ -232,7 +232,7 @@ fn Reader.read_value(
 
     if count is none { return :nested(items[0]) }
     if count != (if is_sized { at - start } else { items.size }) { fail Unfit {} }
-    return :list(items, enclosed(form, " by ", " defines "))
+    return :list(items, enclosed(form, " unordered by ", " defines "))
   }
 
   if kind == "text" {

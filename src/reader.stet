@@ -49,6 +49,7 @@ pub fn read(layout: Layout, bytes: [u8]) -> Document fails Misfit {
   reader.resolve_references()
 
   var document = take reader.document
+  document.is_resolved = true
   find_unexplained(edit document)
   sort_lists(edit document)
   document

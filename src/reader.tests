@@ -143,3 +143,11 @@ test "such lists can nest" {
   expect outline(layout, "05 04aaaabbbb01 0002 ee") == "r.e at 0x1 ends inside an entry"
   expect outline(layout, "04 04aaaabbbb01 0002 ee") == "r.e at 0x1 ends inside an entry"
 }
+
+test "an ordered list can be shown by keys, which may repeat" {
+  layout = `root r at 0; record r {; e: e[2] shown by n, to.t; }`
+    + `; record e {; n: i8; to: u8 -> s null 0; }; record s {; t: text; }`
+  expect outline(layout, "ff04 ff06 6100 6100")
+    == `r 0..4, r.e[0 n=-1, to="a"].to 4..6, r.e[1 n=-1, to="a"].to 6..8`
+  expect outline(layout, "ff04 ff06 6100 61") == "r.e[1].to.t at 0x6 has no zero byte to end it"
+}
