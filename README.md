@@ -84,6 +84,7 @@ stored twice, as in a string pool. A pooled record holds only numbers, arrays an
 | `a: text[16]` | 16 bytes, of which those after the first zero are padding. |
 | `pad 2`, `align 4` | Padding: 2 bytes, or up to a multiple of 4 from the start of the record or entry. |
 | `a: u32 -> NAME(N)` | A link to a record, with its arguments if it has parameters. Add `from field` or `from record` if it's relative to itself or to the record or entry that it's in, and then `null 0` if a value means "none". |
+| `a: u32 name in PATH` | An offset into a string table, as described under Names. |
 | `a: NAME` | A record inside this one. |
 | `a: NAME[N]` | A list of records, matched by position. |
 | `a: NAME[N bytes]` | A list with as many entries as fill exactly N bytes. It's otherwise like any list. |
@@ -98,12 +99,26 @@ the earlier field or parameter `kind` has one of those values. With `if kind != 
 only if `kind` has none of them.
 
 The command trusts the layout. An offset or a checksum that's declared as a plain number is compared
-as one, and `normalize` won't update it. Records can't overlap, so string tables that share suffixes
-aren't supported.
+as one, and `normalize` won't update it. Records can't overlap.
 
 Everything is held in memory. Two 27 MB files of 1.2 million small records each took about 5 s to
 compare, or 11 s if every record had moved. Such files need about 55 bytes of memory for each byte
 of one file. It goes by the number of fields and records, so a file of 3-byte records needs about 170.
+
+## Names
+
+A name is an offset into a table, which is a `bytes[N]` field. It stands for the text from there to
+the next zero byte, and names may overlap freely. PATH starts at a root, goes through nested records,
+links and ordered lists, and ends at the table, as in `header.sections.all[strings].data.content`. A
+position counts from 0, and may be whatever a link's argument may be. A file is refused if a name
+leads to no table, or to no text that ends inside it.
+
+- Names are compared and shown by their text. A changed text is a real change, even if the offset is
+  the same. The table is an ordinary meaningful value too.
+- If only a name's offset changed, and the second file's table is part of a real change, it's one of
+  that change's changed offsets. Otherwise it's harmless: "equal names are shared differently".
+- `normalize` keeps each table's bytes, and gives each name the lowest offset in its table that stands
+  for the same text.
 
 ## What's proved
 

@@ -32,6 +32,7 @@ spec fn fits(
         or (content.records.get(target) is some(record) and record.start == record.end)
     }
     (:id(kind, _) | :reference(kind, _), :label(label)) => kind.lowest <= label <= kind.highest
+    (:name(kind, _), :name(offset)) => offset <= kind.highest
     (:file_size(kind), :file_size) => placement.file_size <= kind.highest
     else => false
   }
@@ -99,6 +100,7 @@ fn value_for(
       (link.kind, if link.null == 0 { 1 } else { 0 })
     }
     (:id(kind, _) | :reference(kind, _), :label(label)) => fitted(field, kind, label)
+    (:name(kind, _), :name(offset)) => fitted(field, kind, offset)
     (:file_size(kind), :file_size) => fitted(field, kind, placement.file_size)
     else => panic("a hole's filling suits its field")
   }

@@ -2,9 +2,10 @@
 // the second.
 
 pub type Cause =
-  | changed(before: Size, after: Size)   // a field has another value
+  | changed(before: Size, after: Size)  // a field has another value
+  | renamed(before: Size, after: Size, first_difference: Size)  // a name has another text
   | relinked(before: Size, after: Size)  // a link or a reference leads to another record
-  | removed(before: Size)                // a list entry, with all that only it leads to
+  | removed(before: Size)  // a list entry, with all that only it leads to
   | added(after: Size)
   | unexplained
   | padding(field: Size)
@@ -12,6 +13,7 @@ pub type Cause =
   | resized_gap(next: Size?, before_size: Size, after_size: Size)  // `next` is none at the end
   | moved(before: Size, after: Size)
   | copies(shape: Size)     // pooled records are shared differently
+  | name_copies             // names stand for other copies of the same texts
   | reordered(after: Size)  // an unordered list
   | renumbered(numbering: Size)
 
@@ -25,10 +27,10 @@ pub table Group | title: Str {
 
 pub fn Cause.group(self) -> Group {
   match self {
-    :changed(_, _) | :relinked(_, _) | :removed(_) | :added(_) => :real
+    :changed(_, _) | :renamed(_, _, _) | :relinked(_, _) | :removed(_) | :added(_) => :real
     :unexplained => :unexplained
     :padding(_) | :stray_gaps | :resized_gap(_, _, _) => :padding
-    :moved(_, _) | :copies(_) | :reordered(_) => :placement
+    :moved(_, _) | :copies(_) | :name_copies | :reordered(_) => :placement
     :renumbered(_) => :numbering
   }
 }

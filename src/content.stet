@@ -23,7 +23,7 @@ pub fn Record.size(self) -> Size { @end - @start }
 // `Content.bytes`.
 pub data Hole { field: Size, at: Size, holder: Size, filling: Filling }
 
-pub type Filling = link(record: Size) | label(Number) | file_size
+pub type Filling = link(record: Size) | name(offset: Size) | label(Number) | file_size
 
 type Collector {
   document: read Document,
@@ -189,6 +189,7 @@ fn Collector.add_node(edit self, node: Size, holder: Size) {
     :padding => @content.bytes.grow_by(document.nodes[node].size(), 0)
     :file_size => @add_hole(node, holder, :file_size)
     :link(target) => @add_hole(node, holder, :link(@index_of(target)))
+    :name(_) => @add_hole(node, holder, :name(document.name_at(node).lowest_offset))
     :id => {
       :id(_, numbering) = document.field_of(node).form else panic("an id's field is an id")
       @add_hole(node, holder, :label(@relabel(node, numbering)))

@@ -92,6 +92,7 @@ pub spec fn suits(field: Field, node: Node) -> Bool {
     :padding(_) => node.part is :padding
     :file_size(kind) => node.part is :file_size and size == kind.size
     :link(link) => node.part is :value | :link(_) and size == link.kind.size
+    :name(kind, _) => node.part is :name(_) and size == kind.size
     :id(kind, _) => node.part is :value | :id and size == kind.size
     :reference(kind, _) => node.part is :value | :reference(_) and size == kind.size
     :nested(instance) => node.part is :fields(shape, _) and shape == instance.shape

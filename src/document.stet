@@ -2,6 +2,7 @@
 import codec
 import ./coverage
 import ./layout { Field, KeyPath, Layout, Listing }
+import ./names { Name, Names }
 import ./number { Kind, Number }
 
 pub data Document {
@@ -28,7 +29,9 @@ pub data Document {
   // A field for each different string that a key leads to, in the order of their bytes.
   key_strings: List<Size> = [],
 
-  // Keys can't be followed until every link and reference has been.
+  names: Names = Names {},
+
+  // Keys can't be followed until every link, reference and name has been.
   is_resolved: Bool = false,
 }
 
@@ -54,6 +57,7 @@ pub type Part =
   | absent  // a field whose condition doesn't hold
   | file_size
   | link(target: Size)
+  | name(index: Size)  // in `Names.all`
   | id
   | reference(definer: Size)  // to an id, or to an entry that's numbered by position
   | fields(shape: Size, first: Size)
@@ -138,9 +142,15 @@ pub fn Document.follow(self, entry: Size, path: KeyPath) -> (Size, Size) {
   (field, path.steps.size - 1)
 }
 
-// Returns what an array or a text holds, without the zero that ends a text.
+pub fn Document.name_at(self, node: Size) -> Name {
+  :name(index) = @nodes[node].part else panic("the node is a name")
+  @names.all[index]
+}
+
+// Returns what an array, a text or a name holds, without the zero that ends a text.
 pub fn Document.string_at(self, field: Size) -> [u8]? {
   if @nodes[field].part is :absent { return none }
+  if @nodes[field].part is :name(index) { return @names.text_of(index) }
   match @field_of(field).form {
     :array(_, _) => @bytes_of(field)
     :text(_) => @bytes_of(field).strip_suffix([0]) else @bytes_of(field)

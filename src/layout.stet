@@ -43,10 +43,11 @@ pub type Form =
   | number(Kind)
   | constant(Kind, Number)
   | file_size(Kind)
-  | array(item_size: Size, count: Amount)  // bytes or numbers, which are compared as one value
-  | text(limit: Size?)                     // up to and including a zero byte
+  | array(item: Kind?, count: Amount)  // numbers, or else bytes, which are compared as one value
+  | text(limit: Size?)                 // up to and including a zero byte
   | padding(Padding)
   | link(Link)
+  | name(Kind, table: TablePath)
   | id(Kind, numbering: Size)
   | reference(Kind, numbering: Size)
   | nested(Instance)
@@ -74,6 +75,12 @@ pub data Listing {
 
 // The way from an entry to one part of its key. Each step is a field's position in its record.
 pub data KeyPath { names: List<Text>, steps: List<Size> = [] }
+
+// The way to a name's table. `root` is an index in `Layout.roots`.
+pub data TablePath { root_name: Text, root: Size = 0, steps: List<TableStep> = [] }
+
+// `field` is a position in a record, and `entry` is one in that field, if it's a list.
+pub data TableStep { name: Text, field: Size = 0, entry: Amount? = none }
 
 // What a link counts from: the start of the file, the link itself, or the record that holds it.
 pub type Base = start | field | record

@@ -2,7 +2,7 @@
 import ./layout {
   Alignment, Amount, Base, Condition, Field, Form, Gaps, Instance, Layout, Link, Listing,
 }
-import ./layout { KeyPath, Numbering, Root, Shape, max_alignment }
+import ./layout { KeyPath, Numbering, Root, Shape, TablePath, TableStep, max_alignment }
 import ./layout_line { LayoutError, Line }
 import ./number { Endian, Kind, Number }
 
@@ -39,6 +39,7 @@ pub fn parse(text: Str) -> Layout fails LayoutError {
   for shape, body in bodies { parse_body(edit layout, shape, body) }
   for edit line in root_lines { layout.roots.push(parse_root(layout, edit line)) }
   resolve_keys(edit layout)
+  resolve_tables(edit layout)
   check(layout)
   layout
 }
@@ -193,11 +194,15 @@ fn parse_body(edit layout: Layout, shape: Size, body: [Line]) {
   }
 }
 
-// A link isn't followed until its record has been read, so only it can use a later field.
+// Links and names aren't followed until their record has been read, so they can use later fields.
 fn with_later_fields(layout: Layout, field: Field) -> Form {
   var form = copy field.form
   if edit form is :link(link) {
     for edit argument in link.target.arguments { resolve_later(layout, field, edit argument) }
+  } else if edit form is :name(_, path) {
+    for edit step in path.steps {
+      if edit step.entry is some(entry) { resolve_later(layout, field, edit entry) }
+    }
   }
 
   form
@@ -254,7 +259,7 @@ fn parse_form(layout: Layout, edit line: Line, shape: Size) -> Form {
   if Kind.from_name(word) is some(kind) { return parse_number_form(layout, edit line, shape, kind) }
   if word == "bytes" {
     line.need("[")
-    return :array(1, parse_count(layout, edit line, shape))
+    return :array(none, parse_count(layout, edit line, shape))
   }
 
   if word == "text" {
@@ -295,9 +300,7 @@ fn parse_key(edit line: Line) -> List<KeyPath> {
 }
 
 fn parse_number_form(layout: Layout, edit line: Line, shape: Size, kind: Kind) -> Form {
-  if line.eat("[") {
-    return :array(kind.size, parse_count(layout, edit line, shape))
-  }
+  if line.eat("[") { return :array(kind, parse_count(layout, edit line, shape)) }
 
   if line.eat("=") { return :constant(kind, parse_value(edit line, kind)) }
   if line.eat_word("file_size") { return :file_size(kind) }
@@ -307,6 +310,10 @@ fn parse_number_form(layout: Layout, edit line: Line, shape: Size, kind: Kind) -
 
   if line.eat_word("refers") {
     return :reference(kind, parse_numbering_name(layout, edit line))
+  }
+
+  if line.eat_word("name") {
+    return :name(kind, parse_table_path(layout, edit line, shape))
   }
 
   if not line.eat("->") { return :number(kind) }
@@ -319,6 +326,22 @@ fn parse_number_form(layout: Layout, edit line: Line, shape: Size, kind: Kind) -
 
   if line.eat_word("null") { link.null = parse_value(edit line, kind) }
   :link(link)
+}
+
+fn parse_table_path(layout: Layout, edit line: Line, shape: Size) -> TablePath {
+  line.need_word("in")
+  var path = TablePath { root_name: line.name() }
+  while line.eat(".") {
+    var step = TableStep { name: line.name() }
+    if line.eat("[") {
+      step.entry = parse_argument(layout, edit line, shape)
+      line.need("]")
+    }
+
+    path.steps.push(step)
+  }
+
+  path
 }
 
 // `user` is the shape that gives the arguments. It's none for a root, which can't have any.
@@ -387,6 +410,11 @@ fn find_field(layout: Layout, shape: Size, name: Str) -> Size? {
   layout.fields_of(shape).find_where(field => field.name == name and field.form is not :padding(_))
 }
 
+fn need_field(layout: Layout, shape: Size, name: Str, line: Int) -> Size {
+  find_field(layout, shape, name)
+    else fail LayoutError { line, message: "`{layout.shapes[shape].name}` has no field `{name}`" }
+}
+
 fn resolve_keys(edit layout: Layout) {
   for index in 0..layout.fields.size {
     :list(listing) = layout.fields[index].form else continue
@@ -404,9 +432,7 @@ fn resolve_keys(edit layout: Layout) {
 fn resolve_path(layout: Layout, entry: Size, names: [Text], line: Int) -> KeyPath {
   var steps = List<Size>(), shape = entry
   for index, name in names {
-    position = find_field(layout, shape, name)
-      else fail LayoutError { line, message: "`{layout.shapes[shape].name}` has no field `{name}`" }
-
+    position = need_field(layout, shape, name, line)
     steps.push(position)
     form = layout.fields_of(shape)[position].form
     if index < names.size - 1 {
@@ -434,6 +460,55 @@ fn shape_beyond(layout: Layout, form: Form) -> Size? {
     }
     else => none
   }
+}
+
+fn resolve_tables(edit layout: Layout) {
+  for index in 0..layout.fields.size {
+    :name(_, path) = layout.fields[index].form else continue
+    found = resolve_table(layout, path, layout.fields[index].line)
+    if edit layout.fields[index].form is :name(_, resolved) { resolved = found }
+  }
+}
+
+fn resolve_table(layout: Layout, path: TablePath, line: Int) -> TablePath {
+  var resolved = TablePath { ..path, root: find_root(layout, path.root_name, line) }
+  var shape = layout.roots[resolved.root].shape
+  for index, step in path.steps {
+    position = need_field(layout, shape, step.name, line)
+    resolved.steps[index].field = position
+    form = layout.fields_of(shape)[position].form
+    if index < path.steps.size - 1 {
+      shape = shape_toward_table(form, step, line)
+    } else if form is :array(none, _) and step.entry is none {
+      return resolved
+    }
+  }
+
+  fail LayoutError { line, message: "a name's path has to end at a `bytes` field" }
+}
+
+fn find_root(layout: Layout, name: Str, line: Int) -> Size {
+  names = layout.roots.map(root => layout.shapes[root.shape].name)
+  if names.count(other => other == name) > 1 {
+    fail LayoutError { line, message: "more than one root is called `{name}`" }
+  }
+
+  names.find(name) else fail LayoutError { line, message: "there's no root called `{name}`" }
+}
+
+// No harmless change may alter which table a path leads to, as sorting a list would.
+fn shape_toward_table(form: Form, step: TableStep, line: Int) -> Size {
+  problem = match (form, step.entry) {
+    (:nested(instance), none) => return instance.shape
+    (:link(link), none) => return link.target.shape
+    (:list(listing), _) if not listing.key.is_empty() => "is unordered"
+    (:list(listing), some(_)) => return listing.entry.shape
+    (:list(_), none) => "needs a position"
+    (_, some(_)) => "isn't a list"
+    else => "isn't a record, a link or a list"
+  }
+
+  fail LayoutError { line, message: "a name's path goes through `{step.name}`, which {problem}" }
 }
 
 fn check(layout: Layout) {

@@ -47,7 +47,7 @@ test "a layout with each kind of field" {
       count: :parameter(0),
     }),
     :padding(:align(4)),
-    :array(2, :parameter(0)),
+    :array(:u16, :parameter(0)),
   ]
   expect layout.fields.map(field => field.form) == expected
 }
@@ -135,4 +135,39 @@ test "only a link can use a later field, which has to be a plain number that's a
   ] {
     expect mistake(layout.replace("FIELDS", fields)) == expected
   }
+}
+
+// Returns the mistake in a name's path, which is on line 4.
+fn path_mistake(path: Str) -> Text {
+  layout = `numbering n from 0; root r at 0; record r {; a: u8 name in PATH; k: u8; t: t`
+    + `; to: u8 -> t; of: u8 refers n; all: t[2] shown by b defines n; set: t[2] unordered by b; }`
+    + `; record t {; b: bytes[2]; u: u8[2]; s: text; }`
+  mistake(layout.replace("PATH", path)).trim_prefix("4: ")
+}
+
+test path_mistake {
+  "r.t.b"       => "none"
+  "r.to.b"      => "none"
+  "r.all[1].b"  => "none"
+  "r.all[k].b"  => "none"
+  "r.all[to].b" => "`to` isn't a plain number"
+  "r.all[x].b"  => "`x` isn't a parameter or a field"
+  "r.set[0].b"  => "a name's path goes through `set`, which is unordered"
+  "r.all.b"     => "a name's path goes through `all`, which needs a position"
+  "r.to[0].b"   => "a name's path goes through `to`, which isn't a list"
+  "r.of.b"      => "a name's path goes through `of`, which isn't a record, a link or a list"
+  "r.x.b"       => "`r` has no field `x`"
+  "t.b"         => "there's no root called `t`"
+  "r"           => "a name's path has to end at a `bytes` field"
+  "r.t"         => "a name's path has to end at a `bytes` field"
+  "r.t.s"       => "a name's path has to end at a `bytes` field"
+  "r.t.u"       => "a name's path has to end at a `bytes` field"
+  "r.t.b[0]"    => "a name's path has to end at a `bytes` field"
+}
+
+test "a name isn't in a pooled record, and its path starts at just one root" {
+  expect mistake(`record s pooled {; a: u8 name in r.t; }`)
+    == "2: a pooled record can hold only plain numbers, bytes and unpadded text"
+  expect mistake(`root r at 0; root r at end - 2; record r {; a: u8 name in r.t; t: bytes[1]; }`)
+    == "4: more than one root is called `r`"
 }

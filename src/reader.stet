@@ -5,7 +5,8 @@ import ./coverage { are_alike, are_split, child_range, fill, has_only_declared_g
 import ./coverage { is_declared, is_split, is_whole, suits }
 import ./document { Document, Node, Part, Span, hex_offset }
 import ./keys
-import ./layout { Amount, Field, Instance, Layout, Link, Listing, Padding }
+import ./layout { Amount, Field, Instance, Layout, Link, Listing, Padding, TablePath }
+import ./names
 import ./number { Kind, Number }
 
 // The file isn't what the layout describes.
@@ -18,6 +19,7 @@ type Reader {
   bytes_read: Int = 0,
   definers: Map<Label, Size> = Map(),
   references: List<(Size, Label)> = [],
+  names: List<WaitingName> = [],
   bound: Bound? = none,
 }
 
@@ -29,6 +31,8 @@ data Label { numbering: Size, number: Number }
 // A link that hasn't been followed yet, and the arguments of the record that it's in. Its own may
 // be later fields, so they wait too.
 data WaitingLink { node: Size, offset: Size, holder_arguments: List<Number> }
+
+data WaitingName { node: Size, holder_arguments: List<Number> }
 
 data Target { offset: Size, shape: Size, arguments: List<Number> }
 
@@ -47,8 +51,10 @@ pub fn read(layout: Layout, bytes: [u8]) -> Document fails Misfit {
   reader.follow_links()
   sort_records(edit reader.document)
   reader.resolve_references()
+  found_names = reader.find_names()
 
   var document = take reader.document
+  document.names = found_names
   document.is_resolved = true
   find_unexplained(edit document)
   sort_lists(edit document)
@@ -204,13 +210,18 @@ fn Reader.read_field(edit self, node: Size, at: Size, field: Field, scope: Scope
       @document.nodes[node].part = :file_size
       @read_exactly(node, kind, @document.bytes.size)
     }
-    :array(item_size, count) => @end_of(node, @count(node, count, scope) * item_size)
+    :array(item, count) => @end_of(node, @count(node, count, scope) * (item?.size else 1))
     :text(limit) => @read_text(node, at, limit)
     :padding(padding) => {
       @document.nodes[node].part = :padding
       @end_of(node, @padding_size(node, padding, at - scope.start))
     }
     :link(link) => @read_link(node, link, scope)
+    :name(kind, _) => {
+      @document.nodes[node].part = :name(@names.size)
+      @names.push(WaitingName { node, holder_arguments: scope.arguments })
+      @end_of(node, kind.size)
+    }
     :id(kind, numbering) => {
       if @read_label(node, kind, numbering) is some(label) {
         @document.nodes[node].part = :id
@@ -406,6 +417,42 @@ fn Reader.resolve_references(edit self) {
     if part is not :reference(_) { panic("only a reference has a definer") }
     part = :reference(definer)
   }
+}
+
+fn Reader.find_names(self) -> names.Names {
+  var builder = names.Builder.new()
+  for name in @names {
+    :name(kind, path) = @document.field_of(name.node).form else panic("a name's field is a name")
+    table = @find_table(path, scope_around(@document, name.node, name.holder_arguments))
+      else fail misfit(@document, name.node, "leads to no name, as its table isn't there")
+    offset = @document.number_at(name.node, kind)
+    if not builder.add(table, @document.bytes_of(table), offset) {
+      fail misfit(@document, name.node, "leads to no name, as its table has no text at {offset}")
+    }
+  }
+
+  builder.finish()
+}
+
+// Returns none if the path meets a null link, an absent field or a missing entry.
+fn Reader.find_table(self, path: TablePath, scope: Scope) -> Size? {
+  var node = @document.roots[path.root]
+  for step in path.steps {
+    :fields(_, first) = @document.nodes[node].part else return none
+    node = first + step.field
+    match (@document.nodes[node].part, step.entry) {
+      (:absent, _) => return none
+      (:link(target), _) => node = target
+      (:entries(first_entry, count), some(entry)) => {
+        position = @amount(entry, scope)
+        if not 0 <= position < count { return none }
+        node = first_entry + Size(position)
+      }
+      else => {}
+    }
+  }
+
+  node
 }
 
 fn Reader.label_text(self, label: Label) -> Text {

@@ -151,3 +151,17 @@ test "an ordered list can be shown by keys, which may repeat" {
     == `r 0..4, r.e[0 n=-1, to="a"].to 4..6, r.e[1 n=-1, to="a"].to 6..8`
   expect outline(layout, "ff04 ff06 6100 61") == "r.e[1].to.t at 0x6 has no zero byte to end it"
 }
+
+test "a name has to lead to a table, and to a text that ends inside it" {
+  layout = `root r at 0; record r {; a: i8 name in r.e[which].to.t; which: i8; e: e[1]; }`
+    + `; record e {; k: u8; to: u8 -> s(k) null 0 if k != 0; }; record s(k) {; t: bytes[3] if k = 1; }`
+  expect outline(layout, "{each("00", "01")} 00 0104 610062") == "r 0..4, r.e[0].to 4..7"
+  for hex in ["00 01 0104 610062", "00 ff 0104 610062", "00 00 0100", "00 00 00", "00 00 0204"] {
+    expect outline(layout, hex) == "r.a at 0x0 leads to no name, as its table isn't there"
+  }
+
+  for offset in [-1, 2, 3] {
+    expect outline(layout, "{u8.wrap(offset).hex(2)} 00 0104 610062 00")
+      == "r.a at 0x0 leads to no name, as its table has no text at {offset}"
+  }
+}

@@ -78,6 +78,7 @@ fn Files.describe(self, cause: Cause) -> Text {
   layout = @after.layout
   match cause {
     :changed(before, after) => "{place(@after, after)}: {@change(before, after)}"
+    :renamed(before, after, same) => "{place(@after, after)}: {@string_change(before, after, same)}"
     :relinked(before, after) => {
       "{place(@after, after)}: leads to {target(@after, after)}, not {target(@before, before)}"
     }
@@ -94,6 +95,7 @@ fn Files.describe(self, cause: Cause) -> Text {
     :moved(before, after) =>
       "{place(@after, after)}: moved from {hex_offset(@before.nodes[before].start)}"
     :copies(shape) => "equal {layout.shapes[shape].name} records are shared differently"
+    :name_copies => "equal names are shared differently"
     :reordered(list) => "{place(@after, list)}: entries are in another order"
     :renumbered(numbering) => "other {layout.numberings[numbering].name} numbers"
   }
@@ -109,8 +111,14 @@ const context_bytes = 8
 fn Files.change(self, before: Size, after: Size) -> Text {
   (some(old_bytes), some(new_bytes)) = (@before.string_at(before), @after.string_at(after))
     else return "{@before.show(before)} -> {@after.show(after)}"
+  @string_change(before, after, old_bytes.common_prefix(new_bytes).size)
+}
 
-  same = old_bytes.common_prefix(new_bytes).size
+// The two strings start with `same` equal bytes. A name's field never grows, whatever its text
+// does.
+fn Files.string_change(self, before: Size, after: Size, same: Size) -> Text {
+  (some(old_bytes), some(new_bytes)) =
+    (@before.string_at(before), @after.string_at(after)) else panic("both fields are strings")
   from = if same > 2 * context_bytes { same - context_bytes } else { 0 }
   var text = "{show_bytes(old_bytes[from..])} -> {show_bytes(new_bytes[from..])}"
   if from > 0 { text.add(" from byte {from.with_commas()}") }

@@ -1,3 +1,4 @@
+import codec
 import ./reader
 import ./samples { bytes_of, layout_of }
 
@@ -283,4 +284,32 @@ test "a list sized in bytes can be unordered" {
   expect report_for(layout, file, bytes_of("05") + "a\0bcd\0") fails reader.Misfit {
     message: "r.all at 0x1 ends inside an entry",
   }
+}
+
+const named = `root r at 0; record r {; a: u8 name in r.to.t; to: u8 -> s(n); n: u8; }`
+  + `; record s(n) {; t: bytes[n]; }`
+
+fn named_causes(before: [u8], old_table: Str, after: [u8], new_table: Str) -> Text {
+  causes(named, codec.hex(concat([before, old_table])), codec.hex(concat([after, new_table])))
+}
+
+test "a changed text is a real change, even at the same offset" {
+  expect named_causes([0, 3, 3], "ab\0", [0, 3, 3], "ac\0")
+    == `r.to.t at 0x3: "ab\0" -> "ac\0"; r.a at 0x0: "ab" -> "ac"`
+  expect named_causes([1, 3, 3], "ab\0", [0, 3, 3], "ab\0") == `r.a at 0x0: "b" -> "ab"`
+}
+
+test "a long name is shown from near its first difference" {
+  table = "0123456789abcdefghijA\0" + "0123456789abcdefghijBC\0"
+  expect named_causes([0, 3, 45], table, [22, 3, 45], table)
+    == `r.a at 0x0: "cdefghijA" -> "cdefghijBC" from byte 12`
+}
+
+test "a name's offset counts under whatever real change the second file's table is part of" {
+  layout = `root r at 0; record r {; a: u8 name in r.e[n].t; n: u8; more: u8; e: e[more]; }`
+    + `; record e {; t: bytes[3]; }`
+  report = report_for(layout, bytes_of("000001 610000"), bytes_of("010102 610000 006100"))
+  expect report.contains("  4  r.e[1] at 0x6: added\n       3 directly, 1 in 1 changed offset\n")
+  expect causes(layout, "000002 610000 006100", "010102 610000 006100")
+    == "r.n at 0x1: 0 -> 1; equal names are shared differently"
 }

@@ -278,10 +278,22 @@ fn Tracer.trace_field(edit self, before: Size, after: Size, shift: Shift, holder
 
       @trace.stretches.push(Stretch { end: node.end, blame: none })
     }
+    :name(_) if @before.bytes_of(before) != @after.bytes_of(after) => @trace_name(after)
     else => @paint(node.end, shift.blame(), :shifted)
   }
 
   shift.blame()
+}
+
+// The name has the same text as before, at another offset.
+fn Tracer.trace_name(edit self, after: Size) {
+  end = @after.nodes[after].end
+  if @after_fates[@after.name_at(after).table].cause is some(cause) and @is_real(cause) {
+    @paint(end, cause, :offset)
+    @trace.changed_offsets.increment(cause)
+  } else {
+    @paint(end, @add_cause(:name_copies), :direct)
+  }
 }
 
 fn Tracer.trace_fields(edit self, before: Size, after: Size, shift: Shift) -> Size? {
