@@ -113,8 +113,8 @@ links and ordered lists, and ends at the table, as in `header.sections.all[strin
 position counts from 0, and may be whatever a link's argument may be. A file is refused if a name
 leads to no table, or to no text that ends inside it.
 
-- Names are compared and shown by their text. A changed text is a real change, even if the offset is
-  the same. The table is an ordinary meaningful value too.
+- Names are compared, shown and used as keys by their text. A changed text is a real change, even if
+  the offset is the same. The table is an ordinary meaningful value too.
 - If only a name's offset changed, and the second file's table is part of a real change, it's one of
   that change's changed offsets. Otherwise it's harmless: "equal names are shared differently".
 - `normalize` keeps each table's bytes, and gives each name the lowest offset in its table that stands

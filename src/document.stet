@@ -38,8 +38,15 @@ pub data Document {
 pub data Entry { node: Size, key: List<KeyPart> }
 
 // Where one path of a key ends. Paths that stop at the same depth stop at the same field, so their
-// values are comparable. A string's value is its rank, and a number counts from its kind's lowest.
-pub data KeyPart { depth: Size, is_present: Bool = true, is_string: Bool = false, value: u64 }
+// values are comparable. A string's value is its rank, a name's is its index in `Names.texts`, and
+// a number counts from its kind's lowest.
+pub data KeyPart {
+  depth: Size,
+  is_present: Bool = true,
+  is_string: Bool = false,
+  is_name: Bool = false,
+  value: u64,
+}
 
 pub KeyPart is Ordered
 

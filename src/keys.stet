@@ -2,6 +2,7 @@
 // holds a string's rank. Copying or comparing the string for each entry would be quadratic.
 import ./coverage { are_alike, are_entries_of }
 import ./document { Document, Entry, KeyPart }
+import ./names { Glossary }
 
 // Fills in `Document.key_strings`, and the rank of each string that these lists' keys lead to.
 pub fn rank_strings(edit document: Document, lists: [Size]) {
@@ -25,7 +26,10 @@ fn sorted_strings(document: Document, lists: [Size]) -> List<([u8], Size)> {
     for path in document.listing_of(list).key {
       for entry in entries.start..entries.end {
         (field, _) = document.follow(entry, path)
-        if is_listed[field] or document.field_of(field).form is :number(_) { continue }
+        if is_listed[field] or document.field_of(field).form is :number(_) | :name(_, _) {
+          continue
+        }
+
         is_listed[field] = true
         strings.push((document.bytes_of(field), field))
       }
@@ -63,6 +67,8 @@ fn key_part(document: Document, field: Size, depth: Size) -> KeyPart {
   if document.nodes[field].part is :absent { return KeyPart { depth, is_present: false, value: 0 } }
   if document.field_of(field).form is :number(kind) {
     KeyPart { depth, value: u64(document.number_at(field, kind) - kind.lowest) }
+  } else if document.nodes[field].part is :name(_) {
+    KeyPart { depth, is_name: true, value: u64(document.name_at(field).text) }
   } else {
     KeyPart { depth, is_string: true, value: u64(document.nodes[field].rank) }
   }
@@ -81,7 +87,8 @@ pub fn find_repeat(sorted: [Entry]) -> Size? {
 
 // Compares keys from two files, which rank their strings differently. For each string of the second
 // file, it has twice the rank of the same string in the first, or an odd number if it lies between.
-pub type Scale { positions: List<Int> }
+// Names are compared by their ranks in the glossary.
+pub type Scale { positions: List<Int>, pub readonly glossary: Glossary }
 
 pub fn Scale.new(before: Document, after: Document) -> Scale {
   olds = before.key_strings[..]
@@ -93,7 +100,7 @@ pub fn Scale.new(before: Document, after: Document) -> Scale {
     positions.push(if is_in_both { 2 * rank } else { 2 * rank - 1 })
   }
 
-  Scale { positions }
+  Scale { positions, glossary: Glossary.new(before.names, after.names) }
 }
 
 // Says how a key of the first file compares with one from the same list in the second.
@@ -102,6 +109,8 @@ pub fn Scale.compare(self, before: [KeyPart], after: [KeyPart]) -> Order {
     second = after[index]
     (first_value, second_value) = if first.is_string and second.is_string {
       (2 * i128(first.value), i128(@positions[Int(second.value)]))
+    } else if first.is_name and second.is_name {
+      (i128(@glossary.before[Int(first.value)]), i128(@glossary.after[Int(second.value)]))
     } else {
       (i128(first.value), i128(second.value))
     }

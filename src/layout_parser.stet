@@ -438,7 +438,7 @@ fn resolve_path(layout: Layout, entry: Size, names: [Text], line: Int) -> KeyPat
     if index < names.size - 1 {
       shape = shape_beyond(layout, form)
         else fail LayoutError { line, message: "`{name}` doesn't lead to one kind of record" }
-    } else if form is not :number(_) | :array(_, _) | :text(_) {
+    } else if form is not :number(_) | :array(_, _) | :text(_) | :name(_, _) {
       fail LayoutError {
         line,
         message: "a key has to end at a number, bytes or text, not at `{name}`",

@@ -3,7 +3,6 @@
 import ./cause { Cause, Causes }
 import ./document { Document, Entry, Span }
 import ./keys { Scale }
-import ./names { Glossary }
 
 // Every record has a partner or a cause. A field can have both, as one whose value changed does.
 pub data Fate { partner: Size? = none, cause: Size? = none }
@@ -30,7 +29,6 @@ type Matcher {
   classes_before: List<Size?>,
   classes_after: List<Size?>,
   scale: Scale,
-  glossary: Glossary,
   pairing: Pairing,
   links: List<Deque<LinkPair>>,
   references: List<LinkPair> = [],
@@ -46,7 +44,6 @@ pub fn pair(before: Document, after: Document) -> Pairing {
     classes_before: classify_pooled(before, edit classes),
     classes_after: classify_pooled(after, edit classes),
     scale: Scale.new(before, after),
-    glossary: Glossary.new(before.names, after.names),
     pairing: Pairing {
       causes: Causes.new(),
       before: List.filled(before.nodes.size, Fate {}),
@@ -112,9 +109,8 @@ fn Matcher.pair_nodes(edit self, before: Size, after: Size, is_keyed: Bool) {
     }
     (:absent, :absent) | (:file_size, :file_size) => {}
     (:name(_), :name(_)) => {
-      if @glossary.first_difference(@before.name_at(before), @after.name_at(after)) is some(at) {
-        @blame(before, after, :renamed(before, after, at))
-      }
+      difference = @scale.glossary.first_difference(@before.name_at(before), @after.name_at(after))
+      if difference is some(at) { @blame(before, after, :renamed(before, after, at)) }
     }
     (:id, :id) => @compare_labels(before, after)
     (:reference(before_target), :reference(after_target)) => {

@@ -101,3 +101,10 @@ test "a list that's shown by a key is still matched by position" {
     "02 0205 0106 aaaa",
   ) == "changed r.e[0 key=2].key, changed r.e[1 key=1].key"
 }
+
+test "entries are matched by their names' texts, wherever those are in the two tables" {
+  layout = `root r at 0; record r {; e: e[2] unordered by name; t: bytes[5]; }`
+    + `; record e {; name: u8 name in r.t; v: u8; }`
+  expect differences(layout, "00aa 01bb 6263006400", "03bb 00dd 6100626300")
+    == `added r.e[name="a"], removed r.e[name="bc"], changed r.t`
+}

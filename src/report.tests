@@ -313,3 +313,28 @@ test "a name's offset counts under whatever real change the second file's table 
   expect causes(layout, "000002 610000 006100", "010102 610000 006100")
     == "r.n at 0x1: 0 -> 1; equal names are shared differently"
 }
+
+test "a longer name is three changes: itself, its table and the table's size" {
+  layout = `root r at 0; record r {; n: u8; all: e[3] shown by name; table: bytes[n]; }`
+    + `; record e {; name: u8 name in r.table; }`
+  file = bytes_of("0e 000409") + "m.c\0rela.text\0"
+  expect report_for(layout, file, bytes_of("10 00060b") + "mod.c\0rela.text\0") == """
+    The files have 18 and 20 bytes, and differ in 18.
+
+    Real changes: 18 bytes
+      17  r.table at 0x4: "m.c\\0rela.text\\0" -> "mod.c\\0rela.text\\0", grew by 2 bytes
+            15 directly, 2 in 2 changed offsets
+       1  r.n at 0x0: 14 -> 16
+       0  r.all[0 name="mod.c"].name at 0x1: "m.c" -> "mod.c"
+
+    The files have real changes.
+
+    """
+  expect report_for(
+    layout,
+    bytes_of("04 000202") + "a\0b\0",
+    bytes_of("04 000202") + "a\0bc\0",
+  ) fails reader.Misfit {
+    message: "r.all[1].name at 0x2 leads to no name, as its table has no text at 2",
+  }
+}
