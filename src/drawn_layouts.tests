@@ -3,10 +3,11 @@ import random
 import ./samples { layout_of }
 
 // The text has semicolons between its lines.
-pub fn draw(edit rng: random.Rng) -> Text {
+pub fn draw(edit rng: random.Rng, has_names: Bool) -> Text {
   loop {
     // A key may name a field that wasn't drawn, for example.
-    text = attempt(edit rng)
+    text = attempt(edit rng, has_names)
+    if has_names and not text.contains(" name in ") { continue }
     _ = layout_of(text) catch _ { continue }
     return text
   }
@@ -18,7 +19,7 @@ fn pick(choices: Str, edit rng: random.Rng) -> Text {
   list[rng.below(list.size)]
 }
 
-fn attempt(edit rng: random.Rng) -> Text {
+fn attempt(edit rng: random.Rng, has_names: Bool) -> Text {
   var text = ""
   for choices in [
     `|endian big; `,
@@ -37,21 +38,40 @@ fn attempt(edit rng: random.Rng) -> Text {
     text.add(pick(choices, edit rng))
   }
 
-  text + record("r", "m|e", edit rng) + record("m", "e", edit rng) + record("e", "s", edit rng)
+  for (name, inner) in [("r", "m|e"), ("m", "e"), ("e", "s")] {
+    text.add(record(name, inner, edit rng, has_names))
+  }
+
+  text
 }
 
 // `inner` has the records that this one may contain.
-fn record(name: Str, inner: Str, edit rng: random.Rng) -> Text {
+fn record(name: Str, inner: Str, edit rng: random.Rng, has_names: Bool) -> Text {
   var text = "; record {name}{pick("||| align 2", edit rng)} \{; k: u8"
-  for field in rng.sample(fields(inner, edit rng), Size(rng.between(1, 4))) {
+  var chosen = rng.sample(fields(inner, edit rng, has_names), Size(rng.between(1, 4)))
+  if has_names and rng.chance(0.6) { chosen.push(name_field(edit rng)) }
+  if has_names and rng.chance(0.6) { chosen.push("table: bytes[{pick("3|4|k", edit rng)}]") }
+  for field in chosen {
     text.add("; {field}{pick("|||| if k = 1| if k = 0, 2| if k != 0, 2", edit rng)}")
   }
 
   text + if text.contains("late") { "; late: u8; }" } else { "; }" }
 }
 
-fn fields(inner: Str, edit rng: random.Rng) -> List<Text> {
-  key = pick("k|t|t, k|to.k|to.t|to.t, k|to.to.k, k|of.k, k|part.t", edit rng)
+fn name_field(edit rng: random.Rng) -> Text {
+  paths = "r.table|z.to.table|r.part.table|r.to.table|r.to.t|r.next.to.table"
+    + "|r.list[0].table|r.list[k].table|r.list[late].table|r.list[k].to.t"
+  "name: {pick("u8|u8|i8|u16", edit rng)} name in {pick(paths, edit rng)}"
+}
+
+fn fields(inner: Str, edit rng: random.Rng, has_names: Bool) -> List<Text> {
+  keys = if has_names {
+    "k|name|name, k|to.name, k|of.name, k|table"
+  } else {
+    "k|t|t, k|to.k|to.t|to.t, k|to.to.k, k|of.k, k|part.t"
+  }
+
+  key = pick(keys, edit rng)
   order = pick("| shown by {key}| unordered by {key}| unordered by {key}", edit rng)
   list = "{pick(inner, edit rng)}[{pick("k|2|k bytes|4 bytes", edit rng)}]{order}"
   [

@@ -6,8 +6,9 @@ import codec
 pub data Reading {
   meaning: Text,
   is_explained: Bool,
-  is_sorted: Bool,   // Every unordered list is in the order of its keys.
-  has_copies: Bool,  // Some pooled record that has bytes is stored twice.
+  is_sorted: Bool,       // Every unordered list is in the order of its keys.
+  has_copies: Bool,      // Some pooled record that has bytes is stored twice.
+  has_late_names: Bool,  // Some name's text is also at a lower offset in its table.
 }
 
 data Unfit {}
@@ -20,13 +21,15 @@ type Value =
   | number(i128)
   | bytes(List<u8>)
   | link(index: Size)  // in `Reader.links`
+  | name(item: Size, path: Text, offset: i128)
   | id(Label)
   | reference(Label)
   | nested(item: Size)
   | list(items: List<Size>, key: List<Text>)
 
 // A record, wherever it is: on its own, inside another or in a list.
-data Item { start: Int, end: Int, fields: Map<Text, Value> }
+// `known` has its parameters and plain numbers.
+data Item { start: Int, end: Int, fields: Map<Text, Value>, known: Map<Text, i128> = Map() }
 
 data Place { name: Text, at: Int, arguments: List<i128> }
 data Declaration { heading: Text, lines: List<Text> = [] }
@@ -137,6 +140,7 @@ fn Reader.read_file(edit self) -> Reading {
     is_explained: @explains(is_used),
     is_sorted: words.is_sorted,
     has_copies: kinds.size < pooled.size,
+    has_late_names: words.has_late_names,
   }
 }
 
@@ -200,6 +204,7 @@ fn Reader.read_item(edit self, place: Place) -> Size fails Unfit {
   }
 
   @items[item].end = at
+  @items[item].known = known
   item
 }
 
@@ -211,7 +216,8 @@ fn Reader.read_value(
   edit at: Int,
 ) -> Value {
   kind = word_after(": {form}", ":") else panic("a field has a type")
-  count = enclosed(form, "[", "]").first().map(words => amount(words.cut(' ').0, known))
+  (declared, path) = form.cut_text(" name in ")
+  count = enclosed(declared, "[", "]").first().map(words => amount(words.cut(' ').0, known))
   if @declarations.has(kind) {
     (start, is_sized) = (at, form.contains(" bytes]"))
     arguments = enclosed(form, "(", ")").map(word => amount(word, known))
@@ -248,7 +254,9 @@ fn Reader.read_value(
   var number: i128 = if kind.starts_with("i") and digits[0] >= 128 { -1 } else { 0 }
   for digit in digits { number = 256 * number + digit }
 
-  if word_after(form, "->") is some(name) {
+  if path is some(text) {
+    :name(item, text, number)
+  } else if word_after(form, "->") is some(name) {
     if number_after(form, "null") == number { return :bytes(bytes) }
     if form.contains("from field") { number += at - width }
     if form.contains("from record") { number += @items[item].start }
@@ -285,6 +293,7 @@ data Wording {
   records: List<Size> = [],
   labels: List<Label> = [],
   is_sorted: Bool = true,
+  has_late_names: Bool = false,
 }
 
 fn Reader.describe(self, value: Value, edit words: Wording) fails Unfit {
@@ -292,6 +301,12 @@ fn Reader.describe(self, value: Value, edit words: Wording) fails Unfit {
     :absent => words.text.add("absent")
     :number(number) => words.text.add("{number}")
     :bytes(bytes) => words.text.add("<{codec.hex(bytes)}>")
+    :name(item, path, offset) => {
+      table = @table(item, path)
+      text = text_at(table, offset)
+      if table[..Int(offset) + text.size].contains(text + [0]) { words.has_late_names = true }
+      words.text.add("name <{codec.hex(text)}>")
+    }
     :id(label) | :reference(label) => {
       if not @definers.has(label) { fail Unfit {} }
       if not words.labels.has(label) { words.labels.push(label) }
@@ -325,6 +340,32 @@ fn Reader.describe(self, value: Value, edit words: Wording) fails Unfit {
   }
 }
 
+// Returns the table for a name in this item.
+fn Reader.table(self, item: Size, path: Str) -> List<u8> {
+  steps = path.split('.').list()
+  var holder = @targets[@links.find_where(root => root.name == steps[0]) else panic("it's a root")]
+  for index, step in steps[1..] {
+    holder = match @items[holder].fields.get(step.cut('[').0) else panic("a step names a field") {
+      :nested(inner) => inner
+      :link(link) => @targets[link]
+      :list(entries, _) => {
+        position = amount(enclosed(step, "[", "]")[0], @items[item].known)
+        entries.get(Int(position)) else fail Unfit {}
+      }
+      :bytes(bytes) if index == steps.size - 2 => return bytes
+      else => fail Unfit {}
+    }
+  }
+
+  panic("a path ends at bytes")
+}
+
+fn text_at(table: [u8], offset: i128) -> List<u8> {
+  if offset < 0 or offset >= table.size { fail Unfit {} }
+  (text, some(_)) = table[Int(offset)..].cut(0) else fail Unfit {}
+  text
+}
+
 fn Reader.pooled_text(self, place: Place, item: Size) -> Text {
   "{place.name}{place.arguments} <{codec.hex(@file[place.at..@items[item].end])}>"
 }
@@ -339,6 +380,8 @@ fn Reader.key_part(self, entry: Size, path: Str) -> (Int, Bool, i128, List<u8>) 
       :reference(label) => @definers.get(label) else fail Unfit {}
       :number(number) => return (depth, true, number, [])
       :bytes(bytes) => return (depth, true, 0, bytes)
+      :name(holder, table, offset) =>
+        return (depth, true, 0, text_at(@table(holder, table), offset))
       else => return (depth, false, 0, [])
     }
   }
@@ -354,6 +397,7 @@ test "a reading, worked by hand" {
     is_explained: false,
     is_sorted: false,
     has_copies: false,
+    has_late_names: false,
   }
 }
 
@@ -362,4 +406,11 @@ test "a reference by position means the entry that's there" {
     + `; record r {; to: u8 refers n; e: e[2] unordered by k defines n; }`
   expect read(layout, [0, 5, 6])?.meaning == read(layout, [1, 6, 5])?.meaning
   expect read(layout, [0, 5, 6])?.meaning != read(layout, [1, 5, 6])?.meaning
+}
+
+test "a name means its text" {
+  layout = `root r at 0; record r {; a: u8 name in r.t; t: bytes[5]; }`
+  first = try read(layout, [1, 'a', 'b', 0, 'b', 0])
+  expect first.meaning == "( a: name <62> t: <6162006200> )" and not first.has_late_names
+  expect read(layout, [3, 'a', 'b', 0, 'b', 0]) == Reading { ..first, has_late_names: true }
 }

@@ -36,7 +36,7 @@ fn compared(layout: Layout, old_file: [u8], new_file: [u8]) -> Comparison {
 
   // A field is one line of the layout, in one record.
   changed = outcome.findings.filter_map(finding => {
-    :changed(_, field) = finding.cause else return none
+    (:changed(_, field) | :renamed(_, field, _)) = finding.cause else return none
     (after.nodes[field].parent, after.field_of(field).line)
   })
 
@@ -102,7 +102,7 @@ test "a changed byte is called a real change exactly when the plain reader sees 
 }
 
 // Layouts that many random files fit, with cycles, empty records and other awkward things.
-type Loose = graph | blobs | pool | labels | tagged | nested
+type Loose = graph | blobs | pool | labels | tagged | nested | names | tables
 
 fn Loose.text(self) -> Text {
   match self {
@@ -123,6 +123,11 @@ fn Loose.text(self) -> Text {
       + `; record r {; c: u8; e: e[c] unordered by inner.t; last: i if c = 1; }`
       + `; record e {; n: u8; inner: i; more: i[n] if n = 1, 2; pad 1 if n = 0; }`
       + `; record i {; t: text; to: i16 -> r from record null 0; }`
+    :names => `gaps fill 0 stray any; root r at 0; record e {; a: u8 name in r.t; }`
+      + `; record r {; t: bytes[7]; n: u8; e: e[n bytes] unordered by a; last: e; }`
+    :tables => `gaps fill 0 stray any; root r at 0; record r {; n: u8; e: e[n] shown by a; }`
+      + `; record e {; to: u8 -> s(size); a: u8 name in r.e[k].to.t; k: u8; size: u8; }`
+      + `; record s(size) pooled {; t: bytes[size]; }`
   }
 }
 
@@ -187,7 +192,7 @@ fn checked_normalize(
   }
 
   expect plain_reader.read(layout_text, normalized)
-    == Reading { ..reading, is_sorted: true, has_copies: false }
+    == Reading { ..reading, is_sorted: true, has_copies: false, has_late_names: false }
   normalized
 }
 
@@ -256,7 +261,7 @@ fn rich_file(layout: Layout, edit rng: random.Rng) -> List<u8> {
 
 test "the rules hold under drawn layouts, and a file is read exactly if it fits" (seed: u64) {
   var rng = random.new(seed)
-  layout_text = drawn_layouts.draw(edit rng)
+  layout_text = drawn_layouts.draw(edit rng, has_names: each(false, true))
   layout = layout_of(layout_text)
   first = rich_file(layout, edit rng)
   for _ in 0..8 {
@@ -345,4 +350,50 @@ test "an alignment of any size either works in both commands, or is refused with
     reader.read(layout, file),
     reader.read(layout, normalized),
   ).verdict is :identical | :equivalent
+}
+
+// Two tables, of which each entry chooses one for its name.
+const two_tables = `root r at 0; record r {; e: e[4] shown by a; t: t[2]; }`
+  + `; record e {; a: u8 name in r.t[k].letters; k: u8; }; record t {; n: u8; letters: bytes[n]; }`
+
+fn random_table(edit rng: random.Rng) -> List<u8> {
+  List.filled_by(rng.below(12), _ => u8(rng.below(3))) + [0]
+}
+
+fn with_names(tables: [List<u8>], offsets: [Int]) -> List<u8> {
+  var file = List<u8>()
+  for index, offset in offsets { file.extend([u8(offset), u8(index % 2)]) }
+  for table in tables { file.extend(concat([[u8(table.size)], table])) }
+  file
+}
+
+test "exactly the names whose texts changed are real changes, and other copies are harmless" (
+  seed: u64,
+) {
+  var rng = random.new(seed)
+  olds = List.filled_by(2, _ => random_table(edit rng))
+  news = olds.map(table => if rng.chance(0.7) { copy table } else { random_table(edit rng) })
+  before = List.filled_by(4, index => rng.below(olds[index % 2].size))
+  var after = List<Int>(), changed = List<Int>()
+  for index, offset in before {
+    (text, table) = (olds[index % 2][offset..].cut(0).0, news[index % 2])
+    places = List.filled_by(table.size, at => Int(at))
+    copies = places.filter(at => table[at..].cut(0).0 == text)
+    after.push(try rng.choice(if copies.is_empty() or rng.chance(0.1) { places } else { copies }))
+    if not copies.has(after[index]) { changed.push(2 * index) }
+  }
+
+  (first, second) = (with_names(olds, before), with_names(news, after))
+  expect_rules(two_tables, first, second)
+
+  layout = layout_of(two_tables)
+  nodes = reader.read(layout, second).nodes
+  renamed = compared(layout, first, second).findings.filter_map(finding => {
+    :renamed(_, name, _) = finding.cause else return none
+    Int(nodes[name].start)
+  })
+
+  expect renamed.sorted() == changed
+  expect (normalize(layout, first) == normalize(layout, second))
+    == (olds == news and changed.is_empty())
 }
