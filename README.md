@@ -38,6 +38,37 @@ shuffled.pkg differs from first.pkg in even more bytes, but only harmlessly:
     ./main normalize ../examples/package.layout first.pkg shuffled.pkg --out a.pkg --out b.pkg
     cmp a.pkg b.pkg
 
+## ELF objects
+
+[elf.layout](examples/elf.layout) describes 64-bit little-endian objects. Here one source is compiled
+under two names:
+
+    printf '#include <stdio.h>\nint main(void) { return puts("hello") < 0; }\n' > hello.c
+    cp hello.c hello_again.c
+    gcc -c hello.c hello_again.c
+    ./main compare ../examples/elf.layout hello.o hello_again.o
+
+```text
+The files have 1,376 and 1,384 bytes, and differ in 281.
+
+Real changes: 281 bytes
+  278  header.sections.all[11 name=".strtab"].data.content at 0x158: "\0hello.c\0main\0puts\0" -> "\0hello_again.c\0main\0puts\0", grew by 6 bytes
+         18 directly, 9 in 6 changed offsets, 251 in shifted data (4 records)
+    3  header.sections.all[11 name=".strtab"].size at 0x508: 19 -> 25
+    0  header.sections.all[10 name=".symtab"].symbols.all[1 name="hello_again.c"].name at 0xe0: "hello.c" -> "hello_again.c"
+
+The files have real changes.
+```
+
+A value is shown as text, with `\0` for each zero, if the first 40 bytes to be shown are printable
+characters and zeros, with fewer zeros than characters. A normalized object still links and runs:
+
+    ./main normalize ../examples/elf.layout hello.o --out normal.o
+    gcc normal.o -o hello && ./hello
+
+The layout refuses linked programs and libraries, whose offsets matter. It leaves an object with
+65,280 sections or more unexplained, since that keeps their count somewhere else.
+
 ## Which cause gets a byte
 
 Where two causes both shift a byte, any choice is a convention. This one puts real changes first, so
@@ -57,9 +88,9 @@ in gapped.pkg, which adds a small gap to longer.pkg, the path still gets all tha
 
 ## Layouts
 
-See [package.layout](examples/package.layout) and [zip.layout](examples/zip.layout). Each
-declaration or field takes one line, and `#` starts a comment. Whatever isn't declared harmless is
-meaningful.
+See [package.layout](examples/package.layout), [zip.layout](examples/zip.layout) and
+[elf.layout](examples/elf.layout). Each declaration or field takes one line, and `#` starts a comment.
+Whatever isn't declared harmless is meaningful.
 
 | Declaration | Meaning |
 |-|-|
@@ -176,6 +207,8 @@ memory out of proportion to its size. The tests use:
   which cause gets shifted data and changed offsets.
 - Alignments at and next to each power of two up to 2^66.
 - ZIP archives that Python writes and reads back, and files of 600,000 records.
+- C and C++ objects from gcc, with and without debugging data, which have to link to the same program
+  once they're normalized.
 - Files that are made to cost quadratic time or memory, on which the built program is measured.
 
 Apart from the limit on alignments, nothing bounds what a hostile *layout* can cost, as with very
