@@ -76,6 +76,48 @@ def links_that_no_order_fits(count):
     return layout, file, (0, 2)
 
 
+NAMES = """root r at 0; record r {; n: u32; size: u32; e: e[n bytes] ORDER by name; t: bytes[size]; }
+    record e {; name: u32 name in r.t; }"""
+
+
+def with_names(offsets, table):
+    return words(4 * len(offsets), len(table), *offsets) + table
+
+
+def names_in_one_long_text(count):
+    """As keys, they have to be sorted. Each has to be found in the table's first copy of the text."""
+    file = with_names(range(10 * count, 11 * count), long_text(count) * 2)
+    return NAMES.replace("ORDER", "unordered"), file, (0, 0)
+
+
+def names_in_a_text_with_no_short_period(count):
+    text, before = b"a", b"b"
+    while len(text) < 10 * count:
+        text, before = text + before, text
+    return NAMES.replace("ORDER", "unordered"), with_names(range(count), text + b"\0"), (0, 0)
+
+
+def names_in_a_text_with_no_end(count):
+    return NAMES.replace("ORDER", "shown"), with_names(range(count), b"a" * 10 * count), (2, 2)
+
+
+def names_that_all_changed_at_the_end(count):
+    """The report shows each from near its first difference."""
+    files = [with_names(range(count), long_text(count, last)) for last in (b"a", b"b")]
+    return NAMES.replace("ORDER", "shown"), files, (1, 0)
+
+
+def keys_that_all_have_other_offsets(count):
+    files = [with_names(range(k, k + count), b"b" * k + long_text(count)) for k in (0, 1)]
+    return NAMES.replace("ORDER", "unordered"), files, (1, 0)
+
+
+def a_table_for_each_name(count):
+    layout = """root r at 0; record r {; n: u32; e: e[n]; }
+        record e {; name: u32 name in r.e[k].t; k: u32; t: bytes[4]; }"""
+    return layout, words(count) + rows(count, lambda k: (k % 4, count - 1 - k, 0x6161)), (0, 0)
+
+
 def run(*arguments):
     """Returns the exit code and the peak memory in bytes."""
     child = subprocess.Popen(
@@ -88,9 +130,9 @@ def run(*arguments):
     return os.waitstatus_to_exitcode(status), usage.ru_maxrss * 1024
 
 
-COMMANDS = ["compare layout file file", "normalize layout file --out new"]
+COMMANDS = ["compare layout file other --all", "normalize layout file --out new"]
 
-# Each returns a layout, a file and the commands' exit codes.
+# Each returns a layout, a file or a list of two, and the commands' exit codes.
 CASES = [
     one_shared_key,
     many_lists_keyed_by_two_texts,
@@ -99,14 +141,22 @@ CASES = [
     one_list_read_with_many_counts,
     counts_that_claim_the_whole_file,
     links_that_no_order_fits,
+    names_in_one_long_text,
+    names_in_a_text_with_no_short_period,
+    names_in_a_text_with_no_end,
+    names_that_all_changed_at_the_end,
+    keys_that_all_have_other_offsets,
+    a_table_for_each_name,
 ]
 
 # The small files go first, so that quadratic memory fails the test before it can fill the machine.
 for count in 10_000, 400_000:
     for case in CASES:
-        layout, file, expected_codes = case(count)
+        layout, files, expected_codes = case(count)
+        file, other = files if isinstance(files, list) else (files, files)
         pathlib.Path("layout").write_text(layout.replace(";", "\n"))
         pathlib.Path("file").write_bytes(file)
+        pathlib.Path("other").write_bytes(other)
         for command, expected_code in zip(COMMANDS, expected_codes):
             code, memory = run(*command.split())
             what = f"{case.__name__}({count}), {command}: exit {code}, {memory:,} bytes of memory"
