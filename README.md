@@ -157,20 +157,22 @@ The proofs are about runs that finish. They take the parsed layout as given, and
 files are accepted as fitting it.
 
 - Reading loses no byte. Each byte of a record is in one of its fields, and a field is taken for
-  padding, an offset or a label only if it's declared as one. A number takes its declared size, a
-  text isn't cut short, and sorting a list keeps every entry. If no byte is called unexplained, every
-  run of bytes outside the records is one that the `gaps` line allows. Where records start, how long
-  arrays, lists and other fields of varying size are, and which conditions hold, are only tested.
+  padding, an offset, a name or a label only if it's declared as one. A number takes its declared
+  size, a text isn't cut short, and sorting a list keeps every entry. If no byte is called
+  unexplained, every run of bytes outside the records is one that the `gaps` line allows. Where
+  records start, how long arrays, lists and other fields of varying size are, and which conditions
+  hold, are only tested.
 - The *content* that's extracted from a file has every record that was read, with each value byte for
-  byte, and zeros in place of padding, offsets and labels.
+  byte, and zeros in place of padding, offsets, names and labels.
 - Two files pass as harmless exactly if they're identical, or their contents are equal and no byte is
   unexplained. If no real change is reported, each record of either file has a twin in the other, of
   the same kind and with the same bytes once those zeros are put in. That links and references lead
-  to the right twins, or are null in both files, is only tested.
+  to the right twins, or are null in both files, and that names have the same texts, is only tested.
 - `normalize` drops no bytes between records but declared padding. It refuses a file that it could
-  read only if bytes are unexplained, or if a link, a label or the size doesn't fit its field in the
-  usual placement and the search finds none in which they all do. How often the search finds one is
-  only tested. If a file is accepted, so is any fully explained one with the same content.
+  read only if bytes are unexplained, or if a link, a name, a label or the size doesn't fit its field
+  in the usual placement and the search finds none in which they all do. How often the search finds
+  one is only tested, as is that names always fit. If a file is accepted, so is any fully explained
+  one with the same content.
 - The byte counts of all causes add up to the number of positions at which the files differ. Which
   cause gets a byte, and the listing of the counts, are only tested.
 - A number reads back as it was written, and a link that's encoded for an offset leads there.
@@ -186,14 +188,18 @@ files are accepted as fitting it.
   that check, it's proved that the records of the file and of the result are twins, that two results
   are identical exactly when the contents are equal, and that normalizing a result again is never
   refused and gives the same bytes.
+- The texts in string tables are compared by their ranks, and both commands stop if those are wrong.
+  Given that check, it's proved that two offsets have the same rank exactly when they stand for the
+  same text, and that the first copy found in a table is its lowest offset with that rank. Finding
+  each name's table, and passing the right ranks and copies on, are only tested.
 - `compare` stops if its list of real changes disagrees with the verdict, which separate code works
   out, or if a differing byte has no cause.
 
 ## What's only tested
 
-Parsing layouts, following links and labels, the order of keys, the search for a placement, pairing,
-tracing shifts and the report. So is the rule that no file crashes or hangs the command, or demands
-memory out of proportion to its size. The tests use:
+Parsing layouts, following links, names and labels, the order of keys, the search for a placement,
+pairing, tracing shifts and the report. So is the rule that no file crashes or hangs the command, or
+demands memory out of proportion to its size. The tests use:
 
 - A separate reader for any layout, which shares no code with the program. It judges which files fit,
   each verdict, each normalized file and each refusal, on random files under awkward and randomly
@@ -201,6 +207,8 @@ memory out of proportion to its size. The tests use:
 - A separate writer that makes random harmless and real changes, and others whose files `normalize`
   must accept: up to 6 records with narrow links, up to 30 that only a root links to, and ids in
   fields of mixed sizes.
+- Drawn string tables, with names moved among the copies of their texts, and plain sorts of every
+  short string's suffixes.
 - Drawn pairs of builds with no gaps, in which a cause may be blamed only for the records and links
   that it can have affected.
 - Drawn pairs with gaps, moves and alignment, in which a plain model of the convention above says

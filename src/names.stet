@@ -85,14 +85,33 @@ pub fn Builder.finish(self) -> Names {
 
 // Returns, for each place in the joined tables, the first offset in its table that has its rank.
 fn lowest_offsets(ranks: [Size], tables: [Excerpt]) -> List<Size> {
-  var lowest = List<Size>(), by_rank = List.filled(ranks.size, Size(0))
+  var by_rank = List.filled(ranks.size, Size(0)), lowest = List<Size>()
   for table in tables {
-    own = ranks[table.start..table.end()]
-    for offset, rank in reverse own { by_rank[rank] = offset }
-    for rank in own { lowest.push(by_rank[rank]) }
+    lowest.extend(first_copies(ranks[table.start..table.end()], edit by_rank))
   }
 
   lowest
+}
+
+// `by_rank` is only room to work in, so that a small table doesn't pay for all the ranks.
+fn first_copies(ranks: [Size], edit by_rank: [Size]) -> List<Size> {
+  claim result.size == ranks.size
+  claim every offset, first in result {
+    first <= offset and ranks[first] == ranks[offset] and not ranks[..first].has(ranks[offset])
+  }
+
+  for offset, rank in reverse ranks {
+    invariant every later in offset..ranks.size {
+      by_rank.get(ranks[later]) is some(first)
+        and offset <= first <= later
+        and ranks[first] == ranks[later]
+        and every other in offset..first { ranks[other] != ranks[later] }
+    }
+
+    by_rank[rank] = offset
+  }
+
+  ranks.map(rank => by_rank[rank])
 }
 
 fn find_zeros(bytes: [u8]) -> List<Size> {

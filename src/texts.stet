@@ -11,13 +11,94 @@ pub type Ranking {
   common: List<Size>,
 }
 
+// The texts at two offsets have the same bytes, up to and including a zero.
+pub spec fn is_same_text(table: [u8], one: Int, other: Int) -> Bool {
+  decreases max(table.size - one, 0)
+
+  byte = table.get(one) else return false
+  table.get(other) == byte and (byte == 0 or is_same_text(table, one + 1, other + 1))
+}
+
 pub fn rank(table: [u8]) -> Ranking {
-  require table.is_empty() or table.last() == 0
+  require table.is_empty() or table[table.size - 1] == 0
+  claim result.ranks.size == table.size
+  claim every one in 0..table.size {
+    every other in 0..table.size {
+      (result.ranks[one] == result.ranks[other]) == is_same_text(table, one, other)
+    }
+  }
 
   (ranks, common) = rank_in_order(table, suffixes.sort(table))
+  check_ranks(table, ranks, common.size)
+  prove every one in 0..table.size {
+    every other in 0..table.size {
+      (ranks[one] == ranks[other]) == is_same_text(table, one, other)
+    }
+  } by {
+    ranks_tell_texts_apart(table, ranks, one, other)
+  }
+
   var tree = List.filled(common.size, Size(0)) + common
   for index in reverse 1..common.size { tree[index] = min(tree[2 * index], tree[2 * index + 1]) }
   Ranking { ranks, common: tree }
+}
+
+// A text is its first byte, and then the text at the next offset, unless that byte is the zero.
+spec fn is_ranked_by_first_byte_and_rest(table: [u8], ranks: [Size]) -> Bool {
+  ranks.size == table.size
+    and (table.size == 0 or table[table.size - 1] == 0)
+    and every one in 0..table.size {
+      every other in 0..table.size {
+        (ranks[one] == ranks[other])
+          == (table[one] == table[other]
+            and (table[one] == 0 or ranks[one + 1] == ranks[other + 1]))
+      }
+    }
+}
+
+// A fault in the sorting must never make two texts pass for one.
+fn check_ranks(table: [u8], ranks: [Size], count: Size) {
+  require ranks.size == table.size, table.is_empty() or table[table.size - 1] == 0
+  claim is_ranked_by_first_byte_and_rest(table, ranks)
+
+  var by_rank = List.filled(count, (u8(0), Size(0)))
+  for at, rank in ranks { by_rank[rank] = first_byte_and_rest(table, ranks, at) }
+  for at, rank in ranks {
+    invariant every done in 0..at {
+      by_rank.get(ranks[done]) is some((byte, rest))
+        and byte == table[done]
+        and rest == if byte == 0 { 0 } else { ranks[done + 1] }
+    }
+
+    if by_rank[rank] != first_byte_and_rest(table, ranks, at) { panic("a rank has one text") }
+  }
+
+  for rank in 1..count {
+    invariant every lower in 0..rank {
+      every higher in lower + 1..rank { by_rank[lower] < by_rank[higher] }
+    }
+
+    if by_rank[rank - 1] >= by_rank[rank] { panic("a higher rank has a greater text") }
+  }
+
+  prove every one in 0..count {
+    every other in 0..count { one == other or by_rank[one] != by_rank[other] }
+  }
+}
+
+fn first_byte_and_rest(table: [u8], ranks: [Size], at: Size) -> (u8, Size) {
+  (table[at], if table[at] == 0 { 0 } else { ranks[at + 1] })
+}
+
+proof fn ranks_tell_texts_apart(table: [u8], ranks: [Size], one: Int, other: Int) {
+  require is_ranked_by_first_byte_and_rest(table, ranks)
+  require 0 <= one < table.size, 0 <= other < table.size
+  claim (ranks[one] == ranks[other]) == is_same_text(table, one, other)
+  decreases table.size - one
+
+  if table[one] != 0 and table[other] != 0 {
+    ranks_tell_texts_apart(table, ranks, one + 1, other + 1)
+  }
 }
 
 // Returns each offset's rank, and what each rank's text has in common with the one before.
