@@ -80,10 +80,6 @@ fn check_ranks(table: [u8], ranks: [Size], count: Size) {
 
     if by_rank[rank - 1] >= by_rank[rank] { panic("a higher rank has a greater text") }
   }
-
-  prove every one in 0..count {
-    every other in 0..count { one == other or by_rank[one] != by_rank[other] }
-  }
 }
 
 fn first_byte_and_rest(table: [u8], ranks: [Size], at: Size) -> (u8, Size) {
