@@ -136,7 +136,7 @@ fn target(document: Document, node: Size) -> Text {
     :link(record) => {
       name = document.layout.shapes[document.shape_of(record)].name
       fields = document.children(record)
-      is_one_value = fields.size() == 1 and document.nodes[fields.start].part is :value
+      is_one_value = fields.size() == 1 and document.nodes[fields.start].part is :value | :name(_)
       value = if is_one_value { " {document.show(fields.start)}" } else { "" }
       "the {name}{value} at {hex_offset(document.nodes[record].start)}"
     }

@@ -338,3 +338,10 @@ test "a longer name is three changes: itself, its table and the table's size" {
     message: "r.all[1].name at 0x2 leads to no name, as its table has no text at 2",
   }
 }
+
+test "a link to a record that holds only a name shows its text" {
+  layout = `root r at 0; record r {; a: u8 -> s; b: u8 -> s; c: u8 -> s; t: bytes[3]; }`
+    + `; record s {; name: u8 name in r.t; }`
+  expect causes(layout, "060706 616200 00 01", "060707 616200 00 01")
+    == `r.c at 0x2: leads to the s "b" at 0x7, not the s "ab" at 0x6`
+}
