@@ -374,13 +374,17 @@ test "exactly the names whose texts changed are real changes, and other copies a
   olds = List.filled_by(2, _ => random_table(edit rng))
   news = olds.map(table => if rng.chance(0.7) { copy table } else { random_table(edit rng) })
   before = List.filled_by(4, index => rng.below(olds[index % 2].size))
-  var after = List<Int>(), changed = List<Int>()
+  var after = List<Int>(), changed = List<Int>(), in_changed_tables = 0, in_same_tables = 0
   for index, offset in before {
     (text, table) = (olds[index % 2][offset..].cut(0).0, news[index % 2])
     places = List.filled_by(table.size, at => Int(at))
     copies = places.filter(at => table[at..].cut(0).0 == text)
     after.push(try rng.choice(if copies.is_empty() or rng.chance(0.1) { places } else { copies }))
-    if not copies.has(after[index]) { changed.push(2 * index) }
+    if not copies.has(after[index]) {
+      changed.push(2 * index)
+    } else if after[index] != offset {
+      if table == olds[index % 2] { in_same_tables += 1 } else { in_changed_tables += 1 }
+    }
   }
 
   (first, second) = (with_names(olds, before), with_names(news, after))
@@ -388,12 +392,16 @@ test "exactly the names whose texts changed are real changes, and other copies a
 
   layout = layout_of(two_tables)
   nodes = reader.read(layout, second).nodes
-  renamed = compared(layout, first, second).findings.filter_map(finding => {
+  findings = compared(layout, first, second).findings
+  renamed = findings.filter_map(finding => {
     :renamed(_, name, _) = finding.cause else return none
     Int(nodes[name].start)
   })
 
   expect renamed.sorted() == changed
+  expect findings.sum(finding => finding.changed_offsets) == in_changed_tables
+  expect findings.filter(finding => finding.cause is :name_copies).sum(row => row.bytes.direct)
+    == in_same_tables
   expect (normalize(layout, first) == normalize(layout, second))
     == (olds == news and changed.is_empty())
 }
