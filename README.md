@@ -119,7 +119,7 @@ stored twice, as in a string pool. A pooled record holds only numbers, arrays an
 | `a: NAME` | A record inside this one. |
 | `a: NAME[N]` | A list of records, matched by position. |
 | `a: NAME[N bytes]` | A list with as many entries as fill exactly N bytes. It's otherwise like any list. |
-| `a: NAME[N] unordered by KEY, KEY` | A list that's matched by key. A key is a field, or a path through nested records, links and references, such as `name.letters`. |
+| `a: NAME[N] unordered by KEY, KEY` | A list that's matched by key. A key is a field (which may be a name), or a path through nested records, links and references, such as `name.letters`. |
 | `a: NAME[N] shown by KEY, KEY` | A list that's still matched by position, and whose paths show keys too, as in `all[14 name=".text"]`. The keys may repeat. |
 | `a: u32 defines NUMBERING` | This record's label. After a list, `defines` labels its entries by their positions. |
 | `a: u32 refers NUMBERING` | The label of some record. |
@@ -135,6 +135,9 @@ as one, and `normalize` won't update it. Records can't overlap.
 Everything is held in memory. Two 27 MB files of 1.2 million small records each took about 5 s to
 compare, or 11 s if every record had moved. Such files need about 55 bytes of memory for each byte
 of one file. It goes by the number of fields and records, so a file of 3-byte records needs about 170.
+Two 96 MB ELF objects, with a million symbols and 40 MB of names each, took 30 s and 3.8 GB.
+
+Many different huge alignments can make a normalized file very large, and nothing limits its size.
 
 ## Names
 
