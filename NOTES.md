@@ -1,11 +1,9 @@
 # Notes
 
 ## Open questions
-- Is a name whose offset changed harmlessly, and that a real change has also shifted, an "unchanged
-  value" under rule 8? It's taken not to be, as a renumbered id isn't, so its bytes count under
-  "equal names are shared differently".
-- An ELF object with 65,280 sections or more keeps their count in its first section's header, which
-  no layout can describe. Its bytes are called unexplained. Does it count as ordinary?
+- Should `compare` call it a real change when a fixed record is at another offset? The ticket for
+  `fixed` speaks only of `normalize`. It's taken to be one: by rule 13 the two files can't normalize
+  alike, so calling them harmlessly different would break rule 2.
 
 ## Rules that must always hold
 1. A changed meaningful value is never dismissed as padding or placement.
@@ -25,6 +23,9 @@
 11. Files that differ only in which copy of a name they use normalize to identical bytes.
 12. However many names overlap in one long text, neither command hangs or needs memory out of
     proportion to the file.
+13. `normalize` never moves a fixed record.
+14. Layouts without `fixed` give the same reports and the same normalized files as they did before
+    there was such a word.
 
 ## Other rules
 - Bytes that no link reaches are unexplained, unless the `gaps` line allows them. Files that have any
@@ -32,6 +33,9 @@
 - A file is refused if two entries of an unordered list have equal keys.
 - Sharing is harmless only for pooled records. For any other, it's a real change if one file shares a
   record and the other has two copies.
+- A record is fixed if a `fixed` link that isn't null leads to it. Its offset is then meaningful.
+  `compare` lists it as moved only if it's fixed in both files.
+- A layout with a `fixed` link is refused if it has no `gaps` line, or if the link's target is pooled.
 - An alignment is at most 16,777,216. Apart from that, a layout is trusted, and has no limits.
 - Bytes are compared by position, as `cmp` does. Those past the end of the shorter file all differ.
 - A byte that lies in a real change in either file is counted under that change. Shifted bytes go to
@@ -54,8 +58,11 @@
 - In the standard arrangement, entries are sorted by key, labels count up from the start of their
   range, equal pooled records are merged, inner padding is zero, and gaps hold the fill byte. Records
   follow those that link to them, or precede them if a root ends the file.
+- Fixed records keep their offsets, and the others start after the last of them, even an empty one.
+  A fixed root at the end keeps the file's size, so the others have to fit before that root.
 - If a link or the file's size wouldn't fit its field that way, `normalize` searches for another
-  order of the records, with gaps if the layout allows them. A link to an empty record always fits.
+  order of the records, around the fixed ones, with gaps if the layout allows them. A link to an empty
+  record always fits, unless it's `fixed`.
 - If an id's new number wouldn't fit a field that holds it, the ids in the narrowest fields are
   numbered first, each with the lowest free number that fits. So ids always fit.
 - `normalize` refuses a file if an entry's new position doesn't fit a reference to it, or if the
@@ -64,13 +71,16 @@
   it can miss a way to fit narrow links.
 - `normalize` writes nothing unless all the files can be normalized, and saves each one whole.
 - A file is refused if records overlap or aren't aligned, a label is undefined or defined twice, or a
-  list entry has no bytes. An empty record needn't be aligned, and is never shared.
+  list entry has no bytes. An empty record needn't be aligned, and is never shared, so a plain link
+  to one is rewritten even if a `fixed` link leads to the same offset.
 - A later field that's a link's argument, or a position in a name's path, has to be always there, as
   an earlier one has. Counts, conditions and a nested record's arguments can't use later fields.
 - An entry that crosses the end of a list sized in bytes is refused with "ends inside an entry", even
   if it would run past the end of the file too. If the list itself does, that's the reason given.
 - A name's path starts with the name of a root's record. A layout is refused if two roots have that
   name, if the path goes through a reference, or if it ends at `u8[N]` and not `bytes[N]`.
+- A name's harmlessly changed offset counts under "equal names are shared differently", even if a real
+  change has also shifted it. It isn't an unchanged value under rule 8.
 - Names sort as texts do, by their bytes.
 - `shown by` takes the same keys as `unordered by`. If a file is refused before its links and names
   have all been followed, the message shows only positions.
