@@ -61,7 +61,14 @@ pub type Padding = fixed(Size) | align(Alignment) | after_text(Size)
 pub type Amount = literal(Number) | field(Size) | parameter(Size) | later(name: Text)
 
 pub data Instance { shape: Size, arguments: List<Amount> }
-pub data Link { kind: Kind, target: Instance, base: Base = :start, null: Number? = none }
+
+pub data Link {
+  kind: Kind,
+  target: Instance,
+  base: Base = :start,
+  null: Number? = none,
+  is_fixed: Bool = false,  // Its target's offset is meaningful.
+}
 
 // A list that has a key is unordered. One that has a numbering numbers its entries by position.
 pub data Listing {

@@ -325,6 +325,12 @@ fn parse_number_form(layout: Layout, edit line: Line, shape: Size, kind: Kind) -
   }
 
   if line.eat_word("null") { link.null = parse_value(edit line, kind) }
+  link.is_fixed = line.eat_word("fixed")
+  if link.is_fixed and layout.gaps is none { fail line.error("a fixed link needs a `gaps` line") }
+  if link.is_fixed and layout.shapes[link.target.shape].is_pooled {
+    fail line.error("a fixed link can't lead to a pooled record")
+  }
+
   :link(link)
 }
 

@@ -171,3 +171,22 @@ test "a name isn't in a pooled record, and its path starts at just one root" {
   expect mistake(`root r at 0; root r at end - 2; record r {; a: u8 name in r.t; t: bytes[1]; }`)
     == "4: more than one root is called `r`"
 }
+
+test "a fixed link needs gaps, and a target that isn't pooled" {
+  layout = `root r at 0; record r {; k: u8; a: u8 -> LINK; }`
+    + `; record fixed {; }; record s pooled {; t: text; }`
+  for (link, expected) in [
+    ("r fixed", "none"),
+    ("fixed fixed", "none"),
+    ("r from field null 0 fixed if k != 8", "none"),
+    ("r fixed null 0", "4: unexpected `null 0`"),
+    ("r fixed from field", "4: unexpected `from field`"),
+    ("r if k = 1 fixed", "4: unexpected `fixed`"),
+    ("s fixed", "4: a fixed link can't lead to a pooled record"),
+  ] {
+    expect mistake(layout.replace("LINK", link) + "; gaps fill 0") == expected
+  }
+
+  expect mistake(layout.replace("LINK", "r fixed")) == "4: a fixed link needs a `gaps` line"
+  expect mistake(layout.replace("LINK", "fixed")) == "none"
+}
