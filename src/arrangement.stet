@@ -28,8 +28,13 @@ spec fn fits(
       offset = placement.offsets.get(target) else return false
       distance = offset - origin
       is_null = link.null is some(null) and null == distance
-      (link.kind.lowest <= distance <= link.kind.highest and not is_null)
-        or (content.records.get(target) is some(record) and record.start == record.end)
+      reaches = link.kind.lowest <= distance <= link.kind.highest and not is_null
+      record = content.records.get(target) else return false
+      if record.fixed_at is some(kept) {
+        reaches and offset == kept
+      } else {
+        reaches or record.start == record.end
+      }
     }
     (:id(kind, _) | :reference(kind, _), :label(label)) => kind.lowest <= label <= kind.highest
     (:name(kind, _), :name(offset)) => offset <= kind.highest
@@ -93,10 +98,15 @@ fn value_for(
     (:link(link), :link(target)) => {
       origin = link.base.origin(hole.at + shift, hole.holder + shift)
       offset = placement.offsets[target]
-      if link.encode(origin, offset) is some(stored) { return (link.kind, stored) }
-      if content.records[target].size() > 0 { fail NoRoom { field, value: offset - origin } }
+      record = content.records[target]
+      is_displaced = record.fixed_at is some(kept) and offset != kept
+      if not is_displaced and link.encode(origin, offset) is some(stored) {
+        return (link.kind, stored)
+      }
 
-      // An empty record can be anywhere, so the link leads to its own origin, or the byte after.
+      if not record.can_be_anywhere() { fail NoRoom { field, value: offset - origin } }
+
+      // The link leads to its own origin, or the byte after.
       (link.kind, if link.null == 0 { 1 } else { 0 })
     }
     (:id(kind, _) | :reference(kind, _), :label(label)) => fitted(field, kind, label)
@@ -111,18 +121,24 @@ fn fitted(field: Size, kind: Kind, value: Number) -> (Kind, Number) {
   (kind, value)
 }
 
-// Roots stay where the layout puts them, and the other records are packed between them.
+// Roots stay where the layout puts them, and fixed records where they were. The others are packed
+// after those, and before a root that ends the file.
 fn place(layout: Layout, content: Content) -> Placement {
   var offsets = List.filled(content.records.size, Size(0)), at: Size = 0
-  for index, root in layout.roots {
-    if root.is_from_end { continue }
-    offsets[index] = root.offset
-    at = max(at, root.offset + content.records[index].end - content.records[index].start)
+  for index, record in content.records {
+    root = layout.roots.get(index)
+    if root?.is_from_end == true { continue }
+    offset = root?.offset else record.fixed_at else continue
+    offsets[index] = offset
+    at = max(at, offset + record.size())
   }
 
   for index in placing_order(layout, content) {
     record = content.records[index]
     if record.end > record.start { at = at.round_up(layout.shapes[record.shape].alignment) }
+
+    // Only the root at the end can be fixed here. If it's pushed along, no link to it will fit.
+    if record.fixed_at is some(kept) { at = max(at, kept) }
     offsets[index] = at
     at += record.end - record.start
   }
@@ -136,6 +152,7 @@ fn place(layout: Layout, content: Content) -> Placement {
 fn placing_order(layout: Layout, content: Content) -> List<Size> {
   end_root = layout.roots.find_where(root => root.is_from_end)
   var order = targets_first(content, layout.roots.size, is_mirrored: end_root is none)
+  order.retain(record => content.records[record].fixed_at is none)
   if end_root is some(root) { order.push(root) } else { order.reverse() }
   order
 }

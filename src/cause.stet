@@ -7,6 +7,7 @@ pub type Cause =
   | relinked(before: Size, after: Size)  // a link or a reference leads to another record
   | removed(before: Size)  // a list entry, with all that only it leads to
   | added(after: Size)
+  | displaced(before: Size, after: Size)  // a fixed record is at another offset
   | unexplained
   | padding(field: Size)
   | stray_gaps  // the gaps between records hold other bytes
@@ -28,6 +29,7 @@ pub table Group | title: Str {
 pub fn Cause.group(self) -> Group {
   match self {
     :changed(_, _) | :renamed(_, _, _) | :relinked(_, _) | :removed(_) | :added(_) => :real
+    :displaced(_, _) => :real
     :unexplained => :unexplained
     :padding(_) | :stray_gaps | :resized_gap(_, _, _) => :padding
     :moved(_, _) | :copies(_) | :name_copies | :reordered(_) => :placement

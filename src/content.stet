@@ -1,5 +1,6 @@
 // What a file means, with every harmless choice taken out, so that two files are equivalent exactly
 // when their contents are equal. Like an object file, it has no offsets yet, only holes for them.
+// A fixed record's offset is the exception, since that's no harmless choice.
 import ./coverage { essence, is_forest, leaves, leaves_below, stripped }
 import ./document { Document }
 import ./labels
@@ -15,9 +16,18 @@ pub data Content {
 }
 
 // Its ranges in `Content.bytes` and `Content.holes`.
-pub data Record { shape: Size, start: Size, end: Size, first_hole: Size, end_hole: Size }
+pub data Record {
+  shape: Size,
+  start: Size,
+  end: Size,
+  first_hole: Size,
+  end_hole: Size,
+  fixed_at: Size?,  // the offset that it has to keep in a file
+}
 
 pub fn Record.size(self) -> Size { @end - @start }
+
+pub fn Record.can_be_anywhere(self) -> Bool { @size() == 0 and @fixed_at is none }
 
 // `at` and `holder` are where the field, and the record or entry that it's in, start in
 // `Content.bytes`.
@@ -173,6 +183,7 @@ fn Collector.add_record(edit self, node: Size) {
     end: @content.bytes.size,
     first_hole,
     end_hole: @content.holes.size,
+    fixed_at: @document.fixed_at(node),
   })
 }
 

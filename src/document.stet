@@ -20,6 +20,9 @@ pub data Document {
   // What each linked record that has parameters was given.
   arguments: Map<Size, List<Number>> = Map(),
 
+  // The records that a `fixed` link leads to.
+  fixed: Set<Size> = Set(),
+
   // Bytes that are in no record, and that the layout doesn't allow as padding.
   unexplained: List<Span> = [],
 
@@ -96,6 +99,11 @@ pub fn Document.shape_of(self, node: Size) -> Size {
 
 pub fn Document.is_pooled(self, record: Size) -> Bool {
   @layout.shapes[@shape_of(record)].is_pooled
+}
+
+// Returns a record's offset if that's meaningful.
+pub fn Document.fixed_at(self, record: Size) -> Size? {
+  if @fixed.has(record) { @nodes[record].start } else { none }
 }
 
 pub fn Document.arguments_of(self, record: Size) -> [Number] {

@@ -177,3 +177,49 @@ test "a field is a link or a value as its record's kind says" {
     + `; record e {; kind: u8; to: u8 -> s if kind = 1, 2; n: u8 if kind = 3; name: text[2] if kind = 4; }`
   expect_normal(layout, ["0208 0308 0400ee 00 aa"], "0207 0308 040000 aa")
 }
+
+const fixed_pair = "gaps fill 0 stray 3;" + pair.replace("null 0", "null 0 fixed")
+
+test "a fixed record keeps its offset, and the others follow it" {
+  expect_normal(
+    fixed_pair,
+    ["0208 6100 00000000 6200", "0508 eeeeee 6100 ee 6200 ee"],
+    "0a08 000000000000 6200 6100",
+  )
+}
+
+test "one fixed link is enough to fix a record, and a null one fixes nothing" {
+  expect_normal(fixed_pair, ["0404 eeee 6100"], "0404 0000 6100")
+  expect_normal(fixed_pair, ["0400 eeee 6100"], "0200 6100")
+}
+
+test "a fixed record's inside is normalized, its links fix nothing, and an empty one counts" {
+  layout = `gaps fill 46; root r at 0; record r {; kind: u8; plain: u8 -> t`
+    + `; kept: i8 -> t from field fixed if kind != 8; absent: u8 -> s null 0 fixed`
+    + `; last: u8 -> nothing fixed; }`
+    + `; record t {; pad 1; all: e[2] unordered by k; next: u8 -> s; }`
+    + `; record e {; k: u8; }; record s {; t: text; }; record nothing {; }`
+  expect_normal(
+    layout,
+    ["010806000e 7300 2e 50626105 2e2e"],
+    "010806000e 2e2e2e 0061620e 2e2e 7300",
+  )
+}
+
+test "the file reaches an empty fixed record, and a plain link to the same offset is rewritten" {
+  layout = `gaps fill 0; root r at 0; record r {; a: u8 -> e; b: u8 -> e fixed; }; record e {; }`
+  expect_normal(layout, ["0004 0000 00", "0404 0000"], "0404 0000")
+  expect_normal(layout, ["0101"], "0201")
+}
+
+test "the others follow both the fixed records and the roots, and a root still ends the file" {
+  records = `; record r {; a: u8 -> s; b: u8 -> s fixed; }; record s {; n: u8; }`
+  expect_normal("gaps fill 0; root r at 3" + records, ["aa bb 00 0001"], "00 bb 00 0501 aa")
+  expect_normal("gaps fill 0; root r at end - 2" + records, ["aa bb 00 0001"], "00 bb aa 0201")
+}
+
+test "a root at the end keeps its offset if it's fixed" {
+  layout = `gaps fill 0; root r at end - 1; record r {; a: u8 -> s; }`
+    + `; record s {; n: u8; up: u8 -> r fixed; }`
+  expect_normal(layout, ["0000 aa04 02"], "aa04 0000 00")
+}

@@ -1,5 +1,5 @@
 // Pairs the nodes of two files by following links from the roots, and finds what differs in each
-// pair apart from its position.
+// pair apart from its position, unless that's fixed.
 import ./cause { Cause, Causes }
 import ./document { Document, Entry, Span }
 import ./keys { Scale }
@@ -8,7 +8,15 @@ import ./keys { Scale }
 pub data Fate { partner: Size? = none, cause: Size? = none }
 
 // Each file has a fate for each of its nodes.
-pub data Pairing { causes: Causes, before: List<Fate>, after: List<Fate> }
+pub data Pairing {
+  causes: Causes,
+  before: List<Fate>,
+  after: List<Fate>,
+
+  // The cause for each of the second file's fixed records that's at another offset. It isn't the
+  // record's fate, since what's inside is still compared.
+  displaced: Map<Size, Size> = Map(),
+}
 
 // If a link was pointed at another record, following it first would pair the wrong two. So links
 // are followed in this order, from the best evidence that their targets are the same record.
@@ -55,6 +63,7 @@ pub fn pair(before: Document, after: Document) -> Pairing {
   for index, root in before.roots { matcher.pair_nodes(root, after.roots[index], false) }
   while matcher.next_link() is some(link) { matcher.follow(link) }
   matcher.compare_references()
+  matcher.compare_fixed_offsets()
 
   var pairing = take matcher.pairing
   spread_causes(before, edit pairing.before)
@@ -219,6 +228,16 @@ fn Matcher.compare_references(edit self) {
       @compare_labels(pair.before, pair.after)
     } else {
       @blame(pair.before, pair.after, :relinked(pair.before, pair.after))
+    }
+  }
+}
+
+// If a record is fixed in only one file, a link to it has changed, and that has its own cause.
+fn Matcher.compare_fixed_offsets(edit self) {
+  for after in @after.fixed {
+    before = @pairing.after[after].partner else continue
+    if @before.fixed_at(before) is some(offset) and offset != @after.nodes[after].start {
+      @pairing.displaced[after] = @pairing.causes.add(:displaced(before, after))
     }
   }
 }

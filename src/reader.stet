@@ -34,7 +34,7 @@ data WaitingLink { node: Size, offset: Size, holder_arguments: List<Number> }
 
 data WaitingName { node: Size, holder_arguments: List<Number> }
 
-data Target { offset: Size, shape: Size, arguments: List<Number> }
+data Target { offset: Size, shape: Size, arguments: List<Number>, is_fixed: Bool }
 
 // The record whose fields are being read.
 data Scope { shape: Size, start: Size, first: Size, arguments: [Number] }
@@ -96,6 +96,7 @@ fn Reader.follow_links(edit self) {
     target = @target_of(link)
     node = @find_known(target)
       else @read_record(link.node, target.offset, target.shape, target.arguments)
+    if target.is_fixed { @document.fixed.add(node) }
     edit part = @document.nodes[link.node].part
     if part is not :link(_) { panic("only a link has a target") }
     part = :link(node)
@@ -105,7 +106,7 @@ fn Reader.follow_links(edit self) {
 fn Reader.target_of(self, link: WaitingLink) -> Target {
   :link(form) = @document.field_of(link.node).form else panic("a link's field is a link")
   arguments = @arguments(form.target, scope_around(@document, link.node, link.holder_arguments))
-  Target { offset: link.offset, shape: form.target.shape, arguments }
+  Target { offset: link.offset, shape: form.target.shape, arguments, is_fixed: form.is_fixed }
 }
 
 // Returns the scope that a field was read in.

@@ -84,6 +84,7 @@ fn Files.describe(self, cause: Cause) -> Text {
     }
     :removed(before) => "{place(@before, before)}: removed"
     :added(after) => "{place(@after, after)}: added"
+    :displaced(before, after) => "{@move(before, after)}, but is fixed"
     :unexplained => "bytes in no record: {unexplained(@before)} in the first file, "
       + "{unexplained(@after)} in the second"
     :padding(field) => "stray bytes in {layout.field_name(field)}"
@@ -92,8 +93,7 @@ fn Files.describe(self, cause: Cause) -> Text {
       position = if next is some(record) { "before {place(@after, record)}" } else { "at the end" }
       "the gap {position}: {before_size.with_commas()} -> {byte_count(after_size)}"
     }
-    :moved(before, after) =>
-      "{place(@after, after)}: moved from {hex_offset(@before.nodes[before].start)}"
+    :moved(before, after) => @move(before, after)
     :copies(shape) => "equal {layout.shapes[shape].name} records are shared differently"
     :name_copies => "equal names are shared differently"
     :reordered(list) => "{place(@after, list)}: entries are in another order"
@@ -103,6 +103,10 @@ fn Files.describe(self, cause: Cause) -> Text {
 
 fn place(document: Document, node: Size) -> Text {
   "{document.path(node)} at {hex_offset(document.nodes[node].start)}"
+}
+
+fn Files.move(self, before: Size, after: Size) -> Text {
+  "{place(@after, after)}: moved from {hex_offset(@before.nodes[before].start)}"
 }
 
 // How many equal bytes are shown before the first difference in a long value.

@@ -345,3 +345,38 @@ test "a link to a record that holds only a name shows its text" {
   expect causes(layout, "060706 616200 00 01", "060707 616200 00 01")
     == `r.c at 0x2: leads to the s "b" at 0x7, not the s "ab" at 0x6`
 }
+
+const fixed_words = `gaps fill 0 stray 3; root r at 0; record r {; a: u8 -> s`
+  + `; b: u8 -> s null 0 fixed; }; record s {; t: text; }`
+
+test "a fixed record that stays is compared like any other" {
+  expect report_for(
+    fixed_words,
+    bytes_of("0208 6100 00000000 6200"),
+    bytes_of("0208 6100 00000000 6300"),
+  ) == """
+    The files have 10 and 10 bytes, and differ in 1.
+
+    Real changes: 1 byte
+      1  r.b.t at 0x8: "b" -> "c"
+
+    The files have real changes.
+
+    """
+  expect report_for(fixed_words, bytes_of("0206 6100 7879 6200"), bytes_of("0206 6100 7a7a 6200"))
+    == """
+      The files have 8 and 8 bytes, and differ in 2.
+
+      Padding: 2 bytes
+        2  stray bytes between records
+
+      The files differ only in harmless ways.
+
+      """
+}
+
+test "a fixed record at another offset is a real change" {
+  report = report_for(fixed_words, bytes_of("0204 6100 6200"), bytes_of("0205 6100 00 6200"))
+  expect report.contains("  r.b at 0x5: moved from 0x4, but is fixed\n")
+  expect report.ends_with("The files have real changes.\n")
+}
