@@ -27,18 +27,22 @@ type Search {
   content: read Content,
   ties: List<List<Tie>>,  // for each record, those with an end in it
   offsets: List<Size?>,
-  fixed: List<Span> = [],  // the roots that have an offset of their own
+  taken: List<Span> = [],  // by fixed records and roots that have an offset of their own, in order
   min_file_size: Size = 0,
   max_file_size: i128 = 1 << 56,
-  end_root: Size? = none,
+  end_root: Size? = none,  // unless it's fixed
   steps_left: Int = 0,
 }
 
-// Starts from `usual_order`, which has every record but the fixed roots, and then from the order
-// that the links' ranges suggest. Empty records are left at 0, since any offset will do for them.
+// Starts from `usual_order`, which has every record that needs a place, and then from the order
+// that the links' ranges suggest. Empty records that aren't fixed are left at 0, since any offset
+// will do for them.
 pub fn search(layout: Layout, content: Content, usual_order: [Size]) -> Placement? {
   var state = Search.new(layout, content)
-  order = state.holders_first(usual_order.filter(record => content.records[record].size() > 0))
+  order = state.holders_first(usual_order.filter(record => {
+    state.offsets[record] is none and content.records[record].size() > 0
+  }))
+
   end = state.place_near(order)
     else try state.place_near(state.holders_first(state.by_urgency(order)))
   Placement {
@@ -56,19 +60,29 @@ fn Search.new(layout: Layout, content: Content) -> Search {
   }
 
   for record, root in layout.roots {
-    if root.is_from_end {
+    if not root.is_from_end {
+      state.pin(record, root.offset)
+    } else if content.records[record].fixed_at is some(offset) {
+      state.max_file_size = offset + content.records[record].size()
+    } else {
       state.end_root = record
-      continue
     }
-
-    end: Size = root.offset + content.records[record].size()
-    state.offsets[record] = root.offset
-    state.min_file_size = max(state.min_file_size, end)
-    if end > root.offset { state.fixed.push(Span { start: root.offset, end }) }
   }
 
-  for record in 0..content.records.size { state.add_limits(record) }
+  for index, record in content.records {
+    if record.fixed_at is some(offset) and state.offsets[index] is none { state.pin(index, offset) }
+    state.add_limits(index)
+  }
+
+  state.taken.sort_by_int(span => span.start)
   state
+}
+
+fn Search.pin(edit self, record: Size, offset: Size) {
+  end: Size = offset + @content.records[record].size()
+  @offsets[record] = offset
+  @min_file_size = max(@min_file_size, end)
+  if end > offset { @taken.push(Span { start: offset, end }) }
 }
 
 fn Search.add_limits(edit self, holder: Size) {
@@ -76,7 +90,7 @@ fn Search.add_limits(edit self, holder: Size) {
   for hole in @content.holes[record.first_hole..record.end_hole] {
     match (@layout.fields[hole.field].form, hole.filling) {
       (:file_size(kind), _) => @max_file_size = min(@max_file_size, kind.highest)
-      (:link(link), :link(target)) if @content.records[target].size() > 0 => {
+      (:link(link), :link(target)) if not @content.records[target].can_be_anywhere() => {
         var tie = Tie { target, origin: none, kind: link.kind, null: link.null }
         if link.base is not :start {
           if target == holder { continue }  // Its value is the same wherever the record goes.
@@ -129,7 +143,11 @@ fn Search.by_urgency(self, order: [Size]) -> List<Size> {
     var latest_end = i128.max_value(), earliest_start = i128.min_value()
     for tie in @ties[record] {
       if tie.target != record { continue }
-      distance = tie.origin?.distance else 0
+      var distance = 0
+      if tie.origin is some(origin) {
+        distance = origin.distance + (@content.records[origin.record].fixed_at else 0)
+      }
+
       if tie.origin is some(origin) and origin.record == @end_root {
         earliest_start = max(earliest_start, distance + tie.kind.lowest)
       } else {
@@ -143,7 +161,7 @@ fn Search.by_urgency(self, order: [Size]) -> List<Size> {
   order.sorted_by(record => urgencies[record])
 }
 
-// The room before and between the roots is a last resort.
+// The room before and between the roots and fixed records is a last resort.
 fn Search.place_near(edit self, order: [Size]) -> Size? {
   @place_all(order, @min_file_size) else @place_all(order, 0)
 }
@@ -207,7 +225,7 @@ fn Search.window(self, record: Size, tie: Tie) -> Window? {
 }
 
 // Returns the first offset from `at` on that suits the records that have been placed.
-fn Search.first_fit(self, record: Size, at: Size) -> Size? {
+fn Search.first_fit(edit self, record: Size, at: Size) -> Size? {
   size = @content.records[record].size()
   var offset: i128 = at, highest = @max_file_size - size, barred = Set<i128>()
   if record == @end_root { offset = max(offset, @min_file_size - size) }
@@ -221,15 +239,20 @@ fn Search.first_fit(self, record: Size, at: Size) -> Size? {
   }
 
   alignment = @layout.shapes[@content.records[record].shape].alignment
+  var passed = 0
   while offset <= highest {
     start = Size(offset)
     if start % alignment != 0 {
       offset = start.round_up(alignment)
     } else if barred.has(offset) {
       offset += 1
-    } else if @fixed.first_where(root => root.start < start + size and start < root.end)
-        is some(root) {
-      offset = root.end
+    } else if @taken.get(@taken.partition_point(span => span.end <= start)) is some(next)
+        and next.start < start + size {
+      offset = next.end
+
+      // Passing the roots is free, but a file can have any number of fixed records.
+      passed += 1
+      if passed > @layout.roots.size { @steps_left -= 1 }
     } else {
       return start
     }

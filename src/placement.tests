@@ -1,4 +1,5 @@
 import random
+import ./arrangement { NoRoom }
 import ./normal_form { normalize }
 import ./plain_reader
 import ./samples { bytes_of, layout_of }
@@ -107,4 +108,48 @@ test "many records that only a root links to are never refused" (seed: u64) {
   file = if is_at_end { body + root } else { root + body }
   expect plain_reader.read(layout, normalize(layout_of(layout), file))
     == plain_reader.read(layout, file)
+}
+
+test "the room between fixed records is used if a link or the file's size needs it" {
+  layout = `gaps fill 0; root r at 0; record r {; far: u8 -> b(200) fixed; near: u8 -> b(1) fixed`
+    + `; a: u8 -> b(2); }; record b(n) {; v: bytes[n]; }`
+  (far, gap) = ("ff".repeat(200), "00".repeat(90))
+  expect normalize(layout_of(layout), bytes_of("640408 00 ee 000000 aaaa {gap} {far}"))
+    == bytes_of("640405 00 ee aaaa 000000 {gap} {far}")
+
+  sized = `gaps fill 0; root r at 0; record r {; size: u8 file_size; a: u16 -> s`
+    + `; b: u8 -> s fixed; }; record s {; n: u8; }`
+  room = "00".repeat(249)
+  expect normalize(layout_of(sized), bytes_of("ff fd00 fe {room} aa bb"))
+    == bytes_of("ff 0400 fe aa {room} bb")
+}
+
+test "a record goes before an empty fixed one that it can only link forward to" {
+  layout = `gaps fill 0; root r at 0; record r {; to: u8 -> s; }; record e {; }`
+    + `; record s {; to: u8 -> e from field null 0 fixed; }`
+  expect normalize(layout_of(layout), bytes_of("03 0000 02 00")) == bytes_of("01 04 000000")
+}
+
+test "nothing goes after a root at the end that's fixed" {
+  layout = `gaps fill 0; root r at end - 2; record r {; a: u8 -> s; b: u8 -> t fixed; }`
+    + `; record s {; n: u8; }; record t {; up: u8 -> r fixed; }`
+  expect normalize(layout_of(layout), bytes_of("00 aa 03 0102")) == bytes_of("aa 00 03 0002")
+}
+
+test "a file is refused sooner than have a fixed record moved" {
+  // Once the entries are sorted, the link is a byte further from its target.
+  layout = `gaps fill 0; root r at 0; record r {; e: e[2] unordered by k; }; record s {; n: u8; }`
+    + `; record e {; k: u8; to: u8 -> s from field fixed if k = 1; }`
+  file = bytes_of("02 01ff {"00".repeat(254)} aa")
+  expect normalize(layout_of(layout), file) fails NoRoom { value: 256, .. }
+  expect normalize(layout_of(layout.replace(" fixed", "")), file) == bytes_of("0102 02 aa")
+}
+
+test "many fixed records each keep a neighbor within reach, whatever order they're linked in" {
+  layout = `gaps fill 0; root r at 0; record r {; e: e[200]; }; record e {; to: u16 -> f fixed; }`
+    + `; record f {; to: u8 -> s from record; v: bytes[99]; }; record s {; n: u8; }`
+  var file = List<u8>()
+  for index in reverse 0..200 { file.put_le16(u16(400 + 101 * index)) }
+  for index in 0..200 { file.extend(bytes_of("64 {"00".repeat(99)}") + [u8(index)]) }
+  expect normalize(layout_of(layout), file) == file
 }

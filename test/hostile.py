@@ -76,6 +76,17 @@ def links_that_no_order_fits(count):
     return layout, file, (0, 2)
 
 
+def no_room_among_fixed_records(count):
+    """Once the blob has taken their room, each small record tries every fixed one's end in vain."""
+    layout = """gaps fill 0; root r at 0; record r {; n: u32; blob: u32 -> b(n); e: e[n]; }
+        record e {; s: u32 -> s; f: u32 -> f fixed; }; record b(n) {; v: u32[n]; }
+        record s {; last: u32 -> f from field fixed; }; record f {; n: u32; }"""
+    small, fixed, blob = 8 + 8 * count, 8 + 12 * count, 8 + 16 * count
+    root = words(count, blob) + rows(count, lambda k: (small + 4 * k, fixed + 4 * k))
+    links = rows(count, lambda k: [blob - 4 - (small + 4 * k)])
+    return layout, root + links + words(7) * 2 * count, (0, 0)
+
+
 NAMES = """root r at 0; record r {; n: u32; size: u32; e: e[n bytes] ORDER by name; t: bytes[size]; }
     record e {; name: u32 name in r.t; }"""
 
@@ -141,6 +152,7 @@ CASES = [
     one_list_read_with_many_counts,
     counts_that_claim_the_whole_file,
     links_that_no_order_fits,
+    no_room_among_fixed_records,
     names_in_one_long_text,
     names_in_a_text_with_no_short_period,
     names_in_a_text_with_no_end,
