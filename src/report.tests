@@ -376,7 +376,26 @@ test "a fixed record that stays is compared like any other" {
 }
 
 test "a fixed record at another offset is a real change" {
-  report = report_for(fixed_words, bytes_of("0204 6100 6200"), bytes_of("0205 6100 00 6200"))
-  expect report.contains("  r.b at 0x5: moved from 0x4, but is fixed\n")
-  expect report.ends_with("The files have real changes.\n")
+  expect report_for(fixed_words, bytes_of("0204 6100 6200"), bytes_of("0205 6100 00 6200")) == """
+    The files have 6 and 7 bytes, and differ in 4.
+
+    Real changes: 4 bytes
+      4  r.b at 0x5: moved from 0x4, but is fixed
+           1 directly, 1 in 1 changed offset, 2 in shifted data (1 record)
+
+    The files have real changes.
+
+    """
+}
+
+test "it's listed beside a change that shifted it, or one inside it" {
+  expect causes(fixed_words, "0204 6100 6200", "0205 616100 6200")
+    == `r.a.t at 0x2: "a" -> "aa", grew by 1 byte; r.b at 0x5: moved from 0x4, but is fixed`
+  expect causes(fixed_words, "0204 6100 6200", "0205 6100 00 6300")
+    == `r.b.t at 0x5: "b" -> "c"; r.b at 0x5: moved from 0x4, but is fixed`
+}
+
+test "a record that's fixed in only one file may move" {
+  expect causes(fixed_words, "0200 6100", "0303 00 6100")
+    == "r.b at 0x1: null -> a link; the gap before r.a at 0x3: 0 -> 1 byte"
 }

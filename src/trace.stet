@@ -20,6 +20,7 @@ type Tracer {
   after: read Document,
   before_fates: [Fate],
   after_fates: [Fate],
+  displaced: read Map<Size, Size>,
   trace: Trace,
   offsets: List<Offset> = [],
 
@@ -45,6 +46,7 @@ pub fn trace(before: Document, after: Document, pairing: Pairing) -> Trace {
     after,
     before_fates: pairing.before,
     after_fates: pairing.after,
+    displaced: pairing.displaced,
     starts: List.filled(after.records.size, none),
     trace: Trace { causes: pairing.causes, shifts: List.filled(after.records.size, none) },
   }
@@ -186,7 +188,14 @@ fn Tracer.arrive(edit self, slot: Slot, edit drift: Drift, list: Size?) {
 fn own_cause(fate: Fate) -> Size { fate.cause else panic("a node with no partner has a cause") }
 
 fn Tracer.move_cause(edit self, before: Size, after: Size, list: Size?) -> Size {
-  @add_cause(if list is some(node) { :reordered(node) } else { :moved(before, after) })
+  if list is some(node) { return @add_cause(:reordered(node)) }
+  @displaced.get(after) else @add_cause(:moved(before, after))
+}
+
+// Returns the cause of a fixed record's new offset, unless real changes have shifted it already.
+fn Tracer.own_displacement(self, record: Size?, shift: Shift) -> Size? {
+  if shift.real_total != 0 { return none }
+  try @displaced.get(try record)
 }
 
 // Traces the gaps before two steady records, or at the ends of the files if `next` is none.
@@ -210,7 +219,8 @@ fn Tracer.trace_gap(edit self, before: Span, after: Span, next: Size?, edit drif
 
   shift = drift.blame()
   if growth != 0 and (shift is none or max(before.size(), after.size()) >= alignment) {
-    cause = @add_cause(:resized_gap(next, before.size(), after.size()))
+    cause = @own_displacement(next, drift.shift())
+      else @add_cause(:resized_gap(next, before.size(), after.size()))
     @add_step(edit drift, cause, growth)
     @paint(after.end, cause, :direct)
     return
@@ -234,15 +244,21 @@ fn Tracer.trace_slot(
   edit drift: Drift,
   list: Size?,
 ) {
+  var own_shift = shift
   if list is none {
     record = @after.nodes[after]
     @starts[record.rank] = @here()
-    if @before.nodes[before].start != record.start {
-      @trace.shifts[record.rank] = shift.blame() else panic("a shift has a cause")
+    distance = record.start - @before.nodes[before].start
+    if @own_displacement(after, shift) is some(cause) {
+      own_shift = Shift { nearest: cause, nearest_real: cause, real_total: distance }
+    }
+
+    if distance != 0 {
+      @trace.shifts[record.rank] = own_shift.blame() else panic("a shift has a cause")
     }
   }
 
-  end_shift = @trace_fields(before, after, shift)
+  end_shift = @trace_fields(before, after, own_shift)
   @add_growth(before, after, end_shift, edit drift)
 }
 
@@ -347,7 +363,13 @@ fn Tracer.growth(self, before: Size, after: Size) -> Int {
 fn Tracer.blame_offsets(edit self, end_shift: Size?) {
   for offset in replace(edit @offsets, []) {
     shift = if @after.nodes[offset.node].part is :link(target) {
-      @link_shift(offset, target)
+      // Nothing harmless explains a link to a fixed record that's at another offset.
+      found = @link_shift(offset, target)
+      if found is some(cause) and @is_real(cause) {
+        found
+      } else {
+        @displaced.get(target) else found
+      }
     } else {
       end_shift
     }
@@ -372,7 +394,7 @@ fn Tracer.target_shift(edit self, target: Size) -> Size? {
   // An empty record that's inside another has no slot, so it hasn't been traced.
   before = @after_fates[target].partner else panic("a link with no cause has a paired target")
   if @before.nodes[before].start == @after.nodes[target].start { return none }
-  @add_cause(:moved(before, target))
+  @move_cause(before, target, none)
 }
 
 fn Tracer.add_cause(edit self, cause: Cause) -> Size { @trace.causes.add(cause) }

@@ -294,3 +294,29 @@ test "a changed link is blamed on what moved an end, or changed what lies betwee
     }
   })
 }
+
+const fixed_words = `gaps fill 0; root r at 0; record r {; a: u8 -> s; b: u8 -> s fixed`
+  + `; c: u8 -> s; }; record s {; t: text; }`
+
+test "the gap before a fixed record is part of its move, and so is what that shifts" {
+  expect letters(fixed_words, "030507 6100 6200 6300", "030709 6100 0000 6200 6300")
+    == ".DD..dddddd"
+}
+
+test "a fixed record's move gets its bytes and links, if only harmless causes shifted it" {
+  expect letters(fixed_words, "030507 6100 6200 6300", "040608 00 6100 6200 6300") == "GDGgggddgg"
+  expect letters(fixed_words, "030508 6100 626200 6300", "060308 626200 6100 6300") == "MD.dddmm.."
+  expect letters(fixed_words, "030608 616100 6200 6300", "050308 6200 616100 6300") == "DD.ddddd.."
+
+  relative = fixed_words.replace("fixed", "from field fixed")
+  expect letters(relative, "030407 6100 6200 6300", "040508 00 6100 6200 6300") == "GDGgggddgg"
+}
+
+test "a real change keeps what it shifts, even in a fixed record" {
+  expect letters(fixed_words, "030507 6100 6200 6300", "030608 616100 6200 6300") == ".CCccccccc"
+}
+
+test "an empty fixed record's move is real even if it's inside another" {
+  layout = `gaps fill 0; root r at 0; record r {; to: u8 -> e fixed; pad 2; }; record e {; }`
+  expect letters(layout, "01 0000", "02 0000") == "D.."
+}
