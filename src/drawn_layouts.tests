@@ -3,14 +3,27 @@ import random
 import ./samples { layout_of }
 
 // The text has semicolons between its lines.
-pub fn draw(edit rng: random.Rng, has_names: Bool) -> Text {
+pub fn draw(edit rng: random.Rng, has_names: Bool, has_fixed: Bool) -> Text {
   loop {
     // A key may name a field that wasn't drawn, for example.
-    text = attempt(edit rng, has_names)
+    var text = attempt(edit rng, has_names)
+    if has_fixed { text = with_fixed_links(text, edit rng) }
+    if has_fixed and not text.contains(" fixed") { continue }
     if has_names and not text.contains(" name in ") { continue }
     _ = layout_of(text) catch _ { continue }
     return text
   }
+}
+
+fn with_fixed_links(text: Str, edit rng: random.Rng) -> Text {
+  var lines = List<Text>()
+  for line in text.split(';') {
+    field = line.cut_text(" if ").0
+    word = if field.contains("->") and rng.chance(0.5) { " fixed" } else { "" }
+    lines.push("{field}{word}{line[field.size..]}")
+  }
+
+  lines.join(";")
 }
 
 // The choices are separated by bars.

@@ -1,3 +1,4 @@
+import random
 import ./arrangement { NoRoom }
 import ./samples { bytes_of, layout_of }
 
@@ -222,4 +223,35 @@ test "a root at the end keeps its offset if it's fixed" {
   layout = `gaps fill 0; root r at end - 1; record r {; a: u8 -> s; }`
     + `; record s {; n: u8; up: u8 -> r fixed; }`
   expect_normal(layout, ["0000 aa04 02"], "aa04 0000 00")
+}
+
+test "fixed records stay, and the others are packed after them in link order" (seed: u64) {
+  var rng = random.new(seed)
+  count = rng.between(1, 8)
+  layout = `gaps fill 0xff stray any; root r at 0; record r {; n: u8; e: e[n]; }`
+    + `; record e {; k: u8; n: u8; a: u8 -> s(n) if k = 0; b: u8 -> s(n) fixed if k = 1; }`
+    + `; record s(n) {; v: bytes[n]; }`
+  kinds = List.filled_by(count, _ => u8(rng.below(2)))
+  bodies = List.filled_by(count, index => List.filled(rng.below(4), u8(index)))
+  var file = [u8(count)] + List.filled(3 * count, u8(0)), wanted = copy file
+  for index in rng.sample(List.filled_by(count, index => index), Size(count)) {
+    file.grow_by(rng.below(3), 0xee)
+    entry = [kinds[index], u8(bodies[index].size), u8(file.size)]
+    file[1 + 3 * index..4 + 3 * index].copy_from(entry)
+    wanted[1 + 3 * index..4 + 3 * index].copy_from(entry)
+    if kinds[index] == 1 {
+      wanted.grow_to(file.size, 0xff)
+      wanted.extend(bodies[index])
+    }
+
+    file.extend(bodies[index])
+  }
+
+  for index, body in bodies {
+    if kinds[index] == 1 { continue }
+    wanted[3 + 3 * index] = u8(wanted.size)
+    wanted.extend(body)
+  }
+
+  expect normalize(layout_of(layout), file) == wanted
 }

@@ -41,6 +41,7 @@ type Reader {
   items: List<Item> = [],
   links: List<Place> = [],   // the roots, and then every link that isn't null
   targets: List<Size> = [],  // the item for each of those
+  fixed: Set<Size> = Set(),  // the links that say so
   definers: Map<Label, Size> = Map(),
 }
 
@@ -260,6 +261,7 @@ fn Reader.read_value(
     if number_after(form, "null") == number { return :bytes(bytes) }
     if form.contains("from field") { number += at - width }
     if form.contains("from record") { number += @items[item].start }
+    if form.ends_with(" fixed") { @fixed.add(@links.size) }
     @add_link(name, number)
   } else if word_after(form, "defines") is some(numbering) {
     label = @label(numbering, number) else return :bytes(bytes)
@@ -297,6 +299,7 @@ data Wording {
 }
 
 fn Reader.describe(self, value: Value, edit words: Wording) fails Unfit {
+  if value is :link(index) and @fixed.has(index) { words.text.add("at {@links[index].at}: ") }
   match value {
     :absent => words.text.add("absent")
     :number(number) => words.text.add("{number}")
@@ -413,4 +416,9 @@ test "a name means its text" {
   first = try read(layout, [1, 'a', 'b', 0, 'b', 0])
   expect first.meaning == "( a: name <62> t: <6162006200> )" and not first.has_late_names
   expect read(layout, [3, 'a', 'b', 0, 'b', 0]) == Reading { ..first, has_late_names: true }
+}
+
+test "a fixed link means its target's offset too" {
+  layout = `gaps fill 0; root r at 0; record r {; to: u8 -> s fixed; }; record s {; n: u8; }`
+  expect read(layout, [2, 0, 7])?.meaning == "( to: at 2: ( n: 7 ) )"
 }

@@ -10,10 +10,12 @@ import ./layout_parser
 import ./model { Symbol }
 import ./normal_form { Unexplained, normalize }
 import ./number { Kind }
+import ./pairing
 import ./plain_reader { Reading }
 import ./reader
 import ./report
 import ./samples { layout_of }
+import ./trace
 
 const package_text: [u8] = embed "../examples/package.layout"
 
@@ -41,6 +43,21 @@ fn compared(layout: Layout, old_file: [u8], new_file: [u8]) -> Comparison {
   })
 
   expect Set.of(changed).size == changed.size
+
+  // A fixed record that's at another offset is never put down to anything harmless.
+  pairs = pairing.pair(before, after)
+  traced = trace.trace(before, after, pairs)
+  for record in after.fixed {
+    partner = pairs.after[record].partner else continue
+    if not before.fixed.has(partner) { continue }
+    if before.nodes[partner].start == after.nodes[record].start { continue }
+    expect outcome.findings.any(finding => finding.cause == :displaced(partner, record))
+    expect not traced.causes.list.has(:moved(partner, record))
+    if traced.shifts[after.nodes[record].rank] is some(cause) {
+      expect traced.causes.list[cause].group() is :real
+    }
+  }
+
   outcome
 }
 
@@ -102,7 +119,7 @@ test "a changed byte is called a real change exactly when the plain reader sees 
 }
 
 // Layouts that many random files fit, with cycles, empty records and other awkward things.
-type Loose = graph | blobs | pool | labels | tagged | nested | names | tables
+type Loose = graph | blobs | pool | labels | tagged | nested | names | tables | pins | pinned_end
 
 fn Loose.text(self) -> Text {
   match self {
@@ -128,6 +145,11 @@ fn Loose.text(self) -> Text {
     :tables => `gaps fill 0 stray any; root r at 0; record r {; n: u8; e: e[n] shown by a; }`
       + `; record e {; to: u8 -> s(size); a: u8 name in r.e[k].to.t; k: u8; size: u8; }`
       + `; record s(size) pooled {; t: bytes[size]; }`
+    :pins => `gaps fill 0 stray any; root r at 0; record r {; e: e[2]; next: u8 -> r null 0; }`
+      + `; record e {; n: u8; kept: i8 -> b(n) from field fixed if n != 1; to: u8 -> b(n) if n = 1, 2; }`
+      + `; record b(n) {; v: bytes[n]; }`
+    :pinned_end => `gaps fill 0 stray any; root r at end - 2; record r {; a: u8 -> m; b: u8 -> m; }`
+      + `; record m {; up: u8 -> r null 0 fixed; next: u8 -> m null 0 fixed; }`
   }
 }
 
@@ -261,7 +283,8 @@ fn rich_file(layout: Layout, edit rng: random.Rng) -> List<u8> {
 
 test "the rules hold under drawn layouts, and a file is read exactly if it fits" (seed: u64) {
   var rng = random.new(seed)
-  layout_text = drawn_layouts.draw(edit rng, has_names: each(false, true))
+  layout_text =
+    drawn_layouts.draw(edit rng, has_names: each(false, true), has_fixed: each(false, true))
   layout = layout_of(layout_text)
   first = rich_file(layout, edit rng)
   for _ in 0..8 {
@@ -283,24 +306,36 @@ fn tiny_files(size: Size) -> List<List<u8>> {
   })
 }
 
+fn expect_tiny_files_normalized(layout_text: Str, max_size: Size) {
+  layout = layout_of(layout_text)
+  var results = Map<Text, List<u8>>()
+  for size in 1..=max_size {
+    for file in tiny_files(size) {
+      if not fits(layout, file) { continue }
+      normalized = checked_normalize(layout, layout_text, file, false) else continue
+      meaning = plain_reader.read(layout_text, file)?.meaning else panic("the file fits")
+      expect results.get_or_insert(meaning, normalized) == normalized
+    }
+  }
+
+  expect Set.of(results.values()).size == results.size
+}
+
 test "every tiny file is normalized, to bytes that only those with its meaning get" {
   layout_text = each("", "gaps fill 0; ")
     + "root r at {each("0", "end - 1")}"
     + "; record r \{; to: u8 -> m{each("", " null 0", " null 1")}; }; record m \{"
     + "; next: u8 -> m {each("null 0", "from field null 0")}"
     + "; to: u8 -> s {each("null 0", "from field null 1", "from record")}; }; record s \{; n: u8; }"
-  layout = layout_of(layout_text)
-  var results = Map<Text, List<u8>>()
-  for size in 1..=6 {
-    for file in tiny_files(size) {
-      if not fits(layout, file) { continue }
-      normalized = checked_normalize(layout, layout_text, file, false) else continue
-      meaning = (try plain_reader.read(layout_text, file)).meaning
-      expect results.get_or_insert(meaning, normalized) == normalized
-    }
-  }
+  expect_tiny_files_normalized(layout_text, 6)
+}
 
-  expect Set.of(results.values()).size == results.size
+test "so is every tiny file with fixed records" {
+  layout_text = "gaps fill 0; root r at {each("0", "end - 1")}"
+    + "; record r \{; to: u8 -> m{each("", " fixed")}; }; record m \{"
+    + "; next: u8 -> {each("m null 0", "m from field null 0 fixed", "r null 1 fixed")}"
+    + "; to: u8 -> s {each("null 0", "from record fixed")}; }; record s \{{each("", "; n: u8")}; }"
+  expect_tiny_files_normalized(layout_text, 5)
 }
 
 fn add_number(edit file: List<u8>, kind: Kind, value: Int) {
