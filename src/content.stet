@@ -57,8 +57,9 @@ data Reference { hole: Size, definer: Size }
 
 // Returns whether a record of a content has all that's meaningful in this record of a file.
 spec fn stands_for(kept: Record, bytes: [u8], document: Document, record: Int) -> Bool {
-  essence(document, record) is some((shape, wanted))
+  essence(document, record) is some((shape, wanted, offset))
     and kept.shape == shape
+    and kept.fixed_at == offset
     and kept.start <= kept.end <= bytes.size
     and bytes[kept.start..kept.end] == wanted
 }
@@ -75,7 +76,7 @@ pub spec fn Content.is_of(self, document: Document) -> Bool {
 
 pub fn of(document: Document) -> Content {
   // No record is left out or made up, and each has its values byte for byte, with zeros for the
-  // rest.
+  // rest, and its offset if that's fixed.
   claim if is_forest(document) { result.is_of(document) }
 
   var collector = Collector {
@@ -122,7 +123,7 @@ spec fn Collector.is_indexed(self) -> Bool {
 
   is_pool_right = every key, index in @pool {
     index < @queue.size
-      and essence(@document, @queue[index]) is some((shape, bytes))
+      and essence(@document, @queue[index]) is some((shape, bytes, none))
       and shape == key.shape
       and bytes == key.bytes
   }
@@ -171,9 +172,11 @@ fn Collector.add_record(edit self, node: Size) {
 
   start = @content.bytes.size
   first_hole = @content.holes.size
+  var fixed_at: Size? = none
   if @document.is_pooled(node) {
     @content.bytes.extend(@document.bytes_of(node))
   } else {
+    fixed_at = @document.fixed_at(node)
     @add_node(node, start)
   }
 
@@ -183,7 +186,7 @@ fn Collector.add_record(edit self, node: Size) {
     end: @content.bytes.size,
     first_hole,
     end_hole: @content.holes.size,
-    fixed_at: @document.fixed_at(node),
+    fixed_at,
   })
 }
 

@@ -52,20 +52,23 @@ pub spec fn stripped(file: [u8], fields: [Node]) -> [u8] {
   fields.flat_map(leaf => kept_bytes(file, leaf))
 }
 
-// The shape and the bytes that a content has to have for a record. All of a pooled one is kept.
-pub spec fn essence(document: Document, record: Int) -> (Int, [u8])? {
+// The shape, the bytes and any fixed offset that a content has to have for a record. All of a
+// pooled one is kept, and it's never fixed.
+pub spec fn essence(document: Document, record: Int) -> (Int, [u8], Int?)? {
   opaque
 
   node = try document.nodes.get(record)
   :fields(shape, _) = node.part else return none
   if (try document.layout.shapes.get(shape)).is_pooled {
-    (shape, try document.bytes.slice(node.start, node.end))
+    (shape, try document.bytes.slice(node.start, node.end), none)
   } else {
-    (shape, stripped(document.bytes, leaves(document, record)))
+    offset: Int? = if document.fixed.has(record) { node.start } else { none }
+    (shape, stripped(document.bytes, leaves(document, record)), offset)
   }
 }
 
-// For each record of one file, the other has one of the same kind with the same values.
+// For each record of one file, the other has one of the same kind with the same values. If
+// either is fixed, both are, at the same offset.
 pub spec fn has_twins_in(document: Document, other: Document) -> Bool {
   every record in document.records {
     essence(document, record) is not none

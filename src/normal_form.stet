@@ -14,7 +14,8 @@ pub fn normalize(layout: Layout, file: [u8]) -> List<u8> {
   claim if succeeds { result == arrange(layout, meaning_of(layout, file)) }
   claim if succeeds { meaning_of(layout, result) == meaning_of(layout, file) }
 
-  // No value is lost or made up, and no bytes are dropped but declared padding.
+  // No value is lost or made up, no fixed record is moved, and no bytes are dropped but declared
+  // padding.
   claim if succeeds {
     (before, after) = (reader.read(layout, file), reader.read(layout, result))
     has_twins_in(before, after)
