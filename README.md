@@ -69,6 +69,24 @@ characters and zeros, with fewer zeros than characters. A normalized object stil
 The layout refuses linked programs and libraries, whose offsets matter. It leaves an object with
 65,280 sections or more unexplained, since that keeps their count somewhere else.
 
+## Fixed records
+
+Some records have to stay where they are, as a linked program's sections do. Put `fixed` on a link to
+them, after any `from` and `null`, and before any `if`:
+
+    data: u64 -> data(size) null 0 fixed if kind != 8
+
+- A record is fixed if at least one `fixed` link leads to it. A null link fixes nothing.
+- `normalize` writes a fixed record at the offset that it had, even if it's empty. What's inside is
+  normalized as usual, and its own links fix nothing unless they say `fixed`.
+- The other records keep their usual order. They start after the last fixed record, and after the
+  roots that have an offset of their own. The room that's left holds the fill byte.
+- If a link or the file's size wouldn't fit that way, `normalize` searches around the fixed records,
+  and may refuse the file. If the root at the end is fixed, the others have to fit before it.
+- So a fixed record's offset is meaningful. If it differs, `compare` lists a real change, such as
+  `r.b at 0x5: moved from 0x4, but is fixed`.
+- The layout needs a `gaps` line, and a `fixed` link can't lead to a pooled record.
+
 ## Which cause gets a byte
 
 Where two causes both shift a byte, any choice is a convention. This one puts real changes first, so
@@ -84,6 +102,9 @@ in gapped.pkg, which adds a small gap to longer.pkg, the path still gets all tha
 - A harmless or unexplained cause keeps its own bytes. A record or entry that itself moved stays
   under its move, as do the links that changed because it moved. Those that it merely passed follow
   the rules above.
+- A fixed record's move is a real change. If real changes before the record have shifted it, they get
+  its bytes. Otherwise the move does, along with a resized gap just before it. A changed link to that
+  record always counts under a real change.
 - A real change, or a resized gap that's a cause of its own, is listed even if it gets no bytes.
 
 ## Layouts
@@ -95,7 +116,7 @@ Whatever isn't declared harmless is meaningful.
 | Declaration | Meaning |
 |-|-|
 | `endian big` | The byte order. The default is `little`. |
-| `root NAME at 0` | A record at a fixed offset. There can be several. |
+| `root NAME at 0` | A record at this offset. There can be several. |
 | `root NAME at end - 22` | A 22-byte record that ends the file. |
 | `gaps fill 0` | A run of this byte between records is padding. Add `stray 3` to allow any run of up to 3 bytes too, or `stray any`. |
 | `numbering NAME from 1 to 999` | Numbers in this range are arbitrary labels, and others are ordinary values. `to` is optional. |
@@ -114,7 +135,7 @@ stored twice, as in a string pool. A pooled record holds only numbers, arrays an
 | `a: text` | Bytes up to a zero byte. |
 | `a: text[16]` | 16 bytes, of which those after the first zero are padding. |
 | `pad 2`, `align 4` | Padding: 2 bytes, or up to a multiple of 4 from the start of the record or entry. |
-| `a: u32 -> NAME(N)` | A link to a record, with its arguments if it has parameters. Add `from field` or `from record` if it's relative to itself or to the record or entry that it's in, and then `null 0` if a value means "none". |
+| `a: u32 -> NAME(N)` | A link to a record, with its arguments if it has parameters. Add `from field` or `from record` if it's relative to itself or to the record or entry that it's in, and then `null 0` if a value means "none", and then `fixed` to keep the record in place. |
 | `a: u32 name in PATH` | An offset into a string table, as described under Names. |
 | `a: NAME` | A record inside this one. |
 | `a: NAME[N]` | A list of records, matched by position. |
@@ -166,16 +187,18 @@ files are accepted as fitting it.
   records start, how long arrays, lists and other fields of varying size are, and which conditions
   hold, are only tested.
 - The *content* that's extracted from a file has every record that was read, with each value byte for
-  byte, and zeros in place of padding, offsets, names and labels.
+  byte, and zeros in place of padding, offsets, names and labels. It has each fixed record's offset too.
+  Finding which records are fixed is only tested.
 - Two files pass as harmless exactly if they're identical, or their contents are equal and no byte is
   unexplained. If no real change is reported, each record of either file has a twin in the other, of
-  the same kind and with the same bytes once those zeros are put in. That links and references lead
-  to the right twins, or are null in both files, and that names have the same texts, is only tested.
+  the same kind and with the same bytes once those zeros are put in. A fixed record's twin is at
+  the same offset. That links and references lead to the right twins, or are null in both files, and
+  that names have the same texts, is only tested.
 - `normalize` drops no bytes between records but declared padding. It refuses a file that it could
   read only if bytes are unexplained, or if a link, a name, a label or the size doesn't fit its field
-  in the usual placement and the search finds none in which they all do. How often the search finds
-  one is only tested, as is that names always fit. If a file is accepted, so is any fully explained
-  one with the same content.
+  in the usual placement and the search finds none in which they all do. A link doesn't fit if its
+  target is fixed and would have to move. How often the search finds one is only tested, as is that
+  names always fit. If a file is accepted, so is any fully explained one with the same content.
 - The byte counts of all causes add up to the number of positions at which the files differ. Which
   cause gets a byte, and the listing of the counts, are only tested.
 - A number reads back as it was written, and a link that's encoded for an offset leads there.
@@ -188,9 +211,10 @@ files are accepted as fitting it.
 - Extracting a content stops if some record wasn't reached from a root, or has the wrong index. The
   proof that the content has every record rests on that check.
 - `normalize` reads its result back before saving it, and stops if the content has changed. Given
-  that check, it's proved that the records of the file and of the result are twins, that two results
-  are identical exactly when the contents are equal, and that normalizing a result again is never
-  refused and gives the same bytes.
+  that check, it's proved that the records of the file and of the result are twins, so that no
+  record that was found to be fixed has moved. It's also proved that two results are identical exactly
+  when the contents are equal, and that normalizing a result again is never refused and gives the
+  same bytes.
 - The texts in string tables are compared by their ranks, and both commands stop if those are wrong.
   Given that check, it's proved that two offsets have the same rank exactly when they stand for the
   same text, and that the first copy found in a table is its lowest offset with that rank. Finding
@@ -206,7 +230,8 @@ demands memory out of proportion to its size. The tests use:
 
 - A separate reader for any layout, which shares no code with the program. It judges which files fit,
   each verdict, each normalized file and each refusal, on random files under awkward and randomly
-  drawn layouts. It also judges the normalizing of all files of up to 6 small bytes under 72 layouts.
+  drawn layouts. It also judges the normalizing of all files of up to 6 small bytes under 72 layouts,
+  and of up to 5 under 48 more that try fixed links and empty records.
 - A separate writer that makes random harmless and real changes, and others whose files `normalize`
   must accept: up to 6 records with narrow links, up to 30 that only a root links to, and ids in
   fields of mixed sizes.
@@ -219,7 +244,7 @@ demands memory out of proportion to its size. The tests use:
 - Alignments at and next to each power of two up to 2^66.
 - ZIP archives that Python writes and reads back, and files of 600,000 records.
 - C and C++ objects from gcc, with and without debugging data, which have to link to the same program
-  once they're normalized.
+  once they're normalized, and a linked program with fixed sections, which has to run.
 - Files that are made to cost quadratic time or memory, on which the built program is measured.
 
 Apart from the limit on alignments, nothing bounds what a hostile *layout* can cost, as with very

@@ -29,8 +29,8 @@ def call(*command, code=0):
     return done.stdout + done.stderr
 
 
-def run(code, command, *arguments):
-    return call(os.environ["PROGRAM"], command, LAYOUT, *arguments, code=code)
+def run(code, command, *arguments, layout=LAYOUT):
+    return call(os.environ["PROGRAM"], command, layout, *arguments, code=code)
 
 
 def read(path):
@@ -58,6 +58,23 @@ for compiler, source in ("gcc", "sum.c"), ("g++", "twice.cc"):
 
 assert "header.type at 0x10" in run(2, "compare", "program", "program")
 assert "header.type at 0x10" in run(2, "normalize", "program", "--out", "new")
+
+# Under a looser layout that fixes each section, a linked program still starts once it's normalized.
+loose = re.sub(r"(-> .*?) if kind", r"\1 fixed if kind", LAYOUT.read_text())
+for strict, relaxed in [
+    ("type: u16 = 1", "type: u16"),
+    ("segments: u64 = 0", "segments: u64 -> segments(segment_count) fixed"),
+    ("segment_count: u16 = 0", "segment_count: u16"),
+]:
+    loose = loose.replace(strict, relaxed)
+loose += "record segments(count) {\nall: segment[count]\n}\nrecord segment {\nv: bytes[56]\n}\n"
+pathlib.Path("loose.layout").write_text(loose)
+
+pathlib.Path("padded").write_bytes(read("program") + bytes(100))
+run(0, "normalize", "program", "padded", "--out", "new", "--out", "other", layout="loose.layout")
+assert read("new") == read("other")
+os.chmod("new", 0o755)
+assert call("./new") == "12\n"
 
 # Renaming a source is three changes, and they get every byte.
 call("gcc", "-c", "sum.c", "sum_with_a_longer_name.c")
