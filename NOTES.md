@@ -68,7 +68,8 @@
 - `normalize` refuses a file if an entry's new position doesn't fit a reference to it, or if the
   search finds nothing. The search puts each record as early as it can. Beyond about seven records it
   tries only orders near the usual one, and then near one that has narrow links' targets closest, so
-  it can miss a way to fit narrow links.
+  it can miss a way to fit narrow links. Even with fewer, it can miss one in which a record has to
+  start late to reach past a root or a fixed record.
 - `normalize` writes nothing unless all the files can be normalized, and saves each one whole.
 - A file is refused if records overlap or aren't aligned, a label is undefined or defined twice, or a
   list entry has no bytes. An empty record needn't be aligned, and is never shared, so a plain link
