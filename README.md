@@ -177,56 +177,63 @@ leads to no table, or to no text that ends inside it.
 
 ## What's proved
 
-The proofs are about runs that finish. They take the parsed layout as given, and don't say which
-files are accepted as fitting it.
+Both commands work from a file's *content*, which is meant to be all that's left once the harmless
+choices are taken out. The proofs are about runs that finish, and take the parsed layout as given.
 
-- Reading loses no byte. Each byte of a record is in one of its fields, and a field is taken for
+- **Reading loses no byte.** Each byte of a record is in one of its fields, and a field is taken for
   padding, an offset, a name or a label only if it's declared as one. A number takes its declared
-  size, a text isn't cut short, and sorting a list keeps every entry. If no byte is called
-  unexplained, every run of bytes outside the records is one that the `gaps` line allows. Where
-  records start, how long arrays, lists and other fields of varying size are, and which conditions
-  hold, are only tested.
-- The *content* that's extracted from a file has every record that was read, with each value byte for
-  byte, and zeros in place of padding, offsets, names and labels. It has each fixed record's offset too.
-  Finding which records are fixed is only tested.
-- Two files pass as harmless exactly if they're identical, or their contents are equal and no byte is
-  unexplained. If no real change is reported, each record of either file has a twin in the other, of
-  the same kind and with the same bytes once those zeros are put in. A fixed record's twin is at
-  the same offset. That links and references lead to the right twins, or are null in both files, and
-  that names have the same texts, is only tested.
-- `normalize` drops no bytes between records but declared padding. It refuses a file that it could
-  read only if bytes are unexplained, or if a link, a name, a label or the size doesn't fit its field
-  in the usual placement and the search finds none in which they all do. A link doesn't fit if its
-  target is fixed and would have to move. How often the search finds one is only tested, as is that
-  names always fit. If a file is accepted, so is any fully explained one with the same content.
-- The byte counts of all causes add up to the number of positions at which the files differ. Which
-  cause gets a byte, and the listing of the counts, are only tested.
-- A number reads back as it was written, and a link that's encoded for an offset leads there.
-- `compare` can't write to a file. `normalize` saves only to a path that the system has said is
-  neither the layout nor an input. Another program could still rename files just after that.
-- What `normalize` saves to an output is the result for that output's own file.
+  size, a text isn't cut short, and sorting a list keeps every entry. Bytes outside the records pass
+  as padding only if the `gaps` line allows them, and `normalize` drops no others.
+- **The content keeps every value.** It has each record that was read, with its kind, its values byte
+  for byte, and its offset if it's fixed.
+- **A changed value isn't dismissed.** Two files pass as harmless exactly if they're identical, or
+  their contents are equal and no byte is unexplained. If no real change is reported, each record of
+  either file has a *twin* somewhere in the other: one with the same kind, values and fixed offset.
+- **`normalize` refuses a file that it could read for only two reasons.** Either bytes are unexplained,
+  or a link, a name, a label or the file's size doesn't fit its field in the usual placement, and the
+  search finds none that works. If it accepts a file, it accepts any fully explained one with the
+  same content.
+- **The causes' byte counts add up** to the number of positions at which the files differ.
+- **A number reads back as it was written,** and a link that's encoded for an offset leads there.
+- **Your inputs aren't overwritten.** `compare` can't write to a file. `normalize` saves only to a path
+  that the system has said is neither the layout nor an input, though another program could still
+  rename files just after that. Each output gets the result for its own file.
+
+These rules, and those in the next section, share three gaps. Each is only tested:
+
+- **That harmless differences leave the content the same.** So it isn't proved that files which differ
+  only in padding, order or numbering pass as harmless, or normalize to identical bytes.
+- **That the content has the right links, references and names.** Twins are compared without them. So
+  it isn't proved that `compare` notices a name with another text, a link that leads elsewhere, or
+  two records that swapped their values, or that `normalize` never makes such a change.
+- **That records are found where the layout says.** That covers where each starts, which kind a linked
+  record or a list entry is, whether it's fixed, which conditions hold, the lengths of fields that
+  vary in size, and which files are refused as not fitting.
 
 ## What's checked on every run
 
-- Extracting a content stops if some record wasn't reached from a root, or has the wrong index. The
-  proof that the content has every record rests on that check.
-- `normalize` reads its result back before saving it, and stops if the content has changed. Given
-  that check, it's proved that the records of the file and of the result are twins, so that no
-  record that was found to be fixed has moved. It's also proved that two results are identical exactly
-  when the contents are equal, and that normalizing a result again is never refused and gives the
-  same bytes.
-- The texts in string tables are compared by their ranks, and both commands stop if those are wrong.
-  Given that check, it's proved that two offsets have the same rank exactly when they stand for the
-  same text, and that the first copy found in a table is its lowest offset with that rank. Finding
-  each name's table, and passing the right ranks and copies on, are only tested.
-- `compare` stops if its list of real changes disagrees with the verdict, which separate code works
-  out, or if a differing byte has no cause.
+If one of these checks fails, the command stops. What's called proved here rests on the check.
+
+- Every record that was read is reached from a root. The proof that the content keeps every value
+  needs that.
+- `normalize` reads its result back before saving it, and checks that the content is the same. So it's
+  proved that:
+  - The file's records and the result's are twins, so no value is lost and no fixed record moves.
+  - Two results are identical exactly when the files' contents are equal.
+  - Normalizing a result again is never refused, and changes nothing.
+- The texts in string tables are compared by their ranks in sorted order, and both commands check
+  those ranks. So it's proved that two offsets have the same rank exactly when they stand for the same
+  text, and that the copy chosen in a table is the first with that rank. Finding each name's table,
+  and using the right rank and copy for it, are only tested.
+- `compare` checks that its list of real changes agrees with the verdict, which separate code works
+  out, and that every differing byte has a cause.
 
 ## What's only tested
 
-Parsing layouts, following links, names and labels, the order of keys, the search for a placement,
-pairing, tracing shifts and the report. So is the rule that no file crashes or hangs the command, or
-demands memory out of proportion to its size. The tests use:
+Besides the gaps above: parsing layouts, the order of keys, how often the search finds a placement,
+that names always fit, pairing, which cause gets a byte, the report, and the code that hands files to
+the proved functions and passes their answers on. So is the rule that no file crashes or hangs the
+command, or demands memory out of proportion to its size. The tests use:
 
 - A separate reader for any layout, which shares no code with the program. It judges which files fit,
   each verdict, each normalized file and each refusal, on random files under awkward and randomly
