@@ -1,9 +1,7 @@
 # Notes
 
 ## Open questions
-- Should `compare` call it a real change when a fixed record is at another offset? The ticket for
-  `fixed` speaks only of `normalize`. It's taken to be one: by rule 13 the two files can't normalize
-  alike, so calling them harmlessly different would break rule 2.
+None.
 
 ## Rules that must always hold
 1. A changed meaningful value is never dismissed as padding or placement.
