@@ -126,6 +126,22 @@ test "a mistake in the layout is reported with its line" with scenarios {
   })
 }
 
+test "a condition on a value that its field can't have is refused" with scenarios {
+  with_tool(() => {
+    write_file("a", bytes_of("ff01"))
+    write_file("b", bytes_of("ff02"))
+    never_there = `gaps fill 0 stray 3;root r at 0;record r {;k: i8;a: u8 if k = 0xff;}`
+    write_file("layout", never_there.replace(";", "\n"))
+    expect run_command("compare layout a b") == trouble("layout:5: 255 doesn't fit in i8")
+
+    write_file(
+      "layout",
+      `root r at 0;record r {;k: u8;a: u8 if k != 0, 255, 256;}`.replace(";", "\n"),
+    )
+    expect run_command("compare layout a b") == trouble("layout:4: 256 doesn't fit in u8")
+  })
+}
+
 // The file "a\0" fits this with any alignment, since its aligned record is at 0.
 fn wide_layout(alignment: Str) -> Text {
   `gaps fill 0;root r at 1;record r {;a: u8 -> s;};record s align N {;v: u8;}`
