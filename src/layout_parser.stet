@@ -245,6 +245,12 @@ fn parse_field(layout: Layout, edit line: Line, shape: Size) -> Field {
 }
 
 fn parse_condition(layout: Layout, edit line: Line, shape: Size) -> Condition? {
+  // A value that the field can't have would leave the condition always true or always false.
+  claim if succeeds and result is some(condition) and condition.subject is :field(position) {
+    layout.fields_of(shape)[position].form is :number(kind)
+      and every value in condition.values { kind.holds(value) }
+  }
+
   if not line.eat_word("if") { return none }
   subject = parse_amount(layout, edit line, shape)
   is_negated = line.eat("!=")

@@ -190,3 +190,19 @@ test "a fixed link needs gaps, and a target that isn't pooled" {
   expect mistake(layout.replace("LINK", "r fixed")) == "4: a fixed link needs a `gaps` line"
   expect mistake(layout.replace("LINK", "fixed")) == "none"
 }
+
+test "a condition takes just the values that a constant of its field's type does" {
+  kind = each(Kind.all)
+  value = each(kind.lowest, kind.highest) + each(-1, 0, 1)
+  condition = "k {each("=", "!=")} {each("V", "V, 0", "0, 1, V").replace("V", "{value}")}"
+  fields = "other: {each("i8", "u64")};k: {kind.name};a: u8"
+  expected = field_mistake("{fields.trim_suffix("u8")}{kind.name} = {value}")
+  expect (expected == "none") == kind.holds(value)
+  expect field_mistake("{fields} if {condition}") == expected
+}
+
+test "a condition on a parameter isn't checked" {
+  layout =
+    `root r at 0; record r {; k: u8; s: s(k); }; record s(k) {; n: u8; a: u8 if k = -1, 256; }`
+  expect mistake(layout) == "none"
+}
