@@ -148,7 +148,8 @@ stored twice, as in a string pool. A pooled record holds only numbers, arrays an
 `N` is a number, a parameter or an earlier plain number field. A link's arguments may also be plain
 number fields that come later in its record. A field that ends with `if kind = 1, 2` is there only if
 the earlier field or parameter `kind` has one of those values. With `if kind != 0, 8`, it's there
-only if `kind` has none of them.
+only if `kind` has none of them. A layout is refused if one of those values doesn't fit the type of
+the field that's tested. Conditions on parameters aren't checked, since a parameter has no type.
 
 The command trusts the layout. An offset or a checksum that's declared as a plain number is compared
 as one, and `normalize` won't update it. Records can't overlap.

@@ -255,9 +255,19 @@ fn parse_condition(layout: Layout, edit line: Line, shape: Size) -> Condition? {
   subject = parse_amount(layout, edit line, shape)
   is_negated = line.eat("!=")
   if not is_negated { line.need("=") }
-  var values: List<Number> = [line.integer()]
-  while line.eat(",") { values.push(line.integer()) }
-  Condition { subject, values, is_negated }
+  kind = declared_kind(layout, shape, subject)
+  var values = List<Number>()
+  loop {
+    values.push(if kind is some(known) { parse_value(edit line, known) } else { line.integer() })
+    if not line.eat(",") { return Condition { subject, values, is_negated } }
+  }
+}
+
+// Only a field has a type. A parameter takes whatever it's given.
+fn declared_kind(layout: Layout, shape: Size, amount: Amount) -> Kind? {
+  :field(position) = amount else return none
+  :number(kind) = layout.fields_of(shape)[position].form else panic("an amount is a plain number")
+  kind
 }
 
 fn parse_form(layout: Layout, edit line: Line, shape: Size) -> Form {
