@@ -31,8 +31,8 @@ None.
 - A file is refused if two entries of an unordered list have equal keys.
 - Sharing is harmless only for pooled records. For any other, it's a real change if one file shares a
   record and the other has two copies.
-- A record is fixed if a `fixed` link that isn't null leads to it. Its offset is then meaningful.
-  `compare` lists it as moved only if it's fixed in both files.
+- A record is fixed if a `fixed` link that isn't null leads to it. Its offset is then meaningful,
+  so another offset is a real change. `compare` lists that only if it's fixed in both files.
 - A layout with a `fixed` link is refused if it has no `gaps` line, or if the link's target is pooled.
 - An alignment is at most 16,777,216. Apart from that, a layout is trusted, and has no limits.
 - Bytes are compared by position, as `cmp` does. Those past the end of the shorter file all differ.
@@ -68,7 +68,8 @@ None.
   tries only orders near the usual one, and then near one that has narrow links' targets closest, so
   it can miss a way to fit narrow links. Even with fewer, it can miss one in which a record has to
   start late to reach past a root or a fixed record.
-- `normalize` writes nothing unless all the files can be normalized, and saves each one whole.
+- `normalize` writes nothing unless all the files can be normalized, and saves each one whole. Its
+  time is in proportion to the number of files. It refuses two names for one output.
 - A file is refused if records overlap or aren't aligned, a label is undefined or defined twice, or a
   list entry has no bytes. An empty record needn't be aligned, and is never shared, so a plain link
   to one is rewritten even if a `fixed` link leads to the same offset.

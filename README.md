@@ -198,7 +198,7 @@ choices are taken out. The proofs are about runs that finish, and take the parse
 - **A number reads back as it was written,** and a link that's encoded for an offset leads there.
 - **Your inputs aren't overwritten.** `compare` can't write to a file. `normalize` saves only to a path
   that the system has said is neither the layout nor an input, though another program could still
-  rename files just after that. Each output gets the result for its own file.
+  rename files after it has asked. Each output gets the result for its own file.
 
 These rules, and those in the next section, share three gaps. Each is only tested:
 
@@ -253,7 +253,8 @@ command, or demands memory out of proportion to its size. The tests use:
 - ZIP archives that Python writes and reads back, and files of 600,000 records.
 - C and C++ objects from gcc, with and without debugging data, which have to link to the same program
   once they're normalized, and a linked program with fixed sections, which has to run.
-- Files that are made to cost quadratic time or memory, on which the built program is measured.
+- Files that are made to cost quadratic time or memory, on which the built program is measured, and
+  10,000 files in one command.
 
 Apart from the limit on alignments, nothing bounds what a hostile *layout* can cost, as with very
 deep nesting.

@@ -91,8 +91,7 @@ fn normalize_files(layout_file: cli.File, files: [cli.File], outputs: [cli.File]
   // It saves only to a path that the system has said is neither the layout nor any of the files.
   claim never uses files except [files.read, io.save]
   claim before io.save(saved) {
-    io.is_same_file(saved, layout_file.path()) returned false
-      and every file in files { io.is_same_file(saved, file.path()) returned false }
+    is_apart_from(saved, layout_file) and every file in files { is_apart_from(saved, file) }
   }
 
   // Each output gets what its own file normalized to.
@@ -105,10 +104,7 @@ fn normalize_files(layout_file: cli.File, files: [cli.File], outputs: [cli.File]
   }
 
   if outputs.size != files.size { fail Trouble { message: "give one --out for each file" } }
-  for index, output in outputs {
-    check_is_not_input(output, layout_file, files)
-    check_is_new_output(output, outputs[..index])
-  }
+  check_outputs(outputs, identify_inputs(layout_file, files))
 
   layout = read_layout(layout_file)
   var results = List<List<u8>>()
@@ -121,35 +117,89 @@ fn normalize_files(layout_file: cli.File, files: [cli.File], outputs: [cli.File]
     results.push(normalize_file(layout, file))
   }
 
+  // Normalizing can take a while, and a name may have been pointed at an input since.
+  inputs = identify_inputs(layout_file, files)
+  var written = Set<Identity>()
   for index, output in outputs {
-    // Normalizing can take a while, and a name may have been pointed at an input since.
-    check_is_not_input(output, layout_file, files)
-
     // Two names for a file that didn't exist can only be told apart now that it does.
-    check_is_new_output(output, outputs[..index])
+    check_output(output, inputs, written)
     io.save(output.path(), results[index])
+    add_identity(edit written, output)
   }
 }
 
-fn check_is_not_input(output: cli.File, layout_file: cli.File, files: [cli.File]) {
+// A device and an inode, which are the same for every name and link that leads to one file.
+type Identity = (Int, Int)
+
+// It's none for a missing file.
+fn identify(path: Path) -> Identity? {
   claim if succeeds {
-    io.is_same_file(output.path(), layout_file.path()) returned false
-      and every file in files { io.is_same_file(output.path(), file.path()) returned false }
+    last io.stat(asked) returned stat
+      and identical(asked, path)
+      and result == stat.map(found => (found.device, found.inode))
   }
 
-  if is_among(output, files) or io.is_same_file(output.path(), layout_file.path()) {
+  stat = try io.stat(path)
+  (stat.device, stat.inode)
+}
+
+// Returns whether the system has said that nothing is at the path, or something other than `file`.
+spec fn is_apart_from(path: Path, file: cli.File) -> Bool {
+  any identify(one) returned here {
+    identical(one, path) and any identify(other) returned there {
+      identical(other, file.path()) and (here is none or here != there)
+    }
+  }
+}
+
+spec fn is_among(file: cli.File, identities: Set<Identity>) -> Bool {
+  any identify(path) returned found {
+    identical(path, file.path()) and if found is some(identity) { identities.has(identity) }
+  }
+}
+
+fn identify_inputs(layout_file: cli.File, files: [cli.File]) -> Set<Identity> {
+  claim if succeeds {
+    is_among(layout_file, result) and every file in files { is_among(file, result) }
+  }
+
+  var inputs = Set<Identity>()
+  add_identity(edit inputs, layout_file)
+  for done, file in files {
+    invariant is_among(layout_file, inputs)
+    invariant every index in 0..done { is_among(files[index], inputs) }
+
+    add_identity(edit inputs, file)
+  }
+
+  inputs
+}
+
+fn add_identity(edit identities: Set<Identity>, file: cli.File) {
+  if identify(file.path()) is some(identity) { identities.add(identity) }
+}
+
+fn check_output(output: cli.File, inputs: Set<Identity>, earlier: Set<Identity>) {
+  identity = identify(output.path()) else return
+  if inputs.has(identity) {
     fail Trouble { message: "{output.text()} is an input, so it won't be overwritten" }
   }
+
+  if earlier.has(identity) { fail named_twice(output) }
 }
 
-fn check_is_new_output(output: cli.File, earlier: [cli.File]) {
-  if earlier.any(other => other.text() == output.text()) or is_among(output, earlier) {
-    fail Trouble { message: "{output.text()} is named as two outputs" }
+fn named_twice(output: cli.File) -> Trouble {
+  Trouble { message: "{output.text()} is named as two outputs" }
+}
+
+fn check_outputs(outputs: [cli.File], inputs: Set<Identity>) {
+  var names = Set<Text>(), earlier = Set<Identity>()
+  for output in outputs {
+    check_output(output, inputs, earlier)
+    if names.has(output.text()) { fail named_twice(output) }
+    names.add(output.text())
+    add_identity(edit earlier, output)
   }
-}
-
-fn is_among(file: cli.File, others: [cli.File]) -> Bool {
-  others.any(other => io.is_same_file(file.path(), other.path()))
 }
 
 fn normalize_file(layout: Layout, file: cli.File) -> List<u8> {
