@@ -399,3 +399,19 @@ test "a record that's fixed in only one file may move" {
   expect causes(fixed_words, "0200 6100", "0303 00 6100")
     == "r.b at 0x1: null -> a link; the gap before r.a at 0x3: 0 -> 1 byte"
 }
+
+test "an empty record that another pushed along hasn't moved" {
+  layout = `root r at 0; record r {; n: u8; m: u8; a: u8 -> d(n); b: u8 -> d(m); }`
+    + `; record d(n) {; v: bytes[n]; }`
+  expect report_for(layout, bytes_of("00000404"), bytes_of("00020604") + "hi") == """
+    The files have 4 and 6 bytes, and differ in 4.
+
+    Real changes: 4 bytes
+      3  r.b.v at 0x4: "" -> "hi", grew by 2 bytes
+           2 directly, 1 in 1 changed offset
+      1  r.m at 0x1: 0 -> 2
+
+    The files have real changes.
+
+    """
+}
