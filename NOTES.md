@@ -44,6 +44,7 @@ None.
 - Data after a record sees the changes inside it as one, under the last that still has an effect. If
   they cancel out, it sees none.
 - An alignment gap between a relative link's ends is weighed under its cause, wherever that is.
+- Empty records at one offset have no order, so none of them has passed another, in either file.
 - An empty record that's inside another is taken to have moved whenever its offset changes.
 - When the order changes, records that kept their offsets are taken to have stayed. Of the others,
   those said to have moved are the ones with the fewest bytes in all.

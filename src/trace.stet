@@ -51,8 +51,10 @@ pub fn trace(before: Document, after: Document, pairing: Pairing) -> Trace {
     trace: Trace { causes: pairing.causes, shifts: List.filled(after.records.size, none) },
   }
 
-  (olds, old_tail) = record_slots(before, before.records)
-  (news, new_tail) = record_slots(after, with_ties_as_before(before, after, pairing.after))
+  new_order = with_ties_as_in(after, pairing.after, before, before.records)
+  old_order = with_ties_as_in(before, pairing.before, after, new_order)
+  (olds, old_tail) = record_slots(before, old_order)
+  (news, new_tail) = record_slots(after, new_order)
   var drift = Drift.new(Shift {})
   tracer.trace_slots(olds, news, edit drift, none)
   tracer.trace_gap(old_tail, new_tail, none, edit drift)
@@ -61,17 +63,19 @@ pub fn trace(before: Document, after: Document, pairing: Pairing) -> Trace {
   take tracer.trace
 }
 
-// Returns the second file's records in file order. Empty ones at one offset have no order of their
-// own, so they take that of their partners.
-fn with_ties_as_before(before: Document, after: Document, fates: [Fate]) -> List<Size> {
-  after.records.sorted_by(record => {
-    old_rank = if fates[record].partner is some(partner) {
-      before.nodes[partner].rank
-    } else {
-      before.records.size
-    }
-
-    (after.nodes[record].start, after.nodes[record].end, old_rank)
+// Empty records at one offset have no order of their own, so they take the one that their partners
+// have in `others`, which lists the other file's records. Those with no partner go last.
+fn with_ties_as_in(
+  document: Document,
+  fates: [Fate],
+  other: Document,
+  others: [Size],
+) -> List<Size> {
+  var places = List.filled(others.size, Size(0))
+  for place, record in others { places[other.nodes[record].rank] = place }
+  document.records.sorted_by(record => {
+    place = fates[record].partner.map(partner => places[other.nodes[partner].rank])
+    (document.nodes[record].start, document.nodes[record].end, place else others.size)
   })
 }
 
