@@ -415,3 +415,14 @@ test "an empty record that another pushed along hasn't moved" {
 
     """
 }
+
+test "nor has one that's inside another record, and was pushed along with it" {
+  layout = `root r at 0; record r {; e: u8 -> e; t: text; u: u8; }; record e {; }`
+  expect causes(layout, "03 6100 75", "04 616200 75") == `r.t at 0x1: "a" -> "ab", grew by 1 byte`
+}
+
+test "nor has one that kept its offset, while a link to it was pushed along" {
+  layout = `root r at 0; record r {; t: text; u: u8; e: u8 -> e from field; v: u8; }; record e {; }`
+  expect causes(layout, "616200 75 01 78", "6100 75 02 78")
+    == `r.t at 0x0: "ab" -> "a", shrank by 1 byte`
+}
