@@ -45,7 +45,8 @@ None.
   they cancel out, it sees none.
 - An alignment gap between a relative link's ends is weighed under its cause, wherever that is.
 - Empty records at one offset have no order, so none of them has passed another, in either file.
-- An empty record that's inside another is taken to have moved whenever its offset changes.
+- An empty record that's inside another, in either file, was only shifted if it went as far as the
+  start or the end of a field that it's in or next to. Otherwise it moved, if its offset changed.
 - When the order changes, records that kept their offsets are taken to have stayed. Of the others,
   those said to have moved are the ones with the fewest bytes in all.
 - Two links that swap their targets can be reported as two changed values, plus a move.

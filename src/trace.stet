@@ -23,11 +23,12 @@ type Tracer {
   displaced: read Map<Size, Size>,
   trace: Trace,
   offsets: List<Offset> = [],
+  inner: List<Size>,  // the second file's records that have no slot, in file order
 
   // A Drift sees one run, in which a resized record is one step. The ledger sees every step.
   ledger: Ledger = Ledger.new(),
   move: Size? = none,    // the innermost move that the walk is in
-  starts: List<Place?>,  // of each record that has a slot, by rank
+  starts: List<Place?>,  // of each record that has been traced, by rank
 }
 
 // A link or a file size that changed. It's blamed at the end, when its target has been traced too.
@@ -41,20 +42,22 @@ data Place { mark: Bookmark, move: Size? }
 data Slot { node: Size, gap: Span }
 
 pub fn trace(before: Document, after: Document, pairing: Pairing) -> Trace {
+  (old_inner, new_inner) = inner_in_either(before, after, pairing)
   var tracer = Tracer {
     before,
     after,
     before_fates: pairing.before,
     after_fates: pairing.after,
     displaced: pairing.displaced,
+    inner: after.records.filter(record => new_inner.has(record)),
     starts: List.filled(after.records.size, none),
     trace: Trace { causes: pairing.causes, shifts: List.filled(after.records.size, none) },
   }
 
   new_order = with_ties_as_in(after, pairing.after, before, before.records)
   old_order = with_ties_as_in(before, pairing.before, after, new_order)
-  (olds, old_tail) = record_slots(before, old_order)
-  (news, new_tail) = record_slots(after, new_order)
+  (olds, old_tail) = record_slots(before, old_order, old_inner)
+  (news, new_tail) = record_slots(after, new_order, new_inner)
   var drift = Drift.new(Shift {})
   tracer.trace_slots(olds, news, edit drift, none)
   tracer.trace_gap(old_tail, new_tail, none, edit drift)
@@ -79,12 +82,31 @@ fn with_ties_as_in(
   })
 }
 
-// Returns a file's records and its last gap. It leaves out an empty record that's inside another.
-fn record_slots(document: Document, records: [Size]) -> (List<Slot>, Span) {
+// Returns each file's empty records that are inside another record, there or in the other file.
+fn inner_in_either(before: Document, after: Document, pairing: Pairing) -> (Set<Size>, Set<Size>) {
+  (olds, news) = (find_inner(before), find_inner(after))
+  (
+    Set.of(olds + news.filter_map(record => pairing.after[record].partner)),
+    Set.of(news + olds.filter_map(record => pairing.before[record].partner)),
+  )
+}
+
+fn find_inner(document: Document) -> List<Size> {
+  var inner = List<Size>(), at: Size = 0
+  for record in document.records {
+    node = document.nodes[record]
+    if node.start < at { inner.push(record) } else { at = node.end }
+  }
+
+  inner
+}
+
+// Returns a file's records, apart from the inner ones, and its last gap.
+fn record_slots(document: Document, records: [Size], inner: Set<Size>) -> (List<Slot>, Span) {
   var slots = List<Slot>(), at: Size = 0
   for record in records {
+    if inner.has(record) { continue }
     node = document.nodes[record]
-    if node.start < at { continue }
     slots.push(Slot { node: record, gap: Span { start: at, end: node.start } })
     at = node.end
   }
@@ -248,22 +270,27 @@ fn Tracer.trace_slot(
   edit drift: Drift,
   list: Size?,
 ) {
-  var own_shift = shift
-  if list is none {
-    record = @after.nodes[after]
-    @starts[record.rank] = @here()
-    distance = record.start - @before.nodes[before].start
-    if @own_displacement(after, shift) is some(cause) {
-      own_shift = Shift { nearest: cause, nearest_real: cause, real_total: distance }
-    }
-
-    if distance != 0 {
-      @trace.shifts[record.rank] = own_shift.blame() else panic("a shift has a cause")
-    }
-  }
-
+  own_shift = if list is none { @start_record(before, after, shift) } else { shift }
   end_shift = @trace_fields(before, after, own_shift)
   @add_growth(before, after, end_shift, edit drift)
+}
+
+// Notes that the walk has come to a record. Returns what has shifted the record's own bytes.
+fn Tracer.start_record(edit self, before: Size, after: Size, shift: Shift) -> Shift {
+  record = @after.nodes[after]
+  @starts[record.rank] = @here()
+  distance = record.start - @before.nodes[before].start
+  own_shift = if @own_displacement(after, shift) is some(cause) {
+    Shift { nearest: cause, nearest_real: cause, real_total: distance }
+  } else {
+    shift
+  }
+
+  if distance != 0 {
+    @trace.shifts[record.rank] = own_shift.blame() else panic("a shift has a cause")
+  }
+
+  own_shift
 }
 
 // `shift` is why the pair don't start at the same offset, if they don't. Returns the cause for
@@ -328,11 +355,37 @@ fn Tracer.trace_fields(edit self, before: Size, after: Size, shift: Shift) -> Si
     // Padding changes size only because of a field before it.
     is_taking_up_slack = @is_plain_padding(new_field) and @growth(old_field, new_field) != 0
     start_shift = if is_taking_up_slack { Shift { nearest: drift.latest() } } else { drift.shift() }
+    @carry_inner(old_field, new_field, drift, is_at_end: false)
     end_shift = @trace_field(old_field, new_field, start_shift, holder)
     @add_growth(old_field, new_field, end_shift, edit drift)
+    @carry_inner(old_field, new_field, drift, is_at_end: true)
   }
 
   drift.blame()
+}
+
+// The walk is at one end of a field. An empty record that's in the field or touches it was only
+// shifted, if it has gone as far as that end.
+fn Tracer.carry_inner(edit self, before: Size, after: Size, drift: Drift, is_at_end: Bool) {
+  if @inner.is_empty() { return }
+
+  // Any number of empty records can be at one offset, so looking beside each would be quadratic.
+  (was, now) = (@before.nodes[before], @after.nodes[after])
+  has_traced_children =
+    now.part is :fields(_, _) | :entries(_, _) and @after_fates[after].cause is none
+  if has_traced_children or @after.nodes[now.parent].size() == 0 { return }
+
+  distance = if is_at_end { now.end - was.end } else { now.start - was.start }
+  first = @inner.partition_point(record => @after.nodes[record].start < now.start)
+  for index in first..@inner.size {
+    record = @inner[index]
+    node = @after.nodes[record]
+    if node.start > now.end { break }
+    partner = @after_fates[record].partner else continue
+    if @starts[node.rank] is none and node.start - @before.nodes[partner].start == distance {
+      _ = @start_record(partner, record, drift.shift())
+    }
+  }
 }
 
 fn Tracer.add_growth(edit self, before: Size, after: Size, end_shift: Size?, edit drift: Drift) {
@@ -395,7 +448,7 @@ fn Tracer.link_shift(edit self, offset: Offset, target: Size) -> Size? {
 fn Tracer.target_shift(edit self, target: Size) -> Size? {
   if @trace.shifts[@after.nodes[target].rank] is some(cause) { return cause }
 
-  // An empty record that's inside another has no slot, so it hasn't been traced.
+  // An empty record that's inside another hasn't been traced, unless it was only shifted.
   before = @after_fates[target].partner else panic("a link with no cause has a paired target")
   if @before.nodes[before].start == @after.nodes[target].start { return none }
   @move_cause(before, target, none)
