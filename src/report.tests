@@ -426,3 +426,31 @@ test "nor has one that kept its offset, while a link to it was pushed along" {
   expect causes(layout, "616200 75 01 78", "6100 75 02 78")
     == `r.t at 0x0: "ab" -> "a", shrank by 1 byte`
 }
+
+const four_links = `root r at 0; record r {; a: u8 -> s; b: u8 -> s; c: u8 -> s; d: u8 -> s`
+  + `; t: text; }; record s {; t: text; }`
+
+test "a link that's pointed at another shared record is one real change, shifted or not" {
+  words_after = "\0hello\0mid\0world\0"
+  first = bytes_of("0606100c") + "p{words_after}"
+  expect report_for(four_links, first, bytes_of("1006100c") + "p{words_after}") == """
+    The files have 22 and 22 bytes, and differ in 1.
+
+    Real changes: 1 byte
+      1  r.a at 0x0: leads to the s "world" at 0x10, not the s "hello" at 0x6
+
+    The files have real changes.
+
+    """
+  expect report_for(four_links, first, bytes_of("1107110d") + "pq{words_after}") == """
+    The files have 22 and 23 bytes, and differ in 21.
+
+    Real changes: 21 bytes
+      20  r.t at 0x4: "p" -> "pq", grew by 1 byte
+            2 directly, 3 in 3 changed offsets, 15 in shifted data (3 records)
+       1  r.a at 0x0: leads to the s "world" at 0x11, not the s "hello" at 0x6
+
+    The files have real changes.
+
+    """
+}
