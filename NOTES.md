@@ -22,8 +22,8 @@ None.
 12. However many names overlap in one long text, neither command hangs or needs memory out of
     proportion to the file.
 13. `normalize` never moves a fixed record.
-14. Layouts without `fixed` give the same reports and the same normalized files as they did before
-    there was such a word.
+14. Layouts without `fixed` give the same normalized files as they did before there was such a word,
+    and it makes no difference to their reports.
 
 ## Other rules
 - Bytes that no link reaches are unexplained, unless the `gaps` line allows them. Files that have any
@@ -49,7 +49,8 @@ None.
   start or the end of a field that it's in or next to. Otherwise it moved, if its offset changed.
 - When the order changes, records that kept their offsets are taken to have stayed. Of the others,
   those said to have moved are the ones with the fewest bytes in all.
-- Two links that swap their targets can be reported as two changed values, plus a move.
+- A link that's pointed at another shared record is one real change, and moves nothing. README.md says
+  how records are paired when links disagree, and what the files can't settle.
 - An entry whose key changed is reported as one removed and one added.
 - Offsets in the report are in the second file, except for what was removed, where a record moved
   from, and where a link used to lead.

@@ -87,6 +87,23 @@ them, after any `from` and `null`, and before any `if`:
   `r.b at 0x5: moved from 0x4, but is fixed`.
 - The layout needs a `gaps` line, and a `fixed` link can't lead to a pooled record.
 
+## Which record is which
+
+A record of the first file is taken to be the one that the same link leads to in the second. If links
+disagree about that, those that fit the files best decide, and the others are listed as changed.
+
+- A record is expected to be the one with the same values, apart from its links, names and labels. If
+  each file has the same number of those, they pair off in file order. Failing that, it's expected in
+  the same place beside its neighbors.
+- A link that goes against that gives way to one that doesn't. So does a link if others would pair
+  both of its records differently. In a tie, the link that's reached first decides.
+
+That has limits, where the files can't settle it. Links that nothing contradicts are believed, so if
+two links swap their targets, or a record's only link is pointed at a record that nothing else leads
+to, the report has changed values and a move, and the links' bytes count under the move. And if
+records with equal values have also passed each other, the wrong link may be listed. The exit code is
+right either way.
+
 ## Which cause gets a byte
 
 Where two causes both shift a byte, any choice is a convention. This one puts real changes first, so

@@ -3,6 +3,8 @@
 import ./cause { Cause, Causes }
 import ./document { Document, Entry, Span }
 import ./keys { Scale }
+import ./lineup { Lineup }
+import ./rivals { Rivals }
 
 // Every record has a partner or a cause. A field can have both, as one whose value changed does.
 pub data Fate { partner: Size? = none, cause: Size? = none }
@@ -24,7 +26,9 @@ type Evidence =
   | certain  // the only link to its target, or one to an equal pooled record
   | keyed    // in an entry that was matched by key
   | shared
-  | unequal_pooled
+  | out_of_place  // a target lines up with some other record
+  | disputed      // other links would pair each target differently
+  | contradicted  // both of those, or the other record has the target's values and this one hasn't
 
 // Two fields that have been paired, and the nodes that they lead to.
 data LinkPair { before: Size, after: Size, before_target: Size, after_target: Size }
@@ -39,7 +43,13 @@ type Matcher {
   scale: Scale,
   pairing: Pairing,
   links: List<Deque<LinkPair>>,
+  unequal_pooled: List<LinkPair> = [],
   references: List<LinkPair> = [],
+
+  // Links are doubted only once some have been seen to disagree.
+  is_wary: Bool = false,
+  rivals: Rivals,
+  lineup: Lineup? = none,
 }
 
 pub fn pair(before: Document, after: Document) -> Pairing {
@@ -52,16 +62,18 @@ pub fn pair(before: Document, after: Document) -> Pairing {
     classes_before: classify_pooled(before, edit classes),
     classes_after: classify_pooled(after, edit classes),
     scale: Scale.new(before, after),
-    pairing: Pairing {
-      causes: Causes.new(),
-      before: List.filled(before.nodes.size, Fate {}),
-      after: List.filled(after.nodes.size, Fate {}),
-    },
+    pairing: nothing_paired(before, after),
     links: Evidence.all.map(_ => Deque<LinkPair>()),
+    rivals: Rivals.new(before.records.size, after.records.size),
   }
 
-  for index, root in before.roots { matcher.pair_nodes(root, after.roots[index], false) }
-  while matcher.next_link() is some(link) { matcher.follow(link) }
+  matcher.follow_from_roots()
+  if matcher.pairing.causes.list.any(cause => cause is :relinked(_, _)) {
+    matcher.start_again_warily()
+    matcher.follow_from_roots()
+  }
+
+  matcher.follow_unequal_pooled()
   matcher.compare_references()
   matcher.compare_fixed_offsets()
 
@@ -69,6 +81,14 @@ pub fn pair(before: Document, after: Document) -> Pairing {
   spread_causes(before, edit pairing.before)
   spread_causes(after, edit pairing.after)
   pairing
+}
+
+fn nothing_paired(before: Document, after: Document) -> Pairing {
+  Pairing {
+    causes: Causes.new(),
+    before: List.filled(before.nodes.size, Fate {}),
+    after: List.filled(after.nodes.size, Fate {}),
+  }
 }
 
 // Returns whether more than one link leads to each node.
@@ -126,8 +146,7 @@ fn Matcher.pair_nodes(edit self, before: Size, after: Size, is_keyed: Bool) {
       @references.push(LinkPair { before, after, before_target, after_target })
     }
     (:link(before_target), :link(after_target)) => {
-      link = LinkPair { before, after, before_target, after_target }
-      @links[Int(@evidence(link, is_keyed))].push_back(link)
+      @add_link(LinkPair { before, after, before_target, after_target }, is_keyed)
     }
     (:fields(_, _), :fields(_, _)) => @pair_in_order(before, after, is_keyed)
     (:entries(_, _), :entries(_, _)) => {
@@ -184,36 +203,105 @@ fn Matcher.blame(edit self, before: Size, after: Size, cause: Cause) {
   @pairing.after[after].cause = index
 }
 
-fn Matcher.evidence(self, link: LinkPair, is_keyed: Bool) -> Evidence {
+fn Matcher.add_link(edit self, link: LinkPair, is_keyed: Bool) {
   if @after.is_pooled(link.after_target) {
-    if @has_equal_targets(link) { :certain } else { :unequal_pooled }
+    if @has_equal_targets(link) { @enqueue(link, :certain) } else { @unequal_pooled.push(link) }
   } else if not @is_shared_before[link.before_target] and not @is_shared_after[link.after_target] {
-    :certain
-  } else if is_keyed {
-    :keyed
+    @enqueue(link, :certain)
   } else {
-    :shared
+    @enqueue(link, if is_keyed { :keyed } else { :shared })
   }
+}
+
+fn Matcher.enqueue(edit self, link: LinkPair, evidence: Evidence) {
+  @links[Int(evidence)].push_back(link)
+  (before, after) = @ranks(link)
+  if evidence is not :certain { @rivals.add(before, after) }
+}
+
+fn Matcher.ranks(self, link: LinkPair) -> (Size, Size) {
+  (@before.nodes[link.before_target].rank, @after.nodes[link.after_target].rank)
 }
 
 fn Matcher.has_equal_targets(self, link: LinkPair) -> Bool {
-  @classes_before[@before.nodes[link.before_target].rank]
-    == @classes_after[@after.nodes[link.after_target].rank]
+  (before, after) = @ranks(link)
+  @classes_before[before] == @classes_after[after]
 }
 
-fn Matcher.next_link(edit self) -> LinkPair? {
-  for edit queue in @links {
-    if queue.pop_front() is some(link) { return link }
+fn Matcher.follow_from_roots(edit self) {
+  for index, root in @before.roots { @pair_nodes(root, @after.roots[index], false) }
+  @follow_queued()
+}
+
+// The link that was followed first may be the one that changed.
+fn Matcher.start_again_warily(edit self) {
+  @is_wary = true
+  @pairing = nothing_paired(@before, @after)
+  @rivals = Rivals.new(@before.records.size, @after.records.size)
+  @unequal_pooled.clear()
+  @references.clear()
+}
+
+// Pooled records have no links, so these can wait until all are known, and need no second try.
+fn Matcher.follow_unequal_pooled(edit self) {
+  links = replace(edit @unequal_pooled, [])
+  for link in links { @enqueue(link, :shared) }
+  @is_wary = links.any(link => @is_open(link) and @rival_count(link) > 0)
+  @lineup = none
+  @follow_queued()
+}
+
+fn Matcher.follow_queued(edit self) {
+  while @links.find_where(queue => not queue.is_empty()) is some(level) {
+    link = @links[level].pop_front() else panic("the queue isn't empty")
+    is_doubted = @is_wary and level != Int(Evidence.certain) and @is_open(link)
+    if is_doubted and @doubt(link) is some(evidence) and Int(evidence) > level {
+      @enqueue(link, evidence)
+    } else {
+      @follow(link)
+    }
+  }
+}
+
+fn Matcher.is_open(self, link: LinkPair) -> Bool {
+  @pairing.before[link.before_target].partner is none
+    and @pairing.after[link.after_target].partner is none
+}
+
+fn Matcher.rival_count(self, link: LinkPair) -> Int {
+  (before, after) = @ranks(link)
+  @rivals.count(before, after)
+}
+
+// The records are lined up at the first doubt, when the certain links have settled all they can.
+fn Matcher.doubt(edit self, link: LinkPair) -> Evidence? {
+  if @lineup is none {
+    @lineup = @line_up(unpaired(@before, @pairing.before), unpaired(@after, @pairing.after))
   }
 
-  none
+  objection =
+    (try @lineup).objection(@before.nodes[link.before_target], @after.nodes[link.after_target])
+  match (objection, @rival_count(link) == 2) {
+    (none, false) => none
+    (some(:other_place), false) => :out_of_place
+    (none, true) => :disputed
+    else => :contradicted
+  }
+}
+
+fn unpaired(document: Document, fates: [Fate]) -> List<Size> {
+  document.records.filter(record => fates[record].partner is none)
+}
+
+fn Matcher.line_up(self, olds: [Size], news: [Size]) -> Lineup {
+  settled = @before.records.filter_map(record => (record, try @pairing.before[record].partner))
+  lineup.of(@before, @after, settled, olds, news)
 }
 
 fn Matcher.follow(edit self, link: LinkPair) {
-  partner = @pairing.before[link.before_target].partner
-  if partner == link.after_target { return }
+  if @pairing.before[link.before_target].partner == link.after_target { return }
 
-  if partner is none and @pairing.after[link.after_target].partner is none {
+  if @is_open(link) {
     @pair_nodes(link.before_target, link.after_target, false)
   } else if @after.is_pooled(link.after_target) and @has_equal_targets(link) {
     @blame(link.before, link.after, :copies(@after.shape_of(link.after_target)))

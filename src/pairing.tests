@@ -108,3 +108,18 @@ test "entries are matched by their names' texts, wherever those are in the two t
   expect differences(layout, "00aa 01bb 6263006400", "03bb 00dd 6100626300")
     == `added r.e[name="a"], removed r.e[name="bc"], changed r.t`
 }
+
+test "the link that changed may be the one that's in a keyed entry" {
+  layout = `root r at 0; record r {; e: e[1] unordered by key; a: u8 -> s; b: u8 -> s; }`
+    + `; record e {; key: u8; to: u8 -> s; }; record s {; v: u8; }`
+  expect differences(layout, "0104 0405 aabb", "0105 0405 aabb") == "relinked r.e[key=1].to"
+}
+
+test "of equal records, the one that a link has left for good is told by its place" {
+  layout = `root r at 0; record r {; a: u8 -> s; b: u8 -> s; c: u8 -> s; }; record s {; v: u8; }`
+  expect differences(layout, "030405 aaaaaa", "040304 aaaa") == "relinked r.a"
+
+  // Here it's still there, as stray bytes.
+  expect differences(layout, "030405 aaaaaa", "040405 aaaaaa") == "relinked r.a"
+  expect differences(layout, "030405 aaaaaa", "030305 aaaaaa") == "relinked r.b"
+}

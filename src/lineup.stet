@@ -1,0 +1,170 @@
+// Guesses which records of two files are the same from their values and their places, without
+// following any link. Pairing asks for that where links disagree.
+import ./document { Document, Node }
+
+// What speaks against taking two records for the same one: one of them lines up with another
+// record, whose values are no closer to its own, or else are equal to them.
+pub type Objection = other_place | other_values
+
+pub type Lineup { before: Side, after: Side }
+
+// A file's records that have bytes, between a row for its start and one for its end.
+data Side { rows: List<Row> }
+
+// Only a record that's to be lined up has a class, which is the same for equal values. `twin` is a
+// row of the other file.
+data Row { start: Size, end: Size, shape: Size = 0, class: Size? = none, twin: Size? = none }
+
+// Where to look for a record's twin, given the last record that has one.
+type Clue = same_distance | next_record
+
+// Lines up `olds` with `news`, around the pairs of records that are `settled`.
+pub fn of(
+  before: Document,
+  after: Document,
+  settled: [(Size, Size)],
+  olds: [Size],
+  news: [Size],
+) -> Lineup {
+  var classes = Map<(Size, List<u8>), Size>()
+  var lineup = Lineup {
+    before: side_of(before, olds, edit classes),
+    after: side_of(after, news, edit classes),
+  }
+
+  lineup.join(0, 0)
+  lineup.join(lineup.before.rows.size - 1, lineup.after.rows.size - 1)
+  for (old_record, new_record) in settled {
+    old_row = lineup.before.row_of(before.nodes[old_record]) else continue
+    new_row = lineup.after.row_of(after.nodes[new_record]) else continue
+    lineup.join(old_row, new_row)
+  }
+
+  lineup.join_copies_in_order(classes.size)
+  for needs_equal_values in [true, false] {
+    for clue in Clue.all {
+      for step in [1, -1] { lineup.spread(step, clue, needs_equal_values) }
+    }
+  }
+
+  lineup
+}
+
+fn side_of(document: Document, records: [Size], edit classes: Map<(Size, List<u8>), Size>) -> Side {
+  var side = Side { rows: [Row { start: 0, end: 0 }] }
+  for record in document.records {
+    node = document.nodes[record]
+    if node.size() == 0 { continue }
+    side.rows.push(Row { start: node.start, end: node.end, shape: document.shape_of(record) })
+  }
+
+  side.rows.push(Row { start: document.bytes.size, end: document.bytes.size })
+  for record in records {
+    row = side.row_of(document.nodes[record]) else continue
+    var values = List<u8>()
+    add_values(document, record, edit values)
+    side.rows[row].class = classes.get_or_insert((side.rows[row].shape, values), classes.size)
+  }
+
+  side
+}
+
+// Links, names and labels are left out, since a harmless change can alter them.
+fn add_values(document: Document, node: Size, edit values: List<u8>) {
+  match document.nodes[node].part {
+    :value => values.extend(document.bytes_of(node))
+    :entries(_, _) => for entry in document.entries_in_order(node) {
+      add_values(document, entry, edit values)
+    }
+    else => {
+      fields = document.children(node)
+      for field in fields.start..fields.end { add_values(document, field, edit values) }
+    }
+  }
+}
+
+// An empty record has no row.
+fn Side.row_of(self, record: Node) -> Size? {
+  if record.size() == 0 { none } else { @rows.partition_point(row => row.end <= record.start) }
+}
+
+fn Lineup.join(edit self, old_row: Size, new_row: Size) {
+  @before.rows[old_row].twin = new_row
+  @after.rows[new_row].twin = old_row
+}
+
+// If both files have as many records with some values, those pair off in file order.
+fn Lineup.join_copies_in_order(edit self, class_count: Size) {
+  olds = @before.rows_by_class(class_count)
+  news = @after.rows_by_class(class_count)
+  for class, rows in olds {
+    if rows.size != news[class].size { continue }
+    for index, row in rows { @join(row, news[class][index]) }
+  }
+}
+
+fn Side.rows_by_class(self, class_count: Size) -> List<List<Size>> {
+  var by_class = List.filled(class_count, List<Size>())
+  for index, row in @rows {
+    if row.class is some(class) { by_class[class].push(index) }
+  }
+
+  by_class
+}
+
+// Goes through the first file, forward if `step` is 1 and backward if it's -1, and finds twins for
+// records from those of the records that it has passed.
+fn Lineup.spread(edit self, step: Int, clue: Clue, needs_equal_values: Bool) {
+  last = @before.rows.size - 1
+  var passed: Size = if step > 0 { 0 } else { last }
+  for count in 1..last {
+    index: Size = if step > 0 { count } else { last - count }
+    row = @before.rows[index]
+    if row.twin is none
+        and @suggest(index, passed, step, clue) is some(other)
+        and may_join(row, @after.rows[other], needs_equal_values) {
+      @join(index, other)
+    }
+
+    if @before.rows[index].twin is not none { passed = index }
+  }
+}
+
+fn Lineup.suggest(self, index: Size, passed: Size, step: Int, clue: Clue) -> Size? {
+  (row, was) = (@before.rows[index], @before.rows[passed])
+  twin = was.twin else panic("a record that has been passed has a twin")
+  if clue is :next_record {
+    return if index == passed + step { Size(twin + step) } else { none }
+  }
+
+  now = @after.rows[twin]
+  if step > 0 {
+    start = row.start + now.end - was.end
+    found = @after.rows.partition_point(other => other.end <= start)
+    if @after.rows.get(found)?.start == start { found } else { none }
+  } else {
+    end = row.end + now.start - was.start
+    found = @after.rows.partition_point(other => other.end < end)
+    if @after.rows.get(found)?.end == end { found } else { none }
+  }
+}
+
+fn may_join(was: Row, now: Row, needs_equal_values: Bool) -> Bool {
+  if was.class is none or now.class is none or now.twin is not none { return false }
+  if needs_equal_values { was.class == now.class } else { was.shape == now.shape }
+}
+
+// Both records have to be among those that were lined up.
+pub fn Lineup.objection(self, before: Node, after: Node) -> Objection? {
+  (old_row, new_row) = (try @before.row_of(before), try @after.row_of(after))
+  (was, now) = (@before.rows[old_row], @after.rows[new_row])
+  if was.twin == new_row or (was.twin is none and now.twin is none) { return none }
+
+  has_equal_twin = @after.has_equal_of(was) or @before.has_equal_of(now)
+  if has_equal_twin and was.class != now.class { :other_values } else { :other_place }
+}
+
+// The row is the other file's.
+fn Side.has_equal_of(self, row: Row) -> Bool {
+  row.twin is some(twin) and @rows[twin].class == row.class
+}
