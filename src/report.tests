@@ -454,3 +454,31 @@ test "a link that's pointed at another shared record is one real change, shifted
 
     """
 }
+
+test "a link to another copy of a pooled record takes no bytes from a real change" {
+  pooled = four_links.replace("record s", "record s pooled")
+  words_after = "\0hello\0mid\0hello\0"
+  first = bytes_of("0606100c") + "p{words_after}"
+  expect report_for(pooled, first, bytes_of("1107110d") + "pq{words_after}") == """
+    The files have 22 and 23 bytes, and differ in 20.
+
+    Real changes: 19 bytes
+      19  r.t at 0x4: "p" -> "pq", grew by 1 byte
+            2 directly, 3 in 3 changed offsets, 14 in shifted data (3 records)
+
+    Placement: 1 byte
+       1  equal s records are shared differently
+
+    The files have real changes.
+
+    """
+  expect report_for(pooled, first, bytes_of("1006100c") + "p{words_after}") == """
+    The files have 22 and 22 bytes, and differ in 1.
+
+    Placement: 1 byte
+      1  equal s records are shared differently
+
+    The files differ only in harmless ways.
+
+    """
+}
