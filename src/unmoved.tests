@@ -233,3 +233,51 @@ test "and if they're in another order, so long as their values or other links te
     expect real_changes(first, second) == [link]
   }
 }
+
+// Every copy is in use in both files, and keeps a link, so it can't be taken for one that moved.
+test "links that switch among pooled copies are all that's Placement" (seed: u64) {
+  var rng = random.new(seed)
+  for _ in 0..20 {
+    first = draw_build(true, ["a", "a", "bb"], edit rng)
+    var second = Build { ..first, note: ["", "x", "grown"][rng.below(3)] }
+    for link, target in first.links {
+      copies = first.places.filter(record => first.words[record] == first.words[target])
+      if first.links[link + 1..].has(target) { second.links[link] = try rng.choice(copies) }
+    }
+
+    expect_only_switches(first, second)
+    expect_only_switches(second, first)
+  }
+}
+
+// The switched links' own bytes are Placement, and all the rest are the note's.
+fn expect_only_switches(first: Build, second: Build) {
+  (old_file, new_file) = (first.write(), second.write())
+  switched = List
+    .filled_by(link_count, link => Int(link))
+    .count(link => first.links[link] != second.links[link] and old_file[link] != new_file[link])
+  findings = findings_for(first.layout(), old_file, new_file)
+  expect findings.all(finding => finding.cause is :changed(_, _) | :copies(_))
+  expect findings.filter(finding => finding.cause is :copies(_)).sum(row => row.bytes.total())
+    == switched
+}
+
+test "nothing moved if a link leaves a pooled copy for good, or takes up an unused one" (
+  seed: u64,
+) {
+  var rng = random.new(seed)
+  for _ in 0..20 {
+    first = draw_build(true, ["a", "a", "bb"], edit rng)
+    var second = Build { ..first, note: ["", "x", "grown"][rng.below(3)] }
+    link = second.relink(edit rng) else continue
+    if first.words[first.links[link]] != first.words[second.links[link]] { continue }
+    if rng.chance(0.5) {
+      second.places = first.places.filter(record => second.links.has(record))
+    }
+
+    (old_file, new_file) = (first.write(), second.write())
+    causes = causes_for(first.layout(), old_file, new_file)
+      + causes_for(first.layout(), new_file, old_file)
+    expect not causes.any(cause => cause is :moved(_, _))
+  }
+}
