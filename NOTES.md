@@ -49,8 +49,9 @@ None.
   start or the end of a field that it's in or next to. Otherwise it moved, if its offset changed.
 - When the order changes, records that kept their offsets are taken to have stayed. Of the others,
   those said to have moved are the ones with the fewest bytes in all.
-- A link that's pointed at another shared record is one real change, and moves nothing. README.md says
-  how records are paired when links disagree, and what the files can't settle.
+- A link that's pointed at another shared record is one real change, or Placement if that's an equal
+  pooled record, and it moves nothing. README.md says how records are paired when links disagree, and
+  what the files can't settle.
 - An entry whose key changed is reported as one removed and one added.
 - Offsets in the report are in the second file, except for what was removed, where a record moved
   from, and where a link used to lead.

@@ -97,6 +97,8 @@ disagree about that, those that fit the files best decide, and the others are li
   the same place beside its neighbors.
 - A link that goes against that gives way to one that doesn't. So does a link if others would pair
   both of its records differently. In a tie, the link that's reached first decides.
+- Equal pooled records are simply taken to be the ones that are expected, and a link that uses another
+  copy counts under "shared differently".
 
 That has limits, where the files can't settle it. Links that nothing contradicts are believed, so if
 two links swap their targets, or a record's only link is pointed at a record that nothing else leads

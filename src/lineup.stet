@@ -1,6 +1,7 @@
 // Guesses which records of two files are the same from their values and their places, without
 // following any link. Pairing asks for that where links disagree.
 import ./document { Document, Node }
+import ./number { Number }
 
 // What speaks against taking two records for the same one: one of them lines up with another
 // record, whose values are no closer to its own, or else are equal to them.
@@ -13,12 +14,23 @@ data Side { rows: List<Row> }
 
 // Only a record that's to be lined up has a class, which is the same for equal values. `twin` is a
 // row of the other file.
-data Row { start: Size, end: Size, shape: Size = 0, class: Size? = none, twin: Size? = none }
+data Row {
+  start: Size,
+  end: Size,
+  record: Size = 0,
+  shape: Size = 0,
+  class: Size? = none,
+  twin: Size? = none,
+}
+
+// The same bytes can be other values under other arguments.
+data Values { shape: Size, arguments: List<Number>, bytes: List<u8> }
 
 // Where to look for a record's twin, given the last record that has one.
 type Clue = same_distance | next_record
 
-// Lines up `olds` with `news`, around the pairs of records that are `settled`.
+// Lines up `olds` with `news`, around the pairs of records that are `settled`. The two lists may
+// have repeats.
 pub fn of(
   before: Document,
   after: Document,
@@ -26,7 +38,7 @@ pub fn of(
   olds: [Size],
   news: [Size],
 ) -> Lineup {
-  var classes = Map<(Size, List<u8>), Size>()
+  var classes = Map<Values, Size>()
   var lineup = Lineup {
     before: side_of(before, olds, edit classes),
     after: side_of(after, news, edit classes),
@@ -50,20 +62,28 @@ pub fn of(
   lineup
 }
 
-fn side_of(document: Document, records: [Size], edit classes: Map<(Size, List<u8>), Size>) -> Side {
+fn side_of(document: Document, records: [Size], edit classes: Map<Values, Size>) -> Side {
   var side = Side { rows: [Row { start: 0, end: 0 }] }
   for record in document.records {
     node = document.nodes[record]
     if node.size() == 0 { continue }
-    side.rows.push(Row { start: node.start, end: node.end, shape: document.shape_of(record) })
+    side.rows.push(Row {
+      start: node.start,
+      end: node.end,
+      record,
+      shape: document.shape_of(record),
+    })
   }
 
   side.rows.push(Row { start: document.bytes.size, end: document.bytes.size })
   for record in records {
     row = side.row_of(document.nodes[record]) else continue
-    var values = List<u8>()
-    add_values(document, record, edit values)
-    side.rows[row].class = classes.get_or_insert((side.rows[row].shape, values), classes.size)
+    if side.rows[row].class is not none { continue }
+
+    var bytes = List<u8>()
+    add_values(document, record, edit bytes)
+    values = Values { shape: side.rows[row].shape, arguments: document.arguments_of(record), bytes }
+    side.rows[row].class = classes.get_or_insert(values, classes.size)
   }
 
   side
@@ -152,6 +172,14 @@ fn Lineup.suggest(self, index: Size, passed: Size, step: Int, clue: Clue) -> Siz
 fn may_join(was: Row, now: Row, needs_equal_values: Bool) -> Bool {
   if was.class is none or now.class is none or now.twin is not none { return false }
   if needs_equal_values { was.class == now.class } else { was.shape == now.shape }
+}
+
+// Returns the records that were lined up with ones that have the same values.
+pub fn Lineup.equal_twins(self) -> List<(Size, Size)> {
+  @before.rows.filter_map(row => {
+    twin = @after.rows[try row.twin]
+    if row.class is not none and row.class == twin.class { (row.record, twin.record) } else { none }
+  })
 }
 
 // Both records have to be among those that were lined up.

@@ -23,7 +23,7 @@ pub data Pairing {
 // If a link was pointed at another record, following it first would pair the wrong two. So links
 // are followed in this order, from the best evidence that their targets are the same record.
 type Evidence =
-  | certain  // the only link to its target, or one to an equal pooled record
+  | certain  // the only link to its target
   | keyed    // in an entry that was matched by key
   | shared
   | out_of_place  // a target lines up with some other record
@@ -43,8 +43,11 @@ type Matcher {
   scale: Scale,
   pairing: Pairing,
   links: List<Deque<LinkPair>>,
-  unequal_pooled: List<LinkPair> = [],
   references: List<LinkPair> = [],
+
+  // Pooled records have no links, so those to them can wait until all are known.
+  equal_pooled: List<LinkPair> = [],
+  unequal_pooled: List<LinkPair> = [],
 
   // Links are doubted only once some have been seen to disagree.
   is_wary: Bool = false,
@@ -73,6 +76,7 @@ pub fn pair(before: Document, after: Document) -> Pairing {
     matcher.follow_from_roots()
   }
 
+  matcher.follow_equal_pooled()
   matcher.follow_unequal_pooled()
   matcher.compare_references()
   matcher.compare_fixed_offsets()
@@ -205,7 +209,7 @@ fn Matcher.blame(edit self, before: Size, after: Size, cause: Cause) {
 
 fn Matcher.add_link(edit self, link: LinkPair, is_keyed: Bool) {
   if @after.is_pooled(link.after_target) {
-    if @has_equal_targets(link) { @enqueue(link, :certain) } else { @unequal_pooled.push(link) }
+    if @has_equal_targets(link) { @equal_pooled.push(link) } else { @unequal_pooled.push(link) }
   } else if not @is_shared_before[link.before_target] and not @is_shared_after[link.after_target] {
     @enqueue(link, :certain)
   } else {
@@ -215,8 +219,12 @@ fn Matcher.add_link(edit self, link: LinkPair, is_keyed: Bool) {
 
 fn Matcher.enqueue(edit self, link: LinkPair, evidence: Evidence) {
   @links[Int(evidence)].push_back(link)
+  if evidence is not :certain { @add_suitors(link) }
+}
+
+fn Matcher.add_suitors(edit self, link: LinkPair) {
   (before, after) = @ranks(link)
-  if evidence is not :certain { @rivals.add(before, after) }
+  @rivals.add(before, after)
 }
 
 fn Matcher.ranks(self, link: LinkPair) -> (Size, Size) {
@@ -238,11 +246,28 @@ fn Matcher.start_again_warily(edit self) {
   @is_wary = true
   @pairing = nothing_paired(@before, @after)
   @rivals = Rivals.new(@before.records.size, @after.records.size)
+  @equal_pooled.clear()
   @unequal_pooled.clear()
   @references.clear()
 }
 
-// Pooled records have no links, so these can wait until all are known, and need no second try.
+// A link may use any copy, so where links disagree, the copies are paired by their places.
+fn Matcher.follow_equal_pooled(edit self) {
+  links = replace(edit @equal_pooled, [])
+  for link in links { @add_suitors(link) }
+
+  var contested = List<LinkPair>()
+  for link in links {
+    if @rival_count(link) == 0 { @follow(link) } else { contested.push(link) }
+  }
+
+  if contested.is_empty() { return }
+  olds = contested.map(link => link.before_target)
+  news = contested.map(link => link.after_target)
+  for (before, after) in @line_up(olds, news).equal_twins() { @pair_nodes(before, after, false) }
+  for link in contested { @follow(link) }
+}
+
 fn Matcher.follow_unequal_pooled(edit self) {
   links = replace(edit @unequal_pooled, [])
   for link in links { @enqueue(link, :shared) }

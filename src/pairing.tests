@@ -123,3 +123,9 @@ test "of equal records, the one that a link has left for good is told by its pla
   expect differences(layout, "030405 aaaaaa", "040405 aaaaaa") == "relinked r.a"
   expect differences(layout, "030405 aaaaaa", "030305 aaaaaa") == "relinked r.b"
 }
+
+test "pooled records with the same bytes but other arguments aren't copies" {
+  layout = `root r at 0; record r {; a: u8 -> s(0, 1); b: u8 -> s(0, 1); c: u8 -> s(1, 0)`
+    + `; d: u8 -> s(1, 0); }; record s(n, m) pooled {; x: bytes[n]; y: bytes[m]; }`
+  expect differences(layout, "04040506 aaaaaa", "05060404 aaaaaa") == "copies(1)"
+}
