@@ -95,16 +95,18 @@ disagree about that, those that fit the files best decide, and the others are li
 - A record is expected to be the one with the same values, apart from its links, names and labels. If
   each file has the same number of those, they pair off in file order. Failing that, it's expected in
   the same place beside its neighbors.
-- A link that goes against that gives way to one that doesn't. So does a link if others would pair
-  both of its records differently. In a tie, the link that's reached first decides.
+- A link gives way if it goes against those values, or else against the other links to its records, or
+  else against that place. In a tie, the link that's reached first decides.
 - Equal pooled records are simply taken to be the ones that are expected, and a link that uses another
   copy counts under "shared differently".
 
-That has limits, where the files can't settle it. Links that nothing contradicts are believed, so if
-two links swap their targets, or a record's only link is pointed at a record that nothing else leads
-to, the report has changed values and a move, and the links' bytes count under the move. And if
-records with equal values have also passed each other, the wrong link may be listed. The exit code is
-right either way.
+That has two limits, where the files can't settle it. The exit code is right either way.
+
+- Links that no other link contradicts are believed. So if two links swap their targets, or a record's
+  only link is pointed at a record that nothing else leads to, the report has a move and any changed
+  values, and the links' bytes count under the move.
+- If records with equal values have also come, gone or passed each other, one may be taken for
+  another. Then the wrong links are listed, and a changed link's bytes may count under a move or a gap.
 
 ## Which cause gets a byte
 

@@ -19,6 +19,7 @@ data Row {
   end: Size,
   record: Size = 0,
   shape: Size = 0,
+  is_pooled: Bool = false,
   class: Size? = none,
   twin: Size? = none,
 }
@@ -67,12 +68,8 @@ fn side_of(document: Document, records: [Size], edit classes: Map<Values, Size>)
   for record in document.records {
     node = document.nodes[record]
     if node.size() == 0 { continue }
-    side.rows.push(Row {
-      start: node.start,
-      end: node.end,
-      record,
-      shape: document.shape_of(record),
-    })
+    (shape, is_pooled) = (document.shape_of(record), document.is_pooled(record))
+    side.rows.push(Row { start: node.start, end: node.end, record, shape, is_pooled })
   }
 
   side.rows.push(Row { start: document.bytes.size, end: document.bytes.size })
@@ -142,7 +139,9 @@ fn Lineup.spread(edit self, step: Int, clue: Clue, needs_equal_values: Bool) {
     row = @before.rows[index]
     if row.twin is none
         and @suggest(index, passed, step, clue) is some(other)
-        and may_join(row, @after.rows[other], needs_equal_values) {
+        and may_join(row, @after.rows[other], needs_equal_values)
+        and not @before.starts_run(index, step)
+        and not @after.starts_run(other, step) {
       @join(index, other)
     }
 
@@ -167,6 +166,14 @@ fn Lineup.suggest(self, index: Size, passed: Size, step: Int, clue: Clue) -> Siz
     found = @after.rows.partition_point(other => other.end < end)
     if @after.rows.get(found)?.end == end { found } else { none }
   }
+}
+
+// Returns whether a pooled record has an equal one next, with no twin. If one of the two was taken
+// out, the other may have slid into its place, so it's left to the links to say which. They can
+// overrule the lineup for other records anyway.
+fn Side.starts_run(self, index: Size, step: Int) -> Bool {
+  (row, next) = (@rows[index], @rows[index + step])
+  row.is_pooled and next.twin is none and next.class == row.class
 }
 
 fn may_join(was: Row, now: Row, needs_equal_values: Bool) -> Bool {

@@ -4,7 +4,7 @@ import ./cause { Cause, Causes }
 import ./document { Document, Entry, Span }
 import ./keys { Scale }
 import ./lineup { Lineup }
-import ./rivals { Rivals }
+import ./votes { Support, Votes }
 
 // Every record has a partner or a cause. A field can have both, as one whose value changed does.
 pub data Fate { partner: Size? = none, cause: Size? = none }
@@ -26,9 +26,16 @@ type Evidence =
   | certain  // the only link to its target
   | keyed    // in an entry that was matched by key
   | shared
-  | out_of_place  // a target lines up with some other record
-  | disputed      // other links would pair each target differently
-  | contradicted  // both of those, or the other record has the target's values and this one hasn't
+
+// A link that's in doubt waits in a later queue. Each doubt outweighs all those above it.
+table Doubt    | weight: Size {
+  other_place  | 1  // A target lines up with some other record.
+  outvoted     | 2
+  disputed     | 4
+  other_values | 8  // That record has the target's values, and the link's other target hasn't.
+}
+
+const queue_count = Evidence.all.size + Doubt.all.sum(doubt => doubt.weight)
 
 // Two fields that have been paired, and the nodes that they lead to.
 data LinkPair { before: Size, after: Size, before_target: Size, after_target: Size }
@@ -51,7 +58,7 @@ type Matcher {
 
   // Links are doubted only once some have been seen to disagree.
   is_wary: Bool = false,
-  rivals: Rivals,
+  votes: Votes,
   lineup: Lineup? = none,
 }
 
@@ -66,8 +73,8 @@ pub fn pair(before: Document, after: Document) -> Pairing {
     classes_after: classify_pooled(after, edit classes),
     scale: Scale.new(before, after),
     pairing: nothing_paired(before, after),
-    links: Evidence.all.map(_ => Deque<LinkPair>()),
-    rivals: Rivals.new(before.records.size, after.records.size),
+    links: List.filled_by(queue_count, _ => Deque<LinkPair>()),
+    votes: Votes.new(before.records.size, after.records.size),
   }
 
   matcher.follow_from_roots()
@@ -213,18 +220,23 @@ fn Matcher.add_link(edit self, link: LinkPair, is_keyed: Bool) {
   } else if not @is_shared_before[link.before_target] and not @is_shared_after[link.after_target] {
     @enqueue(link, :certain)
   } else {
+    if @is_wary { @vote(link) }
     @enqueue(link, if is_keyed { :keyed } else { :shared })
   }
 }
 
 fn Matcher.enqueue(edit self, link: LinkPair, evidence: Evidence) {
   @links[Int(evidence)].push_back(link)
-  if evidence is not :certain { @add_suitors(link) }
 }
 
-fn Matcher.add_suitors(edit self, link: LinkPair) {
+fn Matcher.vote(edit self, link: LinkPair) {
   (before, after) = @ranks(link)
-  @rivals.add(before, after)
+  @votes.add(before, after)
+}
+
+fn Matcher.support(self, link: LinkPair) -> Support {
+  (before, after) = @ranks(link)
+  @votes.support(before, after)
 }
 
 fn Matcher.ranks(self, link: LinkPair) -> (Size, Size) {
@@ -245,7 +257,6 @@ fn Matcher.follow_from_roots(edit self) {
 fn Matcher.start_again_warily(edit self) {
   @is_wary = true
   @pairing = nothing_paired(@before, @after)
-  @rivals = Rivals.new(@before.records.size, @after.records.size)
   @equal_pooled.clear()
   @unequal_pooled.clear()
   @references.clear()
@@ -254,24 +265,28 @@ fn Matcher.start_again_warily(edit self) {
 // A link may use any copy, so where links disagree, the copies are paired by their places.
 fn Matcher.follow_equal_pooled(edit self) {
   links = replace(edit @equal_pooled, [])
-  for link in links { @add_suitors(link) }
+  for link in links { @vote(link) }
 
   var contested = List<LinkPair>()
   for link in links {
-    if @rival_count(link) == 0 { @follow(link) } else { contested.push(link) }
+    if @support(link).is_unanimous() { @follow(link) } else { contested.push(link) }
   }
 
   if contested.is_empty() { return }
   olds = contested.map(link => link.before_target)
   news = contested.map(link => link.after_target)
   for (before, after) in @line_up(olds, news).equal_twins() { @pair_nodes(before, after, false) }
-  for link in contested { @follow(link) }
+  for link in contested.sorted_by(link => -@support(link).links) { @follow(link) }
 }
 
 fn Matcher.follow_unequal_pooled(edit self) {
   links = replace(edit @unequal_pooled, [])
-  for link in links { @enqueue(link, :shared) }
-  @is_wary = links.any(link => @is_open(link) and @rival_count(link) > 0)
+  for link in links {
+    @vote(link)
+    @enqueue(link, :shared)
+  }
+
+  @is_wary = links.any(link => @is_open(link) and not @support(link).is_unanimous())
   @lineup = none
   @follow_queued()
 }
@@ -280,11 +295,9 @@ fn Matcher.follow_queued(edit self) {
   while @links.find_where(queue => not queue.is_empty()) is some(level) {
     link = @links[level].pop_front() else panic("the queue isn't empty")
     is_doubted = @is_wary and level != Int(Evidence.certain) and @is_open(link)
-    if is_doubted and @doubt(link) is some(evidence) and Int(evidence) > level {
-      @enqueue(link, evidence)
-    } else {
-      @follow(link)
-    }
+    doubt = if is_doubted { @doubt(link) } else { 0 }
+    later = Int(Evidence.shared) + doubt
+    if doubt > 0 and later > level { @links[later].push_back(link) } else { @follow(link) }
   }
 }
 
@@ -293,25 +306,21 @@ fn Matcher.is_open(self, link: LinkPair) -> Bool {
     and @pairing.after[link.after_target].partner is none
 }
 
-fn Matcher.rival_count(self, link: LinkPair) -> Int {
-  (before, after) = @ranks(link)
-  @rivals.count(before, after)
-}
-
-// The records are lined up at the first doubt, when the certain links have settled all they can.
-fn Matcher.doubt(edit self, link: LinkPair) -> Evidence? {
+// Returns the weight of the doubts about a link. The records are lined up when it's first asked
+// for, as the certain links have then settled all that they can.
+fn Matcher.doubt(edit self, link: LinkPair) -> Size {
   if @lineup is none {
     @lineup = @line_up(unpaired(@before, @pairing.before), unpaired(@after, @pairing.after))
   }
 
-  objection =
-    (try @lineup).objection(@before.nodes[link.before_target], @after.nodes[link.after_target])
-  match (objection, @rival_count(link) == 2) {
-    (none, false) => none
-    (some(:other_place), false) => :out_of_place
-    (none, true) => :disputed
-    else => :contradicted
-  }
+  objection = @lineup?.objection(@before.nodes[link.before_target], @after.nodes[link.after_target])
+  support = @support(link)
+  var weight: Size = 0
+  if objection is some(:other_place) { weight += Doubt.other_place.weight }
+  if support.is_outvoted() { weight += Doubt.outvoted.weight }
+  if support.is_disputed() { weight += Doubt.disputed.weight }
+  if objection is some(:other_values) { weight += Doubt.other_values.weight }
+  weight
 }
 
 fn unpaired(document: Document, fates: [Fate]) -> List<Size> {

@@ -129,3 +129,15 @@ test "pooled records with the same bytes but other arguments aren't copies" {
     + `; d: u8 -> s(1, 0); }; record s(n, m) pooled {; x: bytes[n]; y: bytes[m]; }`
   expect differences(layout, "04040506 aaaaaa", "05060404 aaaaaa") == "copies(1)"
 }
+
+test "if one of two equal neighbors was taken out, most links say which is left" {
+  layout = `root r at 0; record r {; a: u8 -> s; b: u8 -> s; c: u8 -> s; }; record s {; v: u8; }`
+  (name, first) = each(("a", "030404"), ("b", "040304"), ("c", "040403"), ("a", "040303"))
+  expect differences(layout, "{first} aaaa", "030303 aa") == "relinked r.{name}"
+  expect differences(layout, "030303 aa", "{first} aaaa") == "relinked r.{name}"
+}
+
+test "equal records that stayed in place are told apart, before their own links are seen" {
+  layout = `root r at 0; record r {; a: u8 -> s; b: u8 -> s; }; record s {; next: u8 -> s; }`
+  expect differences(layout, "0502 04040305", "0402 04040305") == "relinked r.a"
+}

@@ -482,3 +482,10 @@ test "a link to another copy of a pooled record takes no bytes from a real chang
 
     """
 }
+
+test "when a copy is merged into its neighbor, the links that stayed count under a real change" {
+  pooled = four_links.replace("record s", "record s pooled")
+  first = bytes_of(each("06080808", "08080806")) + "p\0a\0a\0"
+  expect report_for(pooled, first, bytes_of("07070707") + "pq\0a\0")
+    .contains("3 in 3 changed offsets")
+}
