@@ -217,6 +217,7 @@ choices are taken out. The proofs are about runs that finish, and take the parse
   same content.
 - **The causes' byte counts add up** to the number of positions at which the files differ.
 - **A number reads back as it was written,** and a link that's encoded for an offset leads there.
+- **A condition's values fit the field that it tests,** as each condition is parsed.
 - **Your inputs aren't overwritten.** `compare` can't write to a file. `normalize` saves only to a path
   that the system has said is neither the layout nor an input, though another program could still
   rename files after it has asked. Each output gets the result for its own file.
@@ -252,7 +253,7 @@ If one of these checks fails, the command stops. What's called proved here rests
 
 ## What's only tested
 
-Besides the gaps above: parsing layouts, the order of keys, how often the search finds a placement,
+Besides the gaps above: the rest of parsing layouts, the order of keys, how often the search finds a placement,
 that names always fit, pairing, which cause gets a byte, the report, and the code that hands files to
 the proved functions and passes their answers on. So is the rule that no file crashes or hangs the
 command, or demands memory out of proportion to its size. The tests use:
@@ -270,6 +271,8 @@ command, or demands memory out of proportion to its size. The tests use:
   that it can have affected.
 - Drawn pairs with gaps, moves and alignment, in which a plain model of the convention above says
   which cause gets shifted data and changed offsets.
+- Drawn pairs in which a link changes, links switch among pooled copies, or records grow from nothing,
+  where the report has to list just what the writer changed.
 - Alignments at and next to each power of two up to 2^66.
 - ZIP archives that Python writes and reads back, and files of 600,000 records.
 - C and C++ objects from gcc, with and without debugging data, which have to link to the same program

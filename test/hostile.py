@@ -87,6 +87,31 @@ def no_room_among_fixed_records(count):
     return layout, root + links + words(7) * 2 * count, (0, 0)
 
 
+def a_ring_whose_links_all_disagree(count):
+    """The records are equal and shared, and the root's links lead to others of them."""
+    layout = """root r at 0; record r {; n: u32; e: e[n]; }; record e {; s: u32 -> s; }
+        record s {; next: u32 -> s; v: u32; }"""
+    first = 4 + 4 * count
+    ring = rows(count, lambda k: (first + 8 * ((k + 1) % count), 7))
+    links = [rows(count, lambda k: [first + 8 * (k * step % count)]) for step in (1, 3)]
+    return layout, [words(count) + row + ring for row in links], (1, 0)
+
+
+def links_that_switch_between_two_long_copies(count):
+    layout = """root r at 0; record r {; n: u32; e: e[n]; }
+        record e {; s: u32 -> s; }; record s pooled {; t: text; }"""
+    links = [rows(count, lambda k: [4 + 4 * count + 10 * count * (k % n == 0)]) for n in (2, 3)]
+    return layout, [words(count) + row + long_text(count) * 2 for row in links], (0, 0)
+
+
+def empty_records_inside_and_beside_another(count):
+    layout = """root r at 0; record r {; n: u32; e: e[n]; }
+        record e {; inside: u32 -> z; beside: u32 -> z; v: u64; }; record z {; v: bytes[0]; }"""
+    end = 4 + 16 * count
+    files = [words(count) + words(at, end, 7, 7) * count for at in (1, end)]
+    return layout, files, (0, 0)
+
+
 NAMES = """root r at 0; record r {; n: u32; size: u32; e: e[n bytes] ORDER by name; t: bytes[size]; }
     record e {; name: u32 name in r.t; }"""
 
@@ -153,6 +178,9 @@ CASES = [
     counts_that_claim_the_whole_file,
     links_that_no_order_fits,
     no_room_among_fixed_records,
+    a_ring_whose_links_all_disagree,
+    links_that_switch_between_two_long_copies,
+    empty_records_inside_and_beside_another,
     names_in_one_long_text,
     names_in_a_text_with_no_short_period,
     names_in_a_text_with_no_end,
