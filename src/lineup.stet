@@ -3,9 +3,10 @@
 import ./document { Document, Node }
 import ./number { Number }
 
-// What speaks against taking two records for the same one: one of them lines up with another
-// record, whose values are no closer to its own, or else are equal to them.
-pub type Objection = other_place | other_values
+// What speaks against taking two records for the same one.
+pub type Objection =
+  | other_place   // One of them lines up with some other record.
+  | other_values  // That record has its values too, while these two differ.
 
 pub type Lineup { before: Side, after: Side }
 
@@ -184,8 +185,7 @@ fn may_join(was: Row, now: Row, needs_equal_values: Bool) -> Bool {
 // Returns the records that were lined up with ones that have the same values.
 pub fn Lineup.equal_twins(self) -> List<(Size, Size)> {
   @before.rows.filter_map(row => {
-    twin = @after.rows[try row.twin]
-    if row.class is not none and row.class == twin.class { (row.record, twin.record) } else { none }
+    if row.is_equal_to_twin(@after) { (row.record, @after.rows[try row.twin].record) } else { none }
   })
 }
 
@@ -195,11 +195,10 @@ pub fn Lineup.objection(self, before: Node, after: Node) -> Objection? {
   (was, now) = (@before.rows[old_row], @after.rows[new_row])
   if was.twin == new_row or (was.twin is none and now.twin is none) { return none }
 
-  has_equal_twin = @after.has_equal_of(was) or @before.has_equal_of(now)
+  has_equal_twin = was.is_equal_to_twin(@after) or now.is_equal_to_twin(@before)
   if has_equal_twin and was.class != now.class { :other_values } else { :other_place }
 }
 
-// The row is the other file's.
-fn Side.has_equal_of(self, row: Row) -> Bool {
-  row.twin is some(twin) and @rows[twin].class == row.class
+fn Row.is_equal_to_twin(self, other: Side) -> Bool {
+  @class is not none and @twin is some(twin) and other.rows[twin].class == @class
 }

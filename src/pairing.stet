@@ -28,11 +28,12 @@ type Evidence =
   | shared
 
 // A link that's in doubt waits in a later queue. Each doubt outweighs all those above it.
+// lineup.stet and votes.stet say what they mean.
 table Doubt    | weight: Size {
-  other_place  | 1  // A target lines up with some other record.
+  other_place  | 1
   outvoted     | 2
   disputed     | 4
-  other_values | 8  // That record has the target's values, and the link's other target hasn't.
+  other_values | 8
 }
 
 const queue_count = Evidence.all.size + Doubt.all.sum(doubt => doubt.weight)
@@ -83,8 +84,7 @@ pub fn pair(before: Document, after: Document) -> Pairing {
     matcher.follow_from_roots()
   }
 
-  matcher.follow_equal_pooled()
-  matcher.follow_unequal_pooled()
+  matcher.follow_pooled()
   matcher.compare_references()
   matcher.compare_fixed_offsets()
 
@@ -262,33 +262,36 @@ fn Matcher.start_again_warily(edit self) {
   @references.clear()
 }
 
-// A link may use any copy, so where links disagree, the copies are paired by their places.
-fn Matcher.follow_equal_pooled(edit self) {
-  links = replace(edit @equal_pooled, [])
-  for link in links { @vote(link) }
+// Equal records are paired first, and then those whose values changed.
+fn Matcher.follow_pooled(edit self) {
+  (equal, unequal) = (replace(edit @equal_pooled, []), replace(edit @unequal_pooled, []))
+  for link in equal { @vote(link) }
 
   var contested = List<LinkPair>()
-  for link in links {
+  for link in equal {
     if @support(link).is_unanimous() { @follow(link) } else { contested.push(link) }
   }
 
-  if contested.is_empty() { return }
-  olds = contested.map(link => link.before_target)
-  news = contested.map(link => link.after_target)
-  for (before, after) in @line_up(olds, news).equal_twins() { @pair_nodes(before, after, false) }
-  for link in contested.sorted_by(link => -@support(link).links) { @follow(link) }
-}
+  for link in unequal { @vote(link) }
+  if not contested.is_empty() { @pair_copies(contested) }
 
-fn Matcher.follow_unequal_pooled(edit self) {
-  links = replace(edit @unequal_pooled, [])
-  for link in links {
-    @vote(link)
-    @enqueue(link, :shared)
-  }
-
-  @is_wary = links.any(link => @is_open(link) and not @support(link).is_unanimous())
+  for link in unequal { @enqueue(link, :shared) }
+  @is_wary = unequal.any(link => @is_open(link) and not @support(link).is_unanimous())
   @lineup = none
   @follow_queued()
+}
+
+// A link may use any copy, so where links disagree, places say which is which if they can.
+fn Matcher.pair_copies(edit self, links: [LinkPair]) {
+  (olds, news) = (links.map(link => link.before_target), links.map(link => link.after_target))
+  for (before, after) in @line_up(olds, news).equal_twins() { @pair_nodes(before, after, false) }
+
+  best_first = links.sorted_by(link => {
+    support = @support(link)
+    (support.is_disputed(), -support.links)
+  })
+
+  for link in best_first { @follow(link) }
 }
 
 fn Matcher.follow_queued(edit self) {

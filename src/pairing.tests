@@ -141,3 +141,9 @@ test "equal records that stayed in place are told apart, before their own links 
   layout = `root r at 0; record r {; a: u8 -> s; b: u8 -> s; }; record s {; next: u8 -> s; }`
   expect differences(layout, "0502 04040305", "0402 04040305") == "relinked r.a"
 }
+
+test "a link may switch to the next copy of a pooled record as the old one is changed" {
+  layout =
+    `root r at 0; record r {; a: u8 -> s; b: u8 -> s; c: u8 -> s; }; record s pooled {; t: text; }`
+  expect differences(layout, "030305 6100 6100", "060306 616200 6100") == "copies(1), changed r.b.t"
+}
