@@ -90,6 +90,8 @@ test "normalize won't overwrite an input or its own output" with scenarios {
         == trouble("{input} is an input, so it won't be overwritten")
     }
 
+    expect run_command("normalize layout a a b --out ./b --out x --out y")
+      == trouble("./b is an input, so it won't be overwritten")
     expect run_command("normalize layout a b -o a2") == trouble("give one --out for each file")
     expect run_command("normalize layout a b -o a2 -o a2") == trouble("a2 is named as two outputs")
     expect read_file_bytes("a2") is none
