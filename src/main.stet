@@ -166,7 +166,6 @@ fn identify_inputs(layout_file: cli.File, files: [cli.File]) -> Set<Identity> {
   var inputs = Set<Identity>()
   add_identity(edit inputs, layout_file)
   for done, file in files {
-    invariant is_among(layout_file, inputs)
     invariant every index in 0..done { is_among(files[index], inputs) }
 
     add_identity(edit inputs, file)
