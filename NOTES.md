@@ -1,7 +1,8 @@
 # Notes
 
 ## Open questions
-None.
+- Is rule 14 still what you mean? It used to say that layouts without `fixed` keep their reports too.
+  Mending the false moves changes some of those, so it now freezes only their normalized files.
 
 ## Rules that must always hold
 1. A changed meaningful value is never dismissed as padding or placement.

@@ -217,7 +217,8 @@ choices are taken out. The proofs are about runs that finish, and take the parse
   same content.
 - **The causes' byte counts add up** to the number of positions at which the files differ.
 - **A number reads back as it was written,** and a link that's encoded for an offset leads there.
-- **A condition's values fit the field that it tests,** as each condition is parsed.
+- **A condition on a field is parsed only if its values fit that field.** That all the values which
+  fit are allowed is only tested.
 - **Your inputs aren't overwritten.** `compare` can't write to a file. `normalize` saves only to a path
   that the system has said is neither the layout nor an input, though another program could still
   rename files after it has asked. Each output gets the result for its own file.
@@ -253,10 +254,10 @@ If one of these checks fails, the command stops. What's called proved here rests
 
 ## What's only tested
 
-Besides the gaps above: the rest of parsing layouts, the order of keys, how often the search finds a placement,
-that names always fit, pairing, which cause gets a byte, the report, and the code that hands files to
-the proved functions and passes their answers on. So is the rule that no file crashes or hangs the
-command, or demands memory out of proportion to its size. The tests use:
+Besides the gaps above: the rest of parsing layouts, the order of keys, how often the search finds a
+placement, that names always fit, pairing, which cause gets a byte, the report, and the code that
+hands files to the proved functions and passes their answers on. So is the rule that no file crashes
+or hangs the command, or demands memory out of proportion to its size. The tests use:
 
 - A separate reader for any layout, which shares no code with the program. It judges which files fit,
   each verdict, each normalized file and each refusal, on random files under awkward and randomly
