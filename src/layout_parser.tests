@@ -1,6 +1,8 @@
+import ./samples { lines_of }
+
 // Returns the mistake in a layout whose lines are separated by semicolons.
 fn mistake(text: Str) -> Text {
-  _ = parse(text.replace(";", "\n")) catch e { return "{e.line else 0}: {e.message}" }
+  _ = parse(lines_of(text)) catch e { return "{e.line else 0}: {e.message}" }
   "none"
 }
 

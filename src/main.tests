@@ -1,7 +1,7 @@
 // These tests run the real main on a simulated machine.
 import server/scenarios { CommandResult, check_all_or_nothing, check_concurrent, run_command }
 import server/scenarios { read_file_bytes, write_file }
-import ./samples { bytes_of }
+import ./samples { bytes_of, lines_of }
 
 const pair_layout = """
   gaps fill 0 stray 1
@@ -23,6 +23,8 @@ fn with_tool(scene: fn()) {
     scene()
   })
 }
+
+fn write_layout(text: Str) { write_file("layout", lines_of(text)) }
 
 fn trouble(message: Str) -> CommandResult {
   CommandResult { exit_code: 2, stderr: "unequal: {message}\n" }
@@ -55,9 +57,33 @@ test "compare's exit code says what it found" with scenarios {
   })
 }
 
+test "unexplained bytes leave compare undecided, and stop normalize" with scenarios {
+  with_tool(() => {
+    write_layout(`root r at 0; record r {; v: u8; }`)
+    write_file("a", "axy")
+    write_file("b", "axz")
+    expect run_command("compare layout a b") == CommandResult {
+      exit_code: 3,
+      stdout: """
+        The files have 3 and 3 bytes, and differ in 1.
+
+        Unexplained: 1 byte
+          1  bytes in no record: 2 from 0x1 in the first file, 2 from 0x1 in the second
+
+        No real change was found, but the layout doesn't explain every byte.
+
+        """,
+    }
+
+    expect run_command("normalize layout a --out new")
+      == trouble("a: the layout doesn't explain 2 bytes at 0x1")
+    expect read_file_bytes("new") is none
+  })
+}
+
 test "compare lists an eleventh cause only with --all" with scenarios {
   with_tool(() => {
-    write_file("layout", "root r at 0\nrecord r \{\ne: e[11]\n}\nrecord e \{\nv: u8\n}")
+    write_layout(`root r at 0; record r {; e: e[11]; }; record e {; v: u8; }`)
     write_file("a", [u8(0); 11])
     write_file("b", [u8(1); 11])
     expect not run_command("compare layout a b").stdout.contains("r.e[10].v")
@@ -71,6 +97,23 @@ test "normalize rewrites both files, and leaves the originals" with scenarios {
     expect read_file_bytes("a2") == bytes_of("0204 6100 6200")
     expect read_file_bytes("b2") == bytes_of("0204 6100 6200")
     expect read_file_bytes("a") == bytes_of("0402 6200 6100")
+  })
+}
+
+test "normalize merges pooled copies and drops stray bytes before a root at the end"
+    with scenarios {
+  with_tool(() => {
+    write_layout(
+      `endian big; gaps fill 0 stray 1; root r at end - 6`
+        + `; record r {; a: u16 -> s; b: u16 -> s; c: u16 -> s; }; record s pooled {; t: text; }`
+    )
+    wanted = bytes_of("6100 6200 0000 0002 0000")
+    write_file("a", bytes_of("6200 6100 78 6100 0002 0000 0005"))
+    write_file("wanted", wanted)
+    expect run_command("normalize layout a --out new") == CommandResult {}
+    expect read_file_bytes("new") == wanted
+    expect run_command("compare layout wanted new")
+      == CommandResult { stdout: "The files are identical.\n" }
   })
 }
 
@@ -112,7 +155,7 @@ test "nothing is written if one file can't be normalized" with scenarios {
     // Once c's two words are merged, the only place for them is the offset that means null.
     strict =
       pair_layout.replace("gaps fill 0 stray 1", "").replace("record word", "record word pooled")
-    write_file("layout", strict.replace("first: u8 -> word", "first: u8 -> word null 2"))
+    write_layout(strict.replace("first: u8 -> word", "first: u8 -> word null 2"))
     write_file("c", bytes_of("0402 6100 6100"))
     expect run_command(command)
       == trouble("c: in the standard arrangement, pair.first can't hold 2")
@@ -122,7 +165,7 @@ test "nothing is written if one file can't be normalized" with scenarios {
 
 test "a mistake in the layout is reported with its line" with scenarios {
   with_tool(() => {
-    write_file("layout", "\nendian middle\n")
+    write_layout("\nendian middle\n")
     expect run_command("normalize layout a -o a2")
       == trouble("layout:2: expected `little` or `big`")
   })
@@ -132,36 +175,33 @@ test "a condition on a value that its field can't have is refused" with scenario
   with_tool(() => {
     write_file("a", bytes_of("ff01"))
     write_file("b", bytes_of("ff02"))
-    never_there = `gaps fill 0 stray 3;root r at 0;record r {;k: i8;a: u8 if k = 0xff;}`
-    write_file("layout", never_there.replace(";", "\n"))
+    write_layout(`gaps fill 0 stray 3; root r at 0; record r {; k: i8; a: u8 if k = 0xff; }`)
     expect run_command("compare layout a b") == trouble("layout:5: 255 doesn't fit in i8")
 
-    write_file(
-      "layout",
-      `root r at 0;record r {;k: u8;a: u8 if k != 0, 255, 256;}`.replace(";", "\n"),
-    )
+    write_layout(`root r at 0; record r {; k: u8; a: u8 if k != 0, 255, 256; }`)
     expect run_command("compare layout a b") == trouble("layout:4: 256 doesn't fit in u8")
   })
 }
 
 // The file "a\0" fits this with any alignment, since its aligned record is at 0.
 fn wide_layout(alignment: Str) -> Text {
-  `gaps fill 0;root r at 1;record r {;a: u8 -> s;};record s align N {;v: u8;}`
-    .replace("N", alignment)
-    .replace(";", "\n")
+  `gaps fill 0;root r at 1;record r {;a: u8 -> s;};record s align N {;v: u8;}`.replace(
+    "N",
+    alignment,
+  )
 }
 
 test "both commands refuse a huge alignment, and accept the largest" with scenarios {
   with_tool(() => {
     write_file("a", "a\0")
-    write_file("layout", wide_layout("0x100000000000000"))
+    write_layout(wide_layout("0x100000000000000"))
     for command in ["normalize layout a --out new", "compare layout a a"] {
       expect run_command(command) == trouble("layout:6: an alignment is at most 16,777,216")
     }
 
     expect read_file_bytes("new") is none
 
-    write_file("layout", wide_layout("16777216"))
+    write_layout(wide_layout("16777216"))
     expect run_command("compare layout a a").exit_code == 0
     expect run_command("normalize layout a --out new") == CommandResult {}
     expect read_file_bytes("new") == bytes_of("6100")
@@ -182,7 +222,7 @@ const two_tables = `root r at 0;record r {;a: u8 name in r.tables[which].data.co
 
 test "which copy of a name a file uses is harmless, and normalize takes the first" with scenarios {
   with_tool(() => {
-    write_file("layout", two_tables.replace(";", "\n"))
+    write_layout(two_tables)
     write_file("a", bytes_of("0005 01 0702 090f") + "x\0rela.text\0text\0")
     write_file("b", bytes_of("000a 01 0702 090f") + "x\0rela.text\0text\0")
     expect run_command("compare layout a b") == CommandResult {

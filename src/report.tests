@@ -85,6 +85,37 @@ test "causes in lists" {
     == "r.e[k=12] at 0x4: added; r.e[k=11] at 0x4: removed"
 }
 
+test "stray padding and other numbers each have their own heading" {
+  layout = `numbering n from 1; root r at 0; record r {; all: e[2]; }`
+    + `; record e {; id: u8 defines n; to: u8 refers n; pad 1; }`
+  expect report_for(layout, bytes_of("010200 020100"), bytes_of("090778 070900")) == """
+    The files have 6 and 6 bytes, and differ in 5.
+
+    Padding: 1 byte
+      1  stray bytes in e.pad
+
+    Numbering: 4 bytes
+      4  other n numbers
+
+    The files differ only in harmless ways.
+
+    """
+}
+
+test "an entry whose key changed is one added and one removed" {
+  layout = `root r at 0; record r {; all: e[2] unordered by k; }; record e {; k: u8; v: u8; }`
+  expect report_for(layout, bytes_of("0161 0262"), bytes_of("0161 0362")) == """
+    The files have 4 and 4 bytes, and differ in 1.
+
+    Real changes: 1 byte
+      1  r.all[k=3] at 0x2: added
+      0  r.all[k=2] at 0x2: removed
+
+    The files have real changes.
+
+    """
+}
+
 test "a field that comes or goes with its record's kind" {
   layout =
     `root r at 0; record r {; k: u8; p: p if k = 1; t: text if k = 2; }; record p {; v: u8; }`
@@ -112,6 +143,29 @@ test "only the ten largest causes of a kind are listed, unless all are asked for
   expect report_for(layout, before, after)
     .contains("0x9: 0 -> 1\n   2  and 2 more, which --all lists\n")
   expect report_for(layout, before, after, true).contains("r.e[11].v at 0xb: 0 -> 1\n\n")
+}
+
+test "the causes that aren't listed are added up in one row" {
+  layout = `root r at 0; record r {; all: e[12]; }; record e {; v: u8; }`
+  expect report_for(layout, "a".repeat(12), "b".repeat(12)) == """
+    The files have 12 and 12 bytes, and differ in 12.
+
+    Real changes: 12 bytes
+       1  r.all[0].v at 0x0: 97 -> 98
+       1  r.all[1].v at 0x1: 97 -> 98
+       1  r.all[2].v at 0x2: 97 -> 98
+       1  r.all[3].v at 0x3: 97 -> 98
+       1  r.all[4].v at 0x4: 97 -> 98
+       1  r.all[5].v at 0x5: 97 -> 98
+       1  r.all[6].v at 0x6: 97 -> 98
+       1  r.all[7].v at 0x7: 97 -> 98
+       1  r.all[8].v at 0x8: 97 -> 98
+       1  r.all[9].v at 0x9: 97 -> 98
+       2  and 2 more, which --all lists
+
+    The files have real changes.
+
+    """
 }
 
 // Returns the report for two files of words. The root's fields are separated by semicolons.
@@ -381,6 +435,21 @@ test "a fixed record at another offset is a real change" {
 
     Real changes: 4 bytes
       4  r.b at 0x5: moved from 0x4, but is fixed
+           1 directly, 1 in 1 changed offset, 2 in shifted data (1 record)
+
+    The files have real changes.
+
+    """
+}
+
+test "a fixed record's move gets the fill bytes that were put in before it" {
+  layout = `gaps fill 0; root r at 0; record r {; a: u8 -> s; b: u8 -> s fixed; }`
+    + `; record s {; t: text; }`
+  expect report_for(layout, bytes_of("0204 6100 6200"), bytes_of("0206 6100 0000 6200")) == """
+    The files have 6 and 8 bytes, and differ in 4.
+
+    Real changes: 4 bytes
+      4  r.b at 0x6: moved from 0x4, but is fixed
            1 directly, 1 in 1 changed offset, 2 in shifted data (1 record)
 
     The files have real changes.

@@ -3,8 +3,10 @@ import codec
 import ./layout { Layout }
 import ./layout_parser
 
-// Semicolons separate the lines.
-pub fn layout_of(text: Str) -> Layout { layout_parser.parse(text.replace(";", "\n")) }
+// Tests write a layout with semicolons between its lines.
+pub fn lines_of(text: Str) -> Text { text.replace(";", "\n") }
+
+pub fn layout_of(text: Str) -> Layout { layout_parser.parse(lines_of(text)) }
 
 // The bytes are in hexadecimal, and spaces are ignored.
 pub fn bytes_of(hex: Str) -> List<u8> {
