@@ -53,6 +53,9 @@ pub data KeyPart {
 
 pub KeyPart is Ordered
 
+// A node of the first of two files, and one of the second.
+pub data NodePair { before: Size, after: Size }
+
 pub data Span { start: Size, end: Size }
 
 // A linked record's parent is the first link that reached it, and a root is its own parent.
@@ -96,6 +99,8 @@ pub fn Document.shape_of(self, node: Size) -> Size {
   :fields(shape, _) = @nodes[node].part else panic("the node is a record or an entry")
   shape
 }
+
+pub fn Document.rank_of(self, record: Size) -> Size { @nodes[record].rank }
 
 pub fn Document.is_pooled(self, record: Size) -> Bool {
   @layout.shapes[@shape_of(record)].is_pooled

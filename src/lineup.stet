@@ -1,6 +1,6 @@
 // Guesses which records of two files are the same from their values and their places, without
 // following any link. Pairing asks for that where links disagree.
-import ./document { Document, Node }
+import ./document { Document, NodePair }
 import ./number { Number }
 
 // What speaks against taking two records for the same one.
@@ -11,10 +11,10 @@ pub type Objection =
 pub type Lineup { before: Side, after: Side }
 
 // A file's records that have bytes, between a row for its start and one for its end.
-data Side { rows: List<Row> }
+data Side { document: read Document, rows: List<Row> }
 
-// Only a record that's to be lined up has a class, which is the same for equal values. `twin` is a
-// row of the other file.
+// Only a record that's to be lined up has a class, which is the same for equal values. `opposite`
+// is the row of the other file that it's lined up with.
 data Row {
   start: Size,
   end: Size,
@@ -22,13 +22,13 @@ data Row {
   shape: Size = 0,
   is_pooled: Bool = false,
   class: Size? = none,
-  twin: Size? = none,
+  opposite: Size? = none,
 }
 
 // The same bytes can be other values under other arguments.
 data Values { shape: Size, arguments: List<Number>, bytes: List<u8> }
 
-// Where to look for a record's twin, given the last record that has one.
+// Where to look for a record's opposite, given the last record that has one.
 type Clue = same_distance | next_record
 
 // Lines up `olds` with `news`, around the pairs of records that are `settled`. The two lists may
@@ -36,10 +36,12 @@ type Clue = same_distance | next_record
 pub fn of(
   before: Document,
   after: Document,
-  settled: [(Size, Size)],
+  settled: [NodePair],
   olds: [Size],
   news: [Size],
 ) -> Lineup {
+  from before, after
+
   var classes = Map<Values, Size>()
   var lineup = Lineup {
     before: side_of(before, olds, edit classes),
@@ -48,9 +50,9 @@ pub fn of(
 
   lineup.join(0, 0)
   lineup.join(lineup.before.rows.size - 1, lineup.after.rows.size - 1)
-  for (old_record, new_record) in settled {
-    old_row = lineup.before.row_of(before.nodes[old_record]) else continue
-    new_row = lineup.after.row_of(after.nodes[new_record]) else continue
+  for records in settled {
+    old_row = lineup.before.row_of(records.before) else continue
+    new_row = lineup.after.row_of(records.after) else continue
     lineup.join(old_row, new_row)
   }
 
@@ -65,7 +67,9 @@ pub fn of(
 }
 
 fn side_of(document: Document, records: [Size], edit classes: Map<Values, Size>) -> Side {
-  var side = Side { rows: [Row { start: 0, end: 0 }] }
+  from document
+
+  var side = Side { document, rows: [Row { start: 0, end: 0 }] }
   for record in document.records {
     node = document.nodes[record]
     if node.size() == 0 { continue }
@@ -75,7 +79,7 @@ fn side_of(document: Document, records: [Size], edit classes: Map<Values, Size>)
 
   side.rows.push(Row { start: document.bytes.size, end: document.bytes.size })
   for record in records {
-    row = side.row_of(document.nodes[record]) else continue
+    row = side.row_of(record) else continue
     if side.rows[row].class is not none { continue }
 
     var bytes = List<u8>()
@@ -102,13 +106,14 @@ fn add_values(document: Document, node: Size, edit values: List<u8>) {
 }
 
 // An empty record has no row.
-fn Side.row_of(self, record: Node) -> Size? {
-  if record.size() == 0 { none } else { @rows.partition_point(row => row.end <= record.start) }
+fn Side.row_of(self, record: Size) -> Size? {
+  node = @document.nodes[record]
+  if node.size() == 0 { none } else { @rows.partition_point(row => row.end <= node.start) }
 }
 
 fn Lineup.join(edit self, old_row: Size, new_row: Size) {
-  @before.rows[old_row].twin = new_row
-  @after.rows[new_row].twin = old_row
+  @before.rows[old_row].opposite = new_row
+  @after.rows[new_row].opposite = old_row
 }
 
 // If both files have as many records with some values, those pair off in file order.
@@ -130,15 +135,15 @@ fn Side.rows_by_class(self, class_count: Size) -> List<List<Size>> {
   by_class
 }
 
-// Goes through the first file, forward if `step` is 1 and backward if it's -1, and finds twins for
-// records from those of the records that it has passed.
+// Goes through the first file, forward if `step` is 1 and backward if it's -1, and finds the
+// records' opposites from those of the records that it has passed.
 fn Lineup.spread(edit self, step: Int, clue: Clue, needs_equal_values: Bool) {
   last = @before.rows.size - 1
   var passed: Size = if step > 0 { 0 } else { last }
   for count in 1..last {
     index: Size = if step > 0 { count } else { last - count }
     row = @before.rows[index]
-    if row.twin is none
+    if row.opposite is none
         and @suggest(index, passed, step, clue) is some(other)
         and may_join(row, @after.rows[other], needs_equal_values)
         and not @before.starts_run(index, step)
@@ -146,18 +151,18 @@ fn Lineup.spread(edit self, step: Int, clue: Clue, needs_equal_values: Bool) {
       @join(index, other)
     }
 
-    if @before.rows[index].twin is not none { passed = index }
+    if @before.rows[index].opposite is not none { passed = index }
   }
 }
 
 fn Lineup.suggest(self, index: Size, passed: Size, step: Int, clue: Clue) -> Size? {
   (row, was) = (@before.rows[index], @before.rows[passed])
-  twin = was.twin else panic("a record that has been passed has a twin")
+  opposite = was.opposite else panic("a record that has been passed has an opposite")
   if clue is :next_record {
-    return if index == passed + step { Size(twin + step) } else { none }
+    return if index == passed + step { Size(opposite + step) } else { none }
   }
 
-  now = @after.rows[twin]
+  now = @after.rows[opposite]
   if step > 0 {
     start = row.start + now.end - was.end
     found = @after.rows.partition_point(other => other.end <= start)
@@ -169,36 +174,37 @@ fn Lineup.suggest(self, index: Size, passed: Size, step: Int, clue: Clue) -> Siz
   }
 }
 
-// Returns whether a pooled record has an equal one next, with no twin. If one of the two was taken
-// out, the other may have slid into its place, so it's left to the links to say which. They can
-// overrule the lineup for other records anyway.
+// Returns whether a pooled record has an equal one next, with no opposite. If one of the two was
+// taken out, the other may have slid into its place, so it's left to the links to say which. They
+// can overrule the lineup for other records anyway.
 fn Side.starts_run(self, index: Size, step: Int) -> Bool {
   (row, next) = (@rows[index], @rows[index + step])
-  row.is_pooled and next.twin is none and next.class == row.class
+  row.is_pooled and next.opposite is none and next.class == row.class
 }
 
 fn may_join(was: Row, now: Row, needs_equal_values: Bool) -> Bool {
-  if was.class is none or now.class is none or now.twin is not none { return false }
+  if was.class is none or now.class is none or now.opposite is not none { return false }
   if needs_equal_values { was.class == now.class } else { was.shape == now.shape }
 }
 
 // Returns the records that were lined up with ones that have the same values.
-pub fn Lineup.equal_twins(self) -> List<(Size, Size)> {
+pub fn Lineup.equal_pairs(self) -> List<NodePair> {
   @before.rows.filter_map(row => {
-    if row.is_equal_to_twin(@after) { (row.record, @after.rows[try row.twin].record) } else { none }
+    if not row.is_equal_to_opposite(@after) { return none }
+    NodePair { before: row.record, after: @after.rows[try row.opposite].record }
   })
 }
 
 // Both records have to be among those that were lined up.
-pub fn Lineup.objection(self, before: Node, after: Node) -> Objection? {
-  (old_row, new_row) = (try @before.row_of(before), try @after.row_of(after))
+pub fn Lineup.objection(self, records: NodePair) -> Objection? {
+  (old_row, new_row) = (try @before.row_of(records.before), try @after.row_of(records.after))
   (was, now) = (@before.rows[old_row], @after.rows[new_row])
-  if was.twin == new_row or (was.twin is none and now.twin is none) { return none }
+  if was.opposite == new_row or (was.opposite is none and now.opposite is none) { return none }
 
-  has_equal_twin = was.is_equal_to_twin(@after) or now.is_equal_to_twin(@before)
-  if has_equal_twin and was.class != now.class { :other_values } else { :other_place }
+  has_equal_opposite = was.is_equal_to_opposite(@after) or now.is_equal_to_opposite(@before)
+  if has_equal_opposite and was.class != now.class { :other_values } else { :other_place }
 }
 
-fn Row.is_equal_to_twin(self, other: Side) -> Bool {
-  @class is not none and @twin is some(twin) and other.rows[twin].class == @class
+fn Row.is_equal_to_opposite(self, other: Side) -> Bool {
+  @class is not none and @opposite is some(opposite) and other.rows[opposite].class == @class
 }

@@ -1,7 +1,7 @@
 // Pairs the nodes of two files by following links from the roots, and finds what differs in each
 // pair apart from its position, unless that's fixed.
 import ./cause { Cause, Causes }
-import ./document { Document, Entry, Span }
+import ./document { Document, Entry, NodePair, Span }
 import ./keys { Scale }
 import ./lineup { Lineup }
 import ./votes { Support, Votes }
@@ -39,7 +39,7 @@ table Doubt    | weight: Size {
 const queue_count = Evidence.all.size + Doubt.all.sum(doubt => doubt.weight)
 
 // Two fields that have been paired, and the nodes that they lead to.
-data LinkPair { before: Size, after: Size, before_target: Size, after_target: Size }
+data LinkPair { fields: NodePair, targets: NodePair }
 
 type Matcher {
   before: read Document,
@@ -75,7 +75,7 @@ pub fn pair(before: Document, after: Document) -> Pairing {
     scale: Scale.new(before, after),
     pairing: nothing_paired(before, after),
     links: List.filled_by(queue_count, _ => Deque<LinkPair>()),
-    votes: Votes.new(before.records.size, after.records.size),
+    votes: Votes.new(before, after),
   }
 
   matcher.follow_from_roots()
@@ -128,55 +128,61 @@ fn classify_pooled(document: Document, edit classes: Map<[u8], Size>) -> List<Si
   by_rank
 }
 
-fn Matcher.pair_nodes(edit self, before: Size, after: Size, is_keyed: Bool) {
+fn Matcher.pair_nodes(edit self, nodes: NodePair, is_keyed: Bool) {
+  NodePair { before, after } = nodes
   @pairing.before[before].partner = after
   @pairing.after[after].partner = before
   match (@before.nodes[before].part, @after.nodes[after].part) {
     (:value, :value) => if @before.bytes_of(before) != @after.bytes_of(after) {
-      @blame(before, after, :changed(before, after))
+      @blame(nodes, :changed(before, after))
     }
     (:padding, :padding) => {
       // Padding only changes size because of a change before it, which will be blamed instead.
       is_same_size = @before.nodes[before].size() == @after.nodes[after].size()
       if is_same_size and @before.bytes_of(before) != @after.bytes_of(after) {
-        @blame(before, after, :padding(@after.field_index(after)))
+        @blame(nodes, :padding(@after.field_index(after)))
       }
     }
     (:absent, :padding) | (:padding, :absent)
         if @after.field_of(after).form is :padding(:after_text(_)) => {
       // It comes or goes as part of its text, which is the node before.
-      @blame(before, after, :changed(before - 1, after - 1))
+      @blame(nodes, :changed(before - 1, after - 1))
     }
     (:absent, :absent) | (:file_size, :file_size) => {}
     (:name(_), :name(_)) => {
       difference = @scale.glossary.first_difference(@before.name_at(before), @after.name_at(after))
-      if difference is some(at) { @blame(before, after, :renamed(before, after, at)) }
+      if difference is some(at) { @blame(nodes, :renamed(before, after, at)) }
     }
-    (:id, :id) => @compare_labels(before, after)
+    (:id, :id) => @compare_labels(nodes)
     (:reference(before_target), :reference(after_target)) => {
-      @references.push(LinkPair { before, after, before_target, after_target })
+      targets = NodePair { before: before_target, after: after_target }
+      @references.push(LinkPair { fields: nodes, targets })
     }
     (:link(before_target), :link(after_target)) => {
-      @add_link(LinkPair { before, after, before_target, after_target }, is_keyed)
+      targets = NodePair { before: before_target, after: after_target }
+      @add_link(LinkPair { fields: nodes, targets }, is_keyed)
     }
-    (:fields(_, _), :fields(_, _)) => @pair_in_order(before, after, is_keyed)
+    (:fields(_, _), :fields(_, _)) => @pair_in_order(nodes, is_keyed)
     (:entries(_, _), :entries(_, _)) => {
       lists = (@before.sorted_lists.get(before), @after.sorted_lists.get(after))
       if lists is (some(before_entries), some(after_entries)) {
         @pair_by_key(before_entries, after_entries)
       } else {
-        @pair_in_order(before, after, is_keyed)
+        @pair_in_order(nodes, is_keyed)
       }
     }
-    else => @blame(before, after, :changed(before, after))
+    else => @blame(nodes, :changed(before, after))
   }
 }
 
-fn Matcher.pair_in_order(edit self, before: Size, after: Size, is_keyed: Bool) {
-  olds = @before.children(before)
-  news = @after.children(after)
+fn Matcher.pair_in_order(edit self, parents: NodePair, is_keyed: Bool) {
+  olds = @before.children(parents.before)
+  news = @after.children(parents.after)
   common = min(olds.size(), news.size())
-  for i in 0..common { @pair_nodes(olds.start + i, news.start + i, is_keyed) }
+  for i in 0..common {
+    @pair_nodes(NodePair { before: olds.start + i, after: news.start + i }, is_keyed)
+  }
+
   for entry in olds.start + common..olds.end { @mark_removed(entry) }
   for entry in news.start + common..news.end { @mark_added(entry) }
 }
@@ -190,7 +196,7 @@ fn Matcher.pair_by_key(edit self, olds: [Entry], news: [Entry]) {
     }
 
     if next < olds.size and @scale.compare(olds[next].key, entry.key) is :equal {
-      @pair_nodes(olds[next].node, entry.node, true)
+      @pair_nodes(NodePair { before: olds[next].node, after: entry.node }, is_keyed: true)
       next += 1
     } else {
       @mark_added(entry.node)
@@ -208,19 +214,20 @@ fn Matcher.mark_added(edit self, entry: Size) {
   @pairing.after[entry].cause = @pairing.causes.add(:added(entry))
 }
 
-fn Matcher.blame(edit self, before: Size, after: Size, cause: Cause) {
+fn Matcher.blame(edit self, nodes: NodePair, cause: Cause) {
   index = @pairing.causes.add(cause)
-  @pairing.before[before].cause = index
-  @pairing.after[after].cause = index
+  @pairing.before[nodes.before].cause = index
+  @pairing.after[nodes.after].cause = index
 }
 
 fn Matcher.add_link(edit self, link: LinkPair, is_keyed: Bool) {
-  if @after.is_pooled(link.after_target) {
-    if @has_equal_targets(link) { @equal_pooled.push(link) } else { @unequal_pooled.push(link) }
-  } else if not @is_shared_before[link.before_target] and not @is_shared_after[link.after_target] {
+  if @after.is_pooled(link.targets.after) {
+    if @are_copies(link.targets) { @equal_pooled.push(link) } else { @unequal_pooled.push(link) }
+  } else if not @is_shared_before[link.targets.before]
+      and not @is_shared_after[link.targets.after] {
     @enqueue(link, :certain)
   } else {
-    if @is_wary { @vote(link) }
+    if @is_wary { @votes.add(link.targets) }
     @enqueue(link, if is_keyed { :keyed } else { :shared })
   }
 }
@@ -229,27 +236,15 @@ fn Matcher.enqueue(edit self, link: LinkPair, evidence: Evidence) {
   @links[Int(evidence)].push_back(link)
 }
 
-fn Matcher.vote(edit self, link: LinkPair) {
-  (before, after) = @ranks(link)
-  @votes.add(before, after)
-}
-
-fn Matcher.support(self, link: LinkPair) -> Support {
-  (before, after) = @ranks(link)
-  @votes.support(before, after)
-}
-
-fn Matcher.ranks(self, link: LinkPair) -> (Size, Size) {
-  (@before.nodes[link.before_target].rank, @after.nodes[link.after_target].rank)
-}
-
-fn Matcher.has_equal_targets(self, link: LinkPair) -> Bool {
-  (before, after) = @ranks(link)
-  @classes_before[before] == @classes_after[after]
+fn Matcher.are_copies(self, records: NodePair) -> Bool {
+  @classes_before[@before.rank_of(records.before)] == @classes_after[@after.rank_of(records.after)]
 }
 
 fn Matcher.follow_from_roots(edit self) {
-  for index, root in @before.roots { @pair_nodes(root, @after.roots[index], false) }
+  for index, root in @before.roots {
+    @pair_nodes(NodePair { before: root, after: @after.roots[index] }, is_keyed: false)
+  }
+
   @follow_queued()
 }
 
@@ -265,29 +260,30 @@ fn Matcher.start_again_warily(edit self) {
 // Equal records are paired first, and then those whose values changed.
 fn Matcher.follow_pooled(edit self) {
   (equal, unequal) = (replace(edit @equal_pooled, []), replace(edit @unequal_pooled, []))
-  for link in equal { @vote(link) }
+  for link in equal { @votes.add(link.targets) }
 
   var contested = List<LinkPair>()
   for link in equal {
-    if @support(link).is_unanimous() { @follow(link) } else { contested.push(link) }
+    if @votes.support(link.targets).is_unanimous() { @follow(link) } else { contested.push(link) }
   }
 
-  for link in unequal { @vote(link) }
+  for link in unequal { @votes.add(link.targets) }
   if not contested.is_empty() { @pair_copies(contested) }
 
   for link in unequal { @enqueue(link, :shared) }
-  @is_wary = unequal.any(link => @is_open(link) and not @support(link).is_unanimous())
+  @is_wary = unequal.any(link => @is_open(link) and not @votes.support(link.targets).is_unanimous())
   @lineup = none
   @follow_queued()
 }
 
 // A link may use any copy, so where links disagree, places say which is which if they can.
 fn Matcher.pair_copies(edit self, links: [LinkPair]) {
-  (olds, news) = (links.map(link => link.before_target), links.map(link => link.after_target))
-  for (before, after) in @line_up(olds, news).equal_twins() { @pair_nodes(before, after, false) }
+  (olds, news) = (links.map(link => link.targets.before), links.map(link => link.targets.after))
+  by_place = lineup.of(@before, @after, @paired_records(), olds, news).equal_pairs()
+  for records in by_place { @pair_nodes(records, is_keyed: false) }
 
   best_first = links.sorted_by(link => {
-    support = @support(link)
+    support = @votes.support(link.targets)
     (support.is_disputed(), -support.links)
   })
 
@@ -305,19 +301,20 @@ fn Matcher.follow_queued(edit self) {
 }
 
 fn Matcher.is_open(self, link: LinkPair) -> Bool {
-  @pairing.before[link.before_target].partner is none
-    and @pairing.after[link.after_target].partner is none
+  @pairing.before[link.targets.before].partner is none
+    and @pairing.after[link.targets.after].partner is none
 }
 
 // Returns the weight of the doubts about a link. The records are lined up when it's first asked
 // for, as the certain links have then settled all that they can.
 fn Matcher.doubt(edit self, link: LinkPair) -> Size {
   if @lineup is none {
-    @lineup = @line_up(unpaired(@before, @pairing.before), unpaired(@after, @pairing.after))
+    (olds, news) = (unpaired(@before, @pairing.before), unpaired(@after, @pairing.after))
+    @lineup = lineup.of(@before, @after, @paired_records(), olds, news)
   }
 
-  objection = @lineup?.objection(@before.nodes[link.before_target], @after.nodes[link.after_target])
-  support = @support(link)
+  objection = @lineup?.objection(link.targets)
+  support = @votes.support(link.targets)
   var weight: Size = 0
   if objection is some(:other_place) { weight += Doubt.other_place.weight }
   if support.is_outvoted() { weight += Doubt.outvoted.weight }
@@ -330,29 +327,31 @@ fn unpaired(document: Document, fates: [Fate]) -> List<Size> {
   document.records.filter(record => fates[record].partner is none)
 }
 
-fn Matcher.line_up(self, olds: [Size], news: [Size]) -> Lineup {
-  settled = @before.records.filter_map(record => (record, try @pairing.before[record].partner))
-  lineup.of(@before, @after, settled, olds, news)
+fn Matcher.paired_records(self) -> List<NodePair> {
+  @before.records.filter_map(before => NodePair {
+    before,
+    after: try @pairing.before[before].partner,
+  })
 }
 
 fn Matcher.follow(edit self, link: LinkPair) {
-  if @pairing.before[link.before_target].partner == link.after_target { return }
+  if @pairing.before[link.targets.before].partner == link.targets.after { return }
 
   if @is_open(link) {
-    @pair_nodes(link.before_target, link.after_target, false)
-  } else if @after.is_pooled(link.after_target) and @has_equal_targets(link) {
-    @blame(link.before, link.after, :copies(@after.shape_of(link.after_target)))
+    @pair_nodes(link.targets, is_keyed: false)
+  } else if @after.is_pooled(link.targets.after) and @are_copies(link.targets) {
+    @blame(link.fields, :copies(@after.shape_of(link.targets.after)))
   } else {
-    @blame(link.before, link.after, :relinked(link.before, link.after))
+    @blame(link.fields, :relinked(link.fields.before, link.fields.after))
   }
 }
 
 fn Matcher.compare_references(edit self) {
   for pair in replace(edit @references, []) {
-    if @pairing.before[pair.before_target].partner == pair.after_target {
-      @compare_labels(pair.before, pair.after)
+    if @pairing.before[pair.targets.before].partner == pair.targets.after {
+      @compare_labels(pair.fields)
     } else {
-      @blame(pair.before, pair.after, :relinked(pair.before, pair.after))
+      @blame(pair.fields, :relinked(pair.fields.before, pair.fields.after))
     }
   }
 }
@@ -368,11 +367,11 @@ fn Matcher.compare_fixed_offsets(edit self) {
 }
 
 // The two numbers stand for the same thing.
-fn Matcher.compare_labels(edit self, before: Size, after: Size) {
-  if @before.bytes_of(before) == @after.bytes_of(after) { return }
+fn Matcher.compare_labels(edit self, nodes: NodePair) {
+  if @before.bytes_of(nodes.before) == @after.bytes_of(nodes.after) { return }
   (:id(_, numbering) | :reference(_, numbering)) =
-    @after.field_of(after).form else panic("a label's field has a numbering")
-  @blame(before, after, :renumbered(numbering))
+    @after.field_of(nodes.after).form else panic("a label's field has a numbering")
+  @blame(nodes, :renumbered(numbering))
 }
 
 // A node with no partner gets the cause of whatever leads to it, so that an added entry and its

@@ -1,23 +1,39 @@
-// Counts the links that would pair each two records, which are given by their ranks.
+// Counts the links that would pair each two records.
+import ./document { Document, NodePair }
 
-pub type Votes { before: List<Size>, after: List<Size>, by_pair: Map<(Size, Size), Size> = Map() }
+pub type Votes { before: Totals, after: Totals, by_pair: Map<NodePair, Size> = Map() }
+
+// How many of the links lead to each record of one file.
+data Totals { document: read Document, by_rank: List<Size> }
 
 // How many links lead to both records, and how many would pair each with some other record.
 pub data Support { links: Size, against_before: Size, against_after: Size }
 
-pub fn Votes.new(before_count: Size, after_count: Size) -> Votes {
-  Votes { before: List.filled(before_count, Size(0)), after: List.filled(after_count, Size(0)) }
+fn Totals.new(document: Document) -> Totals {
+  Totals { document, by_rank: List.filled(document.records.size, Size(0)) }
 }
 
-pub fn Votes.add(edit self, before: Size, after: Size) {
-  @before[before] += 1
-  @after[after] += 1
-  @by_pair.get_or_insert((before, after), 0) += 1
+fn Totals.add(edit self, record: Size) { @by_rank[@document.rank_of(record)] += 1 }
+
+fn Totals.links_to(self, record: Size) -> Size { @by_rank[@document.rank_of(record)] }
+
+pub fn Votes.new(before: Document, after: Document) -> Votes {
+  Votes { before: Totals.new(before), after: Totals.new(after) }
 }
 
-pub fn Votes.support(self, before: Size, after: Size) -> Support {
-  links = @by_pair.get((before, after)) else panic("the link has been counted")
-  Support { links, against_before: @before[before] - links, against_after: @after[after] - links }
+pub fn Votes.add(edit self, records: NodePair) {
+  @before.add(records.before)
+  @after.add(records.after)
+  @by_pair.get_or_insert(records, 0) += 1
+}
+
+pub fn Votes.support(self, records: NodePair) -> Support {
+  links = @by_pair.get(records) else panic("the link has been counted")
+  Support {
+    links,
+    against_before: @before.links_to(records.before) - links,
+    against_after: @after.links_to(records.after) - links,
+  }
 }
 
 pub fn Support.is_unanimous(self) -> Bool { @against_before == 0 and @against_after == 0 }
