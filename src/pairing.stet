@@ -4,7 +4,8 @@ import ./cause { Cause, Causes }
 import ./document { Document, Entry, NodePair, Span }
 import ./keys { Scale }
 import ./lineup { Lineup }
-import ./votes { Support, Votes }
+import ./link_queue { Doubts, LinkQueue }
+import ./votes { Votes }
 
 // Every record has a partner or a cause. A field can have both, as one whose value changed does.
 pub data Fate { partner: Size? = none, cause: Size? = none }
@@ -20,26 +21,12 @@ pub data Pairing {
   displaced: Map<Size, Size> = Map(),
 }
 
-// If a link was pointed at another record, following it first would pair the wrong two. So links
-// are followed in this order, from the best evidence that their targets are the same record.
-type Evidence =
-  | certain  // the only link to its target
-  | keyed    // in an entry that was matched by key
-  | shared
-
-// A link that's in doubt waits in a later queue. Each doubt outweighs all those above it.
-// lineup.stet and votes.stet say what they mean.
-table Doubt    | weight: Size {
-  other_place  | 1
-  outvoted     | 2
-  disputed     | 4
-  other_values | 8
-}
-
-const queue_count = Evidence.all.size + Doubt.all.sum(doubt => doubt.weight)
-
 // Two fields that have been paired, and the nodes that they lead to.
-data LinkPair { fields: NodePair, targets: NodePair }
+pub data LinkPair {
+  fields: NodePair,
+  targets: NodePair,
+  is_keyed: Bool,  // The fields are in entries that were matched by key.
+}
 
 type Matcher {
   before: read Document,
@@ -50,7 +37,8 @@ type Matcher {
   classes_after: List<Size?>,
   scale: Scale,
   pairing: Pairing,
-  links: List<Deque<LinkPair>>,
+  sole_targets: Deque<NodePair> = Deque(),  // records that only one link leads to in each file
+  shared_links: List<LinkPair> = [],
   references: List<LinkPair> = [],
 
   // Pooled records have no links, so those to them can wait until all are known.
@@ -74,7 +62,6 @@ pub fn pair(before: Document, after: Document) -> Pairing {
     classes_after: classify_pooled(after, edit classes),
     scale: Scale.new(before, after),
     pairing: nothing_paired(before, after),
-    links: List.filled_by(queue_count, _ => Deque<LinkPair>()),
     votes: Votes.new(before, after),
   }
 
@@ -156,11 +143,11 @@ fn Matcher.pair_nodes(edit self, nodes: NodePair, is_keyed: Bool) {
     (:id, :id) => @compare_labels(nodes)
     (:reference(before_target), :reference(after_target)) => {
       targets = NodePair { before: before_target, after: after_target }
-      @references.push(LinkPair { fields: nodes, targets })
+      @references.push(LinkPair { fields: nodes, targets, is_keyed })
     }
     (:link(before_target), :link(after_target)) => {
       targets = NodePair { before: before_target, after: after_target }
-      @add_link(LinkPair { fields: nodes, targets }, is_keyed)
+      @add_link(LinkPair { fields: nodes, targets, is_keyed })
     }
     (:fields(_, _), :fields(_, _)) => @pair_in_order(nodes, is_keyed)
     (:entries(_, _), :entries(_, _)) => {
@@ -220,20 +207,16 @@ fn Matcher.blame(edit self, nodes: NodePair, cause: Cause) {
   @pairing.after[nodes.after].cause = index
 }
 
-fn Matcher.add_link(edit self, link: LinkPair, is_keyed: Bool) {
+fn Matcher.add_link(edit self, link: LinkPair) {
   if @after.is_pooled(link.targets.after) {
     if @are_copies(link.targets) { @equal_pooled.push(link) } else { @unequal_pooled.push(link) }
   } else if not @is_shared_before[link.targets.before]
       and not @is_shared_after[link.targets.after] {
-    @enqueue(link, :certain)
+    @sole_targets.push_back(link.targets)
   } else {
     if @is_wary { @votes.add(link.targets) }
-    @enqueue(link, if is_keyed { :keyed } else { :shared })
+    @shared_links.push(link)
   }
-}
-
-fn Matcher.enqueue(edit self, link: LinkPair, evidence: Evidence) {
-  @links[Int(evidence)].push_back(link)
 }
 
 fn Matcher.are_copies(self, records: NodePair) -> Bool {
@@ -270,7 +253,7 @@ fn Matcher.follow_pooled(edit self) {
   for link in unequal { @votes.add(link.targets) }
   if not contested.is_empty() { @pair_copies(contested) }
 
-  for link in unequal { @enqueue(link, :shared) }
+  for link in unequal { @shared_links.push(LinkPair { ..link, is_keyed: false }) }
   @is_wary = unequal.any(link => @is_open(link) and not @votes.support(link.targets).is_unanimous())
   @lineup = none
   @follow_queued()
@@ -291,12 +274,12 @@ fn Matcher.pair_copies(edit self, links: [LinkPair]) {
 }
 
 fn Matcher.follow_queued(edit self) {
-  while @links.find_where(queue => not queue.is_empty()) is some(level) {
-    link = @links[level].pop_front() else panic("the queue isn't empty")
-    is_doubted = @is_wary and level != Int(Evidence.certain) and @is_open(link)
-    doubt = if is_doubted { @doubt(link) } else { 0 }
-    later = Int(Evidence.shared) + doubt
-    if doubt > 0 and later > level { @links[later].push_back(link) } else { @follow(link) }
+  var queue = LinkQueue.new()
+  loop {
+    while @sole_targets.pop_front() is some(records) { @pair_nodes(records, is_keyed: false) }
+    for link in replace(edit @shared_links, []) { queue.push(link) }
+    next = if @is_wary { queue.pop_least_doubted(link => @doubts(link)) } else { queue.pop() }
+    @follow(next else return)
   }
 }
 
@@ -305,9 +288,10 @@ fn Matcher.is_open(self, link: LinkPair) -> Bool {
     and @pairing.after[link.targets.after].partner is none
 }
 
-// Returns the weight of the doubts about a link. The records are lined up when it's first asked
-// for, as the certain links have then settled all that they can.
-fn Matcher.doubt(edit self, link: LinkPair) -> Size {
+// The records are lined up at the first doubt, as the links to unshared records have then settled
+// all that they can.
+fn Matcher.doubts(edit self, link: LinkPair) -> Doubts {
+  if not @is_open(link) { return Doubts {} }
   if @lineup is none {
     (olds, news) = (unpaired(@before, @pairing.before), unpaired(@after, @pairing.after))
     @lineup = lineup.of(@before, @after, @paired_records(), olds, news)
@@ -315,12 +299,12 @@ fn Matcher.doubt(edit self, link: LinkPair) -> Size {
 
   objection = @lineup?.objection(link.targets)
   support = @votes.support(link.targets)
-  var weight: Size = 0
-  if objection is some(:other_place) { weight += Doubt.other_place.weight }
-  if support.is_outvoted() { weight += Doubt.outvoted.weight }
-  if support.is_disputed() { weight += Doubt.disputed.weight }
-  if objection is some(:other_values) { weight += Doubt.other_values.weight }
-  weight
+  Doubts {
+    is_against_values: objection is some(:other_values),
+    is_disputed: support.is_disputed(),
+    is_outvoted: support.is_outvoted(),
+    is_against_place: objection is some(:other_place),
+  }
 }
 
 fn unpaired(document: Document, fates: [Fate]) -> List<Size> {

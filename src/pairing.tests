@@ -147,3 +147,10 @@ test "a link may switch to the next copy of a pooled record as the old one is ch
     `root r at 0; record r {; a: u8 -> s; b: u8 -> s; c: u8 -> s; }; record s pooled {; t: text; }`
   expect differences(layout, "030305 6100 6100", "060306 616200 6100") == "copies(1), changed r.b.t"
 }
+
+test "a keyed entry has no priority among the links to changed pooled records" {
+  layout = `root r at 0; record r {; a: u8 -> s; e: e[1] unordered by key; }`
+    + `; record e {; key: u8; to: u8 -> s; }; record s pooled {; v: u8; }`
+  expect differences(layout, "03 0104 aabb", "03 0104 ccdd")
+    == "changed r.a.v, changed r.e[key=1].to.v"
+}
