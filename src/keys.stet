@@ -88,9 +88,9 @@ pub fn find_repeat(sorted: [Entry]) -> Size? {
 // Compares keys from two files, which rank their strings differently. For each string of the second
 // file, it has twice the rank of the same string in the first, or an odd number if it lies between.
 // Names are compared by their ranks in the glossary.
-pub type Scale { positions: List<Int>, pub readonly glossary: Glossary }
+pub type Scale { positions: List<Int>, glossary: read Glossary }
 
-pub fn Scale.new(before: Document, after: Document) -> Scale {
+pub fn Scale.new(before: Document, after: Document, glossary: Glossary) -> Scale {
   olds = before.key_strings[..]
   var positions = List<Int>(), rank: Size = 0
   for field in after.key_strings {
@@ -100,7 +100,7 @@ pub fn Scale.new(before: Document, after: Document) -> Scale {
     positions.push(if is_in_both { 2 * rank } else { 2 * rank - 1 })
   }
 
-  Scale { positions, glossary: Glossary.new(before.names, after.names) }
+  Scale { positions, glossary }
 }
 
 // Says how a key of the first file compares with one from the same list in the second.

@@ -56,7 +56,8 @@ test "a key of two parts sorts as the pair does, in one file and across two" (
   (old_sorted, new_sorted) = (old_keys.sorted(), new_keys.sorted())
   expect olds.flat_map(entry => copy before.bytes_of(entry.node)) == file_with(old_sorted)[2..]
 
-  scale = Scale.new(before, after)
+  glossary = Glossary.new(before.names, after.names)
+  scale = Scale.new(before, after, glossary)
   for i, old_key in old_sorted {
     for j, new_key in new_sorted {
       order = scale.compare(olds[i].key, news[j].key)

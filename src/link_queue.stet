@@ -1,7 +1,7 @@
 // Decides which link to a shared record is followed next. If a link was pointed at another record,
 // following it first would pair the wrong two, so the links in least doubt go first. That's the
 // rule under "Which record is which" in README.md.
-import ./pairing { LinkPair }
+import ./matcher { LinkPair }
 
 // What speaks against taking a link's two targets for the same record. Each doubt outweighs all
 // those below it. lineup.stet and votes.stet work them out.
