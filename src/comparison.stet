@@ -78,8 +78,8 @@ fn explain(before: Document, after: Document) -> List<Finding> {
   counts = tally.count(before.bytes, after.bytes, layers, causes.size)
 
   var shifted_records = List.filled(causes.size, 0)
-  for shift in traced.shifts {
-    if shift is some(cause) { shifted_records[cause] += 1 }
+  for blamed in traced.shift_causes {
+    if blamed is some(cause) { shifted_records[cause] += 1 }
   }
 
   var findings = List<Finding>()

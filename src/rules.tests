@@ -53,7 +53,7 @@ fn compared(layout: Layout, old_file: [u8], new_file: [u8]) -> Comparison {
     if before.nodes[partner].start == after.nodes[record].start { continue }
     expect outcome.findings.any(finding => finding.cause == :displaced(partner, record))
     expect not traced.causes.list.has(:moved(partner, record))
-    if traced.shifts[after.nodes[record].rank] is some(cause) {
+    if traced.shift_causes[after.nodes[record].rank] is some(cause) {
       expect traced.causes.list[cause].group() is :real
     }
   }

@@ -1,17 +1,18 @@
 // Walks the second file from start to end, and traces each shifted byte and each changed offset
 // back to whatever grew, shrank or moved.
 import ./cause { Cause, Causes }
-import ./document { Document, Span }
+import ./document { Document, NodePair, Span }
 import ./drift { Drift, Shift }
 import ./ledger { Bookmark, Ledger }
 import ./order
 import ./pairing { Fate, Pairing }
+import ./slots { Run, RunKind, Slot }
 import ./tally { Blame, Role, Stretch }
 
 pub data Trace {
   causes: Causes,
-  stretches: List<Stretch> = [],  // These cover the longer file.
-  shifts: List<Size?>,  // by rank, the cause for each record that's at another offset
+  stretches: List<Stretch> = [],            // These cover the longer file.
+  shift_causes: List<Size?>,                // by rank, for each record that's at another offset
   changed_offsets: Map<Size, Int> = Map(),  // how many there are for each cause
 }
 
@@ -32,14 +33,11 @@ type Tracer {
 }
 
 // A link or a file size that changed. It's blamed at the end, when its target has been traced too.
-// `origin` is what a relative link counts from.
-data Offset { stretch: Size, node: Size, own_shift: Size?, origin: Place? }
+// `shift_cause` is what shifted the field itself, and `origin` is what a relative link counts from.
+data Offset { stretch: Size, node: Size, shift_cause: Size?, origin: Place? }
 
 // Where the walk was: a mark in the ledger, and the move that it was in.
 data Place { mark: Bookmark, move: Size? }
-
-// A record or a list entry, and the gap before it.
-data Slot { node: Size, gap: Span }
 
 pub fn trace(before: Document, after: Document, pairing: Pairing) -> Trace {
   (old_inner, new_inner) = inner_in_either(before, after, pairing)
@@ -51,15 +49,17 @@ pub fn trace(before: Document, after: Document, pairing: Pairing) -> Trace {
     displaced: pairing.displaced,
     inner: after.records.filter(record => new_inner.has(record)),
     starts: List.filled(after.records.size, none),
-    trace: Trace { causes: pairing.causes, shifts: List.filled(after.records.size, none) },
+    trace: Trace { causes: pairing.causes, shift_causes: List.filled(after.records.size, none) },
   }
 
   new_order = with_ties_as_in(after, pairing.after, before, before.records)
   old_order = with_ties_as_in(before, pairing.before, after, new_order)
-  (olds, old_tail) = record_slots(before, old_order, old_inner)
-  (news, new_tail) = record_slots(after, new_order, new_inner)
+  olds = old_order.filter(record => not old_inner.has(record))
+  news = new_order.filter(record => not new_inner.has(record))
+  run = slots.of_records(before, after, pairing.after, olds, news)
   var drift = Drift.new(Shift {})
-  tracer.trace_slots(olds, news, edit drift, none)
+  tracer.trace_run(run, edit drift)
+  (old_tail, new_tail) = (slots.last_gap(before, run.olds), slots.last_gap(after, run.news))
   tracer.trace_gap(old_tail, new_tail, none, edit drift)
   tracer.paint(max(before.bytes.size, after.bytes.size), drift.blame(), :shifted)
   tracer.blame_offsets(drift.blame())
@@ -101,102 +101,43 @@ fn find_inner(document: Document) -> List<Size> {
   inner
 }
 
-// Returns a file's records, apart from the inner ones, and its last gap.
-fn record_slots(document: Document, records: [Size], inner: Set<Size>) -> (List<Slot>, Span) {
-  var slots = List<Slot>(), at: Size = 0
-  for record in records {
-    if inner.has(record) { continue }
-    node = document.nodes[record]
-    slots.push(Slot { node: record, gap: Span { start: at, end: node.start } })
-    at = node.end
-  }
-
-  (slots, Span { start: at, end: document.bytes.size })
-}
-
-fn entry_slots(document: Document, list: Size) -> List<Slot> {
-  entries = document.children(list)
-  List.filled_by(entries.size(), index => {
-    node: Size = entries.start + index
-    Slot { node, gap: Span { start: document.nodes[node].start, end: document.nodes[node].start } }
-  })
-}
-
-// The slots are the entries of `list`, or if it's none, the files' records. Those that kept their
-// order are shifted by what came and went before them, and the others have moved.
-fn Tracer.trace_slots(edit self, olds: [Slot], news: [Slot], edit drift: Drift, list: Size?) {
-  items = @rank(olds, news, list is not none)
-  is_steady = order.find_steady(items, olds.size)
+// The slots that kept their order are shifted by what came and went before them, and the others
+// have moved.
+fn Tracer.trace_run(edit self, run: Run, edit drift: Drift) {
+  is_steady = order.find_steady(run.items, run.olds.size)
   var next: Size = 0
-  for index, slot in news {
+  for index, slot in run.news {
     if not is_steady[index] {
-      @arrive(slot, edit drift, list)
+      @arrive(slot, run.kind, edit drift)
       continue
     }
 
-    rank = items[index].rank else panic("a steady item has a rank")
-    for gone in olds[next..rank] { @leave(gone, edit drift, list) }
+    rank = run.items[index].rank else panic("a steady item has a rank")
+    for gone in run.olds[next..rank] { @leave(gone, run.kind, edit drift) }
     next = rank + 1
 
-    @trace_gap(olds[rank].gap, slot.gap, slot.node, edit drift)
-    @trace_slot(olds[rank].node, slot.node, drift.shift(), edit drift, list)
+    @trace_gap(run.olds[rank].gap, slot.gap, slot.node, edit drift)
+    @trace_slot(run.olds[rank].node, slot.node, drift.shift(), run.kind, edit drift)
   }
 
-  for gone in olds[next..] { @leave(gone, edit drift, list) }
-}
-
-fn Tracer.rank(self, olds: [Slot], news: [Slot], are_entries: Bool) -> List<order.Item> {
-  // A record's rank among the slots can be lower than its rank in the file, as some have no slot.
-  var ranks = List<Size?>()
-  if not are_entries {
-    ranks.grow_to(@before.records.size, none)
-    for rank, slot in olds { ranks[@before.nodes[slot.node].rank] = rank }
-  }
-
-  news.map(slot => {
-    partner = @after_fates[slot.node].partner else return order.Item { rank: none }
-    rank: Size? = if are_entries {
-      Size(partner - olds[0].node)
-    } else {
-      ranks[@before.nodes[partner].rank]
-    }
-
-    node = @after.nodes[slot.node]
-    list_shift = if are_entries { news[0].gap.start - olds[0].gap.start } else { 0 }
-    is_in_place = @before.nodes[partner].start + list_shift == node.start
-    order.Item { rank, size: node.size(), is_in_place }
-  })
+  for gone in run.olds[next..] { @leave(gone, run.kind, edit drift) }
 }
 
 // A slot of the first file has been removed or moved away.
-fn Tracer.leave(edit self, slot: Slot, edit drift: Drift, list: Size?) {
-  fate = @before_fates[slot.node]
-  cause = if fate.partner is some(after) {
-    @move_cause(slot.node, after, list)
-  } else {
-    own_cause(fate)
-  }
-
-  gap_cause = if @before.is_unexplained(slot.gap) { @add_cause(:unexplained) } else { cause }
+fn Tracer.leave(edit self, slot: Slot, kind: RunKind, edit drift: Drift) {
+  (cause, gap_cause) = @unsteady_causes(:before, slot, kind)
   @add_step(edit drift, gap_cause, -slot.gap.size())
   @add_step(edit drift, cause, -@before.nodes[slot.node].size())
 }
 
 // A slot of the second file has been added or moved here.
-fn Tracer.arrive(edit self, slot: Slot, edit drift: Drift, list: Size?) {
-  fate = @after_fates[slot.node]
-  node = @after.nodes[slot.node]
-  cause = if fate.partner is some(before) {
-    @move_cause(before, slot.node, list)
-  } else {
-    own_cause(fate)
-  }
-
-  gap_cause = if @after.is_unexplained(slot.gap) { @add_cause(:unexplained) } else { cause }
+fn Tracer.arrive(edit self, slot: Slot, kind: RunKind, edit drift: Drift) {
+  (cause, gap_cause) = @unsteady_causes(:after, slot, kind)
   @add_step(edit drift, gap_cause, slot.gap.size())
   @paint(slot.gap.end, gap_cause, :direct)
 
-  before = fate.partner else {
+  before = @after_fates[slot.node].partner else {
+    node = @after.nodes[slot.node]
     @add_step(edit drift, cause, node.size())
     @paint(node.end, cause, :direct)
     return
@@ -204,18 +145,36 @@ fn Tracer.arrive(edit self, slot: Slot, edit drift: Drift, list: Size?) {
 
   // The slot's shift is its move's, whatever real changes come before it.
   outer_move = replace(edit @move, cause)
-  @trace_slot(before, slot.node, Shift { nearest: cause }, edit drift, list)
+  @trace_slot(before, slot.node, Shift { nearest: cause }, kind, edit drift)
   @move = outer_move
 
   // The move comes last, so that it's the nearest cause for what the slot passed.
   @add_step(edit drift, cause, @before.nodes[before].size())
 }
 
-fn own_cause(fate: Fate) -> Size { fate.cause else panic("a node with no partner has a cause") }
+type Side = before | after
 
-fn Tracer.move_cause(edit self, before: Size, after: Size, list: Size?) -> Size {
-  if list is some(node) { return @add_cause(:reordered(node)) }
-  @displaced.get(after) else @add_cause(:moved(before, after))
+// Returns why only one file has this slot here, and the cause for the gap that goes with it.
+fn Tracer.unsteady_causes(edit self, side: Side, slot: Slot, kind: RunKind) -> (Size, Size) {
+  (fate, is_gap_unexplained) = match side {
+    :before => (@before_fates[slot.node], @before.is_unexplained(slot.gap))
+    :after => (@after_fates[slot.node], @after.is_unexplained(slot.gap))
+  }
+
+  cause = match (side, fate.partner) {
+    (:before, some(after)) => @move_cause(slot.node, after, kind)
+    (:after, some(before)) => @move_cause(before, slot.node, kind)
+    (_, none) => fate.cause else panic("a node with no partner has a cause")
+  }
+
+  (cause, if is_gap_unexplained { @add_cause(:unexplained) } else { cause })
+}
+
+fn Tracer.move_cause(edit self, before: Size, after: Size, kind: RunKind) -> Size {
+  match kind {
+    :records => @displaced.get(after) else @add_cause(:moved(before, after))
+    :entries(list) => @add_cause(:reordered(list))
+  }
 }
 
 // Returns the cause of a fixed record's new offset, unless real changes have shifted it already.
@@ -243,8 +202,8 @@ fn Tracer.trace_gap(edit self, before: Span, after: Span, next: Size?, edit drif
     1
   }
 
-  shift = drift.blame()
-  if growth != 0 and (shift is none or max(before.size(), after.size()) >= alignment) {
+  shift_cause = drift.blame()
+  if growth != 0 and (shift_cause is none or max(before.size(), after.size()) >= alignment) {
     cause = @own_displacement(next, drift.shift())
       else @add_cause(:resized_gap(next, before.size(), after.size()))
     @add_step(edit drift, cause, growth)
@@ -252,11 +211,11 @@ fn Tracer.trace_gap(edit self, before: Span, after: Span, next: Size?, edit drif
     return
   }
 
-  if shift is some(cause) { @add_step(edit drift, cause, growth) }
+  if shift_cause is some(cause) { @add_step(edit drift, cause, growth) }
   old_bytes = @before.bytes[before.start..before.end]
   new_bytes = @after.bytes[after.start..after.end]
   if old_bytes.ends_with(new_bytes) or new_bytes.ends_with(old_bytes) {
-    @paint(after.end, shift, :shifted)
+    @paint(after.end, shift_cause, :shifted)
   } else {
     @paint(after.end, @add_cause(:stray_gaps), :direct)
   }
@@ -267,12 +226,12 @@ fn Tracer.trace_slot(
   before: Size,
   after: Size,
   shift: Shift,
+  kind: RunKind,
   edit drift: Drift,
-  list: Size?,
 ) {
-  own_shift = if list is none { @start_record(before, after, shift) } else { shift }
-  end_shift = @trace_fields(before, after, own_shift)
-  @add_growth(before, after, end_shift, edit drift)
+  own_shift = if kind is :records { @start_record(before, after, shift) } else { shift }
+  end_cause = @trace_fields(before, after, own_shift)
+  @add_growth(before, after, end_cause, edit drift)
 }
 
 // Notes that the walk has come to a record. Returns what has shifted the record's own bytes.
@@ -287,7 +246,7 @@ fn Tracer.start_record(edit self, before: Size, after: Size, shift: Shift) -> Sh
   }
 
   if distance != 0 {
-    @trace.shifts[record.rank] = own_shift.blame() else panic("a shift has a cause")
+    @trace.shift_causes[record.rank] = own_shift.blame() else panic("a shift has a cause")
   }
 
   own_shift
@@ -306,7 +265,8 @@ fn Tracer.trace_field(edit self, before: Size, after: Size, shift: Shift, holder
     :fields(_, _) => return @trace_fields(before, after, shift)
     :entries(_, _) => {
       var drift = Drift.new(shift)
-      @trace_slots(entry_slots(@before, before), entry_slots(@after, after), edit drift, after)
+      run = slots.of_entries(@before, @after, @after_fates, NodePair { before, after })
+      @trace_run(run, edit drift)
       return drift.blame()
     }
     :link(_) | :file_size if @before.bytes_of(before) != @after.bytes_of(after) => {
@@ -319,7 +279,7 @@ fn Tracer.trace_field(edit self, before: Size, after: Size, shift: Shift, holder
       @offsets.push(Offset {
         stretch: @trace.stretches.size,
         node: after,
-        own_shift: shift.blame(),
+        shift_cause: shift.blame(),
         origin,
       })
 
@@ -356,8 +316,8 @@ fn Tracer.trace_fields(edit self, before: Size, after: Size, shift: Shift) -> Si
     is_taking_up_slack = @is_plain_padding(new_field) and @growth(old_field, new_field) != 0
     start_shift = if is_taking_up_slack { Shift { nearest: drift.latest() } } else { drift.shift() }
     @carry_inner(old_field, new_field, drift, is_at_end: false)
-    end_shift = @trace_field(old_field, new_field, start_shift, holder)
-    @add_growth(old_field, new_field, end_shift, edit drift)
+    end_cause = @trace_field(old_field, new_field, start_shift, holder)
+    @add_growth(old_field, new_field, end_cause, edit drift)
     @carry_inner(old_field, new_field, drift, is_at_end: true)
   }
 
@@ -388,10 +348,10 @@ fn Tracer.carry_inner(edit self, before: Size, after: Size, drift: Drift, is_at_
   }
 }
 
-fn Tracer.add_growth(edit self, before: Size, after: Size, end_shift: Size?, edit drift: Drift) {
+fn Tracer.add_growth(edit self, before: Size, after: Size, end_cause: Size?, edit drift: Drift) {
   growth = @growth(before, after)
   if growth == 0 { return }
-  cause = end_shift else panic("nothing changes size without a cause")
+  cause = end_cause else panic("nothing changes size without a cause")
   drift.add(cause, growth, @is_real(cause))
 
   // Otherwise the pair's children were traced, and the ledger has had their steps.
@@ -417,41 +377,41 @@ fn Tracer.growth(self, before: Size, after: Size) -> Int {
   @after.nodes[after].size() - @before.nodes[before].size()
 }
 
-fn Tracer.blame_offsets(edit self, end_shift: Size?) {
+fn Tracer.blame_offsets(edit self, end_cause: Size?) {
   for offset in replace(edit @offsets, []) {
-    shift = if @after.nodes[offset.node].part is :link(target) {
+    blamed = if @after.nodes[offset.node].part is :link(target) {
       // Nothing harmless explains a link to a fixed record that's at another offset.
-      found = @link_shift(offset, target)
+      found = @link_cause(offset, target)
       if found is some(cause) and @is_real(cause) {
         found
       } else {
         @displaced.get(target) else found
       }
     } else {
-      end_shift
+      end_cause
     }
 
-    cause = shift else panic("an offset changes only if something has shifted")
+    cause = blamed else panic("an offset changes only if something has shifted")
     @trace.stretches[offset.stretch].blame = Blame { cause, role: :offset }
     @trace.changed_offsets.increment(cause)
   }
 }
 
 // A relative link changes if one end moves without the other, or what lies between them changes.
-fn Tracer.link_shift(edit self, offset: Offset, target: Size) -> Size? {
-  (some(origin), some(end)) = (offset.origin, @starts[@after.nodes[target].rank])
-    else return @target_shift(target) else offset.own_shift
+fn Tracer.link_cause(edit self, offset: Offset, target: Size) -> Size? {
+  (some(origin), some(end)) = (offset.origin, @starts[@after.rank_of(target)])
+    else return @target_cause(target) else offset.shift_cause
   if origin.move != end.move { return origin.move else end.move }
   @ledger.blame_between(origin.mark, end.mark)
 }
 
-fn Tracer.target_shift(edit self, target: Size) -> Size? {
-  if @trace.shifts[@after.nodes[target].rank] is some(cause) { return cause }
+fn Tracer.target_cause(edit self, target: Size) -> Size? {
+  if @trace.shift_causes[@after.rank_of(target)] is some(cause) { return cause }
 
   // An empty record that's inside another hasn't been traced, unless it was only shifted.
   before = @after_fates[target].partner else panic("a link with no cause has a paired target")
   if @before.nodes[before].start == @after.nodes[target].start { return none }
-  @move_cause(before, target, none)
+  @move_cause(before, target, :records)
 }
 
 fn Tracer.add_cause(edit self, cause: Cause) -> Size { @trace.causes.add(cause) }

@@ -128,7 +128,7 @@ fn shifter(layout_text: Str, before_hex: Str, after_hex: Str) -> Text? {
   after = reader.read(layout, after_bytes)
   traced = trace(before, after, pairing.pair(before, after))
   :changed(_, field) =
-    traced.causes.list[try traced.shifts[after.records.size - 1]] else return none
+    traced.causes.list[try traced.shift_causes[after.records.size - 1]] else return none
   after.path(field)
 }
 
@@ -173,7 +173,7 @@ fn Traced.precedes(self, node: Size, other: Size) -> (Bool, Bool) {
 // Returns each record that's at another offset, and its cause.
 fn Traced.shifted_records(self) -> List<(Size, Cause)> {
   @after.records.filter_map(record => {
-    (record, @trace.causes.list[try @trace.shifts[@after.nodes[record].rank]])
+    (record, @trace.causes.list[try @trace.shift_causes[@after.nodes[record].rank]])
   })
 }
 
