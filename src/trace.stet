@@ -3,6 +3,7 @@
 import ./cause { Cause, Causes }
 import ./document { Document, NodePair, Span }
 import ./drift { Drift, Shift }
+import ./empty_records { Edge, InnerRecords }
 import ./ledger { Bookmark, Ledger }
 import ./order
 import ./pairing { Fate, Pairing }
@@ -24,7 +25,7 @@ type Tracer {
   displaced: read Map<Size, Size>,
   trace: Trace,
   offsets: List<Offset> = [],
-  inner: List<Size>,  // the second file's records that have no slot, in file order
+  inner: InnerRecords,
 
   // A Drift sees one run, in which a resized record is one step. The ledger sees every step.
   ledger: Ledger = Ledger.new(),
@@ -40,22 +41,18 @@ data Offset { stretch: Size, node: Size, shift_cause: Size?, origin: Place? }
 data Place { mark: Bookmark, move: Size? }
 
 pub fn trace(before: Document, after: Document, pairing: Pairing) -> Trace {
-  (old_inner, new_inner) = inner_in_either(before, after, pairing)
+  (olds, news, inner) = empty_records.separate(before, after, pairing)
   var tracer = Tracer {
     before,
     after,
     before_fates: pairing.before,
     after_fates: pairing.after,
     displaced: pairing.displaced,
-    inner: after.records.filter(record => new_inner.has(record)),
+    inner,
     starts: List.filled(after.records.size, none),
     trace: Trace { causes: pairing.causes, shift_causes: List.filled(after.records.size, none) },
   }
 
-  new_order = with_ties_as_in(after, pairing.after, before, before.records)
-  old_order = with_ties_as_in(before, pairing.before, after, new_order)
-  olds = old_order.filter(record => not old_inner.has(record))
-  news = new_order.filter(record => not new_inner.has(record))
   run = slots.of_records(before, after, pairing.after, olds, news)
   var drift = Drift.new(Shift {})
   tracer.trace_run(run, edit drift)
@@ -64,41 +61,6 @@ pub fn trace(before: Document, after: Document, pairing: Pairing) -> Trace {
   tracer.paint(max(before.bytes.size, after.bytes.size), drift.blame(), :shifted)
   tracer.blame_offsets(drift.blame())
   take tracer.trace
-}
-
-// Empty records at one offset have no order of their own, so they take the one that their partners
-// have in `others`, which lists the other file's records. Those with no partner go last.
-fn with_ties_as_in(
-  document: Document,
-  fates: [Fate],
-  other: Document,
-  others: [Size],
-) -> List<Size> {
-  var places = List.filled(others.size, Size(0))
-  for place, record in others { places[other.nodes[record].rank] = place }
-  document.records.sorted_by(record => {
-    place = fates[record].partner.map(partner => places[other.nodes[partner].rank])
-    (document.nodes[record].start, document.nodes[record].end, place else others.size)
-  })
-}
-
-// Returns each file's empty records that are inside another record, there or in the other file.
-fn inner_in_either(before: Document, after: Document, pairing: Pairing) -> (Set<Size>, Set<Size>) {
-  (olds, news) = (find_inner(before), find_inner(after))
-  (
-    Set.of(olds + news.filter_map(record => pairing.after[record].partner)),
-    Set.of(news + olds.filter_map(record => pairing.before[record].partner)),
-  )
-}
-
-fn find_inner(document: Document) -> List<Size> {
-  var inner = List<Size>(), at: Size = 0
-  for record in document.records {
-    node = document.nodes[record]
-    if node.start < at { inner.push(record) } else { at = node.end }
-  }
-
-  inner
 }
 
 // The slots that kept their order are shifted by what came and went before them, and the others
@@ -315,36 +277,20 @@ fn Tracer.trace_fields(edit self, before: Size, after: Size, shift: Shift) -> Si
     // Padding changes size only because of a field before it.
     is_taking_up_slack = @is_plain_padding(new_field) and @growth(old_field, new_field) != 0
     start_shift = if is_taking_up_slack { Shift { nearest: drift.latest() } } else { drift.shift() }
-    @carry_inner(old_field, new_field, drift, is_at_end: false)
+    @carry_inner(old_field, new_field, :start, drift)
     end_cause = @trace_field(old_field, new_field, start_shift, holder)
     @add_growth(old_field, new_field, end_cause, edit drift)
-    @carry_inner(old_field, new_field, drift, is_at_end: true)
+    @carry_inner(old_field, new_field, :end, drift)
   }
 
   drift.blame()
 }
 
-// The walk is at one end of a field. An empty record that's in the field or touches it was only
-// shifted, if it has gone as far as that end.
-fn Tracer.carry_inner(edit self, before: Size, after: Size, drift: Drift, is_at_end: Bool) {
+// The walk is at one edge of a field, and so at any inner records that went along with it.
+fn Tracer.carry_inner(edit self, before: Size, after: Size, edge: Edge, drift: Drift) {
   if @inner.is_empty() { return }
-
-  // Any number of empty records can be at one offset, so looking beside each would be quadratic.
-  (was, now) = (@before.nodes[before], @after.nodes[after])
-  has_traced_children =
-    now.part is :fields(_, _) | :entries(_, _) and @after_fates[after].cause is none
-  if has_traced_children or @after.nodes[now.parent].size() == 0 { return }
-
-  distance = if is_at_end { now.end - was.end } else { now.start - was.start }
-  first = @inner.partition_point(record => @after.nodes[record].start < now.start)
-  for index in first..@inner.size {
-    record = @inner[index]
-    node = @after.nodes[record]
-    if node.start > now.end { break }
-    partner = @after_fates[record].partner else continue
-    if @starts[node.rank] is none and node.start - @before.nodes[partner].start == distance {
-      _ = @start_record(partner, record, drift.shift())
-    }
+  for records in @inner.take_carried(NodePair { before, after }, edge) {
+    _ = @start_record(records.before, records.after, drift.shift())
   }
 }
 
@@ -407,11 +353,8 @@ fn Tracer.link_cause(edit self, offset: Offset, target: Size) -> Size? {
 
 fn Tracer.target_cause(edit self, target: Size) -> Size? {
   if @trace.shift_causes[@after.rank_of(target)] is some(cause) { return cause }
-
-  // An empty record that's inside another hasn't been traced, unless it was only shifted.
-  before = @after_fates[target].partner else panic("a link with no cause has a paired target")
-  if @before.nodes[before].start == @after.nodes[target].start { return none }
-  @move_cause(before, target, :records)
+  moved = try @inner.move_of(target)
+  @move_cause(moved.before, moved.after, :records)
 }
 
 fn Tracer.add_cause(edit self, cause: Cause) -> Size { @trace.causes.add(cause) }
