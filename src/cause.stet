@@ -47,3 +47,5 @@ pub fn Causes.add(edit self, cause: Cause) -> Size {
   if index == @list.size { @list.push(cause) }
   index
 }
+
+pub fn Causes.is_real(self, index: Size) -> Bool { @list[index].group() is :real }

@@ -4,6 +4,7 @@ import ./cause { Cause, Causes }
 import ./document { Document, NodePair, Span }
 import ./drift { Drift, Shift }
 import ./empty_records { Edge, InnerRecords }
+import ./fixed_records { FixedMoves }
 import ./ledger { Bookmark, Ledger }
 import ./order
 import ./pairing { Fate, Pairing }
@@ -22,10 +23,10 @@ type Tracer {
   after: read Document,
   before_fates: [Fate],
   after_fates: [Fate],
-  displaced: read Map<Size, Size>,
+  fixed: FixedMoves,
+  inner: InnerRecords,
   trace: Trace,
   offsets: List<Offset> = [],
-  inner: InnerRecords,
 
   // A Drift sees one run, in which a resized record is one step. The ledger sees every step.
   ledger: Ledger = Ledger.new(),
@@ -47,7 +48,7 @@ pub fn trace(before: Document, after: Document, pairing: Pairing) -> Trace {
     after,
     before_fates: pairing.before,
     after_fates: pairing.after,
-    displaced: pairing.displaced,
+    fixed: FixedMoves.new(pairing),
     inner,
     starts: List.filled(after.records.size, none),
     trace: Trace { causes: pairing.causes, shift_causes: List.filled(after.records.size, none) },
@@ -134,15 +135,9 @@ fn Tracer.unsteady_causes(edit self, side: Side, slot: Slot, kind: RunKind) -> (
 
 fn Tracer.move_cause(edit self, before: Size, after: Size, kind: RunKind) -> Size {
   match kind {
-    :records => @displaced.get(after) else @add_cause(:moved(before, after))
+    :records => @fixed.move_cause(after) else @add_cause(:moved(before, after))
     :entries(list) => @add_cause(:reordered(list))
   }
-}
-
-// Returns the cause of a fixed record's new offset, unless real changes have shifted it already.
-fn Tracer.own_displacement(self, record: Size?, shift: Shift) -> Size? {
-  if shift.real_total != 0 { return none }
-  try @displaced.get(try record)
 }
 
 // Traces the gaps before two steady records, or at the ends of the files if `next` is none.
@@ -166,7 +161,7 @@ fn Tracer.trace_gap(edit self, before: Span, after: Span, next: Size?, edit drif
 
   shift_cause = drift.blame()
   if growth != 0 and (shift_cause is none or max(before.size(), after.size()) >= alignment) {
-    cause = @own_displacement(next, drift.shift())
+    cause = @fixed.gap_cause(next, drift.shift())
       else @add_cause(:resized_gap(next, before.size(), after.size()))
     @add_step(edit drift, cause, growth)
     @paint(after.end, cause, :direct)
@@ -201,12 +196,7 @@ fn Tracer.start_record(edit self, before: Size, after: Size, shift: Shift) -> Sh
   record = @after.nodes[after]
   @starts[record.rank] = @here()
   distance = record.start - @before.nodes[before].start
-  own_shift = if @own_displacement(after, shift) is some(cause) {
-    Shift { nearest: cause, nearest_real: cause, real_total: distance }
-  } else {
-    shift
-  }
-
+  own_shift = @fixed.own_shift(after, shift, distance) else shift
   if distance != 0 {
     @trace.shift_causes[record.rank] = own_shift.blame() else panic("a shift has a cause")
   }
@@ -313,7 +303,7 @@ fn Tracer.add_step(edit self, edit drift: Drift, cause: Size, amount: Int) {
   @ledger.add(cause, amount, @is_real(cause))
 }
 
-fn Tracer.is_real(self, cause: Size) -> Bool { @trace.causes.list[cause].group() is :real }
+fn Tracer.is_real(self, cause: Size) -> Bool { @trace.causes.is_real(cause) }
 
 fn Tracer.is_plain_padding(self, after: Size) -> Bool {
   @after.nodes[after].part is :padding and @after_fates[after].cause is none
@@ -326,13 +316,8 @@ fn Tracer.growth(self, before: Size, after: Size) -> Int {
 fn Tracer.blame_offsets(edit self, end_cause: Size?) {
   for offset in replace(edit @offsets, []) {
     blamed = if @after.nodes[offset.node].part is :link(target) {
-      // Nothing harmless explains a link to a fixed record that's at another offset.
-      found = @link_cause(offset, target)
-      if found is some(cause) and @is_real(cause) {
-        found
-      } else {
-        @displaced.get(target) else found
-      }
+      usual = @link_cause(offset, target)
+      @fixed.link_cause(target, usual, @trace.causes) else usual
     } else {
       end_cause
     }
