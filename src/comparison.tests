@@ -1,10 +1,12 @@
-import ./reader
-import ./samples { bytes_of, layout_of }
+import ./samples { bytes_of, with_files }
 
 fn compared(layout_text: Str, before_hex: Str, after_hex: Str) -> Comparison {
-  layout = layout_of(layout_text)
-  (before, after) = (bytes_of(before_hex), bytes_of(after_hex))
-  compare(reader.read(layout, before), reader.read(layout, after))
+  with_files(
+    layout_text,
+    bytes_of(before_hex),
+    bytes_of(after_hex),
+    (before, after) => compare(before, after),
+  )
 }
 
 // Returns the verdict, and each finding's group and bytes.

@@ -1,12 +1,12 @@
 import ./reader
-import ./samples { bytes_of, layout_of }
+import ./samples { bytes_of, layout_of, with_files }
 
 // Lists the causes that pairing finds.
 fn differences(layout_text: Str, before_hex: Str, after_hex: Str) -> Text {
-  layout = layout_of(layout_text)
-  (before_bytes, after_bytes) = (bytes_of(before_hex), bytes_of(after_hex))
-  before = reader.read(layout, before_bytes)
-  after = reader.read(layout, after_bytes)
+  with_files(layout_text, bytes_of(before_hex), bytes_of(after_hex), list_causes)
+}
+
+fn list_causes(before: Document, after: Document) -> Text {
   pairing = pair(before, after)
   for record in before.records { expect pairing.before[record] != Fate {} }
   for record in after.records { expect pairing.after[record] != Fate {} }

@@ -1,6 +1,6 @@
 import codec
 import ./reader
-import ./samples { bytes_of, layout_of }
+import ./samples { bytes_of, with_files }
 
 fn report_for(
   layout_text: Str,
@@ -8,10 +8,9 @@ fn report_for(
   new_bytes: [u8],
   is_complete: Bool = false,
 ) -> Text {
-  layout = layout_of(layout_text)
-  before = reader.read(layout, old_bytes)
-  after = reader.read(layout, new_bytes)
-  text(before, after, comparison.compare(before, after), is_complete)
+  with_files(layout_text, old_bytes, new_bytes, (before, after) => {
+    text(before, after, comparison.compare(before, after), is_complete)
+  })
 }
 
 // Returns the descriptions of the causes, without their counts.

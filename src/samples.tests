@@ -1,7 +1,9 @@
-// Helpers for writing small layouts and files on one line.
+// Helpers for writing small layouts and files on one line, and for reading them.
 import codec
+import ./document { Document }
 import ./layout { Layout }
 import ./layout_parser
+import ./reader
 
 // Tests write a layout with semicolons between its lines.
 pub fn lines_of(text: Str) -> Text { text.replace(";", "\n") }
@@ -11,4 +13,15 @@ pub fn layout_of(text: Str) -> Layout { layout_parser.parse(lines_of(text)) }
 // The bytes are in hexadecimal, and spaces are ignored.
 pub fn bytes_of(hex: Str) -> List<u8> {
   codec.from_hex(hex.replace(" ", "")) else panic("a test has bad hexadecimal")
+}
+
+// Reads two files under one layout, and returns what `inspect` makes of them.
+pub fn with_files<R: Owned, E>(
+  layout_text: Str,
+  first: [u8],
+  second: [u8],
+  inspect: fn(Document, Document) -> R fails E,
+) -> R {
+  layout = layout_of(layout_text)
+  inspect(reader.read(layout, first), reader.read(layout, second))
 }

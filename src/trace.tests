@@ -3,17 +3,16 @@ import random
 import ./drawn_builds
 import ./pairing
 import ./reader
-import ./samples { bytes_of, layout_of }
+import ./samples { bytes_of, layout_of, with_files }
+
+fn trace_of(before: Document, after: Document) -> Trace {
+  trace(before, after, pairing.pair(before, after))
+}
 
 // Returns a letter for the cause of each byte of the longer file: the first of its name, in upper
 // case if the byte is an offset, or a dot if there's none.
 fn letters(layout_text: Str, before_hex: Str, after_hex: Str) -> Text {
-  layout = layout_of(layout_text)
-  (before_bytes, after_bytes) = (bytes_of(before_hex), bytes_of(after_hex))
-  before = reader.read(layout, before_bytes)
-  after = reader.read(layout, after_bytes)
-  traced = trace(before, after, pairing.pair(before, after))
-
+  traced = with_files(layout_text, bytes_of(before_hex), bytes_of(after_hex), trace_of)
   var text = ""
   for stretch in traced.stretches {
     var letter = "."
@@ -122,14 +121,12 @@ test "a real change in a record that moved gets what it shifts, and an earlier o
 
 // Returns the changed field that's blamed for shifting the last record.
 fn shifter(layout_text: Str, before_hex: Str, after_hex: Str) -> Text? {
-  layout = layout_of(layout_text)
-  (before_bytes, after_bytes) = (bytes_of(before_hex), bytes_of(after_hex))
-  before = reader.read(layout, before_bytes)
-  after = reader.read(layout, after_bytes)
-  traced = trace(before, after, pairing.pair(before, after))
-  :changed(_, field) =
-    traced.causes.list[try traced.shift_causes[after.records.size - 1]] else return none
-  after.path(field)
+  with_files(layout_text, bytes_of(before_hex), bytes_of(after_hex), (before, after) => {
+    traced = trace_of(before, after)
+    :changed(_, field) =
+      traced.causes.list[try traced.shift_causes[after.records.size - 1]] else return none
+    after.path(field)
+  })
 }
 
 test "a text in a field of a fixed size isn't blamed for what another field shifted" {
@@ -232,10 +229,8 @@ test "the records that moved are at other offsets, and no smaller choice would d
 }
 
 test "if only the order of entries changes, that's the only cause" (seed: u64) {
-  layout = layout_of(
-    `gaps fill 0; root r at 0; record r {; e: e[6] unordered by k; }`
-      + `; record e {; k: u8; n: u8; to: u8 -> s(n); }; record s(n) {; v: bytes[n]; }`
-  )
+  layout = `gaps fill 0; root r at 0; record r {; e: e[6] unordered by k; }`
+    + `; record e {; k: u8; n: u8; to: u8 -> s(n); }; record s(n) {; v: bytes[n]; }`
   var rng = random.new(seed), entries = List<List<u8>>(), rest = List<u8>()
   for key in 0..6 {
     rest.grow_by(rng.below(2), 0)
@@ -247,8 +242,7 @@ test "if only the order of entries changes, that's the only cause" (seed: u64) {
   old_file = entries.flat_map(entry => entry) + rest
   rng.shuffle(edit entries)
   new_file = entries.flat_map(entry => entry) + rest
-  (before, after) = (reader.read(layout, old_file), reader.read(layout, new_file))
-  causes = trace(before, after, pairing.pair(before, after)).causes
+  causes = with_files(layout, old_file, new_file, trace_of).causes
   expect causes.list.all(cause => cause is :reordered(_))
 }
 

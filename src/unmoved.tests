@@ -5,12 +5,16 @@ import random
 import ./cause { Cause }
 import ./comparison { Finding }
 import ./reader
-import ./samples { layout_of }
+import ./samples { layout_of, with_files }
 
 fn findings_for(layout_text: Str, first: [u8], second: [u8]) -> List<Finding> {
   Log.line("{codec.hex(first)} and {codec.hex(second)} under {layout_text}")
-  layout = layout_of(layout_text)
-  comparison.compare(reader.read(layout, first), reader.read(layout, second)).findings
+  with_files(
+    layout_text,
+    first,
+    second,
+    (before, after) => comparison.compare(before, after).findings,
+  )
 }
 
 fn causes_for(layout_text: Str, first: [u8], second: [u8]) -> List<Cause> {
