@@ -1,4 +1,4 @@
-import ./samples { bytes_of, with_files }
+import ./samples { bytes_of, two_links_with_gaps, with_files }
 
 fn compared(layout_text: Str, before_hex: Str, after_hex: Str) -> Comparison {
   with_files(
@@ -20,39 +20,41 @@ fn summary(layout_text: Str, before_hex: Str, after_hex: Str) -> Text {
   text
 }
 
-const words = `gaps fill 0 stray 1; root r at 0; record r {; a: u8 -> s; b: u8 -> s null 0; }`
-  + `; record s {; t: text; }`
-
 test "each verdict" {
-  expect summary(words, "0204 6100 6200", "0204 6100 6200") == "identical"
-  expect summary(words, "0204 6100 6200", "0402 6200 6100") == "equivalent, placement 4"
-  expect summary(words, "0204 6100 6200 ee", "0204 6100 6300 dd") == "different, real 1, padding 1"
-  expect summary(words, "0200 6100 eeee", "0200 6100 eedd") == "undecided, unexplained 1"
+  expect summary(two_links_with_gaps, "0204 6100 6200", "0204 6100 6200") == "identical"
+  expect summary(two_links_with_gaps, "0204 6100 6200", "0402 6200 6100")
+    == "equivalent, placement 4"
+  expect summary(two_links_with_gaps, "0204 6100 6200 ee", "0204 6100 6300 dd")
+    == "different, real 1, padding 1"
+  expect summary(two_links_with_gaps, "0200 6100 eeee", "0200 6100 eedd")
+    == "undecided, unexplained 1"
 }
 
 test "unexplained bytes leave the verdict open even if they're the same" {
-  expect summary(words, "0204 6100 6200 eeee", "0402 6200 6100 eeee")
+  expect summary(two_links_with_gaps, "0204 6100 6200 eeee", "0402 6200 6100 eeee")
     == "undecided, placement 4, unexplained 0"
 }
 
 test "a removed record's bytes aren't counted as the padding that took their place" {
-  expect summary(words, "0204 6100 6262 00", "0200 6100 0000 00") == "different, real 3, padding 0"
+  expect summary(two_links_with_gaps, "0204 6100 6262 00", "0200 6100 0000 00")
+    == "different, real 3, padding 0"
 }
 
 test "a real change is listed even if no byte that it covers differs" {
-  expect summary(words, "0204 6100 6200", "0402 6100 6200")
+  expect summary(two_links_with_gaps, "0204 6100 6200", "0402 6100 6200")
     == "different, placement 2, real 0, real 0"
 }
 
 test "so is a resized gap, unless it only aligns a record that something else shifted" {
-  expect summary(words, "0204 6100 6200 00", "0204 6100 626200") == "different, real 1, padding 0"
-  aligned = words.replace("record s", "record s align 2")
+  expect summary(two_links_with_gaps, "0204 6100 6200 00", "0204 6100 626200")
+    == "different, real 1, padding 0"
+  aligned = two_links_with_gaps.replace("record s", "record s align 2")
   expect summary(aligned, "0206 61610000 6200", "0206 61616100 6200") == "different, real 1"
 }
 
 test "a finding says how its cause reached the bytes" {
-  [finding] =
-    compared(words, "0204 6100 626300", "0205 616100 626300").findings else panic("one finding")
+  [finding] = compared(two_links_with_gaps, "0204 6100 626300", "0205 616100 626300").findings
+    else panic("one finding")
   expect finding.bytes == Count { direct: 2, offsets: 1, shifted: 3 }
   expect (finding.shifted_records, finding.changed_offsets) == (1, 1)
 }

@@ -73,12 +73,12 @@ test "an absent field sorts before any value" {
   expect key_order(layout, "0100 02") == [1, 0]
 }
 
-const named = `root r at 0; record r {; e: e[3] unordered by name; t: bytes[6]; }`
+const keyed_by_name = `root r at 0; record r {; e: e[3] unordered by name; t: bytes[6]; }`
   + `; record e {; name: u8 name in r.t; }`
 
 test "names sort by their texts, and two copies of one text are the same key" {
-  expect key_order(named, "000301 626100 616200") == [2, 1, 0]
-  expect key_order(named, "000401 626100 616100") fails reader.Misfit {
+  expect key_order(keyed_by_name, "000301 626100 616200") == [2, 1, 0]
+  expect key_order(keyed_by_name, "000401 626100 616100") fails reader.Misfit {
     message: `r.e[name="a"] at 0x2 has the same key as another entry`,
   }
 }

@@ -216,13 +216,13 @@ test "two runs can write the same output at once" with scenarios {
   with_tool(() => check_concurrent("normalize layout a -o out", "normalize layout b -o out"))
 }
 
-const two_tables = `root r at 0;record r {;a: u8 name in r.tables[which].data.content`
+const linked_tables = `root r at 0;record r {;a: u8 name in r.tables[which].data.content`
   + `;b: u8 name in r.tables[which].data.content;which: u8;tables: t[2];}`
   + `;record t {;data: u8 -> d(size);size: u8;};record d(n) {;content: bytes[n];}`
 
 test "which copy of a name a file uses is harmless, and normalize takes the first" with scenarios {
   with_tool(() => {
-    write_layout(two_tables)
+    write_layout(linked_tables)
     write_file("a", bytes_of("0005 01 0702 090f") + "x\0rela.text\0text\0")
     write_file("b", bytes_of("000a 01 0702 090f") + "x\0rela.text\0text\0")
     expect run_command("compare layout a b") == CommandResult {

@@ -1,6 +1,6 @@
 import random
 import ./arrangement { NoRoom }
-import ./samples { bytes_of, layout_of }
+import ./samples { bytes_of, layout_of, two_links, two_links_one_fixed, two_links_with_gaps }
 
 // Checks that each file normalizes to `expected`, and that `expected` then stays as it is.
 fn expect_normal(layout_text: Str, files: [Str], expected: Str) {
@@ -12,20 +12,18 @@ fn expect_normal(layout_text: Str, files: [Str], expected: Str) {
   expect normalize(layout, bytes_of(expected)) == bytes_of(expected)
 }
 
-const pair = `root r at 0; record r {; a: u8 -> s; b: u8 -> s null 0; }; record s {; t: text; }`
-
 test "records are packed in the order of their links" {
   expect_normal(
-    "gaps fill 0 stray 1;" + pair,
+    two_links_with_gaps,
     ["0402 6200 6100", "0306 ee 6100 ee 6200 0000"],
     "0204 6100 6200",
   )
 }
 
 test "a shared record stays shared, copies stay apart, and null stays null" {
-  expect_normal("gaps fill 0;" + pair, ["0303 00 6100"], "0202 6100")
-  expect_normal(pair, ["0402 6100 6100"], "0204 6100 6100")
-  expect_normal(pair, [], "0200 6100")
+  expect_normal("gaps fill 0;" + two_links, ["0303 00 6100"], "0202 6100")
+  expect_normal(two_links, ["0402 6100 6100"], "0204 6100 6100")
+  expect_normal(two_links, [], "0200 6100")
 }
 
 test "inner padding is zeroed, gaps are filled, and the file's size is kept right" {
@@ -68,15 +66,15 @@ test "several roots keep their offsets" {
 }
 
 test "unexplained bytes are neither dropped nor moved" {
-  expect normalize(layout_of(pair), bytes_of("0300 07 6100")) fails Unexplained {
+  expect normalize(layout_of(two_links), bytes_of("0300 07 6100")) fails Unexplained {
     first: Span { start: 2, end: 3 },
   }
 }
 
 test "records change places if a link would overflow or become null" {
   long = "61".repeat(300) + "00"
-  expect_normal("gaps fill 0;" + pair, ["0603 00 6200 00 {long}"], "0402 6200 {long}")
-  expect_normal(pair.replace("null 0", "null 4"), [], "0402 6200 6100")
+  expect_normal("gaps fill 0;" + two_links, ["0603 00 6200 00 {long}"], "0402 6200 {long}")
+  expect_normal(two_links.replace("null 0", "null 4"), [], "0402 6200 6100")
 }
 
 test "a link is refused if it would overflow or become null wherever the records go" {
@@ -162,7 +160,7 @@ test "a new number that's too large for a reference is refused" {
 }
 
 test "equal pooled records are merged" {
-  pooled = pair.replace("record s", "record s pooled")
+  pooled = two_links.replace("record s", "record s pooled")
   expect_normal(pooled, ["0402 6100 6100"], "0202 6100")
   expect_normal(pooled, ["0402 6200 6100"], "0204 6100 6200")
 }
@@ -179,19 +177,17 @@ test "a field is a link or a value as its record's kind says" {
   expect_normal(layout, ["0208 0308 0400ee 00 aa"], "0207 0308 040000 aa")
 }
 
-const fixed_pair = "gaps fill 0 stray 3;" + pair.replace("null 0", "null 0 fixed")
-
 test "a fixed record keeps its offset, and the others follow it" {
   expect_normal(
-    fixed_pair,
+    two_links_one_fixed,
     ["0208 6100 00000000 6200", "0508 eeeeee 6100 ee 6200 ee"],
     "0a08 000000000000 6200 6100",
   )
 }
 
 test "one fixed link is enough to fix a record, and a null one fixes nothing" {
-  expect_normal(fixed_pair, ["0404 eeee 6100"], "0404 0000 6100")
-  expect_normal(fixed_pair, ["0400 eeee 6100"], "0200 6100")
+  expect_normal(two_links_one_fixed, ["0404 eeee 6100"], "0404 0000 6100")
+  expect_normal(two_links_one_fixed, ["0400 eeee 6100"], "0200 6100")
 }
 
 test "a fixed record's inside is normalized, its links fix nothing, and an empty one counts" {

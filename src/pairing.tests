@@ -1,5 +1,5 @@
 import ./reader
-import ./samples { bytes_of, layout_of, with_files }
+import ./samples { bytes_of, layout_of, two_links, with_files }
 
 // Lists the causes that pairing finds.
 fn differences(layout_text: Str, before_hex: Str, after_hex: Str) -> Text {
@@ -22,21 +22,20 @@ fn list_causes(before: Document, after: Document) -> Text {
   names.join(", ")
 }
 
-const words = `root r at 0; record r {; a: u8 -> s; b: u8 -> s null 0; }; record s {; t: text; }`
-
 test "records are paired by their links, wherever they are" {
-  expect differences(words, "0204 6100 6200", "0402 6200 6100") == ""
-  expect differences(words, "0204 6100 6200", "0402 6300 6100") == "changed r.b.t"
-  expect differences(words, "0204 6100 6200", "0200 6100") == "changed r.b"
+  expect differences(two_links, "0204 6100 6200", "0402 6200 6100") == ""
+  expect differences(two_links, "0204 6100 6200", "0402 6300 6100") == "changed r.b.t"
+  expect differences(two_links, "0204 6100 6200", "0200 6100") == "changed r.b"
 }
 
 test "swapping two links is a real change" {
-  expect differences(words, "0204 6100 6200", "0402 6100 6200") == "changed r.a.t, changed r.b.t"
+  expect differences(two_links, "0204 6100 6200", "0402 6100 6200")
+    == "changed r.a.t, changed r.b.t"
 }
 
 test "sharing matters unless the record is pooled" {
-  pooled = words.replace("record s", "record s pooled")
-  expect differences(words, "0202 6100", "0204 6100 6100") == "relinked r.b"
+  pooled = two_links.replace("record s", "record s pooled")
+  expect differences(two_links, "0202 6100", "0204 6100 6100") == "relinked r.b"
   expect differences(pooled, "0202 6100", "0204 6100 6100") == "copies(1)"
   expect differences(pooled, "0202 6100", "0204 6200 6100") == "relinked r.a"
 }

@@ -1,4 +1,4 @@
-import ./samples { bytes_of, layout_of }
+import ./samples { bytes_of, layout_of, two_links }
 
 // Lists a file's records and unexplained bytes, or says why it doesn't fit.
 fn outline(layout_text: Str, hex: Str) -> Text {
@@ -12,12 +12,10 @@ fn outline(layout_text: Str, hex: Str) -> Text {
   (records + document.unexplained.map(span => "? {span.start}..{span.end}")).join(", ")
 }
 
-const pair = `root r at 0; record r {; a: u8 -> s; b: u8 -> s null 0; }; record s {; t: text; }`
-
 test "links are followed, and a shared record is read once" {
-  expect outline(pair, "0402 6100 6200") == "r 0..2, r.b 2..4, r.a 4..6"
-  expect outline(pair, "0202 6100") == "r 0..2, r.a 2..4"
-  expect outline(pair, "0200 6100") == "r 0..2, r.a 2..4"
+  expect outline(two_links, "0402 6100 6200") == "r 0..2, r.b 2..4, r.a 4..6"
+  expect outline(two_links, "0202 6100") == "r 0..2, r.a 2..4"
+  expect outline(two_links, "0200 6100") == "r 0..2, r.a 2..4"
 }
 
 test "links can be relative, and can form a cycle" {
@@ -40,10 +38,11 @@ test "inner padding and fixed-size text take the right room" {
 }
 
 test "bytes in no record are padding only as far as the layout says" {
-  expect outline(pair, "0300 00 6100") == "r 0..2, r.a 3..5, ? 2..3"
-  expect outline("gaps fill 0;" + pair, "0300 00 6100 01") == "r 0..2, r.a 3..5, ? 5..6"
-  expect outline("gaps fill 0 stray 1;" + pair, "0300 07 6100 0100") == "r 0..2, r.a 3..5, ? 5..7"
-  expect outline("gaps fill 0 stray any;" + pair, "0300 07 6100 0100") == "r 0..2, r.a 3..5"
+  expect outline(two_links, "0300 00 6100") == "r 0..2, r.a 3..5, ? 2..3"
+  expect outline("gaps fill 0;" + two_links, "0300 00 6100 01") == "r 0..2, r.a 3..5, ? 5..6"
+  expect outline("gaps fill 0 stray 1;" + two_links, "0300 07 6100 0100")
+    == "r 0..2, r.a 3..5, ? 5..7"
+  expect outline("gaps fill 0 stray any;" + two_links, "0300 07 6100 0100") == "r 0..2, r.a 3..5"
 }
 
 test "empty records are never shared, and can be anywhere" {
@@ -52,11 +51,11 @@ test "empty records are never shared, and can be anywhere" {
 }
 
 test "a file that doesn't fit is refused with the place and the reason" {
-  expect outline(pair, "00") == "r.b at 0x1 runs past the end of the file"
-  expect outline(pair, "0900") == "r.a at 0x0 points outside the file"
-  expect outline(pair, "0200 61") == "r.a.t at 0x2 has no zero byte to end it"
-  expect outline(pair, "0203 6100") == "r.b at 0x3 overlaps r.a at 0x2"
-  expect outline("gaps fill 0;" + pair.replace("record s", "record s align 4"), "0200 6100")
+  expect outline(two_links, "00") == "r.b at 0x1 runs past the end of the file"
+  expect outline(two_links, "0900") == "r.a at 0x0 points outside the file"
+  expect outline(two_links, "0200 61") == "r.a.t at 0x2 has no zero byte to end it"
+  expect outline(two_links, "0203 6100") == "r.b at 0x3 overlaps r.a at 0x2"
+  expect outline("gaps fill 0;" + two_links.replace("record s", "record s align 4"), "0200 6100")
     == "r.a at 0x2 isn't aligned to 4 bytes"
   expect outline(`root r at 0; record r {; m: u8 = 7; }`, "08")
     == "r.m at 0x0 is 8, but should be 7"

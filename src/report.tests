@@ -1,6 +1,6 @@
 import codec
 import ./reader
-import ./samples { bytes_of, with_files }
+import ./samples { bytes_of, two_links_one_fixed, two_links_with_gaps, with_files }
 
 fn report_for(
   layout_text: Str,
@@ -19,33 +19,34 @@ fn causes(layout_text: Str, before_hex: Str, after_hex: Str) -> Text {
   report.lines().filter_map(line => line.trim().cut_text("  ").1).join("; ")
 }
 
-const words = `gaps fill 0 stray 1; root r at 0; record r {; a: u8 -> s; b: u8 -> s null 0; }`
-  + `; record s {; t: text; }`
-
 test "a whole report" {
-  expect report_for(words, bytes_of("0204 6100 626300 ee"), bytes_of("0205 616100 626300 0000"))
-    == """
-      The files have 8 and 10 bytes, and differ in 8.
+  expect report_for(
+    two_links_with_gaps,
+    bytes_of("0204 6100 626300 ee"),
+    bytes_of("0205 616100 626300 0000"),
+  ) == """
+    The files have 8 and 10 bytes, and differ in 8.
 
-      Real changes: 6 bytes
-        6  r.a.t at 0x2: "a" -> "aa", grew by 1 byte
-             2 directly, 1 in 1 changed offset, 3 in shifted data (1 record)
+    Real changes: 6 bytes
+      6  r.a.t at 0x2: "a" -> "aa", grew by 1 byte
+           2 directly, 1 in 1 changed offset, 3 in shifted data (1 record)
 
-      Padding: 2 bytes
-        2  the gap at the end: 1 -> 2 bytes
+    Padding: 2 bytes
+      2  the gap at the end: 1 -> 2 bytes
 
-      The files have real changes.
+    The files have real changes.
 
-      """
+    """
 }
 
 test "causes in links and gaps" {
-  pooled = words.replace("record s", "record s pooled")
-  expect causes(words, "0200 6100", "0204 6100 6200") == "r.b at 0x1: null -> a link"
-  expect causes(words, "0204 6100 626200", "0502 626200 6100") == "r.a at 0x5: moved from 0x2"
-  expect causes(words, "0200 6100 ee", "0200 6100 dd") == "stray bytes between records"
-  expect causes(words, "0200 6100", "0300 00 6100") == "the gap before r.a at 0x3: 0 -> 1 byte"
-  expect causes(words, "0200 6100", "0200 6100 eeee")
+  layout = two_links_with_gaps
+  pooled = layout.replace("record s", "record s pooled")
+  expect causes(layout, "0200 6100", "0204 6100 6200") == "r.b at 0x1: null -> a link"
+  expect causes(layout, "0204 6100 626200", "0502 626200 6100") == "r.a at 0x5: moved from 0x2"
+  expect causes(layout, "0200 6100 ee", "0200 6100 dd") == "stray bytes between records"
+  expect causes(layout, "0200 6100", "0300 00 6100") == "the gap before r.a at 0x3: 0 -> 1 byte"
+  expect causes(layout, "0200 6100", "0200 6100 eeee")
     == "bytes in no record: none in the first file, 2 from 0x4 in the second"
   expect causes(pooled, "0202 6100", "0204 6100 6100") == "equal s records are shared differently"
   expect causes(pooled, "0202 6100", "0204 6100 6200")
@@ -53,7 +54,7 @@ test "causes in links and gaps" {
 }
 
 test "a record that others swapped around isn't said to have moved" {
-  layout = words.replace("b: u8", "middle: u8 -> s; b: u8")
+  layout = two_links_with_gaps.replace("b: u8", "middle: u8 -> s; b: u8")
   expect causes(layout, "030507 6100 6200 6300", "070503 6300 6200 6100")
     == "r.b at 0x3: moved from 0x7; r.a at 0x7: moved from 0x3"
 }
@@ -167,18 +168,18 @@ test "the causes that aren't listed are added up in one row" {
     """
 }
 
-// Returns the report for two files of words. The root's fields are separated by semicolons.
-fn word_report(fields: Str, before_hex: Str, after_hex: Str, alignment: Int = 1) -> Text {
+// Returns the report for two files of linked texts. The root's fields are separated by semicolons.
+fn report_for_texts(fields: Str, before_hex: Str, after_hex: Str, alignment: Int = 1) -> Text {
   layout = "gaps fill 0; root r at 0; record r \{; {fields}; }"
     + "; record s align {alignment} \{; t: text; }"
   report_for(layout, bytes_of(before_hex), bytes_of(after_hex))
 }
 
-const three = "a: u8 -> s; b: u8 -> s; c: u8 -> s"
+const three_link_fields = "a: u8 -> s; b: u8 -> s; c: u8 -> s"
 
 test "a real change gets the bytes that it shifted, even if a gap is nearer" {
-  report = word_report(
-    three + "; size: u8 file_size",
+  report = report_for_texts(
+    three_link_fields + "; size: u8 file_size",
     "04060a0f 6100 62636400 6566676800",
     "04090d12 61787900 00 62636400 6566676800",
   )
@@ -198,8 +199,8 @@ test "a real change gets the bytes that it shifted, even if a gap is nearer" {
 }
 
 test "a gap that's left with no bytes is still listed" {
-  report = word_report(
-    three,
+  report = report_for_texts(
+    three_link_fields,
     "03060a 6100 00 62636400 6566676800",
     "03080c 6177787900 62636400 6566676800",
   )
@@ -219,8 +220,11 @@ test "a gap that's left with no bytes is still listed" {
 }
 
 test "the nearest cause gets a byte if the real changes cancel out" {
-  report =
-    word_report(three, "030509 6100 62636400 6566676800", "03060a 617800 626300 00 6566676800")
+  report = report_for_texts(
+    three_link_fields,
+    "030509 6100 62636400 6566676800",
+    "03060a 617800 626300 00 6566676800",
+  )
   expect report == """
     The files have 14 and 15 bytes, and differ in 12.
 
@@ -239,7 +243,11 @@ test "the nearest cause gets a byte if the real changes cancel out" {
 }
 
 test "a record that moved stays under its move, and one that it passed goes to a real change" {
-  report = word_report(three, "030507 6100 6200 6566676800", "030b06 617800 6566676800 6200")
+  report = report_for_texts(
+    three_link_fields,
+    "030507 6100 6200 6566676800",
+    "030b06 617800 6566676800 6200",
+  )
   expect report == """
     The files have 12 and 13 bytes, and differ in 11.
 
@@ -258,7 +266,7 @@ test "a record that moved stays under its move, and one that it passed goes to a
 
 test "only what changed between a relative link's ends is weighed" {
   fields = "t: text; a: u8 -> s from field; b: u8 -> s from field; k: bytes[2]"
-  report = word_report(
+  report = report_for_texts(
     fields,
     "6100 0407 6b6b 62636400 6566676800",
     "617800 050b 6b6b 00 626364797a00 00 6566676800",
@@ -282,8 +290,8 @@ test "only what changed between a relative link's ends is weighed" {
 }
 
 test "the nearest cause gets a byte if alignment took up the real changes" {
-  report = word_report(
-    three,
+  report = report_for_texts(
+    three_link_fields,
     "04080c00 61000000 62636400 6566676800",
     "04081000 61780000 62636400 00000000 6566676800",
     alignment: 4,
@@ -339,11 +347,11 @@ test "a list sized in bytes can be unordered" {
   }
 }
 
-const named = `root r at 0; record r {; a: u8 name in r.to.t; to: u8 -> s(n); n: u8; }`
+const one_name = `root r at 0; record r {; a: u8 name in r.to.t; to: u8 -> s(n); n: u8; }`
   + `; record s(n) {; t: bytes[n]; }`
 
 fn named_causes(before: [u8], old_table: Str, after: [u8], new_table: Str) -> Text {
-  causes(named, codec.hex(concat([before, old_table])), codec.hex(concat([after, new_table])))
+  causes(one_name, codec.hex(concat([before, old_table])), codec.hex(concat([after, new_table])))
 }
 
 test "a changed text is a real change, even at the same offset" {
@@ -399,12 +407,9 @@ test "a link to a record that holds only a name shows its text" {
     == `r.c at 0x2: leads to the s "b" at 0x7, not the s "ab" at 0x6`
 }
 
-const fixed_words = `gaps fill 0 stray 3; root r at 0; record r {; a: u8 -> s`
-  + `; b: u8 -> s null 0 fixed; }; record s {; t: text; }`
-
 test "a fixed record that stays is compared like any other" {
   expect report_for(
-    fixed_words,
+    two_links_one_fixed,
     bytes_of("0208 6100 00000000 6200"),
     bytes_of("0208 6100 00000000 6300"),
   ) == """
@@ -416,29 +421,33 @@ test "a fixed record that stays is compared like any other" {
     The files have real changes.
 
     """
-  expect report_for(fixed_words, bytes_of("0206 6100 7879 6200"), bytes_of("0206 6100 7a7a 6200"))
-    == """
-      The files have 8 and 8 bytes, and differ in 2.
+  expect report_for(
+    two_links_one_fixed,
+    bytes_of("0206 6100 7879 6200"),
+    bytes_of("0206 6100 7a7a 6200"),
+  ) == """
+    The files have 8 and 8 bytes, and differ in 2.
 
-      Padding: 2 bytes
-        2  stray bytes between records
+    Padding: 2 bytes
+      2  stray bytes between records
 
-      The files differ only in harmless ways.
+    The files differ only in harmless ways.
 
-      """
+    """
 }
 
 test "a fixed record at another offset is a real change" {
-  expect report_for(fixed_words, bytes_of("0204 6100 6200"), bytes_of("0205 6100 00 6200")) == """
-    The files have 6 and 7 bytes, and differ in 4.
+  expect report_for(two_links_one_fixed, bytes_of("0204 6100 6200"), bytes_of("0205 6100 00 6200"))
+    == """
+      The files have 6 and 7 bytes, and differ in 4.
 
-    Real changes: 4 bytes
-      4  r.b at 0x5: moved from 0x4, but is fixed
-           1 directly, 1 in 1 changed offset, 2 in shifted data (1 record)
+      Real changes: 4 bytes
+        4  r.b at 0x5: moved from 0x4, but is fixed
+             1 directly, 1 in 1 changed offset, 2 in shifted data (1 record)
 
-    The files have real changes.
+      The files have real changes.
 
-    """
+      """
 }
 
 test "a fixed record's move gets the fill bytes that were put in before it" {
@@ -457,14 +466,14 @@ test "a fixed record's move gets the fill bytes that were put in before it" {
 }
 
 test "it's listed beside a change that shifted it, or one inside it" {
-  expect causes(fixed_words, "0204 6100 6200", "0205 616100 6200")
+  expect causes(two_links_one_fixed, "0204 6100 6200", "0205 616100 6200")
     == `r.a.t at 0x2: "a" -> "aa", grew by 1 byte; r.b at 0x5: moved from 0x4, but is fixed`
-  expect causes(fixed_words, "0204 6100 6200", "0205 6100 00 6300")
+  expect causes(two_links_one_fixed, "0204 6100 6200", "0205 6100 00 6300")
     == `r.b.t at 0x5: "b" -> "c"; r.b at 0x5: moved from 0x4, but is fixed`
 }
 
 test "a record that's fixed in only one file may move" {
-  expect causes(fixed_words, "0200 6100", "0303 00 6100")
+  expect causes(two_links_one_fixed, "0200 6100", "0303 00 6100")
     == "r.b at 0x1: null -> a link; the gap before r.a at 0x3: 0 -> 1 byte"
 }
 
@@ -499,9 +508,9 @@ const four_links = `root r at 0; record r {; a: u8 -> s; b: u8 -> s; c: u8 -> s;
   + `; t: text; }; record s {; t: text; }`
 
 test "a link that's pointed at another shared record is one real change, shifted or not" {
-  words_after = "\0hello\0mid\0world\0"
-  first = bytes_of("0606100c") + "p{words_after}"
-  expect report_for(four_links, first, bytes_of("1006100c") + "p{words_after}") == """
+  texts = "\0hello\0mid\0world\0"
+  first = bytes_of("0606100c") + "p{texts}"
+  expect report_for(four_links, first, bytes_of("1006100c") + "p{texts}") == """
     The files have 22 and 22 bytes, and differ in 1.
 
     Real changes: 1 byte
@@ -510,7 +519,7 @@ test "a link that's pointed at another shared record is one real change, shifted
     The files have real changes.
 
     """
-  expect report_for(four_links, first, bytes_of("1107110d") + "pq{words_after}") == """
+  expect report_for(four_links, first, bytes_of("1107110d") + "pq{texts}") == """
     The files have 22 and 23 bytes, and differ in 21.
 
     Real changes: 21 bytes
@@ -525,9 +534,9 @@ test "a link that's pointed at another shared record is one real change, shifted
 
 test "a link to another copy of a pooled record takes no bytes from a real change" {
   pooled = four_links.replace("record s", "record s pooled")
-  words_after = "\0hello\0mid\0hello\0"
-  first = bytes_of("0606100c") + "p{words_after}"
-  expect report_for(pooled, first, bytes_of("1107110d") + "pq{words_after}") == """
+  texts = "\0hello\0mid\0hello\0"
+  first = bytes_of("0606100c") + "p{texts}"
+  expect report_for(pooled, first, bytes_of("1107110d") + "pq{texts}") == """
     The files have 22 and 23 bytes, and differ in 20.
 
     Real changes: 19 bytes
@@ -540,7 +549,7 @@ test "a link to another copy of a pooled record takes no bytes from a real chang
     The files have real changes.
 
     """
-  expect report_for(pooled, first, bytes_of("1006100c") + "p{words_after}") == """
+  expect report_for(pooled, first, bytes_of("1006100c") + "p{texts}") == """
     The files have 22 and 22 bytes, and differ in 1.
 
     Placement: 1 byte

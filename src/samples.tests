@@ -5,6 +5,15 @@ import ./layout { Layout }
 import ./layout_parser
 import ./reader
 
+// The root has two links to texts, of which the second can be null.
+pub const two_links =
+  `root r at 0; record r {; a: u8 -> s; b: u8 -> s null 0; }` + `; record s {; t: text; }`
+
+pub const two_links_with_gaps = "gaps fill 0 stray 1; " + two_links
+
+pub const two_links_one_fixed =
+  "gaps fill 0 stray 3; " + two_links.replace("null 0", "null 0 fixed")
+
 // Tests write a layout with semicolons between its lines.
 pub fn lines_of(text: Str) -> Text { text.replace(";", "\n") }
 

@@ -28,32 +28,35 @@ fn letters(layout_text: Str, before_hex: Str, after_hex: Str) -> Text {
   text
 }
 
-const words = `gaps fill 0 stray 1; root r at 0; record r {; a: u8 -> s; b: u8 -> s; c: u8 -> s; }`
-  + `; record s {; t: text; }`
+const three_links = `gaps fill 0 stray 1; root r at 0`
+  + `; record r {; a: u8 -> s; b: u8 -> s; c: u8 -> s; }; record s {; t: text; }`
 
 test "a record that grows is blamed for the offsets and the data after it" {
-  expect letters(words, "030507 6100 6200 6300", "030508 6100 626200 6300") == "..C..ccccc"
-  expect letters(words, "030508 6100 626200 6300", "030507 6100 6200 6300") == "..C..ccccc"
+  expect letters(three_links, "030507 6100 6200 6300", "030508 6100 626200 6300") == "..C..ccccc"
+  expect letters(three_links, "030508 6100 626200 6300", "030507 6100 6200 6300") == "..C..ccccc"
 }
 
 test "the smaller record is the one that moved, and it shifts only what it passed" {
-  expect letters(words, "030508 6100 626200 6300", "060308 626200 6100 6300") == "MM.mmmmm.."
+  expect letters(three_links, "030508 6100 626200 6300", "060308 626200 6100 6300") == "MM.mmmmm.."
 }
 
 test "a gap that grows is a cause, and stray bytes shift nothing" {
-  expect letters(words, "030507 6100 6200 6300", "030509 6100 6200 0000 6300") == "..G....gggg"
-  expect letters(words, "030608 6100 ee 6200 6300", "030608 6100 dd 6200 6300") == ".....s...."
+  expect letters(three_links, "030507 6100 6200 6300", "030509 6100 6200 0000 6300")
+    == "..G....gggg"
+  expect letters(three_links, "030608 6100 ee 6200 6300", "030608 6100 dd 6200 6300")
+    == ".....s...."
 }
 
 test "a gap that only aligns a record absorbs growth, or passes it on" {
-  aligned = words.replace("record s", "record s align 4")
+  aligned = three_links.replace("record s", "record s align 4")
   before = "04080c00 61000000 62000000 6300"
   expect letters(aligned, before, "04080c00 61610000 62000000 6300") == "....cccc......"
   expect letters(aligned, before, "040c1000 6161616100000000 62000000 6300") == ".CC.cccccccccccccc"
 }
 
 test "a shift from unexplained bytes isn't blamed on padding" {
-  expect letters(words, "030507 6100 6200 6300", "030509 6100 6200 eeee 6300") == "..U....uuuu"
+  expect letters(three_links, "030507 6100 6200 6300", "030509 6100 6200 eeee 6300")
+    == "..U....uuuu"
 }
 
 test "a backward link is changed by what lies between its ends" {
@@ -82,14 +85,15 @@ test "an empty record shifts with its neighbors, or moves if it's inside one" {
 }
 
 test "growth is blamed for what follows a move, even if the two were the same size" {
-  expect letters(words, "030508 6100 626200 6300", "08030a 6262626200 6100 6300") == "MMCcccccmmcc"
+  expect letters(three_links, "030508 6100 626200 6300", "08030a 6262626200 6100 6300")
+    == "MMCcccccmmcc"
 }
 
 test "a real change comes before a nearer gap or unexplained bytes, which keep their own" {
   before = "030507 6100 6200 6300"
-  expect letters(words, before, "030609 616100 6200 00 6300") == ".CCcccccgcc"
-  expect letters(words, before, "03060a 616100 6200 eeee 6300") == ".CCcccccuucc"
-  expect letters(words, "03060a 616100 6200 0000 6300", before) == ".CCccccccccc"
+  expect letters(three_links, before, "030609 616100 6200 00 6300") == ".CCcccccgcc"
+  expect letters(three_links, before, "03060a 616100 6200 eeee 6300") == ".CCcccccuucc"
+  expect letters(three_links, "03060a 616100 6200 0000 6300", before) == ".CCccccccccc"
 }
 
 test "so does an entry that was added or removed" {
@@ -100,7 +104,7 @@ test "so does an entry that was added or removed" {
 }
 
 test "an alignment gap after a harmless cause counts under the real change before both" {
-  layout = words.replace("c: u8 -> s", "c: u8 -> w") + `; record w align 4 {; t: text; }`
+  layout = three_links.replace("c: u8 -> s", "c: u8 -> w") + `; record w align 4 {; t: text; }`
   before = "030508 6100 6200 00 6300"
   expect letters(layout, before, "03070c 616100 00 6200 000000 6300") == ".CCcccgccccccc"
 
@@ -114,7 +118,7 @@ test "an entry that moved stays under its list, and those that it passed go to a
 }
 
 test "a real change in a record that moved gets what it shifts, and an earlier one doesn't" {
-  layout = words.replace("t: text", "k: u8; t: text; z: u8")
+  layout = three_links.replace("t: text", "k: u8; t: text; z: u8")
   expect letters(layout, "03060b 0100aa 02626200bb 0300cc", "030b07 016100aa 036300cc 02626200bb")
     == ".CM.cccmcccccccc"
 }
@@ -289,25 +293,29 @@ test "a changed link is blamed on what moved an end, or changed what lies betwee
   })
 }
 
-const fixed_words = `gaps fill 0; root r at 0; record r {; a: u8 -> s; b: u8 -> s fixed`
+const three_links_one_fixed = `gaps fill 0; root r at 0; record r {; a: u8 -> s; b: u8 -> s fixed`
   + `; c: u8 -> s; }; record s {; t: text; }`
 
 test "the gap before a fixed record is part of its move, and so is what that shifts" {
-  expect letters(fixed_words, "030507 6100 6200 6300", "030709 6100 0000 6200 6300")
+  expect letters(three_links_one_fixed, "030507 6100 6200 6300", "030709 6100 0000 6200 6300")
     == ".DD..dddddd"
 }
 
 test "a fixed record's move gets its bytes and links, if only harmless causes shifted it" {
-  expect letters(fixed_words, "030507 6100 6200 6300", "040608 00 6100 6200 6300") == "GDGgggddgg"
-  expect letters(fixed_words, "030508 6100 626200 6300", "060308 626200 6100 6300") == "MD.dddmm.."
-  expect letters(fixed_words, "030608 616100 6200 6300", "050308 6200 616100 6300") == "DD.ddddd.."
+  expect letters(three_links_one_fixed, "030507 6100 6200 6300", "040608 00 6100 6200 6300")
+    == "GDGgggddgg"
+  expect letters(three_links_one_fixed, "030508 6100 626200 6300", "060308 626200 6100 6300")
+    == "MD.dddmm.."
+  expect letters(three_links_one_fixed, "030608 616100 6200 6300", "050308 6200 616100 6300")
+    == "DD.ddddd.."
 
-  relative = fixed_words.replace("fixed", "from field fixed")
+  relative = three_links_one_fixed.replace("fixed", "from field fixed")
   expect letters(relative, "030407 6100 6200 6300", "040508 00 6100 6200 6300") == "GDGgggddgg"
 }
 
 test "a real change keeps what it shifts, even in a fixed record" {
-  expect letters(fixed_words, "030507 6100 6200 6300", "030608 616100 6200 6300") == ".CCccccccc"
+  expect letters(three_links_one_fixed, "030507 6100 6200 6300", "030608 616100 6200 6300")
+    == ".CCccccccc"
 }
 
 test "an empty fixed record's move is real even if it's inside another" {
