@@ -20,7 +20,7 @@ fn summary(layout_text: Str, before_hex: Str, after_hex: Str) -> Text {
   text
 }
 
-test "each verdict" {
+test "files are identical, equivalent, different or undecided" {
   expect summary(two_links_with_gaps, "0204 6100 6200", "0204 6100 6200") == "identical"
   expect summary(two_links_with_gaps, "0204 6100 6200", "0402 6200 6100")
     == "equivalent, placement 4"
@@ -45,7 +45,7 @@ test "a real change is listed even if no byte that it covers differs" {
     == "different, placement 2, real 0, real 0"
 }
 
-test "so is a resized gap, unless it only aligns a record that something else shifted" {
+test "a resized gap is listed even with no bytes, unless it only aligns a shifted record" {
   expect summary(two_links_with_gaps, "0204 6100 6200 00", "0204 6100 626200")
     == "different, real 1, padding 0"
   aligned = two_links_with_gaps.replace("record s", "record s align 2")

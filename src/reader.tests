@@ -129,13 +129,13 @@ test "a list sized in bytes has as many entries as fill it" {
     == "r.e[0] at 0x1 is a list entry with no bytes"
 }
 
-test "an entry that crosses the end of such a list is refused for that, whatever follows" {
+test "an entry that crosses the end of a list sized in bytes is refused for that, whatever follows" {
   fields = each("t: text", "v: u16", "v: u8; m: u8 = 7", "n: u8; v: bytes[n]", "v: u8; align 2")
   expect outline(sized.replace("FIELDS", fields), "01 01 {each("", "00", "0000")}")
     == "r.e at 0x1 ends inside an entry"
 }
 
-test "such lists can nest" {
+test "lists sized in bytes can nest" {
   layout = sized.replace("FIELDS", "n: u8; v: v[n bytes]; k: u8") + `; record v {; v: u16; }`
   expect outline(layout, "08 04aaaabbbb01 0002 ee") == "r 0..10"
   expect outline(layout, "08 03aaaabbbb01 0002 ee") == "r.e[0].v at 0x2 ends inside an entry"

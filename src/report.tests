@@ -19,7 +19,7 @@ fn causes(layout_text: Str, before_hex: Str, after_hex: Str) -> Text {
   report.lines().filter_map(line => line.trim().cut_text("  ").1).join("; ")
 }
 
-test "a whole report" {
+test "a report has the sizes, the causes under their headings, and the verdict" {
   expect report_for(
     two_links_with_gaps,
     bytes_of("0204 6100 626300 ee"),
@@ -39,7 +39,7 @@ test "a whole report" {
     """
 }
 
-test "causes in links and gaps" {
+test "each cause in a link or a gap has its own wording" {
   layout = two_links_with_gaps
   pooled = layout.replace("record s", "record s pooled")
   expect causes(layout, "0200 6100", "0204 6100 6200") == "r.b at 0x1: null -> a link"
@@ -73,7 +73,7 @@ test "a gap isn't resized when the links to two empty records after it change pl
     == "stray bytes between records; r.e at 0x0: entries are in another order"
 }
 
-test "causes in lists" {
+test "each cause in an unordered list has its own wording" {
   layout = `numbering n from 1; root r at 0; record r {; e: e[2] unordered by k; }`
     + `; record e {; k: u8; id: u8 defines n; to: u8 refers n; pad 1; }`
   before = "0a010100 0b020100"
@@ -116,7 +116,7 @@ test "an entry whose key changed is one added and one removed" {
     """
 }
 
-test "a field that comes or goes with its record's kind" {
+test "a field that comes or goes with its record's kind is shown as absent in one file" {
   layout =
     `root r at 0; record r {; k: u8; p: p if k = 1; t: text if k = 2; }; record p {; v: u8; }`
   expect causes(layout, "01 07", "02 6100")
@@ -311,7 +311,7 @@ test "the nearest cause gets a byte if alignment took up the real changes" {
     """
 }
 
-test "a size that comes after its link" {
+test "a record that grew and the size that comes after its link are two changes" {
   layout = `root r at 0; record r {; kind: u8; a: u8 -> s(a_size) if kind != 0, 8; a_size: u8`
     + `; b: u8 -> s(b_size); b_size: u8; spare: u8 if kind != 1, 2; }; record s(n) {; d: bytes[n]; }`
   expect report_for(layout, bytes_of("0105020703") + "abcde", bytes_of("0105030803") + "abxcde")
@@ -354,7 +354,7 @@ fn named_causes(before: [u8], old_table: Str, after: [u8], new_table: Str) -> Te
   causes(one_name, codec.hex(concat([before, old_table])), codec.hex(concat([after, new_table])))
 }
 
-test "a changed text is a real change, even at the same offset" {
+test "a name's changed text is a real change, even at the same offset" {
   expect named_causes([0, 3, 3], "ab\0", [0, 3, 3], "ac\0")
     == `r.to.t at 0x3: "ab\0" -> "ac\0"; r.a at 0x0: "ab" -> "ac"`
   expect named_causes([1, 3, 3], "ab\0", [0, 3, 3], "ab\0") == `r.a at 0x0: "b" -> "ab"`
@@ -465,7 +465,7 @@ test "a fixed record's move gets the fill bytes that were put in before it" {
     """
 }
 
-test "it's listed beside a change that shifted it, or one inside it" {
+test "a fixed record's move is listed beside a change that shifted it, or one inside it" {
   expect causes(two_links_one_fixed, "0204 6100 6200", "0205 616100 6200")
     == `r.a.t at 0x2: "a" -> "aa", grew by 1 byte; r.b at 0x5: moved from 0x4, but is fixed`
   expect causes(two_links_one_fixed, "0204 6100 6200", "0205 6100 00 6300")
@@ -493,12 +493,12 @@ test "an empty record that another pushed along hasn't moved" {
     """
 }
 
-test "nor has one that's inside another record, and was pushed along with it" {
+test "an empty record hasn't moved if it was pushed along with the record that it's inside" {
   layout = `root r at 0; record r {; e: u8 -> e; t: text; u: u8; }; record e {; }`
   expect causes(layout, "03 6100 75", "04 616200 75") == `r.t at 0x1: "a" -> "ab", grew by 1 byte`
 }
 
-test "nor has one that kept its offset, while a link to it was pushed along" {
+test "an empty record hasn't moved if it kept its offset while a link to it was pushed along" {
   layout = `root r at 0; record r {; t: text; u: u8; e: u8 -> e from field; v: u8; }; record e {; }`
   expect causes(layout, "616200 75 01 78", "6100 75 02 78")
     == `r.t at 0x0: "ab" -> "a", shrank by 1 byte`

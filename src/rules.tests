@@ -330,7 +330,7 @@ test "every tiny file is normalized, to bytes that only those with its meaning g
   expect_tiny_files_normalized(layout_text, 6)
 }
 
-test "so is every tiny file with fixed records" {
+test "every tiny file with fixed records normalizes to bytes that only its meaning gets" {
   layout_text = "gaps fill 0; root r at {each("0", "end - 1")}"
     + "; record r \{; to: u8 -> m{each("", " fixed")}; }; record m \{"
     + "; next: u8 -> {each("m null 0", "m from field null 0 fixed", "r null 1 fixed")}"

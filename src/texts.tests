@@ -17,7 +17,7 @@ test "ranks and common sizes are what comparing the bytes gives" (letters: List<
   expect_plain_answers(letters.map(letter => u8(letter)) + [0])
 }
 
-test "so they are for every short table, and for an empty one" {
+test "ranks and common sizes are right for every short table, and for an empty one" {
   expect_plain_answers([])
   for size in 0..=8 {
     for code in 0..3.pow(size) {

@@ -96,7 +96,7 @@ test "a real change comes before a nearer gap or unexplained bytes, which keep t
   expect letters(three_links, "03060a 616100 6200 0000 6300", before) == ".CCccccccccc"
 }
 
-test "so does an entry that was added or removed" {
+test "an added or removed entry is blamed for a shift before a nearer gap is" {
   layout = `gaps fill 0; root r at 0; record r {; to: u8 -> s; n: u8; e: e[n]; }`
     + `; record e {; k: u8; }; record s {; t: text; }`
   expect letters(layout, "03 01 0a 6100", "06 02 0a0b 0000 6100") == "Ac.aggaa"
@@ -139,7 +139,7 @@ test "a text in a field of a fixed size isn't blamed for what another field shif
   expect shifter(layout, "06 6100 620000 6300", "07 616100 626200 6300") == "r.path"
 }
 
-test "nor is it blamed for the alignment that follows both" {
+test "a text of a fixed size isn't blamed for alignment that another field's growth changed" {
   layout = `root r at 0; record r {; to: u8 -> s; path: text; user: text[3]; align 2; }`
     + `; record s {; t: text; }`
   expect shifter(layout, "06 6100 620000 6300", "08 616100 626200 00 6300") == "r.path"

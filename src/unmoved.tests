@@ -69,7 +69,7 @@ fn with_mark(sizes: [Int], array: Int, is_at_end: Bool) -> List<u8> {
   file
 }
 
-test "so is every byte if an empty record keeps its place among another's fields" (seed: u64) {
+test "every byte is real if an empty record keeps its place among resized fields" (seed: u64) {
   var rng = random.new(seed)
   (array, is_at_end) = (each(0..4), each(false, true))
   files = List.filled_by(2, _ => with_mark(List.filled_by(4, _ => rng.below(3)), array, is_at_end))
@@ -205,7 +205,7 @@ test "just the link that changed is listed, whatever else grew, and nothing move
   }
 }
 
-test "so it is if the records' values are alike" (seed: u64) {
+test "just the link that changed is listed, even if the records' values are alike" (seed: u64) {
   var rng = random.new(seed)
   for _ in 0..20 {
     var first = draw_build(false, ["a", "b"], edit rng)
@@ -218,7 +218,7 @@ test "so it is if the records' values are alike" (seed: u64) {
   }
 }
 
-test "and if they're in another order, so long as their values or other links tell them apart" (
+test "a changed link is found among shuffled records that values or other links tell apart" (
   seed: u64,
 ) {
   var rng = random.new(seed)
