@@ -135,6 +135,14 @@ test "an entry that crosses the end of a list sized in bytes is refused for that
     == "r.e at 0x1 ends inside an entry"
 }
 
+test "an unordered list sized in bytes can't end inside an entry" {
+  layout =
+    `root r at 0; record r {; n: u8; all: e[n bytes] unordered by t; }; record e {; t: text; }`
+  expect read(layout_of(layout), bytes_of("05") + "a\0bcd\0") fails Misfit {
+    message: "r.all at 0x1 ends inside an entry",
+  }
+}
+
 test "lists sized in bytes can nest" {
   layout = sized.replace("FIELDS", "n: u8; v: v[n bytes]; k: u8") + `; record v {; v: u16; }`
   expect outline(layout, "08 04aaaabbbb01 0002 ee") == "r 0..10"
@@ -162,5 +170,14 @@ test "a name has to lead to a table, and to a text that ends inside it" {
   for offset in [-1, 2, 3] {
     expect outline(layout, "{u8.wrap(offset).hex(2)} 00 0104 610062 00")
       == "r.a at 0x0 leads to no name, as its table has no text at {offset}"
+  }
+}
+
+test "an entry whose name has no text is shown by its position alone" {
+  layout = `root r at 0; record r {; n: u8; all: e[3] shown by name; table: bytes[n]; }`
+    + `; record e {; name: u8 name in r.table; }`
+  expect read(layout_of(layout), bytes_of("04 000202") + "a\0b\0") succeeds
+  expect read(layout_of(layout), bytes_of("04 000202") + "a\0bc\0") fails Misfit {
+    message: "r.all[1].name at 0x2 leads to no name, as its table has no text at 2",
   }
 }
