@@ -60,7 +60,6 @@ pub data Span { start: Size, end: Size }
 
 // A linked record's parent is the first link that reached it, and a root is its own parent.
 // `rank` is a record's index in `Document.records`, so that a table about records can be a list.
-// For a string that a key leads to, it's the index of the same bytes in `Document.key_strings`.
 pub data Node { start: Size, end: Size, parent: Size, part: Part, rank: Size = 0 }
 
 // Only `fields` and `entries` have children, which are consecutive nodes that fill their parent.

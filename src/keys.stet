@@ -1,21 +1,25 @@
 // Sorts unordered entries by their keys. Any number of keys can lead to one long string, so a key
 // holds a string's rank. Copying or comparing the string for each entry would be quadratic.
-import ./coverage { are_alike, are_entries_of }
+import ./coverage { are_entries_of }
 import ./document { Document, Entry, KeyPart }
 import ./names { Glossary }
 
-// Fills in `Document.key_strings`, and the rank of each string that these lists' keys lead to.
-pub fn rank_strings(edit document: Document, lists: [Size]) {
-  claim are_alike(old document.nodes, document.nodes)
+// The strings that some lists' keys lead to.
+pub data KeyStrings {
+  sorted: List<Size> = [],  // a field for each different string, in the order of their bytes
+  ranks: List<Size> = [],   // by a string's node, the index of the same bytes in `sorted`
+}
 
-  sorted = sorted_strings(document, lists)
-  var strings = List<Size>()
-  for index, (bytes, field) in sorted {
-    if index == 0 or sorted[index - 1].0 != bytes { strings.push(field) }
-    document.nodes[field].rank = strings.size - 1
+pub fn rank_strings(document: Document, lists: [Size]) -> KeyStrings {
+  all = sorted_strings(document, lists)
+  var strings = KeyStrings {}
+  for index, (bytes, field) in all {
+    if index == 0 or all[index - 1].0 != bytes { strings.sorted.push(field) }
+    strings.ranks.grow_to(field + 1, 0)
+    strings.ranks[field] = strings.sorted.size - 1
   }
 
-  document.key_strings = strings
+  strings
 }
 
 // Each field is listed once, however many keys lead to it.
@@ -40,8 +44,8 @@ fn sorted_strings(document: Document, lists: [Size]) -> List<([u8], Size)> {
   strings
 }
 
-// The strings have to have been ranked.
-pub fn sorted_entries(document: Document, list: Size) -> List<Entry> {
+// `strings` has to have been ranked with this list.
+pub fn sorted_entries(document: Document, list: Size, strings: KeyStrings) -> List<Entry> {
   claim are_entries_of(document.layout, document.nodes[list], result)
 
   paths = document.listing_of(list).key[..]
@@ -53,7 +57,7 @@ pub fn sorted_entries(document: Document, list: Size) -> List<Entry> {
     key.clear()
     for path in paths {
       (field, depth) = document.follow(node, path)
-      key.push(key_part(document, field, depth))
+      key.push(key_part(document, field, depth, strings))
     }
 
     entries.push(Entry { node, key })
@@ -63,14 +67,14 @@ pub fn sorted_entries(document: Document, list: Size) -> List<Entry> {
   entries
 }
 
-fn key_part(document: Document, field: Size, depth: Size) -> KeyPart {
+fn key_part(document: Document, field: Size, depth: Size, strings: KeyStrings) -> KeyPart {
   if document.nodes[field].part is :absent { return KeyPart { depth, is_present: false, value: 0 } }
   if document.field_of(field).form is :number(kind) {
     KeyPart { depth, value: u64(document.number_at(field, kind) - kind.lowest) }
   } else if document.nodes[field].part is :name(_) {
     KeyPart { depth, is_name: true, value: u64(document.name_at(field).text) }
   } else {
-    KeyPart { depth, is_string: true, value: u64(document.nodes[field].rank) }
+    KeyPart { depth, is_string: true, value: u64(strings.ranks[field]) }
   }
 }
 

@@ -7,7 +7,8 @@ fn key_order(layout_text: Str, hex: Str) -> List<Int> {
   bytes = bytes_of(hex)
   document = reader.read(layout, bytes)
   list = document.children(document.roots[0]).start
-  sorted_entries(document, list).map(entry => entry.node - document.children(list).start)
+  entries = sorted_entries(document, list, rank_strings(document, [list]))
+  entries.map(entry => entry.node - document.children(list).start)
 }
 
 test "numbers sort by value, whatever their byte order and sign" {

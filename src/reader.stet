@@ -542,13 +542,15 @@ fn sort_lists(edit document: Document) {
     }
   }
 
-  keys.rank_strings(edit document, lists)
+  strings = keys.rank_strings(document, lists)
   for list in lists {
-    entries = keys.sorted_entries(document, list)
+    entries = keys.sorted_entries(document, list, strings)
     repeat = keys.find_repeat(entries)
     document.sorted_lists[list] = entries
     if repeat is some(entry) {
       fail misfit(document, entry, "has the same key as another entry")
     }
   }
+
+  document.key_strings = strings.sorted
 }
