@@ -1,6 +1,7 @@
 // A file that has been split up as its layout says. reader.stet builds it.
 import codec
 import ./coverage
+import ./keys { KeyPart }
 import ./layout { Field, KeyPath, Layout, Listing }
 import ./names { Name, Names }
 import ./number { Kind, Number }
@@ -39,19 +40,6 @@ pub data Document {
 }
 
 pub data Entry { node: Size, key: List<KeyPart> }
-
-// Where one path of a key ends. Paths that stop at the same depth stop at the same field, so their
-// values are comparable. A string's value is its rank, a name's is its index in `Names.texts`, and
-// a number counts from its kind's lowest.
-pub data KeyPart {
-  depth: Size,
-  is_present: Bool = true,
-  is_string: Bool = false,
-  is_name: Bool = false,
-  value: u64,
-}
-
-pub KeyPart is Ordered
 
 // A node of the first of two files, and one of the second.
 pub data NodePair { before: Size, after: Size }

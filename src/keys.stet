@@ -1,8 +1,27 @@
 // Sorts unordered entries by their keys. Any number of keys can lead to one long string, so a key
 // holds a string's rank. Copying or comparing the string for each entry would be quadratic.
 import ./coverage { are_entries_of }
-import ./document { Document, Entry, KeyPart }
+import ./document { Document, Entry }
 import ./names { Glossary }
+
+// Where one path of a key ends. Paths that stop at the same depth stop at the same field, so their
+// values are of the same sort, unless one is absent.
+pub data KeyPart { depth: Size, value: KeyValue }
+
+pub type KeyValue =
+  | absent
+  | number(u64)         // counting from its kind's lowest
+  | string(rank: Size)  // in `Document.key_strings`
+  | name(text: Size)    // in `Names.texts`
+
+// A file's values for one field sort by this.
+fn KeyValue.position(self) -> i128 {
+  match self {
+    :absent => -1
+    :number(value) => i128(value)
+    :string(index) | :name(index) => i128(index)
+  }
+}
 
 // The strings that some lists' keys lead to.
 pub data KeyStrings {
@@ -57,25 +76,50 @@ pub fn sorted_entries(document: Document, list: Size, strings: KeyStrings) -> Li
     key.clear()
     for path in paths {
       (field, depth) = document.follow(node, path)
-      key.push(key_part(document, field, depth, strings))
+      key.push(KeyPart { depth, value: key_value(document, field, strings) })
     }
 
     entries.push(Entry { node, key })
   }
 
-  entries.sort_by(entry => entry.key[..])
+  entries.sort_with((one, other) => is_less(one.key, other.key))
   entries
 }
 
-fn key_part(document: Document, field: Size, depth: Size, strings: KeyStrings) -> KeyPart {
-  if document.nodes[field].part is :absent { return KeyPart { depth, is_present: false, value: 0 } }
-  if document.field_of(field).form is :number(kind) {
-    KeyPart { depth, value: u64(document.number_at(field, kind) - kind.lowest) }
-  } else if document.nodes[field].part is :name(_) {
-    KeyPart { depth, is_name: true, value: u64(document.name_at(field).text) }
-  } else {
-    KeyPart { depth, is_string: true, value: u64(strings.ranks[field]) }
+fn key_value(document: Document, field: Size, strings: KeyStrings) -> KeyValue {
+  match (document.nodes[field].part, document.field_of(field).form) {
+    (:absent, _) => :absent
+    (:name(_), _) => :name(document.name_at(field).text)
+    (_, :number(kind)) => :number(u64(document.number_at(field, kind) - kind.lowest))
+    else => :string(strings.ranks[field])
   }
+}
+
+// Both keys are from one list.
+fn is_less(one: [KeyPart], other: [KeyPart]) -> Bool {
+  compare_by(one, other, (first, second) => (first.position(), second.position())) is :less
+}
+
+pub type Order = less | equal | greater
+
+// The first part that differs decides, by its depth and then by its value. `positions` puts two
+// values on one scale.
+fn compare_by(
+  one: [KeyPart],
+  other: [KeyPart],
+  positions: fn(KeyValue, KeyValue) -> (i128, i128),
+) -> Order {
+  for index, first in one {
+    second = other[index]
+    (first_position, second_position) = positions(first.value, second.value)
+    left = (first.depth, first_position)
+    right = (second.depth, second_position)
+    if left != right {
+      return if left < right { :less } else { :greater }
+    }
+  }
+
+  :equal
 }
 
 // Returns an entry that has the same key as the one before it.
@@ -109,24 +153,9 @@ pub fn Scale.new(before: Document, after: Document, glossary: Glossary) -> Scale
 
 // Says how a key of the first file compares with one from the same list in the second.
 pub fn Scale.compare(self, before: [KeyPart], after: [KeyPart]) -> Order {
-  for index, first in before {
-    second = after[index]
-    (first_value, second_value) = if first.is_string and second.is_string {
-      (2 * i128(first.value), i128(@positions[Int(second.value)]))
-    } else if first.is_name and second.is_name {
-      (i128(@glossary.before[Int(first.value)]), i128(@glossary.after[Int(second.value)]))
-    } else {
-      (i128(first.value), i128(second.value))
-    }
-
-    left = (first.depth, first.is_present, first_value)
-    right = (second.depth, second.is_present, second_value)
-    if left != right {
-      return if left < right { :less } else { :greater }
-    }
-  }
-
-  :equal
+  compare_by(before, after, (first, second) => match (first, second) {
+    (:string(one), :string(other)) => (2 * i128(one), i128(@positions[other]))
+    (:name(one), :name(other)) => (i128(@glossary.before[one]), i128(@glossary.after[other]))
+    else => (first.position(), second.position())
+  })
 }
-
-pub type Order = less | equal | greater
