@@ -97,9 +97,23 @@ pub fn Layout.fields_of(self, shape: Size) -> [Field] {
   @fields[first..first + @shapes[shape].field_count]
 }
 
+// Returns a field's position in its record.
+pub fn Layout.find_field(self, shape: Size, name: Str) -> Size? {
+  @fields_of(shape).find_where(field => field.name == name and field.form is not :padding(_))
+}
+
 // Returns a name such as "symbol.flags".
 pub fn Layout.field_name(self, field: Size) -> Text {
   "{@shapes[@fields[field].shape].name}.{@fields[field].name}"
+}
+
+// Returns the numbering that a field defines numbers of, and the shape that they stand for.
+pub fn Field.defines(self) -> (Size, Size)? {
+  match @form {
+    :id(_, numbering) => (numbering, @shape)
+    :list(listing) => (try listing.numbering, listing.entry.shape)
+    else => none
+  }
 }
 
 // Returns the shape that's stored inside a field, as opposed to one that it links to.

@@ -3,7 +3,9 @@ import ./layout {
   Alignment, Amount, Base, Condition, Field, Form, Gaps, Instance, Layout, Link, Listing,
 }
 import ./layout { KeyPath, Numbering, Root, Shape, TablePath, TableStep, max_alignment }
+import ./layout_checks
 import ./layout_line { LayoutError, Line }
+import ./layout_paths
 import ./number { Endian, Kind, Number }
 
 // Records can be used before they're declared, so roots and fields wait for a second pass.
@@ -38,9 +40,8 @@ pub fn parse(text: Str) -> Layout fails LayoutError {
   if open_record is some(line) { fail LayoutError { line, message: "this record has no `}`" } }
   for shape, body in bodies { parse_body(edit layout, shape, body) }
   for edit line in root_lines { layout.roots.push(parse_root(layout, edit line)) }
-  resolve_keys(edit layout)
-  resolve_tables(edit layout)
-  check(layout)
+  layout_paths.resolve(edit layout)
+  layout_checks.check(layout)
   layout
 }
 
@@ -82,7 +83,7 @@ fn parse_numbering(layout: Layout, edit line: Line) -> Numbering {
 fn parse_defined_numbering(layout: Layout, edit line: Line, is_by_position: Bool) -> Size {
   numbering = parse_numbering_name(layout, edit line)
   for field in layout.fields {
-    if numbering_defined_by(field) is some((other, _))
+    if field.defines() is some((other, _))
         and other == numbering
         and (is_by_position or field.form is :list(_)) {
       fail line.error("`{field.name}` defines this numbering too, and a list can't share one")
@@ -96,15 +97,6 @@ fn parse_numbering_name(layout: Layout, edit line: Line) -> Size {
   name = line.name()
   layout.numberings.find_where(numbering => numbering.name == name)
     else fail line.error("there's no numbering called `{name}`")
-}
-
-// Returns the numbering that a field defines numbers of, and the shape that they stand for.
-fn numbering_defined_by(field: Field) -> (Size, Size)? {
-  match field.form {
-    :id(_, numbering) => (numbering, field.shape)
-    :list(listing) => (try listing.numbering, listing.entry.shape)
-    else => none
-  }
 }
 
 fn parse_root(layout: Layout, edit line: Line) -> Root {
@@ -210,7 +202,7 @@ fn with_later_fields(layout: Layout, field: Field) -> Form {
 
 fn resolve_later(layout: Layout, user: Field, edit amount: Amount) {
   :later(name) = amount else return
-  position = find_field(layout, user.shape, name)
+  position = layout.find_field(user.shape, name)
     else fail LayoutError { line: user.line, message: "`{name}` isn't a parameter or a field" }
   amount = field_amount(layout, user.shape, position, user.line)
 }
@@ -224,7 +216,7 @@ fn parse_field(layout: Layout, edit line: Line, shape: Size) -> Field {
   name = line.name()
   form: Form = if line.eat(":") {
     is_taken =
-      layout.shapes[shape].parameters.has(name) or find_field(layout, shape, name) is not none
+      layout.shapes[shape].parameters.has(name) or layout.find_field(shape, name) is not none
     if is_taken { fail line.error("`{name}` is declared twice") }
     parse_form(layout, edit line, shape)
   } else if name == "pad" {
@@ -410,7 +402,7 @@ fn parse_argument(layout: Layout, edit line: Line, shape: Size) -> Amount {
   if line.is_at_number() { return :literal(line.integer()) }
   name = line.name()
   if layout.shapes[shape].parameters.find(name) is some(position) { return :parameter(position) }
-  position = find_field(layout, shape, name) else return :later(name)
+  position = layout.find_field(shape, name) else return :later(name)
   field_amount(layout, shape, position, line.number)
 }
 
@@ -426,150 +418,4 @@ fn field_amount(layout: Layout, shape: Size, position: Size, line: Int) -> Amoun
   }
 
   :field(position)
-}
-
-fn find_field(layout: Layout, shape: Size, name: Str) -> Size? {
-  layout.fields_of(shape).find_where(field => field.name == name and field.form is not :padding(_))
-}
-
-fn need_field(layout: Layout, shape: Size, name: Str, line: Int) -> Size {
-  find_field(layout, shape, name)
-    else fail LayoutError { line, message: "`{layout.shapes[shape].name}` has no field `{name}`" }
-}
-
-fn resolve_keys(edit layout: Layout) {
-  for index in 0..layout.fields.size {
-    :list(listing) = layout.fields[index].form else continue
-    (entry, line) = (listing.entry.shape, layout.fields[index].line)
-    key = listing.key.map(path => resolve_path(layout, entry, path.names, line))
-    shown_by = listing.shown_by.map(path => resolve_path(layout, entry, path.names, line))
-    if edit layout.fields[index].form is :list(resolved) {
-      resolved.key = key
-      resolved.shown_by = shown_by
-    }
-  }
-}
-
-// A key has to end at a meaningful value, or a harmless change could alter the standard order.
-fn resolve_path(layout: Layout, entry: Size, names: [Text], line: Int) -> KeyPath {
-  var steps = List<Size>(), shape = entry
-  for index, name in names {
-    position = need_field(layout, shape, name, line)
-    steps.push(position)
-    form = layout.fields_of(shape)[position].form
-    if index < names.size - 1 {
-      shape = shape_beyond(layout, form)
-        else fail LayoutError { line, message: "`{name}` doesn't lead to one kind of record" }
-    } else if form is not :number(_) | :array(_, _) | :text(_) | :name(_, _) {
-      fail LayoutError {
-        line,
-        message: "a key has to end at a number, bytes or text, not at `{name}`",
-      }
-    }
-  }
-
-  KeyPath { names, steps }
-}
-
-fn shape_beyond(layout: Layout, form: Form) -> Size? {
-  match form {
-    :nested(instance) => instance.shape
-    :link(link) => link.target.shape
-    :reference(_, numbering) => {
-      definers = layout.fields.filter_map(numbering_defined_by).filter(pair => pair.0 == numbering)
-      (_, shape) = try definers.first()
-      if definers.all(pair => pair.1 == shape) { shape } else { none }
-    }
-    else => none
-  }
-}
-
-fn resolve_tables(edit layout: Layout) {
-  for index in 0..layout.fields.size {
-    :name(_, path) = layout.fields[index].form else continue
-    found = resolve_table(layout, path, layout.fields[index].line)
-    if edit layout.fields[index].form is :name(_, resolved) { resolved = found }
-  }
-}
-
-fn resolve_table(layout: Layout, path: TablePath, line: Int) -> TablePath {
-  var resolved = TablePath { ..path, root: find_root(layout, path.root_name, line) }
-  var shape = layout.roots[resolved.root].shape
-  for index, step in path.steps {
-    position = need_field(layout, shape, step.name, line)
-    resolved.steps[index].field = position
-    form = layout.fields_of(shape)[position].form
-    if index < path.steps.size - 1 {
-      shape = shape_toward_table(form, step, line)
-    } else if form is :array(none, _) and step.entry is none {
-      return resolved
-    }
-  }
-
-  fail LayoutError { line, message: "a name's path has to end at a `bytes` field" }
-}
-
-fn find_root(layout: Layout, name: Str, line: Int) -> Size {
-  names = layout.roots.map(root => layout.shapes[root.shape].name)
-  if names.count(other => other == name) > 1 {
-    fail LayoutError { line, message: "more than one root is called `{name}`" }
-  }
-
-  names.find(name) else fail LayoutError { line, message: "there's no root called `{name}`" }
-}
-
-// No harmless change may alter which table a path leads to, as sorting a list would.
-fn shape_toward_table(form: Form, step: TableStep, line: Int) -> Size {
-  problem = match (form, step.entry) {
-    (:nested(instance), none) => return instance.shape
-    (:link(link), none) => return link.target.shape
-    (:list(listing), _) if not listing.key.is_empty() => "is unordered"
-    (:list(listing), some(_)) => return listing.entry.shape
-    (:list(_), none) => "needs a position"
-    (_, some(_)) => "isn't a list"
-    else => "isn't a record, a link or a list"
-  }
-
-  fail LayoutError { line, message: "a name's path goes through `{step.name}`, which {problem}" }
-}
-
-fn check(layout: Layout) {
-  if layout.roots.is_empty() { fail LayoutError { line: none, message: "there's no root" } }
-
-  // A standard arrangement has to leave gaps in these cases, and has to fit the layout itself.
-  leaves_gaps = layout.shapes.any(shape => shape.alignment > 1)
-    or layout.roots.any(root => root.offset > 0 and not root.is_from_end)
-  if leaves_gaps and layout.gaps is none {
-    fail LayoutError {
-      line: none,
-      message: "an aligned record or a root past 0 needs a `gaps` line",
-    }
-  }
-
-  check_nesting(layout)
-}
-
-// No record may contain itself, so a file can't choose how deep the reader recurses.
-fn check_nesting(layout: Layout) {
-  var is_finite = List.filled(layout.shapes.size, false), is_growing = true
-  while is_growing {
-    is_growing = false
-    for shape in 0..layout.shapes.size {
-      if not is_finite[shape] and layout.fields_of(shape).all(field => has_end(field, is_finite)) {
-        is_finite[shape] = true
-        is_growing = true
-      }
-    }
-  }
-
-  if layout.fields.first_where(field => not has_end(field, is_finite)) is some(field) {
-    message =
-      "`{field.name}` nests without end: a record can link to its own kind, but can't contain it"
-    fail LayoutError { line: field.line, message }
-  }
-}
-
-fn has_end(field: Field, is_finite: [Bool]) -> Bool {
-  inner = field.form.inner_shape() else return true
-  is_finite[inner]
 }
