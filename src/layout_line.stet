@@ -1,6 +1,7 @@
 // Reads the words, numbers and punctuation of one line of a layout.
 import scan
-import ./number { Number }
+import ./layout { Alignment, max_alignment }
+import ./number { Kind, Number }
 
 // The line is none if the mistake is in the layout as a whole.
 pub data LayoutError { line: Int?, message: Text }
@@ -79,4 +80,19 @@ pub fn Line.integer(edit self) -> Number {
 pub fn Line.size(edit self) -> Size {
   value = @integer()
   Size.of(value) else fail @error("{value} isn't a possible size")
+}
+
+pub fn Line.alignment(edit self) -> Alignment {
+  if @is_at_number_above(max_alignment) {
+    fail @error("an alignment is at most {max_alignment.with_commas()}")
+  }
+
+  size = @size()
+  Alignment.of(size) else fail @error("an alignment is at least 1")
+}
+
+pub fn Line.value(edit self, kind: Kind) -> Number {
+  value = @integer()
+  if not kind.holds(value) { fail @error("{value} doesn't fit in {kind.name}") }
+  value
 }

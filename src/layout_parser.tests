@@ -1,3 +1,4 @@
+import ./layout { Form, Instance, Link, Listing }
 import ./samples { lines_of }
 
 // Returns the mistake in a layout whose lines are separated by semicolons.
