@@ -165,8 +165,12 @@ fn parse_number_form(layout: Layout, edit line: Line, shape: Size, kind: Kind) -
     return :name(kind, parse_table_path(layout, edit line, shape))
   }
 
-  if not line.eat("->") { return :number(kind) }
+  if line.eat("->") { return :link(parse_link(layout, edit line, shape, kind)) }
+  :number(kind)
+}
 
+// Parses what follows a link's arrow.
+fn parse_link(layout: Layout, edit line: Line, shape: Size, kind: Kind) -> Link {
   var link = Link { kind, target: parse_instance(layout, edit line, line.name(), shape) }
   if line.eat_word("from") {
     name = line.name()
@@ -175,12 +179,15 @@ fn parse_number_form(layout: Layout, edit line: Line, shape: Size, kind: Kind) -
 
   if line.eat_word("null") { link.null = line.value(kind) }
   link.is_fixed = line.eat_word("fixed")
-  if link.is_fixed and layout.gaps is none { fail line.error("a fixed link needs a `gaps` line") }
-  if link.is_fixed and layout.shapes[link.target.shape].is_pooled {
+  if link.is_fixed { check_can_be_fixed(layout, line, link.target.shape) }
+  link
+}
+
+fn check_can_be_fixed(layout: Layout, line: Line, target: Size) {
+  if layout.gaps is none { fail line.error("a fixed link needs a `gaps` line") }
+  if layout.shapes[target].is_pooled {
     fail line.error("a fixed link can't lead to a pooled record")
   }
-
-  :link(link)
 }
 
 // A list's positions would clash with any other numbers, so it has its numbering to itself.
