@@ -50,6 +50,8 @@ pub fn read(layout: Layout, bytes: [u8]) -> Document fails Misfit {
   reader.read_roots()
   reader.follow_links()
   sort_records(edit reader.document)
+  refuse_overlaps(reader.document)
+  rank_records(edit reader.document)
   reader.resolve_references()
   found_names = reader.find_names()
 
@@ -89,8 +91,8 @@ fn Reader.read_roots(edit self) {
 fn Reader.follow_links(edit self) {
   claim if succeeds { @stays_split(old self) }
 
-  // If more bytes have been read than there are, records overlap, and `sort_records` will say so.
-  // Reading on could take quadratic time.
+  // If more bytes have been read than there are, records overlap, and `refuse_overlaps` will say
+  // so. Reading on could take quadratic time.
   while @bytes_read <= @document.bytes.size {
     link = @waiting.pop_front() else return
     target = @target_of(link)
@@ -485,11 +487,13 @@ fn Reader.arguments(self, instance: Instance, scope: Scope) -> List<Number> {
 
 // An empty record goes before one that starts at the same offset.
 fn sort_records(edit document: Document) {
-  claim are_alike(old document.nodes, document.nodes)
-
   nodes = document.nodes[..]
   document.records.sort_by_int(node => 2 * nodes[node].start + Int(nodes[node].size() > 0))
+}
 
+// The records have to have been sorted.
+fn refuse_overlaps(document: Document) {
+  nodes = document.nodes[..]
   var previous: Size? = none
   for node in document.records {
     if nodes[node].size() == 0 { continue }
@@ -503,6 +507,10 @@ fn sort_records(edit document: Document) {
 
     previous = node
   }
+}
+
+fn rank_records(edit document: Document) {
+  claim are_alike(old document.nodes, document.nodes)
 
   for rank, node in document.records { document.nodes[node].rank = rank }
 }
