@@ -72,9 +72,7 @@ fn write(layout: Layout, content: Content, placement: Placement) -> List<u8> fai
   var file = List.filled(placement.file_size, layout.gaps?.fill else 0)
   for index, record in content.records {
     offset = placement.offsets[index]
-    file[offset..offset + (record.end - record.start)].copy_from(
-      content.bytes[record.start..record.end]
-    )
+    file[offset..offset + record.size()].copy_from(content.bytes[record.start..record.end])
 
     shift = offset - record.start
     for hole in content.holes[record.first_hole..record.end_hole] {

@@ -14,6 +14,9 @@ pub data Layout {
 // themselves.
 pub data Numbering { name: Text, first: Number, last: Number } where first <= last
 
+// No file, and no gap in one, can be longer than this.
+pub const no_size_limit = Size.largest()
+
 // A run of bytes between records is padding if it's all `fill`, or no longer than `max_stray`.
 pub data Gaps { fill: u8, max_stray: Size }
 

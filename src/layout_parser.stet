@@ -1,5 +1,5 @@
 // Parses a layout's declarations. README.md describes the language.
-import ./layout { Gaps, Layout, Numbering, Root, Shape }
+import ./layout { Gaps, Layout, Numbering, Root, Shape, no_size_limit }
 import ./layout_checks
 import ./layout_fields { parse_body, parse_instance }
 import ./layout_line { LayoutError, Line }
@@ -61,7 +61,7 @@ fn parse_gaps(edit line: Line) -> Gaps {
   line.need_word("fill")
   fill = u8(line.value(:u8))
   if not line.eat_word("stray") { return Gaps { fill, max_stray: 0 } }
-  Gaps { fill, max_stray: if line.eat_word("any") { 1 << 56 } else { line.size() } }
+  Gaps { fill, max_stray: if line.eat_word("any") { no_size_limit } else { line.size() } }
 }
 
 fn parse_numbering(layout: Layout, edit line: Line) -> Numbering {

@@ -5,26 +5,39 @@ import ./layout { Layout }
 
 pub data Placement { offsets: List<Size>, file_size: Size }
 
-// Roots stay where the layout puts them, and fixed records where they were. The others are packed
-// after those, and before a root that ends the file.
+// Where a record has to go, in any placement.
+pub type Pin =
+  | free
+  | at(offset: Size)
+  | last(fixed_at: Size?)  // the root that ends the file
+
+// Roots stay where the layout puts them, and fixed records where they were.
+pub fn pin_of(layout: Layout, content: Content, record: Size) -> Pin {
+  fixed_at = content.records[record].fixed_at
+  if layout.roots.get(record) is some(root) {
+    return if root.is_from_end { :last(fixed_at) } else { :at(root.offset) }
+  }
+
+  if fixed_at is some(offset) { :at(offset) } else { :free }
+}
+
+// The free records are packed after those that are pinned at an offset, and before the last.
 pub fn place(layout: Layout, content: Content) -> Placement {
   var offsets = List.filled(content.records.size, Size(0)), at: Size = 0
   for index, record in content.records {
-    root = layout.roots.get(index)
-    if root?.is_from_end == true { continue }
-    offset = root?.offset else record.fixed_at else continue
+    :at(offset) = pin_of(layout, content, index) else continue
     offsets[index] = offset
     at = max(at, offset + record.size())
   }
 
   for index in placing_order(layout, content) {
     record = content.records[index]
-    if record.end > record.start { at = at.round_up(layout.shapes[record.shape].alignment) }
+    if record.size() > 0 { at = at.round_up(layout.shapes[record.shape].alignment) }
 
-    // Only the root at the end can be fixed here. If it's pushed along, no link to it will fit.
-    if record.fixed_at is some(kept) { at = max(at, kept) }
+    // If a fixed root is pushed along here, no link to it will fit.
+    if pin_of(layout, content, index) is :last(some(kept)) { at = max(at, kept) }
     offsets[index] = at
-    at += record.end - record.start
+    at += record.size()
   }
 
   Placement { offsets, file_size: at }
@@ -36,7 +49,7 @@ pub fn place(layout: Layout, content: Content) -> Placement {
 pub fn placing_order(layout: Layout, content: Content) -> List<Size> {
   end_root = layout.roots.find_where(root => root.is_from_end)
   var order = targets_first(content, layout.roots.size, is_mirrored: end_root is none)
-  order.retain(record => content.records[record].fixed_at is none)
+  order.retain(record => pin_of(layout, content, record) is :free)
   if end_root is some(root) { order.push(root) } else { order.reverse() }
   order
 }

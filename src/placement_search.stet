@@ -2,9 +2,9 @@
 // do. It sees only the content, so files that mean the same still get the same offsets.
 import ./content { Content }
 import ./document { Span }
-import ./layout { Layout }
+import ./layout { Layout, no_size_limit }
 import ./number { Kind, Number }
-import ./placement { Placement }
+import ./placement { Placement, pin_of }
 
 // Fitting narrow links is NP-hard, so the search gives up. It has enough steps to try every order
 // of about seven records, or to make small repairs throughout a large file. Changing these numbers
@@ -28,7 +28,7 @@ type Search {
   offsets: List<Size?>,
   taken: List<Span> = [],  // by fixed records and roots that have an offset of their own, in order
   min_file_size: Size = 0,
-  max_file_size: i128 = 1 << 56,
+  max_file_size: i128 = no_size_limit,
   end_root: Size? = none,  // unless it's fixed
   steps_left: Int = 0,
 }
@@ -58,18 +58,17 @@ fn Search.new(layout: Layout, content: Content) -> Search {
     offsets: List.filled(content.records.size, none),
   }
 
-  for record, root in layout.roots {
-    if not root.is_from_end {
-      state.pin(record, root.offset)
-    } else if content.records[record].fixed_at is some(offset) {
-      state.max_file_size = offset + content.records[record].size()
-    } else {
-      state.end_root = record
-    }
-  }
-
   for index, record in content.records {
-    if record.fixed_at is some(offset) and state.offsets[index] is none { state.pin(index, offset) }
+    match pin_of(layout, content, index) {
+      :free => {}
+      :at(offset) => state.pin(index, offset)
+      :last(none) => state.end_root = index
+      :last(some(offset)) => {
+        state.pin(index, offset)
+        state.max_file_size = min(state.max_file_size, offset + record.size())
+      }
+    }
+
     state.add_limits(index)
   }
 
