@@ -10,8 +10,8 @@ pub type InnerRecords {
   before: read Document,
   after: read Document,
   after_fates: [Fate],
-  in_order: List<Size>,  // the second file's inner records
-  uncarried: Set<Size>,  // those of them that no field has carried along
+  in_order: List<Size>,      // the second file's inner records
+  is_uncarried: List<Bool>,  // by rank, whether it's one of those that no field has carried along
 }
 
 pub type Edge = start | end
@@ -23,16 +23,23 @@ pub fn separate(
   pairing: Pairing,
 ) -> (List<Size>, List<Size>, InnerRecords) {
   (old_inside, new_inside) = (inside_others(before), inside_others(after))
-  old_inner = Set.of(old_inside + new_inside.filter_map(record => pairing.after[record].partner))
-  new_inner = Set.of(new_inside + old_inside.filter_map(record => pairing.before[record].partner))
+  is_old_inner = by_rank(before, partners(new_inside, pairing.after) + old_inside)
+  is_new_inner = by_rank(after, partners(old_inside, pairing.before) + new_inside)
 
   var news = with_ties_as_in(after, pairing.after, before, before.records)
   var olds = with_ties_as_in(before, pairing.before, after, news)
-  olds.retain(record => not old_inner.has(record))
-  news.retain(record => not new_inner.has(record))
+  olds.retain(record => not is_old_inner[before.rank_of(record)])
+  news.retain(record => not is_new_inner[after.rank_of(record)])
 
-  in_order = after.records.filter(record => new_inner.has(record))
-  inner = InnerRecords { before, after, after_fates: pairing.after, in_order, uncarried: new_inner }
+  in_order = after.records.filter(record => is_new_inner[after.rank_of(record)])
+  inner = InnerRecords {
+    before,
+    after,
+    after_fates: pairing.after,
+    in_order,
+    is_uncarried: is_new_inner,
+  }
+
   (olds, news, inner)
 }
 
@@ -44,6 +51,17 @@ fn inside_others(document: Document) -> List<Size> {
   }
 
   inside
+}
+
+fn partners(records: [Size], fates: [Fate]) -> List<Size> {
+  records.filter_map(record => fates[record].partner)
+}
+
+// Returns whether each of a file's records is among these.
+fn by_rank(document: Document, records: [Size]) -> List<Bool> {
+  var is_among = List.filled(document.records.size, false)
+  for record in records { is_among[document.rank_of(record)] = true }
+  is_among
 }
 
 // Empty records at one offset have no order of their own, so they take the one that their partners
@@ -84,8 +102,8 @@ pub fn InnerRecords.take_carried(edit self, fields: NodePair, edge: Edge) -> Lis
     start = @after.nodes[after].start
     if start > now.end { break }
     before = @after_fates[after].partner else continue
-    if start - @before.nodes[before].start == distance and @uncarried.has(after) {
-      _ = @uncarried.swap_remove(after)
+    if start - @before.nodes[before].start == distance and @is_uncarried[@after.rank_of(after)] {
+      @is_uncarried[@after.rank_of(after)] = false
       carried.push(NodePair { before, after })
     }
   }
@@ -96,7 +114,7 @@ pub fn InnerRecords.take_carried(edit self, fields: NodePair, edge: Edge) -> Lis
 // Returns a record of the second file with its partner, if it's an inner one that moved. Every
 // field has to have been traced.
 pub fn InnerRecords.move_of(self, after: Size) -> NodePair? {
-  if not @uncarried.has(after) { return none }
+  if not @is_uncarried[@after.rank_of(after)] { return none }
   before = try @after_fates[after].partner
   if @before.nodes[before].start == @after.nodes[after].start { return none }
   NodePair { before, after }

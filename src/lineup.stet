@@ -11,7 +11,7 @@ pub type Objection =
 pub type Lineup { before: Side, after: Side }
 
 // A file's records that have bytes, between a row for its start and one for its end.
-data Side { document: read Document, rows: List<Row> }
+data Side { document: read Document, rows: List<Row>, row_by_rank: List<Size?> }
 
 // Only a record that's to be lined up has a class, which is the same for equal values. `opposite`
 // is the row of the other file that it's lined up with.
@@ -69,11 +69,13 @@ pub fn of(
 fn side_of(document: Document, records: [Size], edit classes: Map<Values, Size>) -> Side {
   from document
 
-  var side = Side { document, rows: [Row { start: 0, end: 0 }] }
-  for record in document.records {
+  row_by_rank = List<Size?>.filled(document.records.size, none)
+  var side = Side { document, rows: [Row { start: 0, end: 0 }], row_by_rank }
+  for rank, record in document.records {
     node = document.nodes[record]
     if node.size() == 0 { continue }
     (shape, is_pooled) = (document.shape_of(record), document.is_pooled(record))
+    side.row_by_rank[rank] = side.rows.size
     side.rows.push(Row { start: node.start, end: node.end, record, shape, is_pooled })
   }
 
@@ -106,10 +108,7 @@ fn add_values(document: Document, node: Size, edit values: List<u8>) {
 }
 
 // An empty record has no row.
-fn Side.row_of(self, record: Size) -> Size? {
-  node = @document.nodes[record]
-  if node.size() == 0 { none } else { @rows.partition_point(row => row.end <= node.start) }
-}
+fn Side.row_of(self, record: Size) -> Size? { @row_by_rank[@document.rank_of(record)] }
 
 fn Lineup.join(edit self, old_row: Size, new_row: Size) {
   @before.rows[old_row].opposite = new_row
