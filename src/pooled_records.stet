@@ -10,6 +10,8 @@ import ./votes { Votes }
 // Equal records are paired first, and then those whose values changed.
 pub fn pair(edit matcher: Matcher) {
   links = matcher.take_pooled_links()
+  if links.is_empty() { return }
+
   (equal, unequal) = split_by_equality(matcher.before, matcher.after, links)
   var votes = Votes.new(matcher.before, matcher.after), contested = List<LinkPair>()
   for link in equal { votes.add(link.targets) }
