@@ -1,5 +1,12 @@
 # Notes
 
+## Open questions
+- Should this fault be mended? It goes against rule 6, but the program already had it, and mending it
+  changes reports, which the tidying wasn't to do. If a record is empty and inside another in one
+  file, its bytes in the other are traced as a gap. Take a root with `n: u8`, `a: u8 -> d(n)` and
+  `b: u8 -> s`, where `d` holds `bytes[n]` and `s` a `text`. With `00 01 03 "hello\0"` against
+  `02 03 05 "xyhello\0"`, the shifted "hello" counts under Padding, and not under the growth of `a`.
+
 ## Rules that must always hold
 1. What a file means is never lost. A changed meaningful value, including a name's text, is never
    dismissed as padding or placement. Normalizing keeps every value and every name's text, and each
@@ -27,8 +34,6 @@
 - `shown by` takes the same keys as `unordered by`.
 
 ### Reading a file
-- Bytes that no link reaches are unexplained, unless the `gaps` line allows them. Files that have any
-  aren't called equivalent, and aren't normalized.
 - A file is refused if a record isn't aligned, a label is undefined or defined twice, a list entry has
   no bytes, or two entries of an unordered list have equal keys.
 - An empty record needn't be aligned, and is never shared, so a plain link to one is rewritten even if
@@ -63,8 +68,7 @@
 
 ### The report
 - A harmless cause other than a resized gap is listed only if it gets some bytes.
-- The report lists the ten largest causes of each kind unless `--all` is given. Long paths and
-  values are cut short.
+- Long paths and values are cut short.
 - Offsets in the report are in the second file, except for what was removed, where a record moved
   from, and where a link used to lead.
 - An empty value is shown as `""`.
@@ -74,10 +78,10 @@
   range, equal pooled records are merged, inner padding is zero, and gaps hold the fill byte. Records
   follow those that link to them, or precede them if a root ends the file.
 - Names sort as texts do, by their bytes.
-- An empty fixed record counts as the last fixed one too, so the others start after it.
-- If a link or the file's size wouldn't fit its field that way, `normalize` searches for another
-  order of the records, with gaps if the layout allows them. A link to an empty record always fits,
-  unless it's `fixed`.
+- The records that aren't fixed start after the last fixed one even if that's empty.
+- If a link or the file's size wouldn't fit its field in that arrangement, `normalize` searches for
+  another order of the records, with gaps if the layout allows them. A link to an empty record always
+  fits, unless it's `fixed`.
 - If an id's new number wouldn't fit a field that holds it, the ids in the narrowest fields are
   numbered first, each with the lowest free number that fits. So ids always fit.
 - `normalize` refuses a file if an entry's new position doesn't fit a reference to it, or if the
